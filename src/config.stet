@@ -1,0 +1,69 @@
+// A configuration is the set of all the additions and removals that have been made. Changes only
+// accumulate, so concurrent ones combine in any order, and nobody has to choose between them.
+
+// A computer's name.
+pub type Name = Text
+
+// What one volunteer proposes.
+pub data Change { add: Set<Name> = Set(), retire: Set<Name> = Set() }
+
+pub data Config { added: Set<Name>, retired: Set<Name> = Set() }
+
+pub fn Config.founded_by(hosts: [Name]) -> Config { Config { added: Set.of(hosts) } }
+
+pub fn Config.has_host(self, name: Name) -> Bool { @added.has(name) and not @retired.has(name) }
+
+pub fn Config.hosts(self) -> List<Name> {
+  claim every name: Name {
+    result.has(name) == (@added.has(name) and not @retired.has(name))
+  }
+
+  @added.keys().filter(name => not @retired.has(name))
+}
+
+// A configuration that includes another, and differs from it, always has more changes.
+pub fn Config.change_count(self) -> Int { @added.size + @retired.size }
+
+pub fn Config.includes(self, other: Config) -> Bool {
+  @added.has_all(other.added) and @retired.has_all(other.retired)
+}
+
+pub fn Config.absorb(edit self, other: Config) {
+  // No change is dropped, and none is made up.
+  claim every name: Name {
+    @added.has(name) == ((old @added).has(name) or other.added.has(name))
+  }
+
+  claim every name: Name {
+    @retired.has(name) == ((old @retired).has(name) or other.retired.has(name))
+  }
+
+  @added.add_all(other.added)
+  @retired.add_all(other.retired)
+}
+
+pub fn Config.after(self, change: Change) -> Config {
+  claim every name: Name {
+    result.added.has(name) == (@added.has(name) or change.add.has(name))
+  }
+
+  claim every name: Name {
+    result.retired.has(name) == (@retired.has(name) or change.retire.has(name))
+  }
+
+  Config { added: @added.union(change.add), retired: @retired.union(change.retire) }
+}
+
+// Computers that aren't hosts here don't count.
+pub fn Config.is_majority(self, computers: Set<Name>) -> Bool {
+  hosts = @hosts()
+  2 * hosts.count(host => computers.has(host)) > hosts.size
+}
+
+// Whatever is left with one majority is found by asking any other.
+pub proof fn majorities_share_a_host(config: Config, first: Set<Name>, second: Set<Name>) {
+  require config.is_majority(first), config.is_majority(second)
+  claim any host in config.hosts() { first.has(host) and second.has(host) }
+
+  counts_overlap(config.hosts(), host => first.has(host), host => second.has(host))
+}
