@@ -42,7 +42,7 @@ pub fn Config.absorb(edit self, other: Config) {
   @retired.add_all(other.retired)
 }
 
-pub fn Config.after(self, change: Change) -> Config {
+pub fn Config.after(take self, change: Change) -> Config {
   claim every name: Name {
     result.added.has(name) == (@added.has(name) or change.add.has(name))
   }
