@@ -1,0 +1,86 @@
+// The rules that every computer follows. Any of them may make requests, and those that are hosts
+// also answer queries. A node has no clock and no socket: its driver passes it requests and
+// messages, and delivers what it returns.
+import ./config { Config, Name }
+import ./operation { Operation, Report, Request }
+import ./replica { Answer, Query, Replica }
+
+pub type Message = query(round: Int, Query) | answer(round: Int, Answer)
+
+pub data Envelope { to: Name, message: Message }
+
+// What a node does in response to one event.
+pub data Output { sent: List<Envelope> = [], finished: Report? = none }
+
+// One query to the hosts of a configuration, and what they have answered so far.
+type Round { query: Query, heard_from: Set<Name> = Set(), successors: List<Config> = [] }
+
+type Work { operation: Operation, round: Round }
+
+pub type Node {
+  name: Name,
+  pub readonly replica: Replica,
+  pub readonly round_number: Int = 0,  // Tells answers to the current round from late ones.
+  work: Work? = none,
+}
+
+pub fn Node.new(name: Name, founding: Config) -> Node { Node { name, replica: Replica(founding) } }
+
+pub fn Node.is_busy(self) -> Bool { @work is not none }
+
+// A node works on one request at a time.
+pub fn Node.start(edit self, request: Request) -> Output {
+  require not @is_busy()
+
+  @begin_round(Operation(@name, request, @replica))
+}
+
+pub fn Node.receive(edit self, from: Name, message: Message) -> Output {
+  match message {
+    :query(round, query) => reply(from, :answer(round, @replica.answer(query)))
+    :answer(round, answer) => if round == @round_number { @hear(from, answer) } else { Output {} }
+  }
+}
+
+fn reply(to: Name, take message: Message) -> Output { Output { sent: [Envelope { to, message }] } }
+
+fn Node.hear(edit self, from: Name, answer: Answer) -> Output {
+  edit work = @work else return Output {}
+  @replica.learn(answer.knowledge)
+  if not work.round.count(from, answer) { return Output {} }
+
+  finished =
+    work.operation.advance(work.round.query.knowledge, work.round.successors, edit @replica)
+  if finished is none { return @begin_round(work.operation) }
+
+  @work = none
+  Output { finished }
+}
+
+fn Node.begin_round(edit self, take operation: Operation) -> Output {
+  @round_number += 1
+  round = Round { query: operation.query(@replica) }
+  sent = round.unanswered_queries(@round_number)
+  @work = Work { operation, round }
+  Output { sent }
+}
+
+fn Round.unanswered_queries(self, number: Int) -> List<Envelope> {
+  silent = @query.config.hosts().filter(host => not @heard_from.has(host))
+  silent.map(host => Envelope { to: host, message: :query(number, @query) })
+}
+
+// Returns true once a majority has answered.
+fn Round.count(edit self, from: Name, answer: Answer) -> Bool {
+  // A host that answers twice counts once, and no pointer in an answer is overlooked.
+  claim every name: Name {
+    @heard_from.has(name) == ((old @heard_from).has(name) or name == from)
+  }
+
+  claim result == (old @query).config.is_majority(@heard_from)
+  claim every successor in old @successors + answer.successors { @successors.has(successor) }
+
+  @heard_from.add(from)
+  for successor in answer.successors { @successors.push_unique(successor) }
+  @query.config.is_majority(@heard_from)
+}

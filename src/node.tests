@@ -1,0 +1,98 @@
+import ./helpers { names, trio }
+import ./operation { Outcome }
+
+// A few nodes, whose messages are delivered just as a test says. ann, bob and cy are the founders.
+type Bench {
+  nodes: Map<Name, Node>,
+  in_flight: List<(Name, Envelope)> = [],
+  reports: Map<Name, Report> = Map(),
+}
+
+fn Bench.new() -> Bench {
+  Bench { nodes: Map.of(names("ann bob cy dee eve fay"), name => (name, Node(name, trio()))) }
+}
+
+fn Bench.apply(edit self, name: Name, take output: Output) {
+  for envelope in output.sent { @in_flight.push((name, envelope)) }
+  if output.finished is some(report) { @reports[name] = report }
+}
+
+fn Bench.start(edit self, name: Name, request: Request) {
+  @reports.swap_remove(name)
+  @apply(name, @nodes[name].start(request))
+}
+
+// Delivers the oldest message among these computers, and returns false if there's none.
+fn Bench.deliver_one(edit self, among: Str) -> Bool {
+  group = names(among)
+  index = @in_flight.find_where(((from, envelope)) => group.has(from) and group.has(envelope.to))
+    else return false
+  (sender, next) = @in_flight.remove(index)
+  @apply(next.to, @nodes[next.to].receive(sender, next.message))
+  true
+}
+
+// Lets these computers talk until they're quiet. All other messages stay in flight.
+fn Bench.settle(edit self, among: Str) {
+  while @deliver_one(among) {}
+}
+
+// Lets these computers talk until one of them has begun this many more rounds.
+fn Bench.run_rounds(edit self, name: Name, count: Int, among: Str) {
+  target = @nodes[name].round_number + count
+  while @nodes[name].round_number < target { expect @deliver_one(among) }
+}
+
+fn Bench.run(edit self, name: Name, request: Request, among: Str) -> Outcome? {
+  @start(name, request)
+  @settle("{name} {among}")
+  @reports.get(name)?.outcome
+}
+
+fn Bench.roster_seen_by(edit self, name: Name, among: Str) -> Text? {
+  :read(record) = try @run(name, :read, among) else return none
+  record.roster
+}
+
+test "the roster is blank at first" {
+  var bench = Bench()
+  expect bench.roster_seen_by("dee", "ann bob") == ""
+}
+
+test "an edit that one majority saved is read from another" {
+  var bench = Bench()
+  expect bench.run("dee", :write("first"), "ann bob") is some(:wrote(_))
+  expect bench.roster_seen_by("eve", "bob cy") == "first"
+}
+
+test "a later edit wins, whoever makes it" {
+  var bench = Bench()
+  _ = bench.run("eve", :write("first"), "ann bob")
+  _ = bench.run("dee", :write("second"), "bob cy")
+  expect bench.roster_seen_by("fay", "ann cy") == "second"
+}
+
+test "a minority isn't enough, however often its answer is repeated" {
+  var bench = Bench()
+  bench.start("dee", :read)
+  bench.in_flight = bench.in_flight + bench.in_flight
+  bench.settle("dee ann")
+  expect bench.nodes["dee"].round_number == 1
+}
+
+test "an answer to an earlier round doesn't count" {
+  var bench = Bench()
+  bench.start("dee", :write("first"))
+  bench.run_rounds("dee", 1, "dee ann bob")
+  bench.settle("dee cy")
+  expect not bench.reports.has("dee")
+}
+
+test "once an unfinished edit has been read, every later read sees it" {
+  var bench = Bench()
+  bench.start("dee", :write("first"))
+  bench.run_rounds("dee", 1, "dee ann bob")
+  bench.settle("dee ann")
+  expect bench.roster_seen_by("eve", "ann bob") == "first"
+  expect bench.roster_seen_by("fay", "bob cy") == "first"
+}
