@@ -28,6 +28,10 @@ pub fn Config.includes(self, other: Config) -> Bool {
   @added.has_all(other.added) and @retired.has_all(other.retired)
 }
 
+pub fn Config.has_change(self, change: Change) -> Bool {
+  @added.has_all(change.add) and @retired.has_all(change.retire)
+}
+
 pub fn Config.absorb(edit self, other: Config) {
   // No change is dropped, and none is made up.
   claim every name: Name {

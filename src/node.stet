@@ -5,7 +5,11 @@ import ./config { Config, Name }
 import ./operation { Operation, Report, Request }
 import ./replica { Answer, Query, Replica }
 
-pub type Message = query(round: Int, Query) | answer(round: Int, Answer)
+pub type Message =
+  | query(round: Int, Query)
+  | answer(round: Int, Answer)
+  | farewell  // Your removal has completed, so you may switch off.
+  | farewell_heard
 
 pub data Envelope { to: Name, message: Message }
 
@@ -22,6 +26,8 @@ pub type Node {
   pub readonly replica: Replica,
   pub readonly round_number: Int = 0,  // Tells answers to the current round from late ones.
   work: Work? = none,
+  pub readonly farewells_owed: Set<Name> = Set(),  // Hosts that it retired, who may not know yet.
+  pub readonly may_switch_off: Bool = false,
 }
 
 pub fn Node.new(name: Name, founding: Config) -> Node { Node { name, replica: Replica(founding) } }
@@ -31,15 +37,44 @@ pub fn Node.is_busy(self) -> Bool { @work is not none }
 // A node works on one request at a time.
 pub fn Node.start(edit self, request: Request) -> Output {
   require not @is_busy()
+  claim every envelope in result.sent { envelope.message is not :farewell }
+  claim identical(@farewells_owed, old @farewells_owed) and @may_switch_off == old @may_switch_off
 
   @begin_round(Operation(@name, request, @replica))
 }
 
 pub fn Node.receive(edit self, from: Name, message: Message) -> Output {
+  // A farewell is only sent, or noted for later, when the host's removal completes.
+  claim every envelope in result.sent {
+    if envelope.message is :farewell { completes_removal(result, envelope.to) }
+  }
+
+  claim every host in @farewells_owed {
+    (old @farewells_owed).has(host) or completes_removal(result, host)
+  }
+
+  // Nothing else lets a computer switch off.
+  claim @may_switch_off == (old @may_switch_off or message is :farewell)
+
   match message {
     :query(round, query) => reply(from, :answer(round, @replica.answer(query)))
     :answer(round, answer) => if round == @round_number { @hear(from, answer) } else { Output {} }
+    :farewell => {
+      @may_switch_off = true
+      reply(from, :farewell_heard)
+    }
+    :farewell_heard => {
+      @farewells_owed.swap_remove(from)
+      Output {}
+    }
   }
+}
+
+spec fn completes_removal(output: Output, host: Name) -> Bool {
+  output.finished is some(report)
+    and report.outcome is :changed(change)
+    and change.retire.has(host)
+    and report.config.retired.has(host)
 }
 
 fn reply(to: Name, take message: Message) -> Output { Output { sent: [Envelope { to, message }] } }
@@ -51,10 +86,15 @@ fn Node.hear(edit self, from: Name, answer: Answer) -> Output {
 
   finished =
     work.operation.advance(work.round.query.knowledge, work.round.successors, edit @replica)
-  if finished is none { return @begin_round(work.operation) }
-
+  report = finished else return @begin_round(work.operation)
   @work = none
-  Output { finished }
+  :changed(change) = report.outcome else return Output { finished: report }
+  @farewells_owed.add_all(change.retire)
+  Output { sent: farewells_to(change.retire), finished: report }
+}
+
+fn farewells_to(hosts: Set<Name>) -> List<Envelope> {
+  hosts.keys().map(host => Envelope { to: host, message: :farewell })
 }
 
 fn Node.begin_round(edit self, take operation: Operation) -> Output {

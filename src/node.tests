@@ -1,4 +1,4 @@
-import ./helpers { names, trio }
+import ./helpers { change_of, names, trio }
 import ./operation { Outcome }
 
 // A few nodes, whose messages are delivered just as a test says. ann, bob and cy are the founders.
@@ -54,6 +54,8 @@ fn Bench.roster_seen_by(edit self, name: Name, among: Str) -> Text? {
   record.roster
 }
 
+fn change(words: Str) -> Request { :change(change_of(words)) }
+
 test "the roster is blank at first" {
   var bench = Bench()
   expect bench.roster_seen_by("dee", "ann bob") == ""
@@ -95,4 +97,62 @@ test "once an unfinished edit has been read, every later read sees it" {
   bench.settle("dee ann")
   expect bench.roster_seen_by("eve", "ann bob") == "first"
   expect bench.roster_seen_by("fay", "bob cy") == "first"
+}
+
+test "the roster moves to an entirely new set of hosts" {
+  var bench = Bench()
+  _ = bench.run("ann", :write("first"), "bob")
+  expect bench.run("dee", change("+dee +eve -ann -bob -cy"), "bob cy eve") is some(:changed(_))
+  expect bench.roster_seen_by("eve", "dee") == "first"
+}
+
+test "a reader that only knows the founders follows the pointers" {
+  var bench = Bench()
+  _ = bench.run("dee", change("+dee -ann -bob -cy"), "ann bob")
+  _ = bench.run("dee", :write("moved"), "")
+  expect bench.roster_seen_by("fay", "bob cy dee") == "moved"
+  expect bench.reports["fay"].config.hosts() == ["dee"]
+}
+
+test "an edit that reaches the old hosts after the move is carried on by its writer" {
+  var bench = Bench()
+  bench.start("eve", :write("late"))
+  bench.run_rounds("eve", 1, "eve ann bob")
+  _ = bench.run("dee", change("+dee -ann -bob -cy"), "ann bob")
+  bench.settle("eve bob cy")
+  expect not bench.reports.has("eve")
+  bench.settle("eve bob cy dee")
+  expect bench.reports.has("eve") and bench.roster_seen_by("dee", "") == "late"
+}
+
+test "two changes that fork the configuration are both kept" {
+  var bench = Bench()
+  for name in names("dee eve") {
+    bench.start(name, change("+{name}"))
+    bench.run_rounds(name, 3, "{name} ann bob")
+  }
+
+  bench.settle("ann bob cy dee eve")
+  expect bench.nodes["ann"].replica.pointers.count(pointer => pointer.from == trio()) == 2
+  expect bench.reports["dee"].config == trio("+dee +eve")
+  expect bench.reports["eve"].config == trio("+dee +eve")
+}
+
+test "a host isn't told to switch off until its successor has the roster" {
+  var bench = Bench()
+  _ = bench.run("ann", :write("first"), "bob")
+  expect bench.run("eve", change("+dee -ann -bob -cy"), "ann bob cy") is none
+  expect not bench.nodes["ann"].may_switch_off
+  bench.settle("ann bob cy dee eve")
+  expect bench.nodes["dee"].replica.knowledge.record.roster == "first"
+  expect bench.nodes.filter((_, node) => node.may_switch_off).keys() == names("ann bob cy")
+  expect bench.nodes["eve"].farewells_owed.is_empty()
+}
+
+test "a change that names the wrong computer is refused whole" {
+  var bench = Bench()
+  expect bench.run("dee", change("+dee -fay"), "ann bob") == :refused(:never_a_host("fay"))
+  _ = bench.run("dee", change("-cy"), "ann bob")
+  expect bench.run("eve", change("+cy"), "ann bob") == :refused(:retired_for_good("cy"))
+  expect bench.reports["eve"].config == trio("-cy")
 }

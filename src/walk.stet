@@ -87,7 +87,7 @@ fn Walk.follow(edit self, successors: List<Config>) {
 // Makes the walk go on until it's in a configuration that has this change.
 pub fn Walk.propose(edit self, change: Change) {
   claim @goal.includes(old @goal)
-  claim @goal.added.has_all(change.add) and @goal.retired.has_all(change.retire)
+  claim @goal.has_change(change)
 
   @stage = :look
   @goal = @goal.after(change)
