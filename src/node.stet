@@ -1,13 +1,15 @@
 // The rules that every computer follows. Any of them may make requests, and those that are hosts
-// also answer queries. A node has no clock and no socket: its driver passes it requests and
-// messages, and delivers what it returns.
+// also answer queries. A node has no clock and no socket: its driver passes it requests,
+// messages and ticks, and delivers what it returns.
 import ./config { Config, Name }
 import ./operation { Operation, Report, Request }
-import ./replica { Answer, Query, Replica }
+import ./replica { Answer, Knowledge, Query, Replica }
 
 pub type Message =
   | query(round: Int, Query)
   | answer(round: Int, Answer)
+  | ask_directions
+  | directions(home: Config)
   | farewell  // Your removal has completed, so you may switch off.
   | farewell_heard
 
@@ -17,12 +19,18 @@ pub data Envelope { to: Name, message: Message }
 pub data Output { sent: List<Envelope> = [], finished: Report? = none }
 
 // One query to the hosts of a configuration, and what they have answered so far.
-type Round { query: Query, heard_from: Set<Name> = Set(), successors: List<Config> = [] }
+type Round {
+  query: Query,
+  heard_from: Set<Name> = Set(),
+  successors: List<Config> = [],
+  has_waited: Bool = false,
+}
 
 type Work { operation: Operation, round: Round }
 
 pub type Node {
   name: Name,
+  neighbors: List<Name>,  // The association's address book. It doesn't say who is a host.
   pub readonly replica: Replica,
   pub readonly round_number: Int = 0,  // Tells answers to the current round from late ones.
   work: Work? = none,
@@ -30,7 +38,9 @@ pub type Node {
   pub readonly may_switch_off: Bool = false,
 }
 
-pub fn Node.new(name: Name, founding: Config) -> Node { Node { name, replica: Replica(founding) } }
+pub fn Node.new(name: Name, founding: Config, neighbors: List<Name>) -> Node {
+  Node { name, neighbors, replica: Replica(founding) }
+}
 
 pub fn Node.is_busy(self) -> Bool { @work is not none }
 
@@ -59,6 +69,11 @@ pub fn Node.receive(edit self, from: Name, message: Message) -> Output {
   match message {
     :query(round, query) => reply(from, :answer(round, @replica.answer(query)))
     :answer(round, answer) => if round == @round_number { @hear(from, answer) } else { Output {} }
+    :ask_directions => reply(from, :directions(@replica.knowledge.home))
+    :directions(home) => {
+      @replica.learn(Knowledge { home })
+      Output {}
+    }
     :farewell => {
       @may_switch_off = true
       reply(from, :farewell_heard)
@@ -68,6 +83,34 @@ pub fn Node.receive(edit self, from: Name, message: Message) -> Output {
       Output {}
     }
   }
+}
+
+// Call this at regular intervals, so that lost messages are sent again. Nothing but speed depends
+// on the interval.
+pub fn Node.tick(edit self) -> Output {
+  claim every envelope in result.sent {
+    if envelope.message is :farewell { (old @farewells_owed).has(envelope.to) }
+  }
+
+  claim identical(@farewells_owed, old @farewells_owed) and @may_switch_off == old @may_switch_off
+
+  Output { sent: @chase_round() + farewells_to(@farewells_owed) }
+}
+
+// If a round has gone unanswered for a whole interval, either messages were lost or its hosts have
+// switched off. Only a newer home can have made them do that, so the node asks around for one.
+fn Node.chase_round(edit self) -> List<Envelope> {
+  edit work = @work else return []
+  if not replace(edit work.round.has_waited, true) { return [] }
+
+  home = @replica.knowledge.home
+  if not work.round.query.config.includes(home) {
+    work.operation.skip_to(home)
+    return @begin_round(work.operation).sent
+  }
+
+  work.round.unanswered_queries(@round_number)
+    + @neighbors.map(neighbor => Envelope { to: neighbor, message: :ask_directions })
 }
 
 spec fn completes_removal(output: Output, host: Name) -> Bool {

@@ -9,7 +9,8 @@ type Bench {
 }
 
 fn Bench.new() -> Bench {
-  Bench { nodes: Map.of(names("ann bob cy dee eve fay"), name => (name, Node(name, trio()))) }
+  everyone = names("ann bob cy dee eve fay")
+  Bench { nodes: Map.of(everyone, name => (name, Node(name, trio(), everyone))) }
 }
 
 fn Bench.apply(edit self, name: Name, take output: Output) {
@@ -35,6 +36,14 @@ fn Bench.deliver_one(edit self, among: Str) -> Bool {
 // Lets these computers talk until they're quiet. All other messages stay in flight.
 fn Bench.settle(edit self, among: Str) {
   while @deliver_one(among) {}
+}
+
+// Gives a computer this many ticks, and lets it talk to the others after each.
+fn Bench.wait(edit self, name: Name, ticks: Int, among: Str) {
+  for _ in 0..ticks {
+    @apply(name, @nodes[name].tick())
+    @settle("{name} {among}")
+  }
 }
 
 // Lets these computers talk until one of them has begun this many more rounds.
@@ -155,4 +164,32 @@ test "a change that names the wrong computer is refused whole" {
   _ = bench.run("dee", change("-cy"), "ann bob")
   expect bench.run("eve", change("+cy"), "ann bob") == :refused(:retired_for_good("cy"))
   expect bench.reports["eve"].config == trio("-cy")
+}
+
+test "lost queries are sent again" {
+  var bench = Bench()
+  bench.start("dee", :read)
+  bench.in_flight.clear()
+  bench.wait("dee", 2, "ann bob")
+  expect bench.reports.has("dee")
+}
+
+test "a lost farewell is sent again until it's heard" {
+  var bench = Bench()
+  _ = bench.run("dee", change("-cy"), "ann bob")
+  bench.in_flight.clear()
+  bench.wait("dee", 1, "cy")
+  expect bench.nodes["cy"].may_switch_off
+  expect bench.nodes["dee"].tick().sent.is_empty()
+}
+
+test "a reader finds the roster after the founders and the proposer have all gone" {
+  var bench = Bench()
+  _ = bench.run("ann", :write("first"), "bob")
+  _ = bench.run("ann", change("+dee -ann -bob -cy"), "bob dee")
+  bench.start("fay", :read)
+  bench.wait("fay", 3, "dee")
+  expect bench.reports["fay"].outcome is :read(record) and record.roster == "first"
+  expect bench.reports["fay"].trail.map(visit => visit.exit)
+    == [:shortcut(trio("+dee -ann -bob -cy"))]
 }

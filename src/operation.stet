@@ -35,6 +35,8 @@ pub fn Operation.query(self, replica: Replica) -> Query {
   Query { config: @walk.at, successors: @walk.successors_to_leave(), knowledge: replica.knowledge }
 }
 
+pub fn Operation.skip_to(edit self, home: Config) { @walk.skip_to(home) }
+
 // Call this once a majority has answered a query that carried `sent`, and `replica` has learned
 // what they know. Returns none if the operation needs another round.
 pub fn Operation.advance(
