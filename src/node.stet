@@ -50,7 +50,7 @@ pub fn Node.start(edit self, request: Request) -> Output {
   claim every envelope in result.sent { envelope.message is not :farewell }
   claim identical(@farewells_owed, old @farewells_owed) and @may_switch_off == old @may_switch_off
 
-  @begin_round(Operation(@name, request, @replica))
+  @begin_round(Operation(@name, request, edit @replica))
 }
 
 pub fn Node.receive(edit self, from: Name, message: Message) -> Output {

@@ -193,3 +193,36 @@ test "a reader finds the roster after the founders and the proposer have all gon
   expect bench.reports["fay"].trail.map(visit => visit.exit)
     == [:shortcut(trio("+dee -ann -bob -cy"))]
 }
+
+test "the last host can be replaced, but not just retired" {
+  var bench = Bench()
+  expect bench.run("dee", change("-ann -bob -cy"), "ann bob") == :refused(:no_host_left)
+  expect bench.run("dee", change("+dee -ann -bob -cy"), "ann bob") is some(:changed(_))
+}
+
+test "of two retirements that would leave no host, at most one goes ahead" {
+  var bench = Bench()
+  head_start = each(1..=8)
+  bench.start("dee", change("-ann -bob"))
+  bench.run_rounds("dee", head_start - 1, "dee ann bob cy")
+  bench.start("eve", change("-cy"))
+  bench.settle("eve ann bob cy")
+  bench.settle("dee eve ann bob cy")
+  expect bench.reports.size == 2
+  expect bench.reports.values().count(report => report.outcome is :changed(_)) == 1
+  expect bench.roster_seen_by("fay", "ann bob cy") == ""
+}
+
+test "a refused retirement doesn't block a later one" {
+  var bench = Bench()
+  expect bench.run("dee", change("-ann -bob -cy"), "ann bob") == :refused(:no_host_left)
+  expect bench.run("eve", change("-ann"), "bob cy") is some(:changed(_))
+}
+
+test "a proposer's notice keeps the hosts that it has retired" {
+  var bench = Bench()
+  _ = bench.run("dee", change("-ann"), "bob cy")
+  _ = bench.run("dee", change("-bob"), "bob cy")
+  _ = bench.run("dee", change("-cy"), "cy")
+  expect bench.nodes["cy"].replica.knowledge.notices.given_by("dee") == Set.of(names("ann bob"))
+}

@@ -1,11 +1,12 @@
 // One request, from its start to its outcome. It moves on each time that a majority has answered.
 import ./config { Change, Config, Name }
+import ./notices { Notices }
 import ./replica { Knowledge, Query, Record, Replica, Stamp }
 import ./walk { Visit, Walk }
 
 pub type Request = read | write(Text) | change(Change)
 pub type Outcome = read(Record) | wrote(Record) | changed(Change) | refused(Refusal)
-pub type Refusal = never_a_host(Name) | retired_for_good(Name)
+pub type Refusal = never_a_host(Name) | retired_for_good(Name) | no_host_left
 
 // How an operation ended, the configurations that it passed through, and the one it ended in.
 pub data Report { outcome: Outcome, trail: List<Visit>, config: Config }
@@ -14,17 +15,22 @@ type Task =
   | reading
   | drafting(Text)  // An edit that has no stamp yet.
   | writing(Record)
-  | checking(Change)  // Finding the current hosts, to see whether the change makes sense.
+  | checking(Change, earlier_notice: Set<Name>)  // Giving notice, and reading the others'.
   | applying(Change)
+  | withdrawing(Refusal)  // Taking the notice back, so that it blocks nobody else.
 
 pub type Operation { author: Name, task: Task, pub readonly walk: Walk }
   claim if @task is :applying(change) { @walk.goal.has_change(change) }
 
-pub fn Operation.new(author: Name, request: Request, replica: Replica) -> Operation {
+pub fn Operation.new(author: Name, request: Request, edit replica: Replica) -> Operation {
   task: Task = match request {
     :read => :reading
     :write(roster) => :drafting(roster)
-    :change(change) => :checking(change)
+    :change(change) => {
+      earlier_notice = replica.knowledge.notices.given_by(author)
+      replica.give_notice(author, earlier_notice.union(change.retire))
+      :checking(change, earlier_notice)
+    }
   }
 
   Operation { author, task, walk: Walk(replica.knowledge.home) }
@@ -71,12 +77,18 @@ pub fn Operation.advance(
     :reading => :read(sent.record)
     :drafting(_) => panic("an edit is stamped before it's stored")
     :writing(record) => :wrote(record)
-    :checking(change) => {
-      if refusal(change, @walk.at) is some(reason) { return @report(:refused(reason)) }
-      @walk.propose(change)
-      @task = :applying(change)
+    :checking(change, earlier_notice) => {
+      if refusal(change, @walk.at, replica.knowledge.notices) is some(reason) {
+        replica.give_notice(@author, earlier_notice)
+        @task = :withdrawing(reason)
+      } else {
+        @walk.propose(change)
+        @task = :applying(change)
+      }
+
       return none
     }
+    :withdrawing(reason) => :refused(reason)
     :applying(change) => {
       // The first store only moved the roster. Another has to spread the new home, so that there's
       // somebody to give directions after the old hosts have switched off.
@@ -85,14 +97,15 @@ pub fn Operation.advance(
     }
   }
 
-  @report(outcome)
-}
-
-fn Operation.report(self, take outcome: Outcome) -> Report {
   Report { outcome, trail: @walk.trail, config: @walk.at }
 }
 
-fn refusal(change: Change, current: Config) -> Refusal? {
+fn refusal(change: Change, current: Config, notices: Notices) -> Refusal? {
+  // A retirement only goes ahead if a host remains that nobody is known to be retiring.
+  claim if result is none and not change.retire.is_empty() {
+    any host in current.after(change).hosts() { notices.spares(host) }
+  }
+
   for name in change.add {
     if current.retired.has(name) { return :retired_for_good(name) }
   }
@@ -101,7 +114,11 @@ fn refusal(change: Change, current: Config) -> Refusal? {
     if not current.added.has(name) { return :never_a_host(name) }
   }
 
-  none
+  if change.retire.is_empty() or notices.leave_a_host(current, change) {
+    none
+  } else {
+    :no_host_left
+  }
 }
 
 // An edit is stamped when the walk has seen every edit that was saved before it began. It keeps

@@ -1,6 +1,7 @@
 // What a computer stores. A host makes no decisions: it adds what it's told to what it has, and
 // says what it now has. So a message may be late or repeated without doing any harm.
 import ./config { Config, Name }
+import ./notices { Notices }
 
 // Orders the edits. The author breaks a tie between concurrent ones.
 pub data Stamp { count: Int = 0, author: Name = "" }
@@ -15,6 +16,7 @@ pub data Record { stamp: Stamp = Stamp {}, roster: Text = "" }
 // What travels from one configuration to the next.
 pub data Knowledge {
   record: Record = Record {},
+  notices: Notices = Notices(),
 
   // The newest configuration that an operation is known to have finished in. A majority of its
   // hosts have all that was saved in earlier ones, so the next operation can start there.
@@ -28,6 +30,7 @@ pub fn Knowledge.absorb(edit self, other: Knowledge) {
   claim not @record.stamp.is_older_than(other.record.stamp)
 
   if @record.stamp.is_older_than(other.record.stamp) { @record = other.record }
+  @notices.absorb(other.notices)
 
   // Of any two homes, one includes the other, so this keeps the newer.
   @home.absorb(other.home)
@@ -54,6 +57,12 @@ pub fn Replica.learn(edit self, knowledge: Knowledge) {
   claim identical(@pointers, old @pointers)
 
   @knowledge.absorb(knowledge)
+}
+
+pub fn Replica.give_notice(edit self, proposer: Name, take hosts: Set<Name>) {
+  claim @knowledge.record == old @knowledge.record and identical(@pointers, old @pointers)
+
+  @knowledge.notices.give(proposer, hosts)
 }
 
 // This has to be one step. If an edit and a pointer race to a host, then whichever comes second is
