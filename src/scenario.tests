@@ -1,0 +1,51 @@
+import ./helpers { change_of, names }
+
+const sample = """
+  # A comment
+  hosts ann  bob
+
+  0 ann write Mon: Zoë  # 12
+  20\tdee   change +cy -ann
+  10 bob sleep
+  30 bob wake
+  40 eve read
+  """
+
+test "a scenario has founders and then steps" {
+  expect parse(sample) == Scenario {
+    founders: names("ann bob"),
+    steps: [
+      Step { time: 0, who: "ann", action: :request(:write("Mon: Zoë  # 12")) },
+      Step { time: 20, who: "dee", action: :request(:change(change_of("+cy -ann"))) },
+      Step { time: 10, who: "bob", action: :sleep },
+      Step { time: 30, who: "bob", action: :wake },
+      Step { time: 40, who: "eve", action: :request(:read) },
+    ],
+  }
+
+  expect parse(sample).computers() == names("ann bob dee cy eve")
+}
+
+fn problem_in(text: Str) -> (Int, Problem)? {
+  _ = parse(text) catch error { return (error.line_number, error.problem) }
+  none
+}
+
+test problem_in {
+  ""                                  => (1, :no_founders)
+  "\nhosts"                           => (2, :no_founders)
+  "0 ann read"                        => (1, :no_founders)
+  "hosts ann ann"                     => (1, :named_twice)
+  "hosts (ann)"                       => (1, :bad_name)
+  "hosts ann\n5"                      => (2, :bad_name)
+  "hosts ann\n-1 ann read"            => (2, :bad_time)
+  "hosts ann\n1000000000001 ann read" => (2, :bad_time)
+  "hosts ann\n1000000000000 ann read" => none
+  "hosts ann\n0 ann read it"          => (2, :bad_action)
+  "hosts ann\n0 ann change"           => (2, :bad_change)
+  "hosts ann\n0 ann change bob"       => (2, :bad_change)
+  "hosts ann\n0 ann change +"         => (2, :bad_name)
+  "hosts ann\n0 ann change +bob -bob" => (2, :named_twice)
+  "hosts ann\n0 ann write a\u{1b}b"   => (2, :unsafe_text)
+  "hosts ann\n0 ann write"            => none
+}
