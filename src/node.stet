@@ -4,6 +4,7 @@
 import ./config { Config, Name }
 import ./operation { Operation, Report, Request }
 import ./replica { Answer, Knowledge, Query, Replica }
+import ./walk { Walk }
 
 pub type Message =
   | query(round: Int, Query)
@@ -43,6 +44,8 @@ pub fn Node.new(name: Name, founding: Config, neighbors: List<Name>) -> Node {
 }
 
 pub fn Node.is_busy(self) -> Bool { @work is not none }
+
+pub fn Node.current_walk(self) -> Walk? { @work?.operation.walk }
 
 // A node works on one request at a time.
 pub fn Node.start(edit self, request: Request) -> Output {

@@ -1,0 +1,29 @@
+// All that happened in one simulated run, in order.
+import ./config { Config, Name }
+import ./network { Time }
+import ./operation { Report, Request }
+import ./replica { Stamp }
+import ./walk { Walk }
+
+pub type Event =
+  | began(Request)
+  | finished(Report)
+  | slept
+  | woke
+  | told_to_switch_off(holdings: Map<Name, Stamp>)  // What each computer held at that instant.
+  | switched_off
+  | never_began(Request)  // The computer was off, or stayed asleep or stuck to the end.
+  | stuck(Walk)           // Where the computer's request was when the run ended.
+
+pub data Entry { time: Time, who: Name, event: Event }
+
+pub data History { founding: Config, entries: List<Entry>, messages_sent: Int, messages_lost: Int }
+
+// Ends each run with a read, knowing only the founders. No scenario can use this name.
+pub const visitor = "(visitor)"
+
+// The visitor's read, unless it got stuck.
+pub fn History.closing_report(self) -> Report? {
+  closing = try @entries.last_where(entry => entry.who == visitor)
+  if closing.event is :finished(report) { report } else { none }
+}

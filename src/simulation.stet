@@ -1,0 +1,157 @@
+// Plays a scenario: one node for each computer, joined by the simulated network.
+import ./config { Config, Name }
+import ./history { Entry, Event, History, visitor }
+import ./network { Network, Time, Weather, max_delay }
+import ./node { Node, Output }
+import ./operation { Request }
+import ./scenario { Scenario, Step }
+
+const tick_interval = 50
+
+// When nothing has moved for this long, the network stops losing messages until something does. If
+// nothing moves for as long again, then it can't, so bad luck is never mistaken for being stuck.
+// That takes time for a question and its answer, and a tick before and after them.
+const patience = 2 * (2 * max_delay + 2 * tick_interval)
+
+type Power = on | asleep | off
+type Computer { node: Node, power: Power = :on, backlog: Deque<Request> = Deque() }
+
+type Simulation {
+  computers: Map<Name, Computer>,
+  network: Network,
+  now: Time = 0,
+  next_tick: Time = 0,
+  last_progress: Time = 0,
+  entries: List<Entry> = [],
+}
+
+pub fn run(scenario: Scenario, weather: Weather, seed: Int) -> History {
+  founding = Config.founded_by(scenario.founders)
+  neighbors = scenario.computers()
+  var computers = Map<Name, Computer>()
+  for name in neighbors + [visitor] {
+    computers[name] = Computer { node: Node(name, founding, neighbors) }
+  }
+
+  var simulation = Simulation { computers, network: Network(weather, seed) }
+  for step in scenario.steps.sorted_by(step => step.time) {
+    simulation.run_until(step.time)
+    simulation.play(step)
+  }
+
+  simulation.run_until(none)
+  simulation.play(Step { time: simulation.now, who: visitor, action: :request(:read) })
+  simulation.run_until(none)
+  simulation.log_unfinished()
+  History {
+    founding,
+    entries: simulation.entries,
+    messages_sent: simulation.network.sent,
+    messages_lost: simulation.network.lost,
+  }
+}
+
+// Runs until just before `end`, or until nothing more can happen.
+fn Simulation.run_until(edit self, end: Time?) {
+  while @next_event_time() is some(time) and not (end is some(limit) and time >= limit) {
+    @now = time
+    if @network.take_due(time) is some(packet) {
+      @drive(packet.envelope.to, node => node.receive(packet.from, packet.envelope.message))
+    } else {
+      @next_tick = time + tick_interval
+      for name in @computers.keys() { @drive(name, node => node.tick()) }
+    }
+  }
+}
+
+fn Simulation.next_event_time(self) -> Time? {
+  due = @network.next_due()
+  if @next_tick > @last_progress + 2 * patience {
+    due
+  } else {
+    min(due else @next_tick, @next_tick)
+  }
+}
+
+fn Simulation.play(edit self, step: Step) {
+  @now = step.time
+  @last_progress = @now
+  @next_tick = max(@next_tick, @now)
+  edit computer = @computers[step.who]
+  match (step.action, computer.power) {
+    (:request(request), :off) => @log(step.who, :never_began(request))
+    (:request(request), _) => computer.backlog.push_back(request)
+    (:sleep, :on) => {
+      computer.power = :asleep
+      @log(step.who, :slept)
+    }
+    (:wake, :asleep) => {
+      computer.power = :on
+      @log(step.who, :woke)
+    }
+    (:sleep | :wake, _) => {}
+  }
+
+  if @computers[step.who].power is :on { @take_next_job(step.who) }
+}
+
+// Passes an event to a computer's node, unless it isn't running.
+fn Simulation.drive(edit self, name: Name, event: fn(edit Node) -> Output) {
+  edit computer = @computers[name]
+  if computer.power is not :on { return }
+
+  round_before = computer.node.round_number
+  was_told = computer.node.may_switch_off
+  output = event(edit computer.node)
+  if computer.node.round_number != round_before { @last_progress = @now }
+  if computer.node.may_switch_off and not was_told {
+    holdings = Map.of_pairs(
+      @computers.map((each_name, other) => (each_name, other.node.replica.knowledge.record.stamp))
+    )
+    @log(name, :told_to_switch_off(holdings))
+  }
+
+  @carry_out(name, output)
+  @take_next_job(name)
+}
+
+fn Simulation.carry_out(edit self, name: Name, output: Output) {
+  if output.finished is some(report) { @log(name, :finished(report)) }
+  may_lose = @now <= @last_progress + patience
+  for envelope in output.sent { @network.send(@now, name, envelope, may_lose) }
+}
+
+// An idle computer begins its next request. If it has none, its volunteer switches it off as soon
+// as that's allowed and it has passed the same word to the hosts that it retired.
+fn Simulation.take_next_job(edit self, name: Name) {
+  if @computers[name].node.is_busy() { return }
+
+  if @computers[name].backlog.pop_front() is some(request) {
+    @log(name, :began(request))
+    @carry_out(name, @computers[name].node.start(request))
+    return
+  }
+
+  node = @computers[name].node
+  if node.may_switch_off and node.farewells_owed.all(host => @computers[host].power is :off) {
+    @computers[name].power = :off
+    @log(name, :switched_off)
+  }
+}
+
+fn Simulation.log(edit self, who: Name, take event: Event) {
+  @last_progress = @now
+  @entries.push(Entry { time: @now, who, event })
+}
+
+fn Simulation.log_unfinished(edit self) {
+  for who, computer in @computers {
+    if computer.node.current_walk() is some(walk) {
+      @entries.push(Entry { time: @now, who, event: :stuck(walk) })
+    }
+
+    for request in computer.backlog {
+      @entries.push(Entry { time: @now, who, event: :never_began(request) })
+    }
+  }
+}
