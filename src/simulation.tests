@@ -1,10 +1,13 @@
+import ./audit
 import ./helpers { names }
 import ./scenario as scenarios
 
 const stormy = Weather { loss: 30, repeats: 20, late: 20 }
 
 fn play(text: Str, weather: Weather = stormy, seed: Int = 1) -> History {
-  run(scenarios.parse(text), weather, seed)
+  history = run(scenarios.parse(text), weather, seed)
+  expect audit.breaches(history) == []
+  history
 }
 
 fn History.those_who(self, matches: fn(Event) -> Bool) -> List<Name> {

@@ -1,0 +1,151 @@
+// Checks a run's history against the rules in NOTES.md. It compares stamps and counts majorities in
+// its own way on purpose, so that a slip in the nodes' code isn't repeated here.
+import ./config { Config, Name }
+import ./history { Entry, History, visitor }
+import ./operation { Report, Request }
+import ./replica { Record, Stamp }
+
+pub table Rule   | text: Str {
+  edits_kept     | "no saved edit was lost, and no read was stale"
+  changes_kept   | "every completed change is in the membership, and no refused one"
+  safe_departure | "no host was told to switch off before its removal and the roster's move"
+  never_hostless | "the roster always had a host"
+  stays_readable | "no request was stuck while a majority was awake"
+}
+
+// The entry at which a rule was seen to be broken.
+pub data Breach { rule: Rule, entry: Entry }
+
+type Rank = (Int, Name)
+fn rank(stamp: Stamp) -> Rank { (stamp.count, stamp.author) }
+
+// An addition or a removal.
+type Fact = added(Name) | retired(Name)
+
+fn facts(added: Set<Name>, retired: Set<Name>) -> Set<Fact> {
+  Set.of(added.map(name => Fact.added(name)) + retired.map(name => Fact.retired(name)))
+}
+
+fn facts_of(config: Config) -> Set<Fact> { facts(config.added, config.retired) }
+fn hosts_of(config: Config) -> Set<Name> { config.added.difference(config.retired) }
+
+fn most_hosts(config: Config, passes: fn(Name) -> Bool) -> Bool {
+  hosts = hosts_of(config)
+  hosts.count(passes) > hosts.size / 2
+}
+
+// What finished requests have shown to their callers. Any request that begins later has to see it.
+type Settled { newest: Rank, facts: Set<Fact> }
+
+type Call { request: Request, settled_at_start: Settled }
+
+type Audit {
+  settled: Settled,
+  latest_config: Config,
+  open_calls: Map<Name, Call> = Map(),
+  // Each edit that has begun, and the blank roster.
+  drafts: Set<(Name, Text)> = Set.of([("", "")]),
+  rosters: Map<Rank, Text> = Map(),
+  asleep: Set<Name> = Set(),
+  told: Set<Name> = Set(),
+  off: Set<Name> = Set(),
+}
+
+pub fn breaches(history: History) -> List<Breach> {
+  var audit = Audit {
+    settled: Settled { newest: rank(Stamp {}), facts: facts_of(history.founding) },
+    latest_config: history.founding,
+  }
+
+  history.entries.flat_map(entry => audit.broken_by(entry).map(rule => Breach { rule, entry }))
+}
+
+fn Audit.broken_by(edit self, entry: Entry) -> List<Rule> {
+  var verdicts = List<(Rule, Bool)>()
+  match entry.event {
+    :began(request) => {
+      @open_calls[entry.who] = Call { request, settled_at_start: @settled }
+      if request is :write(roster) { @drafts.add((entry.who, roster)) }
+    }
+    :finished(report) => {
+      call = @open_calls.swap_remove(entry.who) else panic("a request begins before it finishes")
+      verdicts.push((:edits_kept, @accept_record(call, report)))
+      verdicts.push((:changes_kept, @accept_config(entry.who, call, report)))
+      verdicts.push((:never_hostless, not hosts_of(report.config).is_empty()))
+    }
+    :told_to_switch_off(holdings) => {
+      @told.add(entry.who)
+      has_moved = most_hosts(@latest_config, host => rank(holdings[host]) >= @settled.newest)
+      verdicts.push((:safe_departure, @settled.facts.has(:retired(entry.who)) and has_moved))
+    }
+    :switched_off => {
+      @off.add(entry.who)
+      verdicts.push((:safe_departure, @told.has(entry.who)))
+    }
+    :stuck(walk) => {
+      verdicts.push((:never_hostless, not hosts_of(walk.goal).is_empty()))
+      verdicts.push((:stays_readable, @asleep.has(entry.who) or @excuses_waiting_at(walk.at)))
+    }
+    :slept => @asleep.add(entry.who)
+    :woke => @asleep.swap_remove(entry.who)
+    :never_began(_) => {}
+  }
+
+  verdicts.filter_map(((rule, held)) => if held { none } else { rule })
+}
+
+// The history is linearizable if ordering the requests by their stamps agrees with real time.
+fn Audit.accept_record(edit self, call: Call, report: Report) -> Bool {
+  floor = call.settled_at_start.newest
+  match (call.request, report.outcome) {
+    (:read, :read(record)) => @accept_version(record) and rank(record.stamp) >= floor
+    (:write(roster), :wrote(record)) =>
+      @accept_version(record) and rank(record.stamp) > floor and record.roster == roster
+    (:change(_), :changed(_) | :refused(_)) => true
+    else => false
+  }
+}
+
+// A version has to be something that its author wrote, and a stamp can only stand for one.
+fn Audit.accept_version(edit self, record: Record) -> Bool {
+  if rank(record.stamp) > @settled.newest { @settled.newest = rank(record.stamp) }
+  @drafts.has((record.stamp.author, record.roster))
+    and @rosters.get_or_insert(rank(record.stamp), record.roster) == record.roster
+}
+
+fn Audit.accept_config(edit self, who: Name, call: Call, report: Report) -> Bool {
+  var required = copy call.settled_at_start.facts
+  if call.request is :change(change) and report.outcome is :changed(_) {
+    required.add_all(facts(change.add, change.retire))
+    @settled.facts.add_all(facts(change.add, change.retire))
+  }
+
+  // Requests finish in configurations that form a chain, and never on two sides of a fork.
+  found = facts_of(report.config)
+  latest = facts_of(@latest_config)
+  if found.has_all(latest) { @latest_config = report.config }
+  is_on_chain = found.has_all(latest) or latest.has_all(found)
+
+  // By the closing read, every change has been completed or refused, or else is stuck.
+  is_on_chain and found.has_all(required) and (who != visitor or @possible_facts().has_all(found))
+}
+
+fn Audit.possible_facts(self) -> Set<Fact> {
+  var possible = copy @settled.facts
+  for _, call in @open_calls {
+    if call.request is :change(change) { possible.add_all(facts(change.add, change.retire)) }
+  }
+
+  possible
+}
+
+// Sleeping hosts are an excuse. Those that switched off aren't, if the latest hosts are there to
+// give directions.
+fn Audit.excuses_waiting_at(self, config: Config) -> Bool {
+  has_lost_a_host = hosts_of(config).has_any(@off)
+  not @is_reachable(config) and not (has_lost_a_host and @is_reachable(@latest_config))
+}
+
+fn Audit.is_reachable(self, config: Config) -> Bool {
+  most_hosts(config, host => not @asleep.has(host) and not @off.has(host))
+}
