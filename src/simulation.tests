@@ -1,11 +1,11 @@
 import ./audit
-import ./helpers { names }
-import ./scenario as scenarios
+import ./helpers { change_of, names }
+import ./scenario { Action }
 
 const stormy = Weather { loss: 30, repeats: 20, late: 20 }
 
 fn play(text: Str, weather: Weather = stormy, seed: Int = 1) -> History {
-  history = run(scenarios.parse(text), weather, seed)
+  history = run(scenario.parse(text), weather, seed)
   expect audit.breaches(history) == []
   history
 }
@@ -61,4 +61,65 @@ test "even the worst network only slows a run down" {
     play("hosts ann\n0 ann write first\n0 bob change +bob -ann", Weather { loss: 100, late: 100 })
   expect history.final_roster() == "first"
   expect history.those_who(event => event is :switched_off) == ["ann"]
+}
+
+// With so few computers, generated steps often collide: they retire the same host or the last one,
+// bring back a retired one, and leave a majority asleep for good.
+type Member = ann | bob | cy | dee | eve
+type Move = read | write | add(Member) | retire(Member) | swap(Member, Member) | sleep | wake
+type Moves = List<(u8, Member, Move)> where it.size <= 12
+type FounderCount = Int where 1 <= it <= 4
+
+fn action_of(move: Move, time: Int) -> Action {
+  match move {
+    :read => :request(:read)
+    :write => :request(:write("written at {time}"))
+    :add(host) => :request(:change(change_of("+{host}")))
+    :retire(host) => :request(:change(change_of("-{host}")))
+    :swap(joining, leaving) => :request(:change(change_of("+{joining} -{leaving}")))
+    :sleep => :sleep
+    :wake => :wake
+  }
+}
+
+test "the rules hold whatever the volunteers do" (
+  founder_count: FounderCount,
+  moves: Moves,
+  weather: Weather,
+  seed: Int,
+) {
+  plan = Scenario {
+    founders: Member.all[..founder_count].map(member => "{member}"),
+    steps: moves.map(((time, who, move)) => Step {
+      time,
+      who: "{who}",
+      action: action_of(move, time),
+    }),
+  }
+
+  expect audit.breaches(run(plan, weather, seed)) == []
+}
+
+// Each of these is a race that generated steps seldom set up, so it's run on many networks.
+const races = [
+  "hosts ann bob\n0 ann change -ann\n0 bob change -bob\n0 cy write kept",
+  "hosts ann bob cy\n0 dee change -ann\n0 eve change -bob\n0 fay change -cy\n9 gus write kept",
+  """
+    hosts ann bob cy
+    0 dee change +dee -ann -bob -cy
+    0 eve change +eve -ann -bob -cy
+    0 fay change +fay -ann -bob -cy
+    30 gus write first
+    40 hal write second
+    50 ivy read
+    60 dee write third
+    60 eve write fourth
+    60 fay read
+    """,
+]
+
+test "the rules hold in races between departures" {
+  set_time_limit(120s)
+  text = races[each(0..races.size)]
+  for seed in 0..150 { expect play(text, stormy, seed).closing_report() is not none }
 }

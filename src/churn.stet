@@ -1,0 +1,83 @@
+// Makes up a scenario in which hosts keep coming and going. Its steps come in bursts, so that
+// edits, departures and naps overlap.
+import random
+import ./config { Change, Name }
+import ./network { Time }
+import ./scenario { Action, Scenario, Step }
+
+const first_names: List<Text> =
+  "ann bob cy dee eve fay gus hal ivy jo kit lee max ned oz pam".words().map(word => copy word)
+
+// Members who use the roster and never host it, so that their idea of the hosts goes out of date.
+const onlookers: List<Name> = ["uma", "vic", "wes"]
+
+const founder_count = 3
+const max_hosts = 5
+
+type Planner {
+  rng: random.Rng,
+  hosts: List<Name> = [],
+  newcomers: List<Name> = [],  // Added in this burst, so it's too early to retire them.
+  names_used: Int = 0,
+  steps: List<Step> = [],
+}
+
+pub fn scenario(bursts: Int, seed: Int) -> Scenario {
+  // The network takes its choices from the same seed, so this uses a separate stream.
+  var planner = Planner { rng: random.stream(seed, 1) }
+  founders = List.filled_by(founder_count, _ => planner.new_name())
+  planner.hosts = founders
+
+  var time = 0
+  for _ in 0..bursts {
+    for _ in 0..planner.rng.between(3, 7) {
+      planner.add_step(time)
+      time += planner.rng.below(15)
+    }
+
+    planner.hosts.append(replace(edit planner.newcomers, []))
+    time += planner.rng.between(500, 1500)
+  }
+
+  Scenario { founders, steps: planner.steps.sorted_by(step => step.time) }
+}
+
+fn Planner.new_name(edit self) -> Name {
+  name = first_names[@names_used % first_names.size]
+  lap = @names_used / first_names.size
+  @names_used += 1
+  if lap == 0 { name } else { "{name}{lap + 1}" }
+}
+
+fn Planner.add_step(edit self, time: Time) {
+  members = @hosts + @newcomers + onlookers
+  who = members[@rng.below(members.size)]
+  action: Action = match @rng.below(10) {
+    0..=1 => :request(:read)
+    2..=4 => :request(:write("{who} reviews in week {@rng.between(1, 52)}"))
+    5..=8 => :request(:change(@plan_change()))
+    else => :sleep
+  }
+
+  @steps.push(Step { time, who, action })
+  if action is :sleep {
+    @steps.push(Step { time: time + @rng.between(20, 400), who, action: :wake })
+  }
+}
+
+// Adds a host, retires one, or does both.
+fn Planner.plan_change(edit self) -> Change {
+  var change = Change {}
+  host_count = @hosts.size + @newcomers.size
+  if not @hosts.is_empty() and (host_count >= max_hosts or @rng.chance(0.7)) {
+    change.retire.add(@hosts.swap_remove(@rng.below(@hosts.size)))
+  }
+
+  if change.retire.is_empty() or host_count <= 2 or @rng.chance(0.5) {
+    newcomer = @new_name()
+    change.add.add(newcomer)
+    @newcomers.push(newcomer)
+  }
+
+  change
+}
