@@ -7,6 +7,11 @@ pub type Name = Text
 // What one volunteer proposes.
 pub data Change { add: Set<Name> = Set(), retire: Set<Name> = Set() }
 
+// As in "+dee +eve -ann". Equal changes have the same words.
+pub fn Change.words(self) -> Text {
+  (@add.map(name => "+{name}").sorted() + @retire.map(name => "-{name}").sorted()).join(" ")
+}
+
 pub data Config { added: Set<Name>, retired: Set<Name> = Set() }
 
 pub fn Config.founded_by(hosts: [Name]) -> Config { Config { added: Set.of(hosts) } }
