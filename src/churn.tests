@@ -8,7 +8,7 @@ test "under churn the rules hold, nothing is stuck, and every retired host switc
 ) {
   history = simulation.run(scenario(3, seed), weather, seed)
   expect audit.breaches(history) == []
-  expect not history.entries.any(entry => entry.event is :stuck(_))
+  expect not history.has_stuck_request()
 
   switched_off = history.entries.filter(entry => entry.event is :switched_off)
   expect history.closing_report()?.config.retired == Set.of(switched_off.map(entry => entry.who))

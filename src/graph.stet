@@ -29,7 +29,7 @@ pub fn Labels.draw(edit self, trail: [Visit], last: Config, ending: Str) -> List
         rows.push((if index == 0 { from } else { "" }, edge))
       }
       :shortcut(to) =>
-        rows.push((from, "···> {@label(to)} by directions, as no majority answered in time"))
+        rows.push((from, "···> {@label(to)} shortcut, as no majority answered in time"))
     }
   }
 

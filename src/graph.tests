@@ -13,7 +13,7 @@ test "a fork, a merge and a shortcut" {
                          ├─> C2 -ann
                          └─> C3 +dee -ann
     C1 [ann bob cy dee] ───> C3 -ann
-    C2 [bob cy]         ···> C4 by directions, as no majority answered in time
+    C2 [bob cy]         ···> C4 shortcut, as no majority answered in time
     C4 [cy dee]         done
     """
 }

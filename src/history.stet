@@ -27,3 +27,5 @@ pub fn History.closing_report(self) -> Report? {
   closing = try @entries.last_where(entry => entry.who == visitor)
   if closing.event is :finished(report) { report } else { none }
 }
+
+pub fn History.has_stuck_request(self) -> Bool { @entries.any(entry => entry.event is :stuck(_)) }

@@ -113,3 +113,12 @@ pub fn Scenario.computers(self) -> List<Name> {
 
   names.into_list()
 }
+
+// A request as a scenario spells it.
+pub fn request_words(request: Request) -> Text {
+  match request {
+    :read => "read"
+    :write(roster) => "write {roster}"
+    :change(change) => "change {change.words()}"
+  }
+}

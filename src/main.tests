@@ -1,0 +1,46 @@
+// These tests run the real main on a simulated machine.
+import server/scenarios { CommandResult, run_command }
+
+const fork: [u8] = embed "../examples/fork.txt"
+const fork_output: [u8] = embed "golden/fork.out"
+const fair = "--loss 0 --repeats 0 --late 0"
+
+fn with_tool(scene: fn()) {
+  scenarios.run(main, autostart: false, files: [("fork.txt", fork.utf8_lossy())], scene)
+}
+
+test "a run prints each operation's graph, the result and the audit" with scenarios {
+  with_tool(() => {
+    expect run_command("run fork.txt {fair}") == CommandResult { stdout: fork_output.utf8_lossy() }
+  })
+}
+
+test "a refusal says why" with scenarios {
+  with_tool(() => {
+    input = "hosts ann bob\n0 cy change -dee\n0 cy change -ann\n0 cy change +ann\n0 cy change -bob"
+    result = run_command("run", input: input)
+    expect result.exit_code == 0
+    expect result.stdout.contains("is refused: dee isn't a host")
+    expect result.stdout.contains("is refused: ann was retired")
+    expect result.stdout.contains("no host would be left")
+  })
+}
+
+test "a stuck request is shown where it waits, and exits with 3" with scenarios {
+  with_tool(() => {
+    result = run_command("run", input: "hosts ann\n0 bob sleep\n0 ann change +bob")
+    expect result.exit_code == 3
+    expect result.stdout.contains("C1 [ann bob] waiting for a majority")
+    expect result.stdout.contains("The roster can't be read until more hosts wake up.")
+  })
+}
+
+test "bad input exits with 2" with scenarios {
+  with_tool(() => {
+    expect run_command("run", input: "hosts ann\n0 ann change +bob -bob")
+      == CommandResult { exit_code: 2, stderr: "roster: line 2: a computer is named twice\n" }
+    expect run_command("run missing")
+      == CommandResult { exit_code: 2, stderr: "roster: \"missing\": no such file or folder\n" }
+    expect run_command("run fork.txt --loss 101").exit_code == 2
+  })
+}

@@ -1,0 +1,89 @@
+// Words a run's history for a person: what happened, what it came to, and whether the rules held.
+import ./audit { Breach, Rule }
+import ./graph { Labels }
+import ./history { Entry, History }
+import ./operation { Outcome, Refusal }
+import ./replica { Record }
+import ./scenario { request_words }
+
+pub fn lines(history: History, breaches: [Breach]) -> List<Text> {
+  var labels = Labels(), name_width = 0
+  for entry in history.entries { name_width = max(name_width, entry.who.size) }
+
+  var output: List<Text> = ["Founded as {labels.describe(history.founding)}", ""]
+  for entry in history.entries {
+    prefix = "{"{entry.time}".pad_start(6)} ms  {entry.who.pad_end(name_width)}  "
+    output.push(prefix + headline(entry))
+    for row in graph_of(entry, edit labels) { output.push(" ".repeat(prefix.size + 2) + row) }
+  }
+
+  output.push("")
+  output + summary(history, edit labels) + [""] + verdicts(breaches)
+}
+
+fn headline(entry: Entry) -> Text {
+  match entry.event {
+    :began(request) => "begins: {request_words(request)}"
+    :finished(report) => outcome_text(report.outcome)
+    :slept => "falls asleep"
+    :woke => "wakes up"
+    :told_to_switch_off(_) => "is told that it may switch off"
+    :switched_off => "switches off"
+    :never_began(request) => "never begins: {request_words(request)}"
+    :stuck(_) => "is stuck"
+  }
+}
+
+fn outcome_text(outcome: Outcome) -> Text {
+  match outcome {
+    :read(record) => "has read {record_text(record)}"
+    :wrote(record) => "has saved {record_text(record)}"
+    :changed(change) => "has completed {change.words()}"
+    :refused(reason) => "is refused: {refusal_text(reason)}"
+  }
+}
+
+fn refusal_text(reason: Refusal) -> Text {
+  match reason {
+    :never_a_host(name) => "{name} isn't a host"
+    :retired_for_good(name) => "{name} was retired, and can only return under a new name"
+    :no_host_left => "counting retirements under way, no host would be left"
+  }
+}
+
+fn record_text(record: Record) -> Text {
+  if record == Record {} { return "the blank roster" }
+  "\"{record.roster}\" (version {record.stamp.count}, by {record.stamp.author})"
+}
+
+fn graph_of(entry: Entry, edit labels: Labels) -> List<Text> {
+  match entry.event {
+    :finished(report) => labels.draw(report.trail, report.config, "finished here")
+    :stuck(walk) => labels.draw(walk.trail, walk.at, "waiting for a majority")
+    else => []
+  }
+}
+
+fn summary(history: History, edit labels: Labels) -> List<Text> {
+  traffic = "Messages      {history.messages_sent} sent, {history.messages_lost} lost"
+  if history.closing_report() is some(report) and report.outcome is :read(record) {
+    [
+      "Final hosts   {labels.describe(report.config)}",
+      "Final roster  {record_text(record)}",
+      traffic,
+    ]
+  } else {
+    ["The roster can't be read until more hosts wake up.", traffic]
+  }
+}
+
+fn verdicts(breaches: [Breach]) -> List<Text> {
+  Rule.all.map(rule => {
+    breach = breaches.first_where(breach => breach.rule == rule) else return "ok      {rule.text}"
+    breach_text(breach)
+  })
+}
+
+pub fn breach_text(breach: Breach) -> Text {
+  "BROKEN  {breach.rule.text}: see {breach.entry.who} at {breach.entry.time} ms"
+}
