@@ -1,5 +1,6 @@
 import ./audit
 import ./network { Weather }
+import ./scenario { parse }
 import ./simulation
 
 test "under churn the rules hold, nothing is stuck, and every retired host switches off" (
@@ -23,4 +24,8 @@ test "churn makes forks, shortcuts and departures" {
   expect visits.any(visit => visit.exit is :pointers(successors) and successors.size > 1)
   expect visits.any(visit => visit.exit is :shortcut(_))
   expect history.entries.count(entry => entry.event is :switched_off) >= 10
+}
+
+test "a printed scenario reads back the same" (seed: Int) {
+  expect parse(scenario(20, seed).lines().join("\n")) == scenario(20, seed)
 }

@@ -3,6 +3,7 @@ import cli
 import io
 import system
 import ./audit
+import ./churn
 import ./network { Percent, Weather }
 import ./scenario
 import ./simulation
@@ -23,14 +24,34 @@ data Options {
 
 type Command =
   | run(file: cli.File?)  // play a scenario from a file or standard input, and print each graph
+  | churn(Churn)          // print a random scenario in which departures overlap edits
+  | soak(Soak)            // play many random scenarios, and check the rules in each
+
+data Churn {
+  bursts: Count = 3,  // how many bursts of overlapping steps
+}
+
+data Soak {
+  runs: Count = 1000,  // how many seeds to try, counting up from --seed
+  bursts: Count = 3,   // how many bursts of overlapping steps in each
+}
+
+type Count = Int where it >= 1
 
 Options is cli.Cli { command as "COMMAND" }
+Churn is cli.Cli
+Soak is cli.Cli
 
 fn main() -> u8 {
   options = cli.read<Options>("roster") catch e { return cli.report(e) }
   weather = Weather { loss: options.loss, repeats: options.repeats, late: options.late }
   match options.command {
     :run(file) => run(file?.path(), weather, options.seed)
+    :churn(Churn { bursts }) => {
+      for line in churn.scenario(bursts, options.seed).lines() { Console.print(line) }
+      0
+    }
+    :soak(plan) => soak(plan, weather, options.seed)
   }
 }
 
@@ -47,4 +68,32 @@ fn run(path: Path?, weather: Weather, seed: Int) -> u8 {
   for line in transcript.lines(history, breaches) { Console.print(line) }
   if not breaches.is_empty() { return rule_broken }
   if history.has_stuck_request() { request_stuck } else { 0 }
+}
+
+// Stops at the first run that goes wrong. `churn` and `run` repeat it, given the same options.
+fn soak(plan: Soak, weather: Weather, first_seed: Int) -> u8 {
+  last_seed = first_seed.checked_add(plan.runs - 1)
+    else return io.report(bad_input, "roster: --seed is too large for that many runs")
+
+  var requests = 0, departures = 0
+  for seed in first_seed..=last_seed {
+    history = simulation.run(churn.scenario(plan.bursts, seed), weather, seed)
+    if audit.breaches(history).first() is some(breach) {
+      Console.print("seed {seed}: {transcript.breach_text(breach)}")
+      return rule_broken
+    }
+
+    if history.has_stuck_request() {
+      Console.print("seed {seed}: a request is stuck")
+      return request_stuck
+    }
+
+    requests += history.entries.count(entry => entry.event is :finished(_))
+    departures += history.entries.count(entry => entry.event is :switched_off)
+  }
+
+  Console.print(
+    "Every rule held in {plan.runs.with_noun("run", "runs")}, with {requests.with_noun("request", "requests")} and {departures.with_noun("departure", "departures")}."
+  )
+  0
 }

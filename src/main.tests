@@ -44,3 +44,21 @@ test "bad input exits with 2" with scenarios {
     expect run_command("run fork.txt --loss 101").exit_code == 2
   })
 }
+
+test "churn and run repeat a soak's run" with scenarios {
+  with_tool(() => {
+    played = run_command("run --seed 7", input: run_command("churn --seed 7").stdout).stdout
+    requests = played.count("finished here")
+    departures = played.count("switches off")
+    expect run_command("soak --seed 7 --runs 1") == CommandResult {
+      stdout: "Every rule held in 1 run, with {requests} requests and {departures} departures.\n",
+    }
+  })
+}
+
+test "a soak can use the last seed, but can't go past it" with scenarios {
+  with_tool(() => {
+    expect run_command("soak --seed {Int.max_value()} --runs 1").exit_code == 0
+    expect run_command("soak --seed {Int.max_value()} --runs 2").exit_code == 2
+  })
+}

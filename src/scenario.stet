@@ -122,3 +122,17 @@ pub fn request_words(request: Request) -> Text {
     :change(change) => "change {change.words()}"
   }
 }
+
+// The text that `parse` reads back.
+pub fn Scenario.lines(self) -> List<Text> {
+  ["hosts {@founders.join(" ")}"]
+    + @steps.map(step => "{step.time} {step.who} {action_words(step.action)}")
+}
+
+fn action_words(action: Action) -> Text {
+  match action {
+    :request(request) => request_words(request)
+    :sleep => "sleep"
+    :wake => "wake"
+  }
+}
