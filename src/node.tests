@@ -1,4 +1,7 @@
+import random
+import ./audit
 import ./helpers { change_of, names, trio }
+import ./history { Entry, Event, History }
 import ./operation { Outcome }
 
 // A few nodes, whose messages are delivered just as a test says. ann, bob and cy are the founders.
@@ -6,6 +9,7 @@ type Bench {
   nodes: Map<Name, Node>,
   in_flight: List<(Name, Envelope)> = [],
   reports: Map<Name, Report> = Map(),
+  entries: List<Entry> = [],
 }
 
 fn Bench.new() -> Bench {
@@ -15,11 +19,19 @@ fn Bench.new() -> Bench {
 
 fn Bench.apply(edit self, name: Name, take output: Output) {
   for envelope in output.sent { @in_flight.push((name, envelope)) }
-  if output.finished is some(report) { @reports[name] = report }
+  if output.finished is some(report) {
+    @reports[name] = report
+    @log(name, :finished(report))
+  }
+}
+
+fn Bench.log(edit self, who: Name, event: Event) {
+  @entries.push(Entry { time: @entries.size, who, event })
 }
 
 fn Bench.start(edit self, name: Name, request: Request) {
   @reports.swap_remove(name)
+  @log(name, :began(request))
   @apply(name, @nodes[name].start(request))
 }
 
@@ -28,9 +40,13 @@ fn Bench.deliver_one(edit self, among: Str) -> Bool {
   group = names(among)
   index = @in_flight.find_where(((from, envelope)) => group.has(from) and group.has(envelope.to))
     else return false
-  (sender, next) = @in_flight.remove(index)
-  @apply(next.to, @nodes[next.to].receive(sender, next.message))
+  @deliver(index)
   true
+}
+
+fn Bench.deliver(edit self, index: Int) {
+  (from, envelope) = @in_flight.remove(index)
+  @apply(envelope.to, @nodes[envelope.to].receive(from, envelope.message))
 }
 
 // Lets these computers talk until they're quiet. All other messages stay in flight.
@@ -95,8 +111,23 @@ test "an answer to an earlier round doesn't count" {
   var bench = Bench()
   bench.start("dee", :write("first"))
   bench.run_rounds("dee", 1, "dee ann bob")
-  bench.settle("dee cy")
+
+  // cy's answer to the first round arrives, and then only ann's to the second.
+  expect bench.deliver_one("dee cy") and bench.deliver_one("dee cy")
+  bench.in_flight.retain(((_, envelope)) => envelope.message is not :answer(2, _))
+  bench.settle("dee ann")
   expect not bench.reports.has("dee")
+}
+
+test "a read doesn't return an edit that it only met while storing" {
+  var bench = Bench()
+  bench.start("eve", :read)
+  bench.run_rounds("eve", 1, "eve ann bob")
+  bench.start("dee", :write("first"))
+  bench.run_rounds("dee", 1, "dee ann bob")
+  bench.settle("dee ann")
+  bench.settle("eve ann bob")
+  expect bench.reports["eve"].outcome is :read(record) and record.roster == ""
 }
 
 test "once an unfinished edit has been read, every later read sees it" {
@@ -121,6 +152,14 @@ test "a reader that only knows the founders follows the pointers" {
   _ = bench.run("dee", :write("moved"), "")
   expect bench.roster_seen_by("fay", "bob cy dee") == "moved"
   expect bench.reports["fay"].config.hosts() == ["dee"]
+}
+
+test "a writer that only knows the founders outranks the edits made since they left" {
+  var bench = Bench()
+  _ = bench.run("dee", change("+dee -ann -bob -cy"), "ann bob")
+  for roster in ["first", "second"] { _ = bench.run("dee", :write(roster), "") }
+  _ = bench.run("fay", :write("third"), "bob cy dee")
+  expect bench.roster_seen_by("dee", "") == "third"
 }
 
 test "an edit that reaches the old hosts after the move is carried on by its writer" {
@@ -225,4 +264,80 @@ test "a proposer's notice keeps the hosts that it has retired" {
   _ = bench.run("dee", change("-bob"), "bob cy")
   _ = bench.run("dee", change("-cy"), "cy")
   expect bench.nodes["cy"].replica.knowledge.notices.given_by("dee") == Set.of(names("ann bob"))
+}
+
+// The simulated network soon spreads news to everyone, which can hide a missing step. This keeps
+// cutting it into small groups, and holds all other messages back for as long as it likes.
+fn Bench.play_hostile_schedule(edit self, seed: Int) {
+  var rng = random.new(seed)
+  everyone = @nodes.keys()
+  for turn in 0..60 {
+    name = everyone[rng.below(everyone.size)]
+    if not @nodes[name].is_busy() {
+      (founder, newcomer) = (everyone[rng.below(3)], everyone[3 + rng.below(3)])
+      @start(name, match rng.below(6) {
+        0 => :read
+        1..=2 => :write("turn {turn}")
+        3 => change("+{newcomer}")
+        4 => change("-{everyone[rng.below(everyone.size)]}")
+        else => change("+{newcomer} -{founder}")
+      })
+    }
+
+    if rng.chance(0.3) { @apply(name, @nodes[name].tick()) }
+
+    hosts = (@nodes[name].current_walk() else panic("it has a request")).at.hosts()
+    expect not hosts.is_empty()
+    group = (rng.sample(hosts, hosts.size / 2 + 1) + [name]).join(" ")
+    for _ in 0..rng.below(30) {
+      if @deliver_own(name, group) { @expect_newest_edit_is_safe() }
+    }
+  }
+}
+
+// Like deliver_one, but only for the queries of one computer and the answers to them.
+fn Bench.deliver_own(edit self, name: Name, among: Str) -> Bool {
+  group = names(among)
+  index = @in_flight.find_last_where(((from, envelope)) => match envelope.message {
+    :query(_, _) | :ask_directions => from == name and group.has(envelope.to)
+    else => envelope.to == name and group.has(from)
+  }) else return false
+
+  @deliver(index)
+  true
+}
+
+// Most hosts of the latest configuration have each roster that was saved or read, or a newer one.
+fn Bench.expect_newest_edit_is_safe(self) {
+  reports =
+    @entries.filter_map(entry => if entry.event is :finished(report) { report } else { none })
+  latest = reports.max_by(report => report.config.change_count()) else return
+  hosts = latest.config.hosts()
+  for report in reports {
+    if report.outcome is :read(record) | :wrote(record) {
+      behind =
+        hosts.count(host => @nodes[host].replica.knowledge.record.stamp.is_older_than(record.stamp))
+      expect 2 * behind < hosts.size
+    }
+  }
+}
+
+test "the rules hold under hostile schedules" {
+  set_time_limit(120s)
+  batch = each(0..4)
+  for seed in 100 * batch..100 * (batch + 1) {
+    var bench = Bench()
+    bench.play_hostile_schedule(seed)
+    bench.settle("ann bob cy dee eve fay")
+    expect bench.nodes.all((_, node) => not node.is_busy())
+
+    history = History {
+      founding: trio(),
+      entries: bench.entries,
+      messages_sent: 0,
+      messages_lost: 0,
+    }
+
+    expect audit.breaches(history) == []
+  }
 }
