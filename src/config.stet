@@ -65,6 +65,8 @@ pub fn Config.after(take self, change: Change) -> Config {
 
 // Computers that aren't hosts here don't count.
 pub fn Config.is_majority(self, computers: Set<Name>) -> Bool {
+  claim result == (@hosts().count(host => computers.has(host)) > @hosts().size / 2)
+
   hosts = @hosts()
   2 * hosts.count(host => computers.has(host)) > hosts.size
 }

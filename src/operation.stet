@@ -67,6 +67,11 @@ pub fn Operation.advance(
       and successors.is_empty()
   }
 
+  // A configuration doesn't become home, where others may skip to, before the roster is stored
+  // there.
+  claim (old @walk.stage is :store and successors.is_empty())
+    or replica.knowledge.home == old replica.knowledge.home
+
   if not @walk.advance(successors) {
     if @walk.stage is :store { @stamp_draft(edit replica) }
     return none

@@ -10,6 +10,15 @@ pub fn Stamp.is_older_than(self, other: Stamp) -> Bool {
   @count < other.count or (@count == other.count and @author < other.author)
 }
 
+// Hosts can't disagree about which of two edits is the newer.
+pub proof fn stamps_are_totally_ordered(first: Stamp, second: Stamp, third: Stamp) {
+  claim if first.count < second.count { first.is_older_than(second) }
+  claim if first != second { first.is_older_than(second) != second.is_older_than(first) }
+  claim if first.is_older_than(second) and second.is_older_than(third) {
+    first.is_older_than(third)
+  }
+}
+
 // One version of the roster. The default is the blank one that nobody has edited.
 pub data Record { stamp: Stamp = Stamp {}, roster: Text = "" }
 
