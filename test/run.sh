@@ -1,0 +1,33 @@
+#!/bin/sh
+# Runs the built program, $PROGRAM, on the examples and on runs too large for the other tests.
+set -eu
+
+expect_line() {
+  grep -qE -- "$1" out || { echo "expected '$1', but got:"; tail -n 20 out; exit 1; }
+}
+
+examples=$(dirname "$0")/../examples
+
+"$PROGRAM" run "$examples/crash.txt" > out
+expect_line '^Final hosts +C[0-9]+ \[bob dee eve fay\]$'
+expect_line '^Final roster +"March: Dee"'
+
+"$PROGRAM" run "$examples/last-hosts.txt" > out
+expect_line 'is refused: .* no host would be left'
+expect_line '^Final hosts +C[0-9]+ \[cy\]$'
+expect_line '^Final roster +"March: Ann"'
+
+# Twenty newcomers join while all the founders leave, at the same moment.
+{
+  echo 'hosts ann bob cy'
+  echo '0 ann write kept'
+  for n in $(seq 20); do echo "0 n$n change +n$n -ann -bob -cy"; done
+} | "$PROGRAM" run > out
+expect_line '^Final hosts +C[0-9]+ \[(n[0-9]+ ){19}n[0-9]+\]$'
+expect_line '^Final roster +"kept"'
+
+"$PROGRAM" churn --bursts 100 > long.txt
+"$PROGRAM" run long.txt > out
+
+"$PROGRAM" soak --runs 500 --loss 30 --repeats 20 --late 30 > out
+expect_line '^Every rule held in 500 runs'
