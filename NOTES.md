@@ -10,3 +10,16 @@
 3. Nobody is told to switch off until their removal has completed and the remaining hosts have the roster.
 4. The roster always has at least one host.
 5. The roster stays readable. Every request finishes if a majority of each configuration on its way can be reached, and hosts that were told to switch off are never needed again.
+
+## Other rules
+- The roster is one line of text, blank at first, and an edit replaces all of it. Of two concurrent edits, either may win.
+- A computer needn't be a host to make requests. It works on one at a time, and the rest wait their turn.
+- Every computer knows the founders, and has an address book of all the others. It uses the book to ask for directions when hosts don't answer.
+- A change is made whole or refused whole. It's refused if it retires a computer whose addition it doesn't find, or adds a retired one. Adding a current host again, or retiring a retired one, succeeds.
+- A retirement that's still under way counts as going ahead, even if its proposer is asleep. So it can get another refused for leaving no host, until a host is added.
+- Nobody checks that a new host is awake. If a change leaves a configuration without a majority awake, requests wait there until there is one.
+- The proposer tells a retired host that it may switch off, and repeats that until the host answers. If the proposer is gone for good, anyone can retire the host again.
+- A computer that's been told switches off for good, once it has finished its own requests, and the hosts that it retired have answered or are off. Later requests for it never begin.
+- A sleeping computer misses every message and keeps what it has. One that never wakes has crashed. No computer loses its disk or lies.
+- Steps are played in order of time, which goes up to 10^12 ms. Putting a sleeping computer to sleep, or waking one that isn't asleep, does nothing.
+- After a simulated second with no progress, the network loses no messages until there is some. So a request is only called stuck if it can't go on, even at `--loss 100`.
