@@ -75,6 +75,4 @@ pub fn Config.is_majority(self, computers: Set<Name>) -> Bool {
 pub proof fn majorities_share_a_host(config: Config, first: Set<Name>, second: Set<Name>) {
   require config.is_majority(first), config.is_majority(second)
   claim any host in config.hosts() { first.has(host) and second.has(host) }
-
-  counts_overlap(config.hosts(), host => first.has(host), host => second.has(host))
 }

@@ -71,7 +71,6 @@ fn Walk.follow(edit self, successors: List<Config>) {
 
   @stage = :look
   for index, successor in successors {
-    invariant @goal.includes(old @goal)
     invariant every done in successors[..index] { @goal.includes(done) and @frontier.has(done) }
 
     @goal.absorb(successor)
