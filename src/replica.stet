@@ -80,6 +80,7 @@ pub fn Replica.answer(edit self, query: Query) -> Answer {
   // The host keeps the newer roster, and answers with it.
   claim not @knowledge.record.stamp.is_older_than(old @knowledge.record.stamp)
   claim not @knowledge.record.stamp.is_older_than(query.knowledge.record.stamp)
+  claim @knowledge.record == old @knowledge.record or @knowledge.record == query.knowledge.record
   claim result.knowledge.record == @knowledge.record
 
   // It forgets no pointer, keeps the new ones, and leaves none out of its answer.

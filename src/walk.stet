@@ -87,6 +87,7 @@ fn Walk.follow(edit self, successors: List<Config>) {
 pub fn Walk.propose(edit self, change: Change) {
   claim @goal.includes(old @goal)
   claim @goal.has_change(change)
+  claim @stage is :look and identical(@at, old @at)
 
   @stage = :look
   @goal = @goal.after(change)
@@ -96,6 +97,7 @@ pub fn Walk.propose(edit self, change: Change) {
 // that have switched off. It's safe because all that was saved before it has been carried there.
 pub fn Walk.skip_to(edit self, home: Config) {
   claim @goal.includes(old @goal)
+  claim @stage is :look and @at == home
 
   @stage = :look
   @trail.push(Visit { config: replace(edit @at, home), exit: :shortcut(home) })
