@@ -37,15 +37,18 @@ fn most_hosts(config: Config, passes: fn(Name) -> Bool) -> Bool {
 // What finished requests have shown to their callers. Any request that begins later has to see it.
 type Settled { newest: Rank, facts: Set<Fact> }
 
-type Call { request: Request, settled_at_start: Settled }
+type Call {
+  request: Request,
+  settled_at_start: Settled,
+  version: Rank? = none,  // An edit's stamp, once anybody has reported it.
+}
 
 type Audit {
   settled: Settled,
   latest_config: Config,
   open_calls: Map<Name, Call> = Map(),
-  // Each edit that has begun, and the blank roster.
-  drafts: Set<(Name, Text)> = Set.of([("", "")]),
-  rosters: Map<Rank, Text> = Map(),
+  // Each version that has been read or saved, and the blank roster.
+  rosters: Map<Rank, Text> = Map.of_pairs([((0, ""), "")]),
   asleep: Set<Name> = Set(),
   told: Set<Name> = Set(),
   off: Set<Name> = Set(),
@@ -63,13 +66,10 @@ pub fn breaches(history: History) -> List<Breach> {
 fn Audit.broken_by(edit self, entry: Entry) -> List<Rule> {
   var verdicts = List<(Rule, Bool)>()
   match entry.event {
-    :began(request) => {
-      @open_calls[entry.who] = Call { request, settled_at_start: @settled }
-      if request is :write(roster) { @drafts.add((entry.who, roster)) }
-    }
+    :began(request) => @open_calls[entry.who] = Call { request, settled_at_start: @settled }
     :finished(report) => {
+      verdicts.push((:edits_kept, @accept_record(entry.who, report)))
       call = @open_calls.swap_remove(entry.who) else panic("a request begins before it finishes")
-      verdicts.push((:edits_kept, @accept_record(call, report)))
       verdicts.push((:changes_kept, @accept_config(entry.who, call, report)))
       verdicts.push((:never_hostless, not hosts_of(report.config).is_empty()))
     }
@@ -94,23 +94,32 @@ fn Audit.broken_by(edit self, entry: Entry) -> List<Rule> {
   verdicts.filter_map(((rule, held)) => if held { none } else { rule })
 }
 
-// The history is linearizable if ordering the requests by their stamps agrees with real time.
-fn Audit.accept_record(edit self, call: Call, report: Report) -> Bool {
-  floor = call.settled_at_start.newest
+// The history is linearizable if each edit has one stamp, and ordering the requests by their stamps
+// agrees with real time.
+fn Audit.accept_record(edit self, who: Name, report: Report) -> Bool {
+  call = @open_calls[who]
   match (call.request, report.outcome) {
-    (:read, :read(record)) => @accept_version(record) and rank(record.stamp) >= floor
-    (:write(roster), :wrote(record)) =>
-      @accept_version(record) and rank(record.stamp) > floor and record.roster == roster
+    (:read, :read(record)) =>
+      @accept_version(record) and rank(record.stamp) >= call.settled_at_start.newest
+    (:write(_), :wrote(record)) =>
+      @accept_version(record) and @open_calls[who].version == rank(record.stamp)
     (:change(_), :changed(_) | :refused(_)) => true
     else => false
   }
 }
 
-// A version has to be something that its author wrote, and a stamp can only stand for one.
+// A version that's new has to be the edit that its author is making now. That edit can't have
+// appeared under another stamp, or it could take effect a second time and undo a later one.
 fn Audit.accept_version(edit self, record: Record) -> Bool {
-  if rank(record.stamp) > @settled.newest { @settled.newest = rank(record.stamp) }
-  @drafts.has((record.stamp.author, record.roster))
-    and @rosters.get_or_insert(rank(record.stamp), record.roster) == record.roster
+  version = rank(record.stamp)
+  if version > @settled.newest { @settled.newest = version }
+  if @rosters.get(version) is some(roster) { return roster == record.roster }
+
+  @rosters[version] = record.roster
+  edit call = @open_calls.get(record.stamp.author) else return false
+  replace(edit call.version, version) is none
+    and call.request == :write(record.roster)
+    and version > call.settled_at_start.newest
 }
 
 fn Audit.accept_config(edit self, who: Name, call: Call, report: Report) -> Bool {

@@ -1,5 +1,6 @@
 // The audit is only worth having if it objects, so these give it histories that break each rule.
-import ./helpers { change_of, trio }
+import random
+import ./helpers { change_of, names, trio }
 import ./history { Event }
 import ./operation { Outcome }
 import ./walk { Walk }
@@ -80,4 +81,101 @@ test "only sleeping hosts excuse a stuck request" {
 
   departure = changes("-ann -bob", trio("-ann -bob")) + farewell([]) + [("ann", :switched_off)]
   expect broken(departure + one_asleep + stuck) == [:stays_readable]
+}
+
+fn version(count: Int, author: Name, roster: Text) -> Record {
+  Record { stamp: Stamp { count, author }, roster }
+}
+
+fn saves(who: Name, record: Record) -> Events {
+  [(who, :finished(Report { outcome: :wrote(record), trail: [], config: trio() }))]
+}
+
+test "an edit can't take effect twice" {
+  overwritten =
+    [("ann", Event.began(:write("first")))] + reads(first) + writes(version(2, "bob", "second"))
+  again = version(3, "ann", "first")
+  expect broken(overwritten + saves("ann", first)) == []
+  expect broken(overwritten + reads(again)) == [:edits_kept]
+  expect broken(overwritten + saves("ann", again)) == [:edits_kept]
+  expect broken(overwritten + saves("ann", first) + reads(again)) == [:edits_kept]
+}
+
+test "the same text may be written again, as a new edit" {
+  again = version(2, "ann", "first")
+  expect broken(writes(first) + writes(again) + reads(again)) == []
+  expect broken(writes(first) + writes(first)) == [:edits_kept]
+}
+
+test "an edit can't be saved under another author's stamp" {
+  drafting = ["ann", "bob"].map(who => (copy who, Event.began(:write("first"))))
+  expect broken(drafting + saves("bob", first)) == [:edits_kept]
+}
+
+// A read or an edit as its caller saw it, with no stamps.
+type Span { began: Int, ended: Int?, is_edit: Bool, roster: Text }
+
+fn spans_of(events: Events) -> List<Span> {
+  var spans = List<Span>()
+  for began, (who, event) in events {
+    :began(request) = event else continue
+    ended = events[began + 1..].find_where(later => later.0 == who).map(gap => began + 1 + gap)
+    if request is :write(roster) {
+      spans.push(Span { began, ended, is_edit: true, roster })
+    } else if ended is some(at)
+        and events[at].1 is :finished(Report { outcome: :read(record), .. }) {
+      spans.push(Span { began, ended, is_edit: false, roster: record.roster })
+    }
+  }
+
+  spans
+}
+
+// Tries every order, to see if one roster that served a request at a time could have done this.
+fn fits_one_roster(spans: List<Span>, roster: Str) -> Bool {
+  first_end = spans.filter_map(span => span.ended).min() else return true
+  for index, span in spans {
+    if span.began > first_end or not (span.is_edit or span.roster == roster) { continue }
+    if fits_one_roster(spans[..index] + spans[index + 1..], span.roster) { return true }
+  }
+
+  false
+}
+
+// Makes up events at random, and keeps each that the audit lets through.
+fn history_that_passes(seed: Int) -> Events {
+  var rng = random.new(seed), events: Events = [], busy = Set<Name>()
+  authors = names("ann bob")
+  for _ in 0..120 {
+    who = names("ann bob cy dee")[rng.below(4)]
+    roster = names("first second")[rng.below(2)]
+    if not busy.has(who) {
+      busy.add(who)
+      events.push((who, :began(if authors.has(who) { :write(roster) } else { :read })))
+      continue
+    }
+
+    record = if rng.chance(0.1) {
+      blank
+    } else {
+      version(rng.between(1, 5), authors[rng.below(2)], roster)
+    }
+
+    outcome: Outcome = if authors.has(who) { :wrote(record) } else { :read(record) }
+    events.push((who, :finished(Report { outcome, trail: [], config: trio() })))
+    if broken(events).is_empty() { busy.swap_remove(who) } else { _ = events.pop() }
+  }
+
+  events
+}
+
+test "any history that passes could have come from a single roster" {
+  set_time_limit(120s)
+  for seed in 0..200 {
+    expect fits_one_roster(spans_of(history_that_passes(seed)), "")
+  }
+}
+
+test "a single roster can't go back" {
+  expect not fits_one_roster(spans_of(writes(first) + reads(blank)), "")
 }

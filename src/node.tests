@@ -173,6 +173,18 @@ test "an edit that reaches the old hosts after the move is carried on by its wri
   expect bench.reports.has("eve") and bench.roster_seen_by("dee", "") == "late"
 }
 
+test "an edit that was read and then replaced doesn't come back when its writer moves on" {
+  var bench = Bench()
+  bench.start("eve", :write("first"))
+  bench.run_rounds("eve", 1, "eve ann bob")
+  bench.settle("eve ann")
+  expect bench.roster_seen_by("fay", "ann bob") == "first"
+  _ = bench.run("fay", :write("second"), "ann bob")
+  _ = bench.run("dee", change("+dee -ann -bob -cy"), "ann bob")
+  bench.settle("eve bob cy dee")
+  expect bench.reports.has("eve") and bench.roster_seen_by("dee", "") == "second"
+}
+
 test "two changes that fork the configuration are both kept" {
   var bench = Bench()
   for name in names("dee eve") {
