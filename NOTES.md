@@ -16,7 +16,7 @@
 - A computer needn't be a host to make requests. It works on one at a time, and the rest wait their turn.
 - Every computer knows the founders, and has an address book of all the others. It uses the book to ask for directions when hosts don't answer.
 - A change is made whole or refused whole. It's refused if it retires a computer whose addition it doesn't find, or adds a retired one. Adding a current host again, or retiring a retired one, succeeds.
-- A retirement that's still under way counts as going ahead, even if its proposer is asleep. So it can get another refused for leaving no host, until a host is added.
+- A retirement that's still under way counts as going ahead, even if its proposer is asleep. So it can get the retirement of another current host refused for leaving no host, until a host is added.
 - Nobody checks that a new host is awake. If a change leaves a configuration without a majority awake, requests wait there until there is one.
 - The proposer tells a retired host that it may switch off, and repeats that until the host answers. If the proposer is gone for good, anyone can retire the host again.
 - A computer that's been told switches off for good, once it has finished its own requests, and the hosts that it retired have answered or are off. Later requests for it never begin.

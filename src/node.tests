@@ -270,6 +270,15 @@ test "a refused retirement doesn't block a later one" {
   expect bench.run("eve", change("-ann"), "bob cy") is some(:changed(_))
 }
 
+test "a retired host can be retired again, even while all the others are under notice" {
+  var bench = Bench()
+  _ = bench.run("dee", change("-cy"), "ann bob")
+  bench.start("eve", change("-ann -bob"))
+  bench.run_rounds("eve", 1, "eve ann bob")
+  expect bench.run("fay", change("-cy"), "ann bob cy") is some(:changed(_))
+  expect bench.nodes["cy"].may_switch_off
+}
+
 test "a proposer's notice keeps the hosts that it has retired" {
   var bench = Bench()
   _ = bench.run("dee", change("-ann"), "bob cy")

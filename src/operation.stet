@@ -107,7 +107,7 @@ pub fn Operation.advance(
 
 fn refusal(change: Change, current: Config, notices: Notices) -> Refusal? {
   // A retirement only goes ahead if a host remains that nobody is known to be retiring.
-  claim if result is none and not change.retire.is_empty() {
+  claim if result is none and any name in change.retire { current.has_host(name) } {
     any host in current.after(change).hosts() { notices.spares(host) }
   }
 
@@ -119,7 +119,8 @@ fn refusal(change: Change, current: Config, notices: Notices) -> Refusal? {
     if not current.added.has(name) { return :never_a_host(name) }
   }
 
-  if change.retire.is_empty() or notices.leave_a_host(current, change) {
+  // Retiring a host again takes none away, and may be the only way to get it its farewell.
+  if current.retired.has_all(change.retire) or notices.leave_a_host(current, change) {
     none
   } else {
     :no_host_left
