@@ -1,7 +1,7 @@
 // Checks a run's history against the rules in NOTES.md. It compares stamps and counts majorities in
 // its own way on purpose, so that a slip in the nodes' code isn't repeated here.
 import ./config { Config, Name }
-import ./history { Entry, History, visitor }
+import ./history { Entry, History }
 import ./operation { Report, Request }
 import ./replica { Record, Stamp }
 
@@ -35,17 +35,21 @@ fn most_hosts(config: Config, passes: fn(Name) -> Bool) -> Bool {
 }
 
 // What finished requests have shown to their callers. Any request that begins later has to see it.
-type Settled { newest: Rank, facts: Set<Fact> }
+type Settled {
+  newest: Rank,
+  facts: Set<Fact>,  // The founders, and the changes that have completed.
+  config: Config,    // The latest that a request has finished in.
+}
 
 type Call {
   request: Request,
   settled_at_start: Settled,
-  version: Rank? = none,  // An edit's stamp, once anybody has reported it.
+  version: Rank? = none,       // An edit's stamp, once anybody has reported it.
+  leaving: Set<Name> = Set(),  // Whom this change, and those that overlapped it, asked to retire.
 }
 
 type Audit {
   settled: Settled,
-  latest_config: Config,
   open_calls: Map<Name, Call> = Map(),
   // Each version that has been read or saved, and the blank roster.
   rosters: Map<Rank, Text> = Map.of_pairs([((0, ""), "")]),
@@ -56,8 +60,11 @@ type Audit {
 
 pub fn breaches(history: History) -> List<Breach> {
   var audit = Audit {
-    settled: Settled { newest: rank(Stamp {}), facts: facts_of(history.founding) },
-    latest_config: history.founding,
+    settled: Settled {
+      newest: rank(Stamp {}),
+      facts: facts_of(history.founding),
+      config: history.founding,
+    },
   }
 
   history.entries.flat_map(entry => audit.broken_by(entry).map(rule => Breach { rule, entry }))
@@ -66,16 +73,20 @@ pub fn breaches(history: History) -> List<Breach> {
 fn Audit.broken_by(edit self, entry: Entry) -> List<Rule> {
   var verdicts = List<(Rule, Bool)>()
   match entry.event {
-    :began(request) => @open_calls[entry.who] = Call { request, settled_at_start: @settled }
+    :began(request) => {
+      @open_calls[entry.who] = Call { request, settled_at_start: @settled }
+      @note_who_is_leaving()
+    }
     :finished(report) => {
       verdicts.push((:edits_kept, @accept_record(entry.who, report)))
       call = @open_calls.swap_remove(entry.who) else panic("a request begins before it finishes")
-      verdicts.push((:changes_kept, @accept_config(entry.who, call, report)))
-      verdicts.push((:never_hostless, not hosts_of(report.config).is_empty()))
+      verdicts.push((:changes_kept, @accept_config(call, report) and has_grounds(call, report)))
+      visited = report.trail.map(visit => visit.config) + [report.config]
+      verdicts.push((:never_hostless, visited.all(config => not hosts_of(config).is_empty())))
     }
     :told_to_switch_off(holdings) => {
       @told.add(entry.who)
-      has_moved = most_hosts(@latest_config, host => rank(holdings[host]) >= @settled.newest)
+      has_moved = most_hosts(@settled.config, host => rank(holdings[host]) >= @settled.newest)
       verdicts.push((:safe_departure, @settled.facts.has(:retired(entry.who)) and has_moved))
     }
     :switched_off => {
@@ -122,8 +133,8 @@ fn Audit.accept_version(edit self, record: Record) -> Bool {
     and version > call.settled_at_start.newest
 }
 
-fn Audit.accept_config(edit self, who: Name, call: Call, report: Report) -> Bool {
-  var required = copy call.settled_at_start.facts
+fn Audit.accept_config(edit self, call: Call, report: Report) -> Bool {
+  var required = call.settled_at_start.facts.union(facts_of(call.settled_at_start.config))
   if call.request is :change(change) and report.outcome is :changed(_) {
     required.add_all(facts(change.add, change.retire))
     @settled.facts.add_all(facts(change.add, change.retire))
@@ -131,14 +142,14 @@ fn Audit.accept_config(edit self, who: Name, call: Call, report: Report) -> Bool
 
   // Requests finish in configurations that form a chain, and never on two sides of a fork.
   found = facts_of(report.config)
-  latest = facts_of(@latest_config)
-  if found.has_all(latest) { @latest_config = report.config }
+  latest = facts_of(@settled.config)
+  if found.has_all(latest) { @settled.config = report.config }
   is_on_chain = found.has_all(latest) or latest.has_all(found)
 
-  // By the closing read, every change has been completed or refused, or else is stuck.
-  is_on_chain and found.has_all(required) and (who != visitor or @possible_facts().has_all(found))
+  is_on_chain and found.has_all(required) and @possible_facts().has_all(found)
 }
 
+// The changes that have completed or are under way. A refused one is neither.
 fn Audit.possible_facts(self) -> Set<Fact> {
   var possible = copy @settled.facts
   for _, call in @open_calls {
@@ -148,11 +159,39 @@ fn Audit.possible_facts(self) -> Set<Fact> {
   possible
 }
 
+fn Audit.note_who_is_leaving(edit self) {
+  var leaving = Set<Name>()
+  for _, call in @open_calls {
+    if call.request is :change(change) { leaving.add_all(change.retire) }
+  }
+
+  for _, edit call in @open_calls {
+    if call.request is :change(_) { call.leaving.add_all(leaving) }
+  }
+}
+
+// Says whether a change was rightly made or refused. That was decided in some configuration between
+// the latest one when the request began, and the one that it finished in.
+fn has_grounds(call: Call, report: Report) -> Bool {
+  :change(change) = call.request else return true
+  (earliest, latest) = (call.settled_at_start.config, report.config)
+  match report.outcome {
+    :changed(made) => made == change
+      and not earliest.retired.has_any(change.add)
+      and latest.added.has_all(change.retire)
+    :refused(:never_a_host(name)) => change.retire.has(name) and not earliest.added.has(name)
+    :refused(:retired_for_good(name)) => change.add.has(name) and latest.retired.has(name)
+    :refused(:no_host_left) => not earliest.retired.has_all(change.retire)
+      and call.leaving.has_all(hosts_of(earliest).union(change.add))
+    :read(_) | :wrote(_) => false
+  }
+}
+
 // Sleeping hosts are an excuse. Those that switched off aren't, if the latest hosts are there to
 // give directions.
 fn Audit.excuses_waiting_at(self, config: Config) -> Bool {
   has_lost_a_host = hosts_of(config).has_any(@off)
-  not @is_reachable(config) and not (has_lost_a_host and @is_reachable(@latest_config))
+  not @is_reachable(config) and not (has_lost_a_host and @is_reachable(@settled.config))
 }
 
 fn Audit.is_reachable(self, config: Config) -> Bool {

@@ -1,9 +1,9 @@
 // The audit is only worth having if it objects, so these give it histories that break each rule.
 import random
 import ./helpers { change_of, names, trio }
-import ./history { Event }
-import ./operation { Outcome }
-import ./walk { Walk }
+import ./history { Event, visitor }
+import ./operation { Outcome, Refusal }
+import ./walk { Visit, Walk }
 
 type Events = List<(Name, Event)>
 
@@ -61,6 +61,64 @@ test "the membership has the completed changes and no others" {
   expect broken(reads(blank, trio("-ann"))) == [:changes_kept]
 }
 
+fn proposes(who: Name, words: Str) -> Events { [(who, :began(:change(change_of(words))))] }
+
+fn is_refused(who: Name, reason: Refusal, config: Config = trio()) -> Events {
+  [(who, :finished(Report { outcome: :refused(reason), trail: [], config }))]
+}
+
+test "an unfinished change can't be missed once a request has finished with it" {
+  seen = proposes("eve", "+eve") + reads(blank, trio("+eve"))
+  expect broken(seen) == []
+  expect broken(seen + reads(blank)) == [:changes_kept]
+}
+
+test "a refused change leaves no trace" {
+  proposal = proposes("eve", "+eve -fay")
+  expect broken(proposal + is_refused("eve", :never_a_host("fay"))) == []
+  expect broken(proposal + is_refused("eve", :never_a_host("fay"), trio("+eve"))) == [:changes_kept]
+}
+
+test "a computer is only said not to be a host if its addition wasn't settled" {
+  (addition, removal) = (changes("+fay", trio("+fay")), proposes("eve", "-fay"))
+  refusal = is_refused("eve", :never_a_host("fay"), trio("+fay"))
+  expect broken(removal + addition + refusal) == []
+  expect broken(addition + removal + refusal) == [:changes_kept]
+  expect broken(proposes("eve", "-ann") + is_refused("eve", :never_a_host("fay")))
+    == [:changes_kept]
+}
+
+test "a computer is only said to be retired if it is" {
+  removal = changes("-ann", trio("-ann"))
+  refusal = is_refused("eve", :retired_for_good("ann"), trio("-ann"))
+  expect broken(proposes("eve", "+ann") + removal + refusal) == []
+  expect broken(proposes("eve", "+eve") + removal + refusal) == [:changes_kept]
+  expect broken(proposes("eve", "+ann") + is_refused("eve", :retired_for_good("ann")))
+    == [:changes_kept]
+}
+
+test "a retirement is only refused for leaving no host if every host was leaving meanwhile" {
+  (proposal, refusal) = (proposes("eve", "-ann"), is_refused("eve", :no_host_left))
+  rival = proposes("fay", "-bob -cy -gus")
+  rival_ends = is_refused("fay", :never_a_host("gus"))
+  expect broken(proposal + refusal) == [:changes_kept]
+  expect broken(rival + proposal + refusal) == []
+  expect broken(proposal + rival + rival_ends + refusal) == []
+  expect broken(rival + rival_ends + proposal + refusal) == [:changes_kept]
+  expect broken(rival + proposes("eve", "+eve -ann") + refusal) == [:changes_kept]
+}
+
+test "a change that takes no host away isn't refused for leaving none" {
+  rival = changes("-cy", trio("-cy")) + proposes("fay", "-ann -bob")
+  refusal = is_refused("eve", :no_host_left, trio("-cy"))
+  expect broken(rival + proposes("eve", each("-cy", "+ann")) + refusal) == [:changes_kept]
+}
+
+test "a change that has to be refused isn't made" {
+  expect broken(changes("-fay", trio("-fay"))) == [:changes_kept]
+  expect broken(changes("-ann", trio("-ann")) + changes("+ann", trio("-ann"))) == [:changes_kept]
+}
+
 test "a farewell needs a completed removal, and a majority of new hosts with the roster" {
   removal = writes(first) + changes("-ann", trio("-ann"))
   expect broken(removal + farewell(["bob", "cy"]) + [("ann", :switched_off)]) == []
@@ -71,6 +129,12 @@ test "a farewell needs a completed removal, and a majority of new hosts with the
 
 test "the last host can't go" {
   expect broken(changes("-ann -bob -cy", trio("-ann -bob -cy"))) == [:never_hostless]
+}
+
+test "nor can it be gone for a while" {
+  trail = [Visit { config: trio("-ann -bob -cy"), exit: :shortcut(trio()) }]
+  report = Report { outcome: :read(blank), trail, config: trio() }
+  expect broken([("eve", :began(:read)), ("eve", :finished(report))]) == [:never_hostless]
 }
 
 test "only sleeping hosts excuse a stuck request" {
