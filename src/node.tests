@@ -1,85 +1,5 @@
-import random
-import ./audit
-import ./helpers { change_of, names, trio }
-import ./history { Entry, Event, History }
-import ./operation { Outcome }
-
-// A few nodes, whose messages are delivered just as a test says. ann, bob and cy are the founders.
-type Bench {
-  nodes: Map<Name, Node>,
-  in_flight: List<(Name, Envelope)> = [],
-  reports: Map<Name, Report> = Map(),
-  entries: List<Entry> = [],
-}
-
-fn Bench.new() -> Bench {
-  everyone = names("ann bob cy dee eve fay")
-  Bench { nodes: Map.of(everyone, name => (name, Node(name, trio(), everyone))) }
-}
-
-fn Bench.apply(edit self, name: Name, take output: Output) {
-  for envelope in output.sent { @in_flight.push((name, envelope)) }
-  if output.finished is some(report) {
-    @reports[name] = report
-    @log(name, :finished(report))
-  }
-}
-
-fn Bench.log(edit self, who: Name, event: Event) {
-  @entries.push(Entry { time: @entries.size, who, event })
-}
-
-fn Bench.start(edit self, name: Name, request: Request) {
-  @reports.swap_remove(name)
-  @log(name, :began(request))
-  @apply(name, @nodes[name].start(request))
-}
-
-// Delivers the oldest message among these computers, and returns false if there's none.
-fn Bench.deliver_one(edit self, among: Str) -> Bool {
-  group = names(among)
-  index = @in_flight.find_where(((from, envelope)) => group.has(from) and group.has(envelope.to))
-    else return false
-  @deliver(index)
-  true
-}
-
-fn Bench.deliver(edit self, index: Int) {
-  (from, envelope) = @in_flight.remove(index)
-  @apply(envelope.to, @nodes[envelope.to].receive(from, envelope.message))
-}
-
-// Lets these computers talk until they're quiet. All other messages stay in flight.
-fn Bench.settle(edit self, among: Str) {
-  while @deliver_one(among) {}
-}
-
-// Gives a computer this many ticks, and lets it talk to the others after each.
-fn Bench.wait(edit self, name: Name, ticks: Int, among: Str) {
-  for _ in 0..ticks {
-    @apply(name, @nodes[name].tick())
-    @settle("{name} {among}")
-  }
-}
-
-// Lets these computers talk until one of them has begun this many more rounds.
-fn Bench.run_rounds(edit self, name: Name, count: Int, among: Str) {
-  target = @nodes[name].round_number + count
-  while @nodes[name].round_number < target { expect @deliver_one(among) }
-}
-
-fn Bench.run(edit self, name: Name, request: Request, among: Str) -> Outcome? {
-  @start(name, request)
-  @settle("{name} {among}")
-  @reports.get(name)?.outcome
-}
-
-fn Bench.roster_seen_by(edit self, name: Name, among: Str) -> Text? {
-  :read(record) = try @run(name, :read, among) else return none
-  record.roster
-}
-
-fn change(words: Str) -> Request { :change(change_of(words)) }
+import ./bench { Bench, change }
+import ./helpers { names, trio }
 
 test "the roster is blank at first" {
   var bench = Bench()
@@ -285,80 +205,4 @@ test "a proposer's notice keeps the hosts that it has retired" {
   _ = bench.run("dee", change("-bob"), "bob cy")
   _ = bench.run("dee", change("-cy"), "cy")
   expect bench.nodes["cy"].replica.knowledge.notices.given_by("dee") == Set.of(names("ann bob"))
-}
-
-// The simulated network soon spreads news to everyone, which can hide a missing step. This keeps
-// cutting it into small groups, and holds all other messages back for as long as it likes.
-fn Bench.play_hostile_schedule(edit self, seed: Int) {
-  var rng = random.new(seed)
-  everyone = @nodes.keys()
-  for turn in 0..60 {
-    name = everyone[rng.below(everyone.size)]
-    if not @nodes[name].is_busy() {
-      (founder, newcomer) = (everyone[rng.below(3)], everyone[3 + rng.below(3)])
-      @start(name, match rng.below(6) {
-        0 => :read
-        1..=2 => :write("turn {turn}")
-        3 => change("+{newcomer}")
-        4 => change("-{everyone[rng.below(everyone.size)]}")
-        else => change("+{newcomer} -{founder}")
-      })
-    }
-
-    if rng.chance(0.3) { @apply(name, @nodes[name].tick()) }
-
-    hosts = (@nodes[name].current_walk() else panic("it has a request")).at.hosts()
-    expect not hosts.is_empty()
-    group = (rng.sample(hosts, hosts.size / 2 + 1) + [name]).join(" ")
-    for _ in 0..rng.below(30) {
-      if @deliver_own(name, group) { @expect_newest_edit_is_safe() }
-    }
-  }
-}
-
-// Like deliver_one, but only for the queries of one computer and the answers to them.
-fn Bench.deliver_own(edit self, name: Name, among: Str) -> Bool {
-  group = names(among)
-  index = @in_flight.find_last_where(((from, envelope)) => match envelope.message {
-    :query(_, _) | :ask_directions => from == name and group.has(envelope.to)
-    else => envelope.to == name and group.has(from)
-  }) else return false
-
-  @deliver(index)
-  true
-}
-
-// Most hosts of the latest configuration have each roster that was saved or read, or a newer one.
-fn Bench.expect_newest_edit_is_safe(self) {
-  reports =
-    @entries.filter_map(entry => if entry.event is :finished(report) { report } else { none })
-  latest = reports.max_by(report => report.config.change_count()) else return
-  hosts = latest.config.hosts()
-  for report in reports {
-    if report.outcome is :read(record) | :wrote(record) {
-      behind =
-        hosts.count(host => @nodes[host].replica.knowledge.record.stamp.is_older_than(record.stamp))
-      expect 2 * behind < hosts.size
-    }
-  }
-}
-
-test "the rules hold under hostile schedules" {
-  set_time_limit(120s)
-  batch = each(0..4)
-  for seed in 100 * batch..100 * (batch + 1) {
-    var bench = Bench()
-    bench.play_hostile_schedule(seed)
-    bench.settle("ann bob cy dee eve fay")
-    expect bench.nodes.all((_, node) => not node.is_busy())
-
-    history = History {
-      founding: trio(),
-      entries: bench.entries,
-      messages_sent: 0,
-      messages_lost: 0,
-    }
-
-    expect audit.breaches(history) == []
-  }
 }

@@ -1,0 +1,82 @@
+import ./config { Name }
+import ./helpers { change_of, names, trio }
+import ./history { Entry, Event }
+import ./node { Envelope, Node, Output }
+import ./operation { Outcome, Report, Request }
+
+// A few nodes, whose messages are delivered just as a test says. ann, bob and cy are the founders.
+pub data Bench {
+  nodes: Map<Name, Node>,
+  in_flight: List<(Name, Envelope)> = [],
+  reports: Map<Name, Report> = Map(),
+  entries: List<Entry> = [],
+}
+
+pub fn Bench.new() -> Bench {
+  everyone = names("ann bob cy dee eve fay")
+  Bench { nodes: Map.of(everyone, name => (name, Node(name, trio(), everyone))) }
+}
+
+pub fn Bench.apply(edit self, name: Name, take output: Output) {
+  for envelope in output.sent { @in_flight.push((name, envelope)) }
+  if output.finished is some(report) {
+    @reports[name] = report
+    @log(name, :finished(report))
+  }
+}
+
+fn Bench.log(edit self, who: Name, event: Event) {
+  @entries.push(Entry { time: @entries.size, who, event })
+}
+
+pub fn Bench.start(edit self, name: Name, request: Request) {
+  @reports.swap_remove(name)
+  @log(name, :began(request))
+  @apply(name, @nodes[name].start(request))
+}
+
+// Delivers the oldest message among these computers, and returns false if there's none.
+pub fn Bench.deliver_one(edit self, among: Str) -> Bool {
+  group = names(among)
+  index = @in_flight.find_where(((from, envelope)) => group.has(from) and group.has(envelope.to))
+    else return false
+  @deliver(index)
+  true
+}
+
+pub fn Bench.deliver(edit self, index: Int) {
+  (from, envelope) = @in_flight.remove(index)
+  @apply(envelope.to, @nodes[envelope.to].receive(from, envelope.message))
+}
+
+// Lets these computers talk until they're quiet. All other messages stay in flight.
+pub fn Bench.settle(edit self, among: Str) {
+  while @deliver_one(among) {}
+}
+
+// Gives a computer this many ticks, and lets it talk to the others after each.
+pub fn Bench.wait(edit self, name: Name, ticks: Int, among: Str) {
+  for _ in 0..ticks {
+    @apply(name, @nodes[name].tick())
+    @settle("{name} {among}")
+  }
+}
+
+// Lets these computers talk until one of them has begun this many more rounds.
+pub fn Bench.run_rounds(edit self, name: Name, count: Int, among: Str) {
+  target = @nodes[name].round_number + count
+  while @nodes[name].round_number < target { expect @deliver_one(among) }
+}
+
+pub fn Bench.run(edit self, name: Name, request: Request, among: Str) -> Outcome? {
+  @start(name, request)
+  @settle("{name} {among}")
+  @reports.get(name)?.outcome
+}
+
+pub fn Bench.roster_seen_by(edit self, name: Name, among: Str) -> Text? {
+  :read(record) = try @run(name, :read, among) else return none
+  record.roster
+}
+
+pub fn change(words: Str) -> Request { :change(change_of(words)) }
