@@ -1,6 +1,7 @@
+import ./audit { Breach }
 import ./config { Name }
 import ./helpers { change_of, names, trio }
-import ./history { Entry, Event }
+import ./history { Entry, Event, History }
 import ./node { Envelope, Node, Output }
 import ./operation { Outcome, Report, Request }
 
@@ -10,6 +11,7 @@ pub data Bench {
   in_flight: List<(Name, Envelope)> = [],
   reports: Map<Name, Report> = Map(),
   entries: List<Entry> = [],
+  departed: Set<Name> = Set(),
 }
 
 pub fn Bench.new() -> Bench {
@@ -46,7 +48,29 @@ pub fn Bench.deliver_one(edit self, among: Str) -> Bool {
 
 pub fn Bench.deliver(edit self, index: Int) {
   (from, envelope) = @in_flight.remove(index)
-  @apply(envelope.to, @nodes[envelope.to].receive(from, envelope.message))
+  Envelope { to, message } = envelope
+  if @departed.has(to) and message is :query(_, _) | :ask_directions { return }
+
+  was_told = @nodes[to].may_switch_off
+  @apply(to, @nodes[to].receive(from, message))
+  if @nodes[to].may_switch_off and not was_told {
+    holdings = @nodes.map((name, node) => (name, node.replica.knowledge.record.stamp))
+    @log(to, :told_to_switch_off(Map.of_pairs(holdings)))
+  }
+}
+
+// From now on this computer is no help to anyone. It can still finish its own request.
+pub fn Bench.depart(edit self, name: Name) {
+  if @departed.add(name) { @log(name, :switched_off) }
+}
+
+pub fn Bench.breaches(self) -> List<Breach> {
+  audit.breaches(History {
+    founding: trio(),
+    entries: @entries,
+    messages_sent: 0,
+    messages_lost: 0,
+  })
 }
 
 // Lets these computers talk until they're quiet. All other messages stay in flight.

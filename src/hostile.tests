@@ -1,37 +1,58 @@
 // The simulated network soon spreads news to everyone, which can hide a missing step. These tests
 // keep cutting it into small groups, and hold all other messages back for as long as they like.
 import random
-import ./audit
 import ./bench { Bench, change }
-import ./config { Name }
+import ./config { Config, Name }
 import ./helpers { names, trio }
-import ./history { History }
+import ./history { visitor }
+import ./node { Node }
+import ./operation { Report, Request }
 
-fn Bench.play_hostile_schedule(edit self, seed: Int) {
-  var rng = random.new(seed)
-  everyone = @nodes.keys()
+const everyone = names("ann bob cy dee eve fay")
+
+// A shortcut takes two ticks, and these computers can only make nine additions and removals.
+const enough_ticks = 2 * 9 + 2
+
+// What retired hosts do with a farewell. One that's obeyed arrives the moment that it's sent.
+type Farewells = ignored | obeyed
+
+fn any_request(edit rng: random.Rng, turn: Int) -> Request {
+  (founder, newcomer) = (everyone[rng.below(3)], everyone[3 + rng.below(3)])
+  match rng.below(6) {
+    0 => :read
+    1..=2 => :write("turn {turn}")
+    3 => change("+{newcomer}")
+    4 => change("-{everyone[rng.below(everyone.size)]}")
+    else => change("+{newcomer} -{founder}")
+  }
+}
+
+fn Bench.play_hostile_schedule(edit self, edit rng: random.Rng, farewells: Farewells) {
   for turn in 0..60 {
     name = everyone[rng.below(everyone.size)]
-    if not @nodes[name].is_busy() {
-      (founder, newcomer) = (everyone[rng.below(3)], everyone[3 + rng.below(3)])
-      @start(name, match rng.below(6) {
-        0 => :read
-        1..=2 => :write("turn {turn}")
-        3 => change("+{newcomer}")
-        4 => change("-{everyone[rng.below(everyone.size)]}")
-        else => change("+{newcomer} -{founder}")
-      })
-    }
-
+    if not @nodes[name].is_busy() { @start(name, any_request(edit rng, turn)) }
     if rng.chance(0.3) { @apply(name, @nodes[name].tick()) }
 
     hosts = (@nodes[name].current_walk() else panic("it has a request")).at.hosts()
     expect not hosts.is_empty()
-    group = (rng.sample(hosts, hosts.size / 2 + 1) + [name]).join(" ")
+    var group = a_majority(hosts, edit rng) + [name]
+
+    // The hosts may be gone, so there has to be somebody else to ask for directions.
+    if group.any(member => @departed.has(member)) {
+      @apply(name, @nodes[name].tick())
+      group.push(everyone[rng.below(everyone.size)])
+    }
+
     for _ in 0..rng.below(30) {
-      if @deliver_own(name, group) { @expect_newest_edit_is_safe() }
+      if not @deliver_own(name, group.join(" ")) { break }
+      @expect_newest_edit_is_safe()
+      if farewells is :obeyed { @obey_farewells() }
     }
   }
+}
+
+fn a_majority(hosts: [Name], edit rng: random.Rng) -> List<Name> {
+  rng.sample(hosts, hosts.size / 2 + 1)
 }
 
 // Like deliver_one, but only for the queries of one computer and the answers to them.
@@ -46,13 +67,18 @@ fn Bench.deliver_own(edit self, name: Name, among: Str) -> Bool {
   true
 }
 
+fn Bench.all_reports(self) -> List<Report> {
+  @entries.filter_map(entry => if entry.event is :finished(report) { report } else { none })
+}
+
+fn Bench.latest_config(self) -> Config {
+  @all_reports().max_by(report => report.config.change_count())?.config else trio()
+}
+
 // Most hosts of the latest configuration have each roster that was saved or read, or a newer one.
 fn Bench.expect_newest_edit_is_safe(self) {
-  reports =
-    @entries.filter_map(entry => if entry.event is :finished(report) { report } else { none })
-  latest = reports.max_by(report => report.config.change_count()) else return
-  hosts = latest.config.hosts()
-  for report in reports {
+  hosts = @latest_config().hosts()
+  for report in @all_reports() {
     if report.outcome is :read(record) | :wrote(record) {
       behind =
         hosts.count(host => @nodes[host].replica.knowledge.record.stamp.is_older_than(record.stamp))
@@ -61,22 +87,67 @@ fn Bench.expect_newest_edit_is_safe(self) {
   }
 }
 
+// The audit checks that the remaining hosts have the roster. They also have to be able to direct
+// anyone who comes looking for the host that has gone.
+fn Bench.obey_farewells(edit self) {
+  while @in_flight.find_where(((_, envelope)) => envelope.message is :farewell) is some(index) {
+    leaver = @in_flight[index].1.to
+    hosts = @latest_config().hosts()
+    guides = hosts.count(host => @nodes[host].replica.knowledge.home.retired.has(leaver))
+    expect not hosts.has(leaver) and 2 * guides > hosts.size
+
+    @deliver(index)
+    @depart(leaver)
+  }
+}
+
+// Loses all that was held back, and expects every request to finish without the departed hosts.
+fn Bench.recover(edit self) {
+  @in_flight.clear()
+  for _ in 0..enough_ticks {
+    for name in everyone { @apply(name, @nodes[name].tick()) }
+    while not @in_flight.is_empty() {
+      @deliver(0)
+      @obey_farewells()
+    }
+  }
+
+  expect @nodes.all((_, node) => not node.is_busy() and node.farewells_owed.is_empty())
+}
+
 test "the rules hold under hostile schedules" {
   set_time_limit(120s)
   batch = each(0..4)
   for seed in 100 * batch..100 * (batch + 1) {
-    var bench = Bench()
-    bench.play_hostile_schedule(seed)
+    var bench = Bench(), rng = random.new(seed)
+    bench.play_hostile_schedule(edit rng, :ignored)
     bench.settle("ann bob cy dee eve fay")
     expect bench.nodes.all((_, node) => not node.is_busy())
-
-    history = History {
-      founding: trio(),
-      entries: bench.entries,
-      messages_sent: 0,
-      messages_lost: 0,
-    }
-
-    expect audit.breaches(history) == []
+    expect bench.breaches() == []
   }
+}
+
+test "under hostile schedules, a host can go the moment that its farewell is sent" {
+  set_time_limit(120s)
+  batch = each(4..8)
+  var early_departures = 0, shortcuts = 0
+  for seed in 100 * batch..100 * (batch + 1) {
+    var bench = Bench(), rng = random.new(seed)
+    bench.play_hostile_schedule(edit rng, :obeyed)
+    early_departures += bench.departed.size
+    shortcuts += bench.all_reports()
+      .count(report => report.trail.any(visit => visit.exit is :shortcut(_)))
+    bench.recover()
+    expect bench.departed == bench.latest_config().retired
+
+    // Somebody who only knows the founders needs no more than a majority of the final hosts.
+    bench.nodes[visitor] = Node(visitor, trio(), everyone)
+    bench.start(visitor, :read)
+    bench.wait(visitor, enough_ticks, a_majority(bench.latest_config().hosts(), edit rng).join(" "))
+    expect bench.reports.has(visitor)
+    expect bench.breaches() == []
+  }
+
+  // Otherwise the schedule would have stopped testing what it's for.
+  expect early_departures >= 100 and shortcuts >= 100
 }
