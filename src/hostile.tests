@@ -151,3 +151,29 @@ test "under hostile schedules, a host can go the moment that its farewell is sen
   // Otherwise the schedule would have stopped testing what it's for.
   expect early_departures >= 100 and shortcuts >= 100
 }
+
+// The schedules above mostly let one computer finish a round before another moves. This mixes
+// single messages, so that the proposers' notices cross on their way to the hosts.
+test "however their messages cross, three retirements leave a host" {
+  set_time_limit(120s)
+  batch = each(0..4)
+  var completions = 0
+  for seed in 250 * batch..250 * (batch + 1) {
+    var bench = Bench(), rng = random.new(seed)
+    for (name, host) in [("dee", "ann"), ("eve", "bob"), ("fay", "cy")] {
+      bench.start(name, change("-{host}"))
+    }
+
+    while not bench.in_flight.is_empty() {
+      index = rng.below(bench.in_flight.size)
+      if rng.chance(0.2) { _ = bench.in_flight.remove(index) } else { bench.deliver(index) }
+    }
+
+    bench.recover()
+    expect bench.breaches() == []
+    completions += bench.latest_config().retired.size
+  }
+
+  // Refusing everything would leave a host too.
+  expect completions >= 100
+}

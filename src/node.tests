@@ -184,6 +184,40 @@ test "of two retirements that would leave no host, at most one goes ahead" {
   expect bench.roster_seen_by("fay", "ann bob cy") == ""
 }
 
+test "three retirements that each meet just one of the others at first don't all go ahead" {
+  var bench = Bench()
+  for (name, host) in [("dee", "ann"), ("eve", "bob"), ("fay", "cy")] {
+    bench.start(name, change("-{host}"))
+    bench.settle("{name} {host}")
+  }
+
+  // dee's look meets eve's notice, eve's meets fay's, and fay's meets dee's.
+  for pair in ["dee bob", "eve cy", "fay ann"] { expect bench.deliver_one(pair) }
+  for pair in ["dee bob", "eve cy", "fay ann"] { expect bench.deliver_one(pair) }
+  for name in names("dee eve fay") { bench.run_rounds(name, 1, "{name} ann bob cy") }
+
+  bench.settle("ann bob cy dee eve fay")
+  expect bench.reports.size == 3 and bench.breaches() == []
+  expect bench.reports.values().any(report => report.outcome == :refused(:no_host_left))
+}
+
+test "a notice counts, whichever host of the majority has it" {
+  var bench = Bench()
+  bench.start("dee", change("-ann -bob"))
+  bench.run_rounds("dee", 2, "dee ann bob")
+
+  // dee is going ahead. Of the hosts that eve reaches, only bob knows.
+  order = each(["bob", "cy"], ["cy", "bob"])
+  bench.start("eve", change("-cy"))
+  for _ in 0..3 {
+    for host in order {
+      expect bench.deliver_one("eve {host}") and bench.deliver_one("eve {host}")
+    }
+  }
+
+  expect bench.reports.get("eve")?.outcome == :refused(:no_host_left)
+}
+
 test "a refused retirement doesn't block a later one" {
   var bench = Bench()
   expect bench.run("dee", change("-ann -bob -cy"), "ann bob") == :refused(:no_host_left)

@@ -97,7 +97,13 @@ test "the rules hold whatever the volunteers do" (
     }),
   }
 
-  expect audit.breaches(run(plan, weather, seed)) == []
+  history = run(plan, weather, seed)
+  expect audit.breaches(history) == []
+
+  // No request just vanishes, which the audit wouldn't see. The visitor makes one more.
+  endings = history.those_who(event => event is :finished(_) | :stuck(_) | :never_began(_))
+  callers = plan.steps.filter(step => step.action is :request(_)).map(step => step.who)
+  expect endings == (callers + [visitor]).sorted()
 }
 
 // Each of these is a race that generated steps seldom set up, so it's run on many networks.
