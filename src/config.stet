@@ -30,22 +30,31 @@ pub fn Config.hosts(self) -> List<Name> {
 pub fn Config.change_count(self) -> Int { @added.size + @retired.size }
 
 pub fn Config.includes(self, other: Config) -> Bool {
+  claim result
+    == (every name in other.added { @added.has(name) }
+      and every name in other.retired { @retired.has(name) })
+
   @added.has_all(other.added) and @retired.has_all(other.retired)
 }
 
 pub fn Config.has_change(self, change: Change) -> Bool {
+  claim result
+    == (every name in change.add { @added.has(name) }
+      and every name in change.retire { @retired.has(name) })
+
   @added.has_all(change.add) and @retired.has_all(change.retire)
 }
 
-pub fn Config.absorb(edit self, other: Config) {
-  // No change is dropped, and none is made up.
-  claim every name: Name {
-    @added.has(name) == ((old @added).has(name) or other.added.has(name))
+// True if this has every change of the two, and no other.
+pub spec fn Config.unites(self, first: Config, second: Config) -> Bool {
+  every name: Name {
+    @added.has(name) == (first.added.has(name) or second.added.has(name))
+      and @retired.has(name) == (first.retired.has(name) or second.retired.has(name))
   }
+}
 
-  claim every name: Name {
-    @retired.has(name) == ((old @retired).has(name) or other.retired.has(name))
-  }
+pub fn Config.absorb(edit self, other: Config) {
+  claim @unites(old self, other)
 
   @added.add_all(other.added)
   @retired.add_all(other.retired)

@@ -12,20 +12,55 @@ import ./config { Change, Config, Name }
 data Notice { version: Int, hosts: Set<Name> }
 
 pub type Notices { by_proposer: Map<Name, Notice> = Map() }
+  claim every _, notice in @by_proposer { notice.version >= 1 }
 
 pub fn Notices.new() -> Notices { Notices {} }
 
 pub fn Notices.given_by(self, proposer: Name) -> Set<Name> {
+  claim every host: Name { result.has(host) == @lists(proposer, host) }
+
   @by_proposer.get(proposer)?.hosts else Set()
+}
+
+// True if this proposer's notice names this host.
+pub spec fn Notices.lists(self, proposer: Name, host: Name) -> Bool {
+  @by_proposer.get(proposer) is some(notice) and notice.hosts.has(host)
+}
+
+// A proposer who has given no notice is at version 0.
+pub spec fn Notices.version(self, proposer: Name) -> Int {
+  if @by_proposer.get(proposer) is some(notice) { notice.version } else { 0 }
+}
+
+// True if each of the other's notices is here, or has been replaced by its proposer.
+pub spec fn Notices.cover(self, other: Notices) -> Bool {
+  every proposer: Name { @version(proposer) >= other.version(proposer) }
+}
+
+pub spec fn Notices.agree_on(self, other: Notices, proposer: Name) -> Bool {
+  identical(@by_proposer.get(proposer), other.by_proposer.get(proposer))
 }
 
 // Replaces a proposer's notice. Only that proposer may call this.
 pub fn Notices.give(edit self, proposer: Name, take hosts: Set<Name>) {
+  claim every host: Name { @lists(proposer, host) == hosts.has(host) }
+  claim @version(proposer) > (old self).version(proposer)
+  claim every other: Name { other == proposer or @agree_on(old self, other) }
+
   version = (@by_proposer.get(proposer)?.version else 0) + 1
   @by_proposer[proposer] = Notice { version, hosts }
 }
 
 pub fn Notices.absorb(edit self, other: Notices) {
+  // Of each proposer's two notices, the later one is kept whole.
+  claim every proposer: Name {
+    if other.version(proposer) > (old self).version(proposer) {
+      @agree_on(other, proposer)
+    } else {
+      @agree_on(old self, proposer)
+    }
+  }
+
   for proposer, notice in other.by_proposer {
     known_version = @by_proposer.get(proposer)?.version else 0
     if known_version < notice.version { @by_proposer[proposer] = notice }
@@ -33,7 +68,7 @@ pub fn Notices.absorb(edit self, other: Notices) {
 }
 
 pub spec fn Notices.spares(self, host: Name) -> Bool {
-  every _, notice in @by_proposer { not notice.hosts.has(host) }
+  every proposer: Name { not @lists(proposer, host) }
 }
 
 // Says whether a host would remain after this change, even if every notice were acted on.

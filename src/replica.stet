@@ -32,11 +32,26 @@ pub data Knowledge {
   home: Config,
 }
 
+// True if nothing that the other knows is news here.
+pub spec fn Knowledge.covers(self, other: Knowledge) -> Bool {
+  not @record.stamp.is_older_than(other.record.stamp)
+    and @notices.cover(other.notices)
+    and @home.includes(other.home)
+}
+
+// True if this has the later of each thing that the two know, and nothing else.
+pub spec fn Knowledge.merges(self, first: Knowledge, second: Knowledge) -> Bool {
+  @covers(first)
+    and @covers(second)
+    and (@record == first.record or @record == second.record)
+    and every proposer: Name {
+      @notices.agree_on(first.notices, proposer) or @notices.agree_on(second.notices, proposer)
+    }
+    and @home.unites(first.home, second.home)
+}
+
 pub fn Knowledge.absorb(edit self, other: Knowledge) {
-  // The newer of the two rosters is kept.
-  claim @record == old @record or @record == other.record
-  claim not @record.stamp.is_older_than(old @record.stamp)
-  claim not @record.stamp.is_older_than(other.record.stamp)
+  claim @merges(old self, other)
 
   if @record.stamp.is_older_than(other.record.stamp) { @record = other.record }
   @notices.absorb(other.notices)
@@ -55,14 +70,17 @@ pub data Query { config: Config, successors: List<Config>, knowledge: Knowledge 
 pub data Answer { successors: List<Config>, knowledge: Knowledge }
 
 pub type Replica { pub readonly knowledge: Knowledge, pub readonly pointers: List<Pointer> = [] }
+  // A computer never forgets anything.
+  claim every method {
+    @knowledge.covers(old @knowledge) and every pointer in old @pointers { @pointers.has(pointer) }
+  }
 
 pub fn Replica.new(founding: Config) -> Replica {
   Replica { knowledge: Knowledge { home: founding } }
 }
 
 pub fn Replica.learn(edit self, knowledge: Knowledge) {
-  claim not @knowledge.record.stamp.is_older_than(old @knowledge.record.stamp)
-  claim not @knowledge.record.stamp.is_older_than(knowledge.record.stamp)
+  claim @knowledge.merges(old @knowledge, knowledge)
   claim identical(@pointers, old @pointers)
 
   @knowledge.absorb(knowledge)
@@ -77,11 +95,9 @@ pub fn Replica.give_notice(edit self, proposer: Name, take hosts: Set<Name>) {
 // This has to be one step. If an edit and a pointer race to a host, then whichever comes second is
 // answered with the first, so either the writer follows the pointer or the mover carries the edit.
 pub fn Replica.answer(edit self, query: Query) -> Answer {
-  // The host keeps the newer roster, and answers with it.
-  claim not @knowledge.record.stamp.is_older_than(old @knowledge.record.stamp)
-  claim not @knowledge.record.stamp.is_older_than(query.knowledge.record.stamp)
-  claim @knowledge.record == old @knowledge.record or @knowledge.record == query.knowledge.record
-  claim result.knowledge.record == @knowledge.record
+  // The host keeps the newer roster and notices, and answers with all that it then knows.
+  claim @knowledge.merges(old @knowledge, query.knowledge)
+  claim identical(result.knowledge, @knowledge)
 
   // It forgets no pointer, keeps the new ones, and leaves none out of its answer.
   claim every pointer in old @pointers { @pointers.has(pointer) }
@@ -89,6 +105,14 @@ pub fn Replica.answer(edit self, query: Query) -> Answer {
   claim every pointer in @pointers {
     if pointer.from == query.config { result.successors.has(pointer.to) }
   }
+
+  // It makes no pointer up, and answers with none from another configuration.
+  claim every pointer in @pointers {
+    (old @pointers).has(pointer)
+      or (pointer.from == query.config and query.successors.has(pointer.to))
+  }
+
+  claim every to in result.successors { @pointers.has(Pointer { from: query.config, to }) }
 
   @knowledge.absorb(query.knowledge)
   for to in query.successors { @pointers.push_unique(Pointer { from: query.config, to }) }
