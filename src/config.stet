@@ -26,8 +26,16 @@ pub fn Config.hosts(self) -> List<Name> {
   @added.keys().filter(name => not @retired.has(name))
 }
 
-// A configuration that includes another, and differs from it, always has more changes.
 pub fn Config.change_count(self) -> Int { @added.size + @retired.size }
+
+// A configuration that includes another, and differs from it, always has more changes.
+pub proof fn a_part_is_smaller(part: Config, whole: Config) {
+  require whole.includes(part)
+  claim part == whole or part.change_count() < whole.change_count()
+
+  pigeonhole(part.added.keys(), name => name, whole.added.keys())
+  pigeonhole(part.retired.keys(), name => name, whole.retired.keys())
+}
 
 pub fn Config.includes(self, other: Config) -> Bool {
   claim result
@@ -51,6 +59,16 @@ pub spec fn Config.unites(self, first: Config, second: Config) -> Bool {
     @added.has(name) == (first.added.has(name) or second.added.has(name))
       and @retired.has(name) == (first.retired.has(name) or second.retired.has(name))
   }
+}
+
+// True if each change here is in `first` or in one of the others.
+pub spec fn Config.is_drawn_from(self, first: Config, others: [Config]) -> Bool {
+  every name in @added {
+    first.added.has(name) or any other in others { other.added.has(name) }
+  }
+    and every name in @retired {
+      first.retired.has(name) or any other in others { other.retired.has(name) }
+    }
 }
 
 pub fn Config.absorb(edit self, other: Config) {

@@ -5,7 +5,7 @@
 // pointer at a majority before it collects. Those first pointers form one chain. Nobody can tell
 // which they are, so a walk visits every configuration that it hears of, smallest first, and leads
 // each branch to their union. It therefore misses no link of the chain, and can only end on it.
-import ./config { Change, Config }
+import ./config { Change, Config, a_part_is_smaller }
 
 // Each stage is one exchange with a majority of the current configuration's hosts.
 pub type Stage =
@@ -28,6 +28,20 @@ pub type Walk {
 }
   // The roster is only stored in a configuration that has every change that the walk has met.
   claim if @stage is :store { @at == @goal }
+  claim @goal.includes(@at) and every config in @frontier { @goal.includes(config) }
+
+  // Smaller configurations are visited first.
+  claim every config in @frontier { @at.change_count() <= config.change_count() }
+
+// So a walk can't end while there's a configuration that it has heard of and not visited.
+pub proof fn no_branch_is_left_unvisited(walk: Walk) {
+  require walk.stage is :store
+  claim every config in walk.frontier { config == walk.at }
+
+  prove every config in walk.frontier { config == walk.at } by {
+    a_part_is_smaller(config, walk.at)
+  }
+}
 
 pub fn Walk.new(start: Config) -> Walk { Walk { at: start, goal: start } }
 
@@ -41,16 +55,7 @@ pub fn Walk.successors_to_leave(self) -> List<Config> {
 pub fn Walk.advance(edit self, successors: List<Config>) -> Bool {
   claim result == (old @stage is :store and successors.is_empty())
   claim if result { identical(self, old self) }
-  claim @goal.includes(old @goal)
-
-  // A configuration is only left after pointers were put at a majority, and then collected.
-  claim if old @stage is not :collect { identical(@at, old @at) }
-  claim (@stage is :collect) == (old @stage is :point(_))
-  claim if old @stage is :collect {
-    every successor in successors {
-      @goal.includes(successor) and (@at == successor or @frontier.has(successor))
-    }
-  }
+  claim @has_advanced(old self, successors)
 
   match @stage {
     :look | :store if not successors.is_empty() => @stage = :point(successors)
@@ -63,15 +68,48 @@ pub fn Walk.advance(edit self, successors: List<Config>) -> Bool {
   false
 }
 
-fn Walk.follow(edit self, successors: List<Config>) {
-  claim @stage is :look and @goal.includes(old @goal)
-  claim every successor in successors {
-    @goal.includes(successor) and (@at == successor or @frontier.has(successor))
+// True if this is what `before` has to become, when a majority answers it with these successors.
+pub spec fn Walk.has_advanced(self, before: Walk, successors: [Config]) -> Bool {
+  // A configuration is only left after pointers were put at a majority, and then collected.
+  if before.stage is :collect { return @has_followed(before, successors) }
+  if not identical(self, Walk { ..before, stage: @stage }) { return false }
+  if before.stage is :point(_) { return @stage is :collect }
+
+  // It only stores where it has looked and found no pointer, and has no further to go.
+  if not successors.is_empty() {
+    @stage is :point(left) and left == successors
+  } else if @at != @goal {
+    @stage is :point(left) and left == [@goal]
+  } else {
+    @stage is :store
   }
+}
+
+// The walk drops no configuration that it has heard of, and goes to one of them. Its goal gains the
+// successors' changes, and no others.
+spec fn Walk.has_followed(self, before: Walk, successors: [Config]) -> Bool {
+  @stage is :look
+    and every config in before.frontier { @is_bound_for(config) }
+    and every config in successors { @is_bound_for(config) and @goal.includes(config) }
+    and (before.frontier.has(@at) or successors.has(@at))
+    and @goal.includes(before.goal)
+    and @goal.is_drawn_from(before.goal, successors)
+}
+
+spec fn Walk.is_bound_for(self, config: Config) -> Bool { @at == config or @frontier.has(config) }
+
+fn Walk.follow(edit self, successors: List<Config>) {
+  claim @has_followed(old self, successors)
 
   @stage = :look
   for index, successor in successors {
     invariant every done in successors[..index] { @goal.includes(done) and @frontier.has(done) }
+    invariant every config in old @frontier { @frontier.has(config) }
+    invariant every config in @frontier {
+      @goal.includes(config) and ((old @frontier).has(config) or successors.has(config))
+    }
+
+    invariant @goal.is_drawn_from(old @goal, successors)
 
     @goal.absorb(successor)
     @frontier.push_unique(successor)
@@ -85,9 +123,8 @@ fn Walk.follow(edit self, successors: List<Config>) {
 
 // Makes the walk go on until it's in a configuration that has this change.
 pub fn Walk.propose(edit self, change: Change) {
-  claim @goal.includes(old @goal)
-  claim @goal.has_change(change)
-  claim @stage is :look and identical(@at, old @at)
+  claim @goal.unites(old @goal, Config { added: change.add, retired: change.retire })
+  claim identical(self, Walk { ..old self, stage: :look, goal: @goal })
 
   @stage = :look
   @goal = @goal.after(change)
@@ -96,7 +133,7 @@ pub fn Walk.propose(edit self, change: Change) {
 // Skips to a configuration in which some operation has finished. This is how a walk gets past hosts
 // that have switched off. It's safe because all that was saved before it has been carried there.
 pub fn Walk.skip_to(edit self, home: Config) {
-  claim @goal.includes(old @goal)
+  claim @goal.unites(old @goal, home)
   claim @stage is :look and @at == home
 
   @stage = :look
