@@ -18,6 +18,12 @@ pub fn Config.founded_by(hosts: [Name]) -> Config { Config { added: Set.of(hosts
 
 pub fn Config.has_host(self, name: Name) -> Bool { @added.has(name) and not @retired.has(name) }
 
+pub spec fn Config.has_host_after(self, change: Change, name: Name) -> Bool {
+  (@added.has(name) or change.add.has(name))
+    and not @retired.has(name)
+    and not change.retire.has(name)
+}
+
 pub fn Config.hosts(self) -> List<Name> {
   claim every name: Name {
     result.has(name) == (@added.has(name) and not @retired.has(name))

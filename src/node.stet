@@ -38,6 +38,10 @@ pub type Node {
   pub readonly farewells_owed: Set<Name> = Set(),  // Hosts that it retired, who may not know yet.
   pub readonly may_switch_off: Bool = false,
 }
+  claim if @work is some(work) {
+    work.operation.has_edit_in(work.round.query.knowledge)
+      and @replica.knowledge.covers(work.round.query.knowledge)
+  }
 
 pub fn Node.new(name: Name, founding: Config, neighbors: List<Name>) -> Node {
   Node { name, neighbors, replica: Replica(founding) }
@@ -126,14 +130,16 @@ spec fn completes_removal(output: Output, host: Name) -> Bool {
 fn reply(to: Name, take message: Message) -> Output { Output { sent: [Envelope { to, message }] } }
 
 fn Node.hear(edit self, from: Name, answer: Answer) -> Output {
-  edit work = @work else return Output {}
+  var work = @work.take() else return Output {}
   @replica.learn(answer.knowledge)
-  if not work.round.count(from, answer) { return Output {} }
+  if not work.round.count(from, answer) {
+    @work = work
+    return Output {}
+  }
 
   finished =
     work.operation.advance(work.round.query.knowledge, work.round.successors, edit @replica)
   report = finished else return @begin_round(work.operation)
-  @work = none
   :changed(change) = report.outcome else return Output { finished: report }
   @farewells_owed.add_all(change.retire)
   Output { sent: farewells_to(change.retire), finished: report }
@@ -144,6 +150,8 @@ fn farewells_to(hosts: Set<Name>) -> List<Envelope> {
 }
 
 fn Node.begin_round(edit self, take operation: Operation) -> Output {
+  proved require operation.has_edit_in(@replica.knowledge)
+
   @round_number += 1
   round = Round { query: operation.query(@replica) }
   sent = round.unanswered_queries(@round_number)

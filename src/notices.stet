@@ -41,11 +41,15 @@ pub spec fn Notices.agree_on(self, other: Notices, proposer: Name) -> Bool {
   identical(@by_proposer.get(proposer), other.by_proposer.get(proposer))
 }
 
+pub spec fn Notices.only_differ_for(self, other: Notices, proposer: Name) -> Bool {
+  every name: Name { name == proposer or @agree_on(other, name) }
+}
+
 // Replaces a proposer's notice. Only that proposer may call this.
 pub fn Notices.give(edit self, proposer: Name, take hosts: Set<Name>) {
   claim every host: Name { @lists(proposer, host) == hosts.has(host) }
   claim @version(proposer) > (old self).version(proposer)
-  claim every other: Name { other == proposer or @agree_on(old self, other) }
+  claim @only_differ_for(old self, proposer)
 
   version = (@by_proposer.get(proposer)?.version else 0) + 1
   @by_proposer[proposer] = Notice { version, hosts }
@@ -73,7 +77,7 @@ pub spec fn Notices.spares(self, host: Name) -> Bool {
 
 // Says whether a host would remain after this change, even if every notice were acted on.
 pub fn Notices.leave_a_host(self, current: Config, change: Change) -> Bool {
-  claim result == any host in current.after(change).hosts() { @spares(host) }
+  claim result == any host: Name { current.has_host_after(change, host) and @spares(host) }
 
   remaining = current.after(change).hosts()
   remaining.any(host => @by_proposer.all((_, notice) => not notice.hosts.has(host)))

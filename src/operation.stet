@@ -21,8 +21,25 @@ type Task =
 
 pub type Operation { author: Name, task: Task, pub readonly walk: Walk }
   claim if @task is :applying(change) { @walk.goal.has_change(change) }
+  claim if @task is :drafting(_) { @walk.stage is not :store }
 
 pub fn Operation.new(author: Name, request: Request, edit replica: Replica) -> Operation {
+  claim result.author == author and result.is_new_for(request)
+  claim result.walk.at == old replica.knowledge.home and result.walk.goal == result.walk.at
+  claim replica.knowledge.record == old replica.knowledge.record
+  claim identical(replica.knowledge.home, old replica.knowledge.home)
+
+  // A proposer gives notice before it asks anything, and keeps what it had given notice of before.
+  claim if result.task is :checking(change, earlier_notice) {
+    every host: Name {
+      earlier_notice.has(host) == (old replica.knowledge.notices).lists(author, host)
+        and replica.knowledge.notices.lists(author, host)
+          == (earlier_notice.has(host) or change.retire.has(host))
+    }
+  }
+
+  claim replica.knowledge.notices.only_differ_for(old replica.knowledge.notices, author)
+
   task: Task = match request {
     :read => :reading
     :write(roster) => :drafting(roster)
@@ -34,6 +51,53 @@ pub fn Operation.new(author: Name, request: Request, edit replica: Replica) -> O
   }
 
   Operation { author, task, walk: Walk(replica.knowledge.home) }
+}
+
+pub spec fn Operation.is_new_for(self, request: Request) -> Bool {
+  @walk.stage is :look and match request {
+    :read => @task is :reading
+    :write(roster) => @task is :drafting(draft) and draft == roster
+    :change(change) => @task is :checking(checked, _) and checked == change
+  }
+}
+
+// True if this is the same request as before. An edit that had a stamp still has that one.
+pub spec fn Operation.continues(self, before: Operation) -> Bool {
+  @author == before.author
+    and (identical(@task, before.task) or match (before.task, @task) {
+      (:drafting(roster), :writing(record)) =>
+        record.roster == roster and record.stamp.author == @author
+      (:checking(change, _), :applying(applied)) => applied == change
+      (:checking(_, _), :withdrawing(_)) => true
+      else => false
+    })
+}
+
+// True if this outcome is earned, once a majority has stored `sent` and has no pointer.
+pub spec fn Operation.may_end_with(self, outcome: Outcome, sent: Knowledge) -> Bool {
+  match outcome {
+    // A read only returns a roster that it has just put where later reads will find it.
+    :read(record) => @task is :reading and record == sent.record
+    // An edit is saved once they have been given it, or a newer one.
+    :wrote(record) => @task is :writing(written)
+      and record == written
+      and not sent.record.stamp.is_older_than(record.stamp)
+    // A change completes in a configuration that has it, whose hosts were told that it's made.
+    :changed(change) => @task is :applying(applied)
+      and change == applied
+      and @walk.at.has_change(change)
+      and sent.home.has_change(change)
+    :refused(reason) => @task is :withdrawing(found) and reason == found
+  }
+}
+
+// True if this knowledge has the operation's stamped edit, if there is one, or a newer one.
+pub spec fn Operation.has_edit_in(self, knowledge: Knowledge) -> Bool {
+  if @task is :writing(record) {
+    not knowledge.record.stamp.is_older_than(record.stamp)
+  } else {
+    true
+  }
 }
 
 // What to ask the hosts next.
@@ -51,29 +115,66 @@ pub fn Operation.advance(
   successors: List<Config>,
   edit replica: Replica,
 ) -> Report? {
-  // A read only returns a roster that it has just put at a majority, where later reads will find
-  // it.
-  claim if result is some(report) and report.outcome is :read(record) {
-    record == sent.record and old @walk.stage is :store and successors.is_empty()
+  proved require @has_edit_in(sent)
+
+  spec has_stored = old @walk.stage is :store and successors.is_empty()
+  spec known = old replica.knowledge
+
+  claim @continues(old self)
+  claim if result is some(report) {
+    has_stored and report.config == old @walk.at and (old self).may_end_with(report.outcome, sent)
   }
 
-  // A change completes only in a configuration that has it, once a majority there have been given
-  // the roster and told that the change is made.
-  claim if result is some(report) and report.outcome is :changed(change) {
-    report.config == old @walk.at
-      and report.config.has_change(change)
-      and sent.home.has_change(change)
-      and old @walk.stage is :store
-      and successors.is_empty()
+  // A store that finds no pointer ends any request but a change, which needs more than one.
+  claim if has_stored and result is none {
+    old @task is :checking(_, _)
+      or (@task is :applying(change) and not sent.home.has_change(change))
   }
 
-  // A configuration doesn't become home, where others may skip to, before the roster is stored
-  // there.
-  claim (old @walk.stage is :store and successors.is_empty())
-    or replica.knowledge.home == old replica.knowledge.home
+  // An edit is stamped just before it's first stored, as newer than all that the computer knows.
+  // Nothing else makes a new version of the roster.
+  claim if old @task is :drafting(_) and @task is :writing(record) {
+    @walk.stage is :store
+      and known.record.stamp.is_older_than(record.stamp)
+      and replica.knowledge.record == record
+  } else {
+    replica.knowledge.record == known.record
+  }
+
+  // A change is decided when its notice has been stored, on all that the computer knows by then.
+  claim if old @task is :checking(change, earlier_notice) {
+    match @task {
+      :applying(_) => has_stored and may_go_ahead(change, old @walk.at, known.notices)
+      :withdrawing(reason) => has_stored
+        and is_grounds(reason, change, old @walk.at, known.notices)
+        and every host: Name {
+          replica.knowledge.notices.lists(@author, host) == earlier_notice.has(host)
+        }
+      else => not has_stored
+    }
+  }
+
+  // Only a refusal takes a notice back, and only the computer's own.
+  claim replica.knowledge.notices.only_differ_for(known.notices, @author)
+  claim (old @task is :checking(_, _) and @task is :withdrawing(_))
+    or replica.knowledge.notices.agree_on(known.notices, @author)
+
+  // The walk takes one step, and gains no change of its own unless that was just approved.
+  claim if old @task is :checking(change, _) and @task is :applying(_) {
+    @walk.has_proposed(old @walk, change)
+  } else {
+    @walk.has_advanced(old @walk, successors)
+  }
+
+  // A configuration becomes home, where others may skip to, once the roster is stored there.
+  claim if has_stored {
+    replica.knowledge.home.unites(known.home, old @walk.at)
+  } else {
+    replica.knowledge.home == known.home
+  }
 
   if not @walk.advance(successors) {
-    if @walk.stage is :store { @stamp_draft(edit replica) }
+    if @walk.stage is :store { @task.stamp_draft(@author, edit replica) }
     return none
   }
 
@@ -105,11 +206,43 @@ pub fn Operation.advance(
   Report { outcome, trail: @walk.trail, config: @walk.at }
 }
 
-fn refusal(change: Change, current: Config, notices: Notices) -> Refusal? {
-  // A retirement only goes ahead if a host remains that nobody is known to be retiring.
-  claim if result is none and any name in change.retire { current.has_host(name) } {
-    any host in current.after(change).hosts() { notices.spares(host) }
+spec fn is_grounds(reason: Refusal, change: Change, current: Config, notices: Notices) -> Bool {
+  match reason {
+    :retired_for_good(name) => change.add.has(name) and current.retired.has(name)
+    :never_a_host(name) => change.retire.has(name) and not current.added.has(name)
+    :no_host_left => any name in change.retire { current.has_host(name) } and every name: Name {
+      if current.has_host_after(change, name) { not notices.spares(name) }
+    }
   }
+}
+
+spec fn may_go_ahead(change: Change, current: Config, notices: Notices) -> Bool {
+  every name in change.add { not current.retired.has(name) }
+    and every name in change.retire { current.added.has(name) }
+    and not is_grounds(:no_host_left, change, current, notices)
+}
+
+// Whichever of the notices that it saw are acted on, and whatever is added, a retirement that goes
+// ahead leaves somebody to host the roster.
+pub proof fn a_host_outlasts_a_retirement(
+  change: Change,
+  current: Config,
+  notices: Notices,
+  later: Config,
+) {
+  require may_go_ahead(change, current, notices)
+  require any name in change.retire { current.has_host(name) }
+  require later.includes(current), later.has_change(change)
+  require every name in later.retired {
+    current.retired.has(name) or change.retire.has(name) or not notices.spares(name)
+  }
+
+  claim any name in later.added { not later.retired.has(name) }
+}
+
+fn refusal(change: Change, current: Config, notices: Notices) -> Refusal? {
+  claim (result is none) == may_go_ahead(change, current, notices)
+  claim if result is some(reason) { is_grounds(reason, change, current, notices) }
 
   for name in change.add {
     if current.retired.has(name) { return :retired_for_good(name) }
@@ -129,10 +262,10 @@ fn refusal(change: Change, current: Config, notices: Notices) -> Refusal? {
 
 // An edit is stamped when the walk has seen every edit that was saved before it began. It keeps
 // that stamp if the walk has to go on, since a reader may have seen it already.
-fn Operation.stamp_draft(edit self, edit replica: Replica) {
-  :drafting(roster) = @task else return
-  stamp = Stamp { count: replica.knowledge.record.stamp.count + 1, author: @author }
+fn Task.stamp_draft(edit self, author: Name, edit replica: Replica) {
+  :drafting(roster) = self else return
+  stamp = Stamp { count: replica.knowledge.record.stamp.count + 1, author }
   record = Record { stamp, roster }
   replica.learn(Knowledge { record, home: replica.knowledge.home })
-  @task = :writing(record)
+  self = :writing(record)
 }

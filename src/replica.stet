@@ -3,8 +3,9 @@
 import ./config { Config, Name }
 import ./notices { Notices }
 
-// Orders the edits. The author breaks a tie between concurrent ones.
-pub data Stamp { count: Int = 0, author: Name = "" }
+// Orders the edits. The author breaks a tie between concurrent ones. None is older than the
+// default.
+pub data Stamp { count: Int = 0, author: Name = "" } where count >= 0
 
 pub fn Stamp.is_older_than(self, other: Stamp) -> Bool {
   @count < other.count or (@count == other.count and @author < other.author)

@@ -123,11 +123,15 @@ fn Walk.follow(edit self, successors: List<Config>) {
 
 // Makes the walk go on until it's in a configuration that has this change.
 pub fn Walk.propose(edit self, change: Change) {
-  claim @goal.unites(old @goal, Config { added: change.add, retired: change.retire })
-  claim identical(self, Walk { ..old self, stage: :look, goal: @goal })
+  claim @has_proposed(old self, change)
 
   @stage = :look
   @goal = @goal.after(change)
+}
+
+pub spec fn Walk.has_proposed(self, before: Walk, change: Change) -> Bool {
+  @goal.unites(before.goal, Config { added: change.add, retired: change.retire })
+    and identical(self, Walk { ..before, stage: :look, goal: @goal })
 }
 
 // Skips to a configuration in which some operation has finished. This is how a walk gets past hosts
