@@ -4,6 +4,7 @@
 import ./config { Config, Name }
 import ./operation { Operation, Report, Request }
 import ./replica { Answer, Knowledge, Query, Replica }
+import ./round { Round }
 import ./walk { Walk }
 
 pub type Message =
@@ -19,15 +20,7 @@ pub data Envelope { to: Name, message: Message }
 // What a node does in response to one event.
 pub data Output { sent: List<Envelope> = [], finished: Report? = none }
 
-// One query to the hosts of a configuration, and what they have answered so far.
-type Round {
-  query: Query,
-  heard_from: Set<Name> = Set(),
-  successors: List<Config> = [],
-  has_waited: Bool = false,
-}
-
-type Work { operation: Operation, round: Round }
+type Work { operation: Operation, round: Round, has_waited: Bool = false }
 
 pub type Node {
   name: Name,
@@ -38,9 +31,9 @@ pub type Node {
   pub readonly farewells_owed: Set<Name> = Set(),  // Hosts that it retired, who may not know yet.
   pub readonly may_switch_off: Bool = false,
 }
+  // The round belongs to the operation's current stage, and no answer to it has been overlooked.
   claim if @work is some(work) {
-    work.operation.has_edit_in(work.round.query.knowledge)
-      and @replica.knowledge.covers(work.round.query.knowledge)
+    work.operation.is_asking(work.round.query) and work.round.is_known_to(@replica.knowledge)
   }
 
 pub fn Node.new(name: Name, founding: Config, neighbors: List<Name>) -> Node {
@@ -70,6 +63,14 @@ pub fn Node.receive(edit self, from: Name, message: Message) -> Output {
     (old @farewells_owed).has(host) or completes_removal(result, host)
   }
 
+  // Only an answer to the current round is counted, and for the computer that sent it.
+  claim before Round.count(_, host, counted) {
+    message is :answer(number, answer)
+      and number == old @round_number
+      and host == from
+      and identical(counted, answer)
+  }
+
   // Nothing else lets a computer switch off.
   claim @may_switch_off == (old @may_switch_off or message is :farewell)
 
@@ -78,7 +79,7 @@ pub fn Node.receive(edit self, from: Name, message: Message) -> Output {
     :answer(round, answer) => if round == @round_number { @hear(from, answer) } else { Output {} }
     :ask_directions => reply(from, :directions(@replica.knowledge.home))
     :directions(home) => {
-      @replica.learn(Knowledge { home })
+      @replica.learn_home(home)
       Output {}
     }
     :farewell => {
@@ -108,15 +109,16 @@ pub fn Node.tick(edit self) -> Output {
 // switched off. Only a newer home can have made them do that, so the node asks around for one.
 fn Node.chase_round(edit self) -> List<Envelope> {
   edit work = @work else return []
-  if not replace(edit work.round.has_waited, true) { return [] }
+  if not replace(edit work.has_waited, true) { return [] }
 
   home = @replica.knowledge.home
   if not work.round.query.config.includes(home) {
-    work.operation.skip_to(home)
-    return @begin_round(work.operation).sent
+    var operation = copy work.operation
+    operation.skip_to(home)
+    return @begin_round(operation).sent
   }
 
-  work.round.unanswered_queries(@round_number)
+  unanswered_queries(work.round, @round_number)
     + @neighbors.map(neighbor => Envelope { to: neighbor, message: :ask_directions })
 }
 
@@ -132,14 +134,14 @@ fn reply(to: Name, take message: Message) -> Output { Output { sent: [Envelope {
 fn Node.hear(edit self, from: Name, answer: Answer) -> Output {
   var work = @work.take() else return Output {}
   @replica.learn(answer.knowledge)
-  if not work.round.count(from, answer) {
+  work.round.count(from, answer)
+  if not work.round.has_majority() {
     @work = work
     return Output {}
   }
 
-  finished =
-    work.operation.advance(work.round.query.knowledge, work.round.successors, edit @replica)
-  report = finished else return @begin_round(work.operation)
+  report =
+    work.operation.advance(work.round, edit @replica) else return @begin_round(work.operation)
   :changed(change) = report.outcome else return Output { finished: report }
   @farewells_owed.add_all(change.retire)
   Output { sent: farewells_to(change.retire), finished: report }
@@ -153,28 +155,12 @@ fn Node.begin_round(edit self, take operation: Operation) -> Output {
   proved require operation.has_edit_in(@replica.knowledge)
 
   @round_number += 1
-  round = Round { query: operation.query(@replica) }
-  sent = round.unanswered_queries(@round_number)
+  round = Round(operation.query(@replica))
+  sent = unanswered_queries(round, @round_number)
   @work = Work { operation, round }
   Output { sent }
 }
 
-fn Round.unanswered_queries(self, number: Int) -> List<Envelope> {
-  silent = @query.config.hosts().filter(host => not @heard_from.has(host))
-  silent.map(host => Envelope { to: host, message: :query(number, @query) })
-}
-
-// Returns true once a majority has answered.
-fn Round.count(edit self, from: Name, answer: Answer) -> Bool {
-  // A host that answers twice counts once, and no pointer in an answer is overlooked.
-  claim every name: Name {
-    @heard_from.has(name) == ((old @heard_from).has(name) or name == from)
-  }
-
-  claim result == (old @query).config.is_majority(@heard_from)
-  claim every successor in old @successors + answer.successors { @successors.has(successor) }
-
-  @heard_from.add(from)
-  for successor in answer.successors { @successors.push_unique(successor) }
-  @query.config.is_majority(@heard_from)
+fn unanswered_queries(round: Round, number: Int) -> List<Envelope> {
+  round.silent_hosts().map(host => Envelope { to: host, message: :query(number, round.query) })
 }

@@ -2,6 +2,7 @@
 import ./config { Change, Config, Name }
 import ./notices { Notices }
 import ./replica { Knowledge, Query, Record, Replica, Stamp }
+import ./round { Round }
 import ./walk { Visit, Walk }
 
 pub type Request = read | write(Text) | change(Change)
@@ -91,7 +92,16 @@ pub spec fn Operation.may_end_with(self, outcome: Outcome, sent: Knowledge) -> B
   }
 }
 
-// True if this knowledge has the operation's stamped edit, if there is one, or a newer one.
+// True if the query is for the walk's current stage, and carries any edit that has been stamped.
+pub spec fn Operation.is_asking(self, query: Query) -> Bool {
+  identical(query.config, @walk.at)
+    and match @walk.stage {
+      :point(successors) => identical(query.successors, successors)
+      else => query.successors.is_empty()
+    }
+    and @has_edit_in(query.knowledge)
+}
+
 pub spec fn Operation.has_edit_in(self, knowledge: Knowledge) -> Bool {
   if @task is :writing(record) {
     not knowledge.record.stamp.is_older_than(record.stamp)
@@ -107,28 +117,26 @@ pub fn Operation.query(self, replica: Replica) -> Query {
 
 pub fn Operation.skip_to(edit self, home: Config) { @walk.skip_to(home) }
 
-// Call this once a majority has answered a query that carried `sent`, and `replica` has learned
-// what they know. Returns none if the operation needs another round.
-pub fn Operation.advance(
-  edit self,
-  sent: Knowledge,
-  successors: List<Config>,
-  edit replica: Replica,
-) -> Report? {
-  proved require @has_edit_in(sent)
+// Ends a round. Returns none if the operation needs another.
+pub fn Operation.advance(edit self, round: Round, edit replica: Replica) -> Report? {
+  // A majority of the right configuration has answered, and the computer knows all that they said.
+  proved require @is_asking(round.query) and @walk.at.is_majority(round.heard_from)
+  proved require round.is_known_to(replica.knowledge)
 
-  spec has_stored = old @walk.stage is :store and successors.is_empty()
+  spec has_stored = old @walk.stage is :store and round.successors.is_empty()
   spec known = old replica.knowledge
 
   claim @continues(old self)
   claim if result is some(report) {
-    has_stored and report.config == old @walk.at and (old self).may_end_with(report.outcome, sent)
+    has_stored
+      and report.config == old @walk.at
+      and (old self).may_end_with(report.outcome, round.query.knowledge)
   }
 
   // A store that finds no pointer ends any request but a change, which needs more than one.
   claim if has_stored and result is none {
     old @task is :checking(_, _)
-      or (@task is :applying(change) and not sent.home.has_change(change))
+      or (@task is :applying(change) and not round.query.knowledge.home.has_change(change))
   }
 
   // An edit is stamped just before it's first stored, as newer than all that the computer knows.
@@ -163,7 +171,7 @@ pub fn Operation.advance(
   claim if old @task is :checking(change, _) and @task is :applying(_) {
     @walk.has_proposed(old @walk, change)
   } else {
-    @walk.has_advanced(old @walk, successors)
+    @walk.has_advanced(old @walk, round.successors)
   }
 
   // A configuration becomes home, where others may skip to, once the roster is stored there.
@@ -173,12 +181,13 @@ pub fn Operation.advance(
     replica.knowledge.home == known.home
   }
 
-  if not @walk.advance(successors) {
+  sent = round.query.knowledge
+  if not @walk.advance(round.successors) {
     if @walk.stage is :store { @task.stamp_draft(@author, edit replica) }
     return none
   }
 
-  replica.learn(Knowledge { home: @walk.at })
+  replica.learn_home(@walk.at)
   outcome: Outcome = match @task {
     :reading => :read(sent.record)
     :drafting(_) => panic("an edit is stamped before it's stored")

@@ -87,8 +87,19 @@ pub fn Replica.learn(edit self, knowledge: Knowledge) {
   @knowledge.absorb(knowledge)
 }
 
+pub fn Replica.learn_home(edit self, home: Config) {
+  claim @knowledge.home.unites(old @knowledge.home, home)
+  claim identical(@knowledge, Knowledge { ..old @knowledge, home: @knowledge.home })
+  claim identical(@pointers, old @pointers)
+
+  @knowledge.home.absorb(home)
+}
+
 pub fn Replica.give_notice(edit self, proposer: Name, take hosts: Set<Name>) {
-  claim @knowledge.record == old @knowledge.record and identical(@pointers, old @pointers)
+  claim every host: Name { @knowledge.notices.lists(proposer, host) == hosts.has(host) }
+  claim @knowledge.notices.only_differ_for(old @knowledge.notices, proposer)
+  claim identical(@knowledge, Knowledge { ..old @knowledge, notices: @knowledge.notices })
+  claim identical(@pointers, old @pointers)
 
   @knowledge.notices.give(proposer, hosts)
 }
