@@ -33,7 +33,28 @@ pub type Node {
 }
   // The round belongs to the operation's current stage, and no answer to it has been overlooked.
   claim if @work is some(work) {
-    work.operation.is_asking(work.round.query) and work.round.is_known_to(@replica.knowledge)
+    work.operation.author == @name
+      and work.operation.is_asking(work.round.query)
+      and work.round.is_known_to(@replica.knowledge)
+  }
+
+  // A computer never forgets anything.
+  claim every method { @replica.remembers(old @replica) }
+
+  // A number stands for one query, so an answer with the current number is an answer to this one.
+  // Each new round begins with no answers, and carries all that the computer knows.
+  claim every method {
+    @round_number >= old @round_number
+      and if @work is some(work) {
+        if @round_number > old @round_number {
+          work.round.replies.is_empty()
+            and identical(work.round.query.knowledge, @replica.knowledge)
+        } else {
+          old @work is some(before)
+            and identical(work.operation, before.operation)
+            and identical(work.round.query, before.round.query)
+        }
+      }
   }
 
 pub fn Node.new(name: Name, founding: Config, neighbors: List<Name>) -> Node {
@@ -47,7 +68,11 @@ pub fn Node.current_walk(self) -> Walk? { @work?.operation.walk }
 // A node works on one request at a time.
 pub fn Node.start(edit self, request: Request) -> Output {
   require not @is_busy()
-  claim every envelope in result.sent { envelope.message is not :farewell }
+  claim @work is some(work)
+    and work.operation.is_new_for(request)
+    and work.operation.walk.at == old @replica.knowledge.home
+  claim result.finished is none and @replica.knowledge.home == old @replica.knowledge.home
+  claim every envelope in result.sent { envelope.message is :query(_, _) and @may_send(envelope) }
   claim identical(@farewells_owed, old @farewells_owed) and @may_switch_off == old @may_switch_off
 
   @begin_round(Operation(@name, request, edit @replica))
@@ -61,6 +86,40 @@ pub fn Node.receive(edit self, from: Name, message: Message) -> Output {
 
   claim every host in @farewells_owed {
     (old @farewells_owed).has(host) or completes_removal(result, host)
+  }
+
+  // A request moves on if a majority has now answered its round, and not otherwise.
+  claim (result.finished is not none or @round_number != old @round_number)
+    == (old self).has_majority_with(from, message)
+
+  // It goes on until it has earned its outcome, in a store that no host answered with a pointer.
+  claim match (old @work, result.finished) {
+    (none, finished) => finished is none and @work is none
+    (some(before), none) => @work is some(work) and work.operation.continues(before.operation)
+    (some(before), some(report)) => @work is none
+      and (old self).has_stored_with(from, message)
+      and report.config == before.round.query.config
+      and before.operation.may_end_with(report.outcome, before.round.query.knowledge)
+  }
+
+  // Its home only moves to somebody else's, or to where it has just stored the roster itself.
+  claim Operation.skip_to never called
+  claim @replica.knowledge.home.is_drawn_from(old @replica.knowledge.home, homes_in(message))
+    or ((old self).has_stored_with(from, message)
+      and old @work is some(before)
+      and @replica.knowledge.home.is_drawn_from(
+        old @replica.knowledge.home,
+        homes_in(message) + [before.operation.walk.at],
+      ))
+
+  // A query gets one answer, under its own number.
+  claim if message is :query(number, query) {
+    result.sent is [Envelope { to, message: :answer(echoed, answer) }]
+      and to == from
+      and echoed == number
+      and @replica.has_answered(old @replica, query, answer)
+  } else {
+    every envelope in result.sent { @may_send(envelope) }
   }
 
   // Only an answer to the current round is counted, and for the computer that sent it.
@@ -96,6 +155,17 @@ pub fn Node.receive(edit self, from: Name, message: Message) -> Output {
 // Call this at regular intervals, so that lost messages are sent again. Nothing but speed depends
 // on the interval.
 pub fn Node.tick(edit self) -> Output {
+  claim identical(@replica, old @replica) and result.finished is none
+  claim every envelope in result.sent { @may_send(envelope) }
+
+  // All that time can do to a request is to send it on to a home that it hasn't passed.
+  claim match (old @work, @work) {
+    (some(before), some(work)) => identical(work.round, before.round)
+      or (work.operation.has_skipped(before.operation, @replica.knowledge.home)
+        and not before.operation.walk.at.includes(@replica.knowledge.home))
+    (before, work) => before is none and work is none
+  }
+
   claim every envelope in result.sent {
     if envelope.message is :farewell { (old @farewells_owed).has(envelope.to) }
   }
@@ -120,6 +190,45 @@ fn Node.chase_round(edit self) -> List<Envelope> {
 
   unanswered_queries(work.round, @round_number)
     + @neighbors.map(neighbor => Envelope { to: neighbor, message: :ask_directions })
+}
+
+// True if this message is the answer that gives the current round a majority of its hosts.
+spec fn Node.has_majority_with(self, from: Name, message: Message) -> Bool {
+  work = @work else return false
+  hosts = work.operation.walk.at.hosts()
+  message is :answer(number, _)
+    and number == @round_number
+    and hosts.count(host => host == from or work.round.heard_from.has(host)) > hosts.size / 2
+}
+
+// True if it also ends a store, and no host answered that with a pointer.
+spec fn Node.has_stored_with(self, from: Name, message: Message) -> Bool {
+  work = @work else return false
+  @has_majority_with(from, message)
+    and work.operation.walk.stage is :store
+    and work.round.successors.is_empty()
+    and message is :answer(_, answer)
+    and answer.successors.is_empty()
+}
+
+spec fn homes_in(message: Message) -> [Config] {
+  match message {
+    :query(_, query) => [query.knowledge.home]
+    :answer(_, answer) => [answer.knowledge.home]
+    :directions(home) => [home]
+    :ask_directions | :farewell | :farewell_heard => []
+  }
+}
+
+// What a computer may send, besides the answer to a query. Farewells have their own claims.
+spec fn Node.may_send(self, envelope: Envelope) -> Bool {
+  match envelope.message {
+    :query(number, query) =>
+      number == @round_number and @work is some(work) and identical(query, work.round.query)
+    :answer(_, _) => false
+    :directions(home) => home == @replica.knowledge.home
+    :ask_directions | :farewell | :farewell_heard => true
+  }
 }
 
 spec fn completes_removal(output: Output, host: Name) -> Bool {
@@ -152,7 +261,7 @@ fn farewells_to(hosts: Set<Name>) -> List<Envelope> {
 }
 
 fn Node.begin_round(edit self, take operation: Operation) -> Output {
-  proved require operation.has_edit_in(@replica.knowledge)
+  proved require operation.author == @name and operation.has_edit_in(@replica.knowledge)
 
   @round_number += 1
   round = Round(operation.query(@replica))

@@ -20,7 +20,7 @@ type Task =
   | applying(Change)
   | withdrawing(Refusal)  // Taking the notice back, so that it blocks nobody else.
 
-pub type Operation { author: Name, task: Task, pub readonly walk: Walk }
+pub type Operation { pub readonly author: Name, task: Task, pub readonly walk: Walk }
   claim if @task is :applying(change) { @walk.goal.has_change(change) }
   claim if @task is :drafting(_) { @walk.stage is not :store }
 
@@ -116,6 +116,13 @@ pub fn Operation.query(self, replica: Replica) -> Query {
 }
 
 pub fn Operation.skip_to(edit self, home: Config) { @walk.skip_to(home) }
+
+pub spec fn Operation.has_skipped(self, before: Operation, home: Config) -> Bool {
+  identical(self, Operation { ..before, walk: @walk })
+    and @walk.stage is :look
+    and @walk.at == home
+    and @walk.goal.unites(before.walk.goal, home)
+}
 
 // Ends a round. Returns none if the operation needs another.
 pub fn Operation.advance(edit self, round: Round, edit replica: Replica) -> Report? {

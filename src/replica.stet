@@ -71,10 +71,12 @@ pub data Query { config: Config, successors: List<Config>, knowledge: Knowledge 
 pub data Answer { successors: List<Config>, knowledge: Knowledge }
 
 pub type Replica { pub readonly knowledge: Knowledge, pub readonly pointers: List<Pointer> = [] }
-  // A computer never forgets anything.
-  claim every method {
-    @knowledge.covers(old @knowledge) and every pointer in old @pointers { @pointers.has(pointer) }
-  }
+  claim every method { @remembers(old self) }
+
+pub spec fn Replica.remembers(self, before: Replica) -> Bool {
+  @knowledge.covers(before.knowledge)
+    and every pointer in before.pointers { @pointers.has(pointer) }
+}
 
 pub fn Replica.new(founding: Config) -> Replica {
   Replica { knowledge: Knowledge { home: founding } }
@@ -104,27 +106,28 @@ pub fn Replica.give_notice(edit self, proposer: Name, take hosts: Set<Name>) {
   @knowledge.notices.give(proposer, hosts)
 }
 
+pub spec fn Replica.has_answered(self, before: Replica, query: Query, answer: Answer) -> Bool {
+  // The host keeps the newer roster and notices, and answers with all that it then knows.
+  @knowledge.merges(before.knowledge, query.knowledge)
+    and identical(answer.knowledge, @knowledge)
+    // It keeps the old pointers and the new, and makes none up.
+    and every pointer in before.pointers { @pointers.has(pointer) }
+    and every to in query.successors { @pointers.has(Pointer { from: query.config, to }) }
+    and every pointer in @pointers {
+      before.pointers.has(pointer)
+        or (pointer.from == query.config and query.successors.has(pointer.to))
+    }
+    // It answers with just those that lead from the query's configuration.
+    and every pointer in @pointers {
+      if pointer.from == query.config { answer.successors.has(pointer.to) }
+    }
+    and every to in answer.successors { @pointers.has(Pointer { from: query.config, to }) }
+}
+
 // This has to be one step. If an edit and a pointer race to a host, then whichever comes second is
 // answered with the first, so either the writer follows the pointer or the mover carries the edit.
 pub fn Replica.answer(edit self, query: Query) -> Answer {
-  // The host keeps the newer roster and notices, and answers with all that it then knows.
-  claim @knowledge.merges(old @knowledge, query.knowledge)
-  claim identical(result.knowledge, @knowledge)
-
-  // It forgets no pointer, keeps the new ones, and leaves none out of its answer.
-  claim every pointer in old @pointers { @pointers.has(pointer) }
-  claim every to in query.successors { @pointers.has(Pointer { from: query.config, to }) }
-  claim every pointer in @pointers {
-    if pointer.from == query.config { result.successors.has(pointer.to) }
-  }
-
-  // It makes no pointer up, and answers with none from another configuration.
-  claim every pointer in @pointers {
-    (old @pointers).has(pointer)
-      or (pointer.from == query.config and query.successors.has(pointer.to))
-  }
-
-  claim every to in result.successors { @pointers.has(Pointer { from: query.config, to }) }
+  claim @has_answered(old self, query, result)
 
   @knowledge.absorb(query.knowledge)
   for to in query.successors { @pointers.push_unique(Pointer { from: query.config, to }) }

@@ -42,6 +42,7 @@ pub fn Round.silent_hosts(self) -> List<Name> {
 // A host that answers twice counts once.
 pub fn Round.count(edit self, from: Name, answer: Answer) {
   claim identical(@query, old @query)
+  claim @successors.is_empty() == ((old @successors).is_empty() and answer.successors.is_empty())
   claim identical(@replies, old @replies + [Reply { from, answer }])
 
   @replies = proof_only(@replies + [Reply { from, answer }])
