@@ -75,6 +75,15 @@ pub fn Node.start(edit self, request: Request) -> Output {
   claim every envelope in result.sent { envelope.message is :query(_, _) and @may_send(envelope) }
   claim identical(@farewells_owed, old @farewells_owed) and @may_switch_off == old @may_switch_off
 
+  // A proposer's notice goes out with its first round.
+  claim @replica.knowledge.notices.only_differ_for(old @replica.knowledge.notices, @name)
+  claim every host: Name {
+    if (old @replica.knowledge.notices).lists(@name, host)
+        or (request is :change(change) and change.retire.has(host)) {
+      @replica.knowledge.notices.lists(@name, host)
+    }
+  }
+
   @begin_round(Operation(@name, request, edit @replica))
 }
 
@@ -111,6 +120,9 @@ pub fn Node.receive(edit self, from: Name, message: Message) -> Output {
         old @replica.knowledge.home,
         homes_in(message) + [before.operation.walk.at],
       ))
+
+  // Only its operation writes a notice, and that claims when it may.
+  claim never uses Replica.give_notice except [Operation.advance]
 
   // A query gets one answer, under its own number.
   claim if message is :query(number, query) {

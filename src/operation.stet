@@ -40,6 +40,7 @@ pub fn Operation.new(author: Name, request: Request, edit replica: Replica) -> O
   }
 
   claim replica.knowledge.notices.only_differ_for(old replica.knowledge.notices, author)
+  claim request is :change(_) or identical(replica, old replica)
 
   task: Task = match request {
     :read => :reading
