@@ -44,21 +44,47 @@ action. Lines that begin with `#` are comments. There are more in examples/.
 
 ## What's proved, and what's tested
 
-These are proved, each about one step of one computer:
-- Combining configurations drops no change and makes none up, and any two majorities of a
-  configuration share a host.
-- A host that's queried keeps the newer roster, forgets no pointer, and answers with all that it has
-  for that configuration.
-- A walk only stores in a configuration that has every change it has collected. Apart from
-  shortcuts, it only leaves a configuration after the stages that place and collect pointers.
-- A computer only tells a host to switch off once it has itself reported that host's removal complete,
-  in a configuration where the host is retired.
-- The check on a retirement only passes if a host would remain that isn't under any notice of
-  retirement which the proposer has seen.
+**Proved,** for one computer, whatever messages it gets and in whatever order:
+- *Majorities.* A request moves to its next stage exactly when most hosts of the configuration that
+  it's in have answered the current round, or else by a shortcut. By then the computer has learned
+  every answer, and each round carries all that it knew when the round began. Any two majorities of
+  a configuration share a host.
+- *Hosts.* A computer answers a query with its roster, its notices of retirement, its home (the latest
+  configuration that it knows a request to have finished in) and all its pointers from the
+  configuration that's asked about. It forgets no pointer, and never goes back to an older roster,
+  notice or home.
+- *Walks.* Apart from shortcuts, a walk only leaves a configuration after it has placed and collected
+  pointers, and it visits every branch that it collects before it stores. It only stores where it has
+  looked and found no pointer, with every change that it has collected, and it makes no change up. A
+  shortcut only leads to the computer's home, which only moves to another's home or to where it has
+  itself stored the roster.
+- *Edits and reads.* An edit is stamped once, just before it's first stored, as newer than any that
+  the computer knows. It's only reported as saved after a store that carried it or a newer one, and
+  that no host answered with a pointer. A read returns the roster that it carried in such a store.
+- *Changes.* A proposer gives notice before its first round, and decides after such a store, on all
+  the notices that it knows by then. The change is refused exactly if it adds a computer that's retired
+  there, retires one that was never added there, or retires a current host and would leave none that
+  isn't under notice. So a retirement that goes ahead leaves a host, whichever of those notices are
+  acted on. A computer writes no notice but its own, and only takes one back when it's refused.
+- *Farewells.* A computer only tells a host to switch off once it has itself reported that host's
+  removal complete. That takes a store in a configuration where the host is retired, which carried the
+  computer's roster and a home that has the removal.
 
-That those steps add up to the five rules, across all the computers, is **only tested**: on
-hand-ordered races, hostile message schedules, and generated scenarios and networks. It's also checked
-at the end of each run. The parser, the simulator and the printing are only tested.
+The proofs stop at the edge of that computer, and cover the calls that return. They don't say that
+others' messages are true, that a query or a farewell is ever sent, or that a request ends. Nor is it
+proved that requests all finish on one chain of configurations, or that the last proposer to give
+notice sees all the others'. walk.stet and notices.stet argue those two in prose.
+
+So the five rules themselves, across all the computers, are **only tested**:
+- on hand-ordered races, and on generated scenarios and networks;
+- on hostile message schedules. In some, each farewell is checked against what the remaining hosts
+  hold, and its host goes the moment that it's sent.
+
+They're also **checked at the end of each run,** by the audit. Its line on edits includes that none
+took effect twice, and its line on changes that each was made or refused with grounds. It sees the
+history and not the notices, so it accepts "no host would be left" if each host was named by some
+retirement that overlapped the request. The audit, the parser, the simulator and the printing are only
+tested.
 
 Every message carries the whole history of changes, so long runs slow down. 300 departures take about
 4 seconds to simulate, and 850 take 30 seconds and 1.7 GB. 30 changes at the same moment take under a
@@ -67,5 +93,5 @@ second, and 100 take a minute and a half.
 ## The code
 
 The nodes' rules are in src/: `config`, `replica` (what a host stores), `walk` (following pointers),
-`notices` (keeping the last host), `operation` and `node`, which are best read in that order. They use
-no clock or network. The other modules simulate, audit and print.
+`notices` (keeping the last host), `round` (counting answers), `operation` and `node`, which are best
+read in that order. They use no clock or network. The other modules simulate, audit and print.
