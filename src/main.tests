@@ -35,6 +35,14 @@ test "a stuck request is shown where it waits, and exits with 3" with scenarios 
   })
 }
 
+test "a request whose own computer crashed doesn't blame the hosts" with scenarios {
+  with_tool(() => {
+    result = run_command("run", input: "hosts ann bob cy\n0 dee read\n1 dee sleep")
+    expect result.exit_code == 3
+    expect result.stdout.contains("C0 [ann bob cy] waiting for dee to wake up")
+  })
+}
+
 test "bad input exits with 2" with scenarios {
   with_tool(() => {
     expect run_command("run", input: "hosts ann\n0 ann change +bob -bob")
