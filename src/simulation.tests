@@ -1,6 +1,7 @@
 import ./audit
 import ./helpers { change_of, names }
 import ./scenario { Action }
+import ./transcript
 
 const stormy = Weather { loss: 30, repeats: 20, late: 20 }
 
@@ -82,13 +83,8 @@ fn action_of(move: Move, time: Int) -> Action {
   }
 }
 
-test "the rules hold whatever the volunteers do" (
-  founder_count: FounderCount,
-  moves: Moves,
-  weather: Weather,
-  seed: Int,
-) {
-  plan = Scenario {
+fn plan_of(founder_count: FounderCount, moves: Moves) -> Scenario {
+  Scenario {
     founders: Member.all[..founder_count].map(member => "{member}"),
     steps: moves.map(((time, who, move)) => Step {
       time,
@@ -96,7 +92,15 @@ test "the rules hold whatever the volunteers do" (
       action: action_of(move, time),
     }),
   }
+}
 
+test "the rules hold whatever the volunteers do" (
+  founder_count: FounderCount,
+  moves: Moves,
+  weather: Weather,
+  seed: Int,
+) {
+  plan = plan_of(founder_count, moves)
   history = run(plan, weather, seed)
   expect audit.breaches(history) == []
 
@@ -104,6 +108,33 @@ test "the rules hold whatever the volunteers do" (
   endings = history.those_who(event => event is :finished(_) | :stuck(_) | :never_began(_))
   callers = plan.steps.filter(step => step.action is :request(_)).map(step => step.who)
   expect endings == (callers + [visitor]).sorted()
+}
+
+test "a stuck request is only said to be waiting for computers that are down" (
+  founder_count: FounderCount,
+  moves: Moves,
+  seed: Int,
+) {
+  history = run(plan_of(founder_count, moves), stormy, seed)
+  var down = Set<Name>()
+  for entry in history.entries {
+    if entry.event is :slept | :switched_off { down.add(entry.who) }
+    if entry.event is :woke { down.swap_remove(entry.who) }
+  }
+
+  var explained = 0
+  for line in transcript.lines(history, []) {
+    (place, some(cause)) = line.cut_text("] waiting for ") else continue
+    explained += 1
+    if cause == "a majority" {
+      hosts = names(place.cut('[').1 else panic("hosts are listed in brackets"))
+      expect 2 * hosts.count(host => down.has(host)) >= hosts.size
+    } else {
+      expect down.any(name => cause == "{name} to wake up")
+    }
+  }
+
+  expect explained == history.those_who(event => event is :stuck(_)).size
 }
 
 // Each of these is a race that generated steps seldom set up, so it's run on many networks.
