@@ -28,4 +28,9 @@ pub fn History.closing_report(self) -> Report? {
   if closing.event is :finished(report) { report } else { none }
 }
 
+pub fn History.ends_asleep(self, who: Name) -> Bool {
+  @entries.last_where(entry => entry.who == who and entry.event is :slept | :woke) is some(latest)
+    and latest.event is :slept
+}
+
 pub fn History.has_stuck_request(self) -> Bool { @entries.any(entry => entry.event is :stuck(_)) }

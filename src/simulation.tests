@@ -124,10 +124,11 @@ test "a stuck request is only said to be waiting for computers that are down" (
 
   var explained = 0
   for line in transcript.lines(history, []) {
-    (place, some(cause)) = line.cut_text("] waiting for ") else continue
+    (place, some(cause)) = line.cut_text(" waiting for ") else continue
     explained += 1
     if cause == "a majority" {
-      hosts = names(place.cut('[').1 else panic("hosts are listed in brackets"))
+      hosts =
+        names(place.trim().trim_suffix("]").cut('[').1 else panic("hosts are listed in brackets"))
       expect 2 * hosts.count(host => down.has(host)) >= hosts.size
     } else {
       expect down.any(name => cause == "{name} to wake up")

@@ -14,7 +14,9 @@ pub fn lines(history: History, breaches: [Breach]) -> List<Text> {
   for entry in history.entries {
     prefix = "{"{entry.time}".pad_start(6)} ms  {entry.who.pad_end(name_width)}  "
     output.push(prefix + headline(entry))
-    for row in graph_of(entry, edit labels) { output.push(" ".repeat(prefix.size + 2) + row) }
+    for row in graph_of(entry, history, edit labels) {
+      output.push(" ".repeat(prefix.size + 2) + row)
+    }
   }
 
   output.push("")
@@ -56,10 +58,13 @@ fn record_text(record: Record) -> Text {
   "\"{record.roster}\" (version {record.stamp.count}, by {record.stamp.author})"
 }
 
-fn graph_of(entry: Entry, edit labels: Labels) -> List<Text> {
+fn graph_of(entry: Entry, history: History, edit labels: Labels) -> List<Text> {
   match entry.event {
     :finished(report) => labels.draw(report.trail, report.config, "finished here")
-    :stuck(walk) => labels.draw(walk.trail, walk.at, "waiting for a majority")
+    :stuck(walk) => {
+      awaited = if history.ends_asleep(entry.who) { "{entry.who} to wake up" } else { "a majority" }
+      labels.draw(walk.trail, walk.at, "waiting for {awaited}")
+    }
     else => []
   }
 }
