@@ -137,6 +137,20 @@ test "nor can it be gone for a while" {
   expect broken([("eve", :began(:read)), ("eve", :finished(report))]) == [:never_hostless]
 }
 
+test "nor can a request be stuck where there's no host, though it has heard of a newcomer" {
+  var walk = Walk(trio())
+  walk.propose(change_of("+dee"))
+  walk.skip_to(trio("-ann -bob -cy"))
+  proposals = proposes("dee", "+dee") + proposes("eve", "-ann -bob -cy")
+  expect broken(proposals + [("dee", :stuck(walk))]) == [:never_hostless]
+}
+
+test "a refused change can't be what a request is stuck on" {
+  refused = proposes("eve", "+eve -ann -bob -fay") + is_refused("eve", :never_a_host("fay"))
+  stuck: Events = [("eve", :slept), (visitor, :stuck(Walk(trio("+eve -ann -bob -fay"))))]
+  expect broken(refused + stuck) == [:changes_kept]
+}
+
 test "only sleeping hosts excuse a stuck request" {
   stuck: Events = [("eve", :stuck(Walk(trio())))]
   one_asleep: Events = [("bob", :slept)]
