@@ -151,6 +151,40 @@ test "a refused change can't be what a request is stuck on" {
   expect broken(refused + stuck) == [:changes_kept]
 }
 
+// Where a walk might go, while dee's addition and the founders' retirement are under way, and after
+// fay's addition was refused.
+table Stop | words: Str           | has_host: Bool | is_allowed: Bool {
+  founding | ""                   | true           | true
+  joined   | "+dee"               | true           | true
+  replaced | "+dee -ann -bob -cy" | true           | true
+  deserted | "-ann -bob -cy"      | false          | true
+  refused  | "+fay -gus"          | true           | false
+  made_up  | "-ann -bob -cy -hal" | false          | false
+}
+
+type Stops = List<Stop> where it.size <= 4
+
+test "each configuration on a request's way is judged, whether or not the request finished" (
+  stops: Stops,
+  is_stuck: Bool,
+) {
+  var walk = Walk(trio())
+  for stop in stops { walk.skip_to(trio(stop.words)) }
+  walk.skip_to(trio())
+
+  ending: Events = if is_stuck {
+    [("uma", :slept), ("uma", :stuck(walk))]
+  } else {
+    [("uma", :finished(Report { outcome: :read(blank), trail: walk.trail, config: walk.at }))]
+  }
+
+  proposals = proposes("dee", "+dee") + proposes("eve", "-ann -bob -cy")
+  refused = proposes("fay", "+fay -gus") + is_refused("fay", :never_a_host("gus"))
+  rules = broken(proposals + refused + [("uma", :began(:read))] + ending)
+  expect rules.has(:never_hostless) == stops.any(stop => not stop.has_host)
+  expect rules.has(:changes_kept) == stops.any(stop => not stop.is_allowed)
+}
+
 test "only sleeping hosts excuse a stuck request" {
   stuck: Events = [("eve", :stuck(Walk(trio())))]
   one_asleep: Events = [("bob", :slept)]
