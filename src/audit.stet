@@ -4,6 +4,7 @@ import ./config { Config, Name }
 import ./history { Entry, History }
 import ./operation { Report, Request }
 import ./replica { Record, Stamp }
+import ./walk { Visit }
 
 pub table Rule   | text: Str {
   edits_kept     | "no saved edit was lost, and no read was stale"
@@ -81,8 +82,7 @@ fn Audit.broken_by(edit self, entry: Entry) -> List<Rule> {
       verdicts.push((:edits_kept, @accept_record(entry.who, report)))
       call = @open_calls.swap_remove(entry.who) else panic("a request begins before it finishes")
       verdicts.push((:changes_kept, @accept_config(call, report) and has_grounds(call, report)))
-      visited = report.trail.map(visit => visit.config) + [report.config]
-      verdicts.push((:never_hostless, visited.all(config => not hosts_of(config).is_empty())))
+      verdicts.append(@judge_way(report.trail, [report.config]))
     }
     :told_to_switch_off(holdings) => {
       @told.add(entry.who)
@@ -94,7 +94,7 @@ fn Audit.broken_by(edit self, entry: Entry) -> List<Rule> {
       verdicts.push((:safe_departure, @told.has(entry.who)))
     }
     :stuck(walk) => {
-      verdicts.push((:never_hostless, not hosts_of(walk.goal).is_empty()))
+      verdicts.append(@judge_way(walk.trail, [walk.at, walk.goal]))
       verdicts.push((:stays_readable, @asleep.has(entry.who) or @excuses_waiting_at(walk.at)))
     }
     :slept => @asleep.add(entry.who)
@@ -146,7 +146,17 @@ fn Audit.accept_config(edit self, call: Call, report: Report) -> Bool {
   if found.has_all(latest) { @settled.config = report.config }
   is_on_chain = found.has_all(latest) or latest.has_all(found)
 
-  is_on_chain and found.has_all(required) and @possible_facts().has_all(found)
+  is_on_chain and found.has_all(required)
+}
+
+// Wherever a request has been or is bound for, there's a host, and no refused or made-up change.
+fn Audit.judge_way(self, trail: [Visit], rest: List<Config>) -> List<(Rule, Bool)> {
+  way = trail.map(visit => visit.config) + rest
+  possible = @possible_facts()
+  [
+    (:never_hostless, way.all(config => not hosts_of(config).is_empty())),
+    (:changes_kept, way.all(config => possible.has_all(facts_of(config)))),
+  ]
 }
 
 // The changes that have completed or are under way. A refused one is neither.

@@ -134,7 +134,8 @@ test "the last host can't go" {
 test "nor can it be gone for a while" {
   trail = [Visit { config: trio("-ann -bob -cy"), exit: :shortcut(trio()) }]
   report = Report { outcome: :read(blank), trail, config: trio() }
-  expect broken([("eve", :began(:read)), ("eve", :finished(report))]) == [:never_hostless]
+  reading: Events = [("eve", :began(:read)), ("eve", :finished(report))]
+  expect broken(proposes("dee", "-ann -bob -cy") + reading) == [:never_hostless]
 }
 
 test "nor can a request be stuck where there's no host, though it has heard of a newcomer" {
