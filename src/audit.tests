@@ -196,6 +196,12 @@ test "only sleeping hosts excuse a stuck request" {
   expect broken(departure + one_asleep + stuck) == [:stays_readable]
 }
 
+test "a host that was told to switch off is no excuse, even if it went to sleep instead" {
+  departure = changes("-ann -bob", trio("-ann -bob")) + farewell([])
+  stuck: Events = [("ann", :slept), ("bob", :slept), ("eve", :stuck(Walk(trio())))]
+  expect broken(departure + stuck) == [:stays_readable]
+}
+
 fn version(count: Int, author: Name, roster: Text) -> Record {
   Record { stamp: Stamp { count, author }, roster }
 }
