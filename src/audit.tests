@@ -202,6 +202,34 @@ test "a host that was told to switch off is no excuse, even if it went to sleep 
   expect broken(departure + stuck) == [:stays_readable]
 }
 
+table Fate         | is_told: Bool | is_running: Bool {
+  awake            | false         | true
+  asleep           | false         | false
+  told             | true          | true
+  told_then_asleep | true          | false
+  off              | true          | false
+}
+
+test "whatever became of the retired hosts, only those that weren't told can be waited for" {
+  fates = [each(Fate.all), each(Fate.all), each(Fate.all)]
+  holdings = Map<Name, Stamp>.of_pairs([("dee", blank.stamp)])
+  var events = changes("+dee -ann -bob -cy", trio("+dee -ann -bob -cy"))
+  for index, host in trio().hosts() {
+    fate = fates[index]
+    if fate.is_told { events.push((host, :told_to_switch_off(holdings))) }
+    if not fate.is_running {
+      events.push((host, if fate is :off { :switched_off } else { :slept }))
+    }
+  }
+
+  rules = broken(events + [("eve", :stuck(Walk(trio())))])
+  if fates.count(fate => fate.is_running or fate.is_told) >= 2 {
+    expect rules == [:stays_readable]
+  } else if not fates.any(fate => fate.is_told) {
+    expect rules == []
+  }
+}
+
 fn version(count: Int, author: Name, roster: Text) -> Record {
   Record { stamp: Stamp { count, author }, roster }
 }
