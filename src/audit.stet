@@ -197,10 +197,10 @@ fn has_grounds(call: Call, report: Report) -> Bool {
   }
 }
 
-// Sleeping hosts are an excuse. Those that switched off aren't, if the latest hosts are there to
-// give directions.
+// Sleeping hosts are an excuse. Those that were told to switch off aren't, if the latest hosts are
+// there to give directions.
 fn Audit.excuses_waiting_at(self, config: Config) -> Bool {
-  has_lost_a_host = hosts_of(config).has_any(@off)
+  has_lost_a_host = hosts_of(config).has_any(@told)
   not @is_reachable(config) and not (has_lost_a_host and @is_reachable(@settled.config))
 }
 
