@@ -64,6 +64,13 @@ test "even the worst network only slows a run down" {
   expect history.those_who(event => event is :switched_off) == ["ann"]
 }
 
+test "waking a computer that's awake doesn't keep the network losing messages" {
+  text = "hosts ann\n0 ann read"
+  wakes = List.filled_by(100, index => "\n{900 * index} ann wake").join("")
+  weather = Weather { loss: 100 }
+  expect play(text + wakes, weather).entries[1].time == play(text, weather).entries[1].time
+}
+
 // With so few computers, generated steps often collide: they retire the same host or the last one,
 // bring back a retired one, and leave a majority asleep for good.
 type Member = ann | bob | cy | dee | eve
