@@ -1,3 +1,4 @@
+import random
 import ./audit
 import ./helpers { change_of, names }
 import ./scenario { Action }
@@ -143,6 +144,24 @@ test "a stuck request is only said to be waiting for computers that are down" (
   }
 
   expect explained == history.those_who(event => event is :stuck(_)).size
+}
+
+test "a sleep or a wake that does nothing leaves the whole run as it was" (
+  founder_count: FounderCount,
+  moves: Moves,
+  weather: Weather,
+  seed: Int,
+) {
+  // gus sleeps throughout, and hal never does.
+  var plan = plan_of(founder_count, moves)
+  plan.steps.push(Step { time: 0, who: "gus", action: :sleep })
+  plan.steps.push(Step { time: 9000, who: "hal", action: :request(:read) })
+  expected = run(plan, weather, seed)
+
+  var rng = random.new(seed)
+  plan.steps.push(Step { time: rng.below(9000), who: "gus", action: :sleep })
+  plan.steps.push(Step { time: rng.below(9000), who: "hal", action: :wake })
+  expect run(plan, weather, seed) == expected
 }
 
 // Each of these is a race that generated steps seldom set up, so it's run on many networks.
