@@ -75,7 +75,6 @@ fn Simulation.next_event_time(self) -> Time? {
 
 fn Simulation.play(edit self, step: Step) {
   @now = step.time
-  @last_progress = @now
   @next_tick = max(@next_tick, @now)
   edit computer = @computers[step.who]
   match (step.action, computer.power) {
@@ -89,7 +88,7 @@ fn Simulation.play(edit self, step: Step) {
       computer.power = :on
       @log(step.who, :woke)
     }
-    (:sleep | :wake, _) => {}
+    (:sleep | :wake, _) => return
   }
 
   if @computers[step.who].power is :on { @take_next_job(step.who) }
