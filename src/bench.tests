@@ -1,5 +1,5 @@
 import ./audit { Breach }
-import ./config { Name }
+import ./config { Config, Name }
 import ./helpers { change_of, names, trio }
 import ./history { Entry, Event, History }
 import ./node { Envelope, Node, Output }
@@ -12,6 +12,7 @@ pub data Bench {
   reports: Map<Name, Report> = Map(),
   entries: List<Entry> = [],
   departed: Set<Name> = Set(),
+  asked_in: Map<Name, List<Config>> = Map(),  // Where each open request has sent its queries.
 }
 
 pub fn Bench.new() -> Bench {
@@ -20,8 +21,17 @@ pub fn Bench.new() -> Bench {
 }
 
 pub fn Bench.apply(edit self, name: Name, take output: Output) {
-  for envelope in output.sent { @in_flight.push((name, envelope)) }
+  for envelope in output.sent {
+    if envelope.message is :query(_, query) { @asked_in.get_or_insert(name, []).push(query.config) }
+    @in_flight.push((name, envelope))
+  }
+
   if output.finished is some(report) {
+    // A request's graph shows just where it went.
+    var visited = @asked_in.swap_remove(name) else panic("a request asks before it finishes")
+    visited.dedup()
+    expect report.trail.map(visit => visit.config) + [report.config] == visited
+
     @reports[name] = report
     @log(name, :finished(report))
   }

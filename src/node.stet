@@ -4,7 +4,7 @@
 import ./config { Config, Name }
 import ./operation { Operation, Report, Request }
 import ./replica { Answer, Knowledge, Query, Replica }
-import ./round { Round }
+import ./round { Reply, Round }
 import ./walk { Walk }
 
 pub type Message =
@@ -108,7 +108,17 @@ pub fn Node.receive(edit self, from: Name, message: Message) -> Output {
     (some(before), some(report)) => @work is none
       and (old self).has_stored_with(from, message)
       and report.config == before.round.query.config
+      and identical(report.trail, before.operation.walk.trail)
       and before.operation.may_end_with(report.outcome, before.round.query.knowledge)
+  }
+
+  // Each new round is the walk's next step, given just the pointers that the majority answered
+  // with.
+  claim if @round_number != old @round_number {
+    @work is some(work)
+      and old @work is some(before)
+      and message is :answer(_, answer)
+      and work.follows(before, Reply { from, answer })
   }
 
   // Its home only moves to somebody else's, or to where it has just stored the roster itself.
@@ -172,7 +182,8 @@ pub fn Node.tick(edit self) -> Output {
 
   // All that time can do to a request is to send it on to a home that it hasn't passed.
   claim match (old @work, @work) {
-    (some(before), some(work)) => identical(work.round, before.round)
+    (some(before), some(work)) => (identical(work.round, before.round)
+        and @round_number == old @round_number)
       or (work.operation.has_skipped(before.operation, @replica.knowledge.home)
         and not before.operation.walk.at.includes(@replica.knowledge.home))
     (before, work) => before is none and work is none
@@ -221,6 +232,14 @@ spec fn Node.has_stored_with(self, from: Name, message: Message) -> Bool {
     and work.round.successors.is_empty()
     and message is :answer(_, answer)
     and answer.successors.is_empty()
+}
+
+// True if this is one step on from `before`, whose round has ended with this reply.
+spec fn Work.follows(self, before: Work, last_reply: Reply) -> Bool {
+  any ended: Round {
+    identical(ended.replies, before.round.replies + [last_reply])
+      and @operation.has_stepped(before.operation, ended.successors)
+  }
 }
 
 spec fn homes_in(message: Message) -> [Config] {

@@ -56,7 +56,7 @@ pub fn Operation.new(author: Name, request: Request, edit replica: Replica) -> O
 }
 
 pub spec fn Operation.is_new_for(self, request: Request) -> Bool {
-  @walk.stage is :look and match request {
+  @walk.stage is :look and @walk.trail.is_empty() and match request {
     :read => @task is :reading
     :write(roster) => @task is :drafting(draft) and draft == roster
     :change(change) => @task is :checking(checked, _) and checked == change
@@ -73,6 +73,15 @@ pub spec fn Operation.continues(self, before: Operation) -> Bool {
       (:checking(_, _), :withdrawing(_)) => true
       else => false
     })
+}
+
+// The walk takes one step, and gains no change of its own unless that was just approved.
+pub spec fn Operation.has_stepped(self, before: Operation, successors: [Config]) -> Bool {
+  if before.task is :checking(change, _) and @task is :applying(_) {
+    @walk.has_proposed(before.walk, change)
+  } else {
+    @walk.has_advanced(before.walk, successors)
+  }
 }
 
 // True if this outcome is earned, once a majority has stored `sent` and has no pointer.
@@ -123,6 +132,8 @@ pub spec fn Operation.has_skipped(self, before: Operation, home: Config) -> Bool
     and @walk.stage is :look
     and @walk.at == home
     and @walk.goal.unites(before.walk.goal, home)
+    and @walk.exit_since(before.walk) is some(:shortcut(to))
+    and to == home
 }
 
 // Ends a round. Returns none if the operation needs another.
@@ -135,9 +146,11 @@ pub fn Operation.advance(edit self, round: Round, edit replica: Replica) -> Repo
   spec known = old replica.knowledge
 
   claim @continues(old self)
+  claim @has_stepped(old self, round.successors)
   claim if result is some(report) {
     has_stored
       and report.config == old @walk.at
+      and identical(report.trail, old @walk.trail)
       and (old self).may_end_with(report.outcome, round.query.knowledge)
   }
 
@@ -174,13 +187,6 @@ pub fn Operation.advance(edit self, round: Round, edit replica: Replica) -> Repo
   claim replica.knowledge.notices.only_differ_for(known.notices, @author)
   claim (old @task is :checking(_, _) and @task is :withdrawing(_))
     or replica.knowledge.notices.agree_on(known.notices, @author)
-
-  // The walk takes one step, and gains no change of its own unless that was just approved.
-  claim if old @task is :checking(change, _) and @task is :applying(_) {
-    @walk.has_proposed(old @walk, change)
-  } else {
-    @walk.has_advanced(old @walk, round.successors)
-  }
 
   // A configuration becomes home, where others may skip to, once the roster is stored there.
   claim if has_stored {

@@ -94,6 +94,18 @@ spec fn Walk.has_followed(self, before: Walk, successors: [Config]) -> Bool {
     and (before.frontier.has(@at) or successors.has(@at))
     and @goal.includes(before.goal)
     and @goal.is_drawn_from(before.goal, successors)
+    and @exit_since(before) is some(:pointers(found))
+    and found == successors
+}
+
+// How the walk left the place where `before` was, if its trail has gained just that visit.
+pub spec fn Walk.exit_since(self, before: Walk) -> Exit? {
+  visit = try @trail.last()
+  if identical(@trail, before.trail + [visit]) and visit.config == before.at {
+    visit.exit
+  } else {
+    none
+  }
 }
 
 spec fn Walk.is_bound_for(self, config: Config) -> Bool { @at == config or @frontier.has(config) }
@@ -139,6 +151,7 @@ pub spec fn Walk.has_proposed(self, before: Walk, change: Change) -> Bool {
 pub fn Walk.skip_to(edit self, home: Config) {
   claim @goal.unites(old @goal, home)
   claim @stage is :look and @at == home
+  claim @exit_since(old self) is some(:shortcut(to)) and to == home
 
   @stage = :look
   @trail.push(Visit { config: replace(edit @at, home), exit: :shortcut(home) })
