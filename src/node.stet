@@ -121,15 +121,17 @@ pub fn Node.receive(edit self, from: Name, message: Message) -> Output {
       and work.follows(before, Reply { from, answer })
   }
 
-  // Its home only moves to somebody else's, or to where it has just stored the roster itself.
+  // Its home gains all of somebody else's, and all of where it has just stored the roster itself.
+  // Part of one would be a place where nobody has finished, and no safe end for a shortcut.
   claim Operation.skip_to never called
-  claim @replica.knowledge.home.is_drawn_from(old @replica.knowledge.home, homes_in(message))
-    or ((old self).has_stored_with(from, message)
-      and old @work is some(before)
-      and @replica.knowledge.home.is_drawn_from(
-        old @replica.knowledge.home,
-        homes_in(message) + [before.operation.walk.at],
-      ))
+  claim if (old self).has_stored_with(from, message) and old @work is some(before) {
+    any heard: Config {
+      heard.unites(old @replica.knowledge.home, (old self).home_heard_in(message))
+        and @replica.knowledge.home.unites(heard, before.operation.walk.at)
+    }
+  } else {
+    @replica.knowledge.home.unites(old @replica.knowledge.home, (old self).home_heard_in(message))
+  }
 
   // Only its operation writes a notice, and that claims when it may.
   claim never uses Replica.give_notice except [Operation.advance]
@@ -242,12 +244,13 @@ spec fn Work.follows(self, before: Work, last_reply: Reply) -> Bool {
   }
 }
 
-spec fn homes_in(message: Message) -> [Config] {
+// The home that a message tells of, or the computer's own if there's none or the message is late.
+spec fn Node.home_heard_in(self, message: Message) -> Config {
   match message {
-    :query(_, query) => [query.knowledge.home]
-    :answer(_, answer) => [answer.knowledge.home]
-    :directions(home) => [home]
-    :ask_directions | :farewell | :farewell_heard => []
+    :query(_, query) => query.knowledge.home
+    :answer(number, answer) if number == @round_number and @is_busy() => answer.knowledge.home
+    :directions(home) => home
+    :answer(_, _) | :ask_directions | :farewell | :farewell_heard => @replica.knowledge.home
   }
 }
 
