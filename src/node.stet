@@ -53,6 +53,7 @@ pub type Node {
           old @work is some(before)
             and identical(work.operation, before.operation)
             and identical(work.round.query, before.round.query)
+            and (work.has_waited or not before.has_waited)
         }
       }
   }
@@ -73,6 +74,7 @@ pub fn Node.start(edit self, request: Request) -> Output {
     and work.operation.walk.at == old @replica.knowledge.home
   claim result.finished is none and @replica.knowledge.home == old @replica.knowledge.home
   claim every envelope in result.sent { envelope.message is :query(_, _) and @may_send(envelope) }
+  claim @asks_silent_hosts(result)
   claim identical(@farewells_owed, old @farewells_owed) and @may_switch_off == old @may_switch_off
 
   // A proposer's notice goes out with its first round.
@@ -88,13 +90,16 @@ pub fn Node.start(edit self, request: Request) -> Output {
 }
 
 pub fn Node.receive(edit self, from: Name, message: Message) -> Output {
-  // A farewell is only sent, or noted for later, when the host's removal completes.
+  // A farewell is only sent when the host's removal completes.
   claim every envelope in result.sent {
     if envelope.message is :farewell { completes_removal(result, envelope.to) }
   }
 
-  claim every host in @farewells_owed {
-    (old @farewells_owed).has(host) or completes_removal(result, host)
+  // It's then owed until that host has answered.
+  claim every host: Name {
+    @farewells_owed.has(host)
+      == (completes_removal(result, host)
+        or ((old @farewells_owed).has(host) and not (host == from and message is :farewell_heard)))
   }
 
   // A request moves on if a majority has now answered its round, and not otherwise.
@@ -119,6 +124,7 @@ pub fn Node.receive(edit self, from: Name, message: Message) -> Output {
       and old @work is some(before)
       and message is :answer(_, answer)
       and work.follows(before, Reply { from, answer })
+      and @asks_silent_hosts(result)
   }
 
   // Its home gains all of somebody else's, and all of where it has just stored the roster itself.
@@ -145,6 +151,10 @@ pub fn Node.receive(edit self, from: Name, message: Message) -> Output {
   } else {
     every envelope in result.sent { @may_send(envelope) }
   }
+
+  // Any computer gives directions and answers a farewell, whatever else it's doing.
+  claim if message is :ask_directions { result.sends(from, :directions(@replica.knowledge.home)) }
+  claim if message is :farewell { result.sends(from, :farewell_heard) }
 
   // Only an answer to the current round is counted, and for the computer that sent it.
   claim before Round.count(_, host, counted) {
@@ -191,9 +201,20 @@ pub fn Node.tick(edit self) -> Output {
     (before, work) => before is none and work is none
   }
 
-  claim every envelope in result.sent {
-    if envelope.message is :farewell { (old @farewells_owed).has(envelope.to) }
+  // From its second tick on, a round is chased. The request takes any shortcut that the computer
+  // knows, or else asks everybody for one.
+  claim if old @work is some(before) and @work is some(work) {
+    if before.has_waited {
+      @asks_silent_hosts(result)
+        and work.operation.walk.at.includes(@replica.knowledge.home)
+        and (@round_number != old @round_number
+          or every neighbor in @neighbors { result.sends(neighbor, :ask_directions) })
+    } else {
+      work.has_waited
+    }
   }
+
+  claim every host: Name { result.sends(host, :farewell) == @farewells_owed.has(host) }
 
   claim identical(@farewells_owed, old @farewells_owed) and @may_switch_off == old @may_switch_off
 
@@ -262,6 +283,20 @@ spec fn Node.may_send(self, envelope: Envelope) -> Bool {
     :answer(_, _) => false
     :directions(home) => home == @replica.knowledge.home
     :ask_directions | :farewell | :farewell_heard => true
+  }
+}
+
+spec fn Output.sends(self, to: Name, message: Message) -> Bool {
+  any envelope in @sent { envelope.to == to and identical(envelope.message, message) }
+}
+
+// True if the current query goes to each of its hosts that hasn't answered.
+spec fn Node.asks_silent_hosts(self, output: Output) -> Bool {
+  work = @work else return false
+  every host: Name {
+    if work.round.query.config.has_host(host) and not work.round.heard_from.has(host) {
+      output.sends(host, :query(@round_number, work.round.query))
+    }
   }
 }
 

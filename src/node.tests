@@ -165,6 +165,16 @@ test "a reader finds the roster after the founders and the proposer have all gon
     == [:shortcut(trio("+dee -ann -bob -cy"))]
 }
 
+test "a computer gives directions while it's busy with its own request" {
+  var bench = Bench()
+  _ = bench.run("ann", change("+dee -ann -bob -cy"), "bob dee")
+  bench.start("dee", :read)
+  bench.in_flight.clear()
+  bench.start("fay", :read)
+  bench.wait("fay", 3, "dee")
+  expect bench.nodes["dee"].is_busy() and bench.reports.has("fay")
+}
+
 test "the last host can be replaced, but not just retired" {
   var bench = Bench()
   expect bench.run("dee", change("-ann -bob -cy"), "ann bob") == :refused(:no_host_left)
