@@ -177,3 +177,26 @@ test "however their messages cross, three retirements leave a host" {
   // Refusing everything would leave a host too.
   expect completions >= 100
 }
+
+test "the rules hold when single messages of any request cross, repeat and get lost" (seed: Int) {
+  set_time_limit(120s)
+  var bench = Bench(), rng = random.new(seed)
+  for turn in 0..600 {
+    name = everyone[rng.below(everyone.size)]
+    if not bench.nodes[name].is_busy() { bench.start(name, any_request(edit rng, turn)) }
+    if rng.chance(0.03) { bench.apply(name, bench.nodes[name].tick()) }
+    if bench.in_flight.is_empty() { continue }
+
+    // Most picks are recent messages, so that requests get on while others grow very stale.
+    count = bench.in_flight.size
+    index = count - 1 - rng.below(if rng.chance(0.2) { count } else { min(count, 8) })
+    if rng.chance(0.05) { bench.in_flight.insert(0, bench.in_flight[index]) }
+    if rng.chance(0.1) { _ = bench.in_flight.remove(index) } else { bench.deliver(index) }
+    bench.expect_newest_edit_is_safe()
+    bench.obey_farewells()
+  }
+
+  bench.recover()
+  expect bench.departed == bench.latest_config().retired
+  expect bench.breaches() == []
+}
