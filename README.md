@@ -28,7 +28,8 @@ roster, and the whole run is checked against the five rules in NOTES.md.
 
 `--loss`, `--repeats` and `--late` are percentages of messages, 5 by default. The same `--seed` gives
 the same run, so `churn` and `run` repeat any seed that `soak` reports, given the same options. The
-exit code is 1 if a rule was broken, 2 for bad input, and 3 if a request was left stuck.
+exit code is 1 if a rule was broken, 2 for bad input, and 3 if a request was left stuck, waiting for a
+majority or for its own computer to wake up. A request that never began doesn't count as stuck.
 
 ## Scenarios
 
@@ -56,8 +57,10 @@ action. Lines that begin with `#` are comments. There are more in examples/.
 - *Walks.* Apart from shortcuts, a walk only leaves a configuration after it has placed and collected
   pointers, and it visits every branch that it collects before it stores. It only stores where it has
   looked and found no pointer, with every change that it has collected, and it makes no change up. A
-  shortcut only leads to the computer's home, which only moves to another's home or to where it has
-  itself stored the roster.
+  shortcut only leads to the computer's home. That's only ever merged with the whole of another's
+  home, or of a configuration where it has itself stored the roster.
+- *Graphs.* A request reports each configuration that it left, in order, with the pointers that it
+  collected there or the shortcut that it took.
 - *Edits and reads.* An edit is stamped once, just before it's first stored, as newer than any that
   the computer knows. It's only reported as saved after a store that carried it or a newer one, and
   that no host answered with a pointer. A read returns the roster that it carried in such a store.
@@ -68,12 +71,17 @@ action. Lines that begin with `#` are comments. There are more in examples/.
   acted on. A computer writes no notice but its own, and only takes one back when it's refused.
 - *Farewells.* A computer only tells a host to switch off once it has itself reported that host's
   removal complete. That takes a store in a configuration where the host is retired, which carried the
-  computer's roster and a home that has the removal.
+  computer's roster and a home that has the removal. It says so on every tick until that host answers.
+- *Sending.* Each round's query goes to all of its hosts. From the round's second tick on, the request
+  takes a shortcut if its configuration lacks part of the computer's home. Otherwise the query goes
+  again to the silent hosts, and everyone in the address book is asked for directions. A computer
+  always gives directions, and always answers a farewell.
 
 The proofs stop at the edge of that computer, and cover the calls that return. They don't say that
-others' messages are true, that a query or a farewell is ever sent, or that a request ends. Nor is it
-proved that requests all finish on one chain of configurations, or that the last proposer to give
-notice sees all the others'. walk.stet and notices.stet argue those two in prose.
+others' messages are true, that a message arrives, or that a request ends. Nor is it proved that
+requests all finish on one chain of configurations, which is what makes two merged homes a home, or
+that the last proposer to give notice sees all the others'. walk.stet and notices.stet argue those two
+in prose.
 
 So the five rules themselves, across all the computers, are **only tested**:
 - on hand-ordered races, and on generated scenarios and networks;
@@ -83,8 +91,9 @@ So the five rules themselves, across all the computers, are **only tested**:
 They're also **checked at the end of each run,** by the audit. Its line on edits includes that none
 took effect twice, and its line on changes that each was made or refused with grounds. It sees the
 history and not the notices, so it accepts "no host would be left" if each host was named by some
-retirement that overlapped the request. The audit, the parser, the simulator and the printing are only
-tested.
+retirement that overlapped the request. If the visitor is stuck, there's no final roster or membership
+to check, and `ok` only covers what was seen. The audit, the parser, the simulator and the printing are
+only tested.
 
 Every message carries the whole history of changes, so long runs slow down. 300 departures take about
 4 seconds to simulate, and 850 take 30 seconds and 1.7 GB. 30 changes at the same moment take under a
