@@ -26,6 +26,10 @@ A dotted arrow is a shortcut: the hosts didn't answer in time, and the operation
 configuration where another had finished. At the end, a visitor who knows only the founders reads the
 roster, and the whole run is checked against the five rules in NOTES.md.
 
+`run --brief` plays the same run, and prints no times, graphs or "begins". Each event is a line such as
+`bob: switches off`, grouped by computer in byte order, with the visitor last. Then come the final
+hosts, if the visitor finished, and any BROKEN lines.
+
 `--loss`, `--repeats` and `--late` are percentages of messages, 5 by default. The same `--seed` gives
 the same run, so `churn` and `run` repeat any seed that `soak` reports, given the same options. The
 exit code is 1 if a rule was broken, 2 for bad input, and 3 if a request was left stuck, waiting for a

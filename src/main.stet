@@ -23,9 +23,14 @@ data Options {
 }
 
 type Command =
-  | run(file: cli.File?)  // play a scenario from a file or standard input, and print each graph
-  | churn(Churn)          // print a random scenario in which departures overlap edits
-  | soak(Soak)            // play many random scenarios, and check the rules in each
+  // play a scenario from a file or standard input, and print each graph
+  | run(file: cli.File?, Run)
+  | churn(Churn)  // print a random scenario in which departures overlap edits
+  | soak(Soak)    // play many random scenarios, and check the rules in each
+
+data Run {
+  brief: Bool,  // print just what happened to each computer, with no times or graphs
+}
 
 data Churn {
   bursts: Count = 3,  // how many bursts of overlapping steps
@@ -39,6 +44,7 @@ data Soak {
 type Count = Int where it >= 1
 
 Options is cli.Cli { command as "COMMAND" }
+Run is cli.Cli
 Churn is cli.Cli
 Soak is cli.Cli
 
@@ -46,7 +52,7 @@ fn main() -> u8 {
   options = cli.read<Options>("roster") catch e { return cli.report(e) }
   weather = Weather { loss: options.loss, repeats: options.repeats, late: options.late }
   match options.command {
-    :run(file) => run(file?.path(), weather, options.seed)
+    :run(file, Run { brief }) => run(file?.path(), brief, weather, options.seed)
     :churn(Churn { bursts }) => {
       for line in churn.scenario(bursts, options.seed).lines() { Console.print(line) }
       0
@@ -55,7 +61,7 @@ fn main() -> u8 {
   }
 }
 
-fn run(path: Path?, weather: Weather, seed: Int) -> u8 {
+fn run(path: Path?, is_brief: Bool, weather: Weather, seed: Int) -> u8 {
   bytes = io.reader_or_stdin(path).read_all() catch e { return io.report(bad_input, "roster: {e}") }
   text = bytes.utf8() else return io.report(bad_input, "roster: the scenario isn't UTF-8")
   plan = scenario.parse(text) catch e {
@@ -65,7 +71,13 @@ fn run(path: Path?, weather: Weather, seed: Int) -> u8 {
 
   history = simulation.run(plan, weather, seed)
   breaches = audit.breaches(history)
-  for line in transcript.lines(history, breaches) { Console.print(line) }
+  lines = if is_brief {
+    transcript.brief_lines(history, breaches)
+  } else {
+    transcript.lines(history, breaches)
+  }
+
+  for line in lines { Console.print(line) }
   if not breaches.is_empty() { return rule_broken }
   if history.has_stuck_request() { request_stuck } else { 0 }
 }

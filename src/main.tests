@@ -70,3 +70,54 @@ test "a soak can use the last seed, but can't go past it" with scenarios {
     expect run_command("soak --seed {Int.max_value()} --runs 2").exit_code == 2
   })
 }
+
+// A brief transcript shouldn't depend on the seed, so this tries several.
+fn expect_brief(input: Str, output: Str, options: Str = "", exit_code: u8 = 0) {
+  with_tool(() => {
+    for seed in 1..=5 {
+      expect run_command("run --brief --seed {seed} {options}", input: input)
+        == CommandResult { exit_code, stdout: "{output}\n" }
+    }
+  })
+}
+
+test "a brief run groups its events by computer, in byte order" with scenarios {
+  expect_brief(
+    """
+      hosts bob ann Zed
+      0 bob write first
+      0 bob read
+      3000 ann sleep
+      4000 Zed read
+      8000 ann wake
+      """,
+    """
+      Zed: has read "first" (version 1, by bob)
+      ann: falls asleep
+      ann: wakes up
+      bob: has saved "first" (version 1, by bob)
+      bob: has read "first" (version 1, by bob)
+      (visitor): has read "first" (version 1, by bob)
+      Final hosts: Zed ann bob
+      """,
+  )
+}
+
+test "a change is stuck without a majority of the current hosts, and no final hosts are shown"
+    with scenarios {
+  expect_brief(
+    """
+      hosts ann bob cy
+      0 bob sleep
+      0 cy sleep
+      1000 ann change -bob -cy
+      """,
+    """
+      ann: is stuck
+      bob: falls asleep
+      cy: falls asleep
+      (visitor): is stuck
+      """,
+    exit_code: 3,
+  )
+}

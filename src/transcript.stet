@@ -1,7 +1,7 @@
 // Words a run's history for a person: what happened, what it came to, and whether the rules held.
 import ./audit { Breach, Rule }
 import ./graph { Labels }
-import ./history { Entry, History }
+import ./history { Entry, History, visitor }
 import ./operation { Outcome, Refusal }
 import ./replica { Record }
 import ./scenario { request_words }
@@ -21,6 +21,19 @@ pub fn lines(history: History, breaches: [Breach]) -> List<Text> {
 
   output.push("")
   output + summary(history, edit labels) + [""] + verdicts(breaches)
+}
+
+// Leaves out the times and graphs, and the order among computers, which all depend on the seed.
+pub fn brief_lines(history: History, breaches: [Breach]) -> List<Text> {
+  var output = history.entries
+    .filter(entry => entry.event is not :began(_))
+    .sorted_by(entry => (entry.who == visitor, entry.who[..]))
+    .map(entry => "{entry.who}: {headline(entry)}")
+  if history.closing_report() is some(report) {
+    output.push("Final hosts: {report.config.hosts().sorted().join(" ")}")
+  }
+
+  output + Rule.all.filter_map(rule => objection(rule, breaches))
 }
 
 fn headline(entry: Entry) -> Text {
@@ -83,10 +96,11 @@ fn summary(history: History, edit labels: Labels) -> List<Text> {
 }
 
 fn verdicts(breaches: [Breach]) -> List<Text> {
-  Rule.all.map(rule => {
-    breach = breaches.first_where(breach => breach.rule == rule) else return "ok      {rule.text}"
-    breach_text(breach)
-  })
+  Rule.all.map(rule => objection(rule, breaches) else "ok      {rule.text}")
+}
+
+fn objection(rule: Rule, breaches: [Breach]) -> Text? {
+  breach_text(try breaches.first_where(breach => breach.rule == rule))
 }
 
 pub fn breach_text(breach: Breach) -> Text {
