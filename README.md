@@ -47,6 +47,15 @@ action. Lines that begin with `#` are comments. There are more in examples/.
     500 bob wake
     600 eve read
 
+## When computers crash
+
+A retired computer that has been told, and has finished its own requests, switches off as soon as the
+hosts that it retired have answered its farewells, and after five waking seconds regardless. A host
+that so misses its farewell stays on until somebody retires it again.
+
+Nobody takes over a crashed proposer's change, so the hosts that it named count as leaving for good.
+To get past one, add a host that it didn't name, and retire again any host that got no farewell.
+
 ## What's proved, and what's tested
 
 **Proved,** for one computer, whatever messages it gets and in whatever order:

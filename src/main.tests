@@ -121,3 +121,56 @@ test "a change is stuck without a majority of the current hosts, and no final ho
     exit_code: 3,
   )
 }
+
+test "a retired proposer doesn't wait for good, and the host that it missed can be retired again"
+    with scenarios {
+  expect_brief(
+    """
+      hosts ann bob cy
+      100 cy sleep
+      1000 dee change +dee -cy
+      10000 eve change +eve -dee
+      20000 dee read
+      30000 cy wake
+      40000 cy read
+      50000 ann change -cy
+      """,
+    """
+      ann: has completed -cy
+      cy: falls asleep
+      cy: wakes up
+      cy: has read the blank roster
+      cy: is told that it may switch off
+      cy: switches off
+      dee: has completed +dee -cy
+      dee: is told that it may switch off
+      dee: switches off
+      dee: never begins: read
+      eve: has completed +eve -dee
+      (visitor): has read the blank roster
+      Final hosts: ann bob eve
+      """,
+  )
+}
+
+test "a retired proposer waits for a host that soon wakes up" with scenarios {
+  expect_brief(
+    """
+      hosts ann bob cy
+      0 cy sleep
+      1000 ann change -ann -cy
+      5000 cy wake
+      """,
+    """
+      ann: has completed -ann -cy
+      ann: is told that it may switch off
+      ann: switches off
+      cy: falls asleep
+      cy: wakes up
+      cy: is told that it may switch off
+      cy: switches off
+      (visitor): has read the blank roster
+      Final hosts: bob
+      """,
+  )
+}

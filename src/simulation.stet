@@ -8,13 +8,23 @@ import ./scenario { Scenario, Step }
 
 const tick_interval = 50
 
+// How long a computer waits for others who may have crashed, not counting the time that it's
+// asleep.
+const max_wait = 5000
+
 // When nothing has moved for this long, the network stops losing messages until something does. If
 // nothing moves for as long again, then it can't, so bad luck is never mistaken for being stuck.
 // That takes time for a question and its answer, and a tick before and after them.
 const patience = 2 * (2 * max_delay + 2 * tick_interval)
 
-type Power = on | asleep | off
-type Computer { node: Node, power: Power = :on, backlog: Deque<Request> = Deque() }
+type Power = on | asleep(since: Time) | off
+
+type Computer {
+  node: Node,
+  power: Power = :on,
+  backlog: Deque<Request> = Deque(),
+  deadline: Time? = none,  // When its current wait runs out.
+}
 
 type Simulation {
   computers: Map<Name, Computer>,
@@ -22,6 +32,7 @@ type Simulation {
   now: Time = 0,
   next_tick: Time = 0,
   last_progress: Time = 0,
+  last_wait: Time = 0,  // Waiting keeps the ticks coming, but isn't progress.
   entries: List<Entry> = [],
 }
 
@@ -66,7 +77,7 @@ fn Simulation.run_until(edit self, end: Time?) {
 
 fn Simulation.next_event_time(self) -> Time? {
   due = @network.next_due()
-  if @next_tick > @last_progress + 2 * patience {
+  if @next_tick > max(@last_progress, @last_wait) + 2 * patience {
     due
   } else {
     min(due else @next_tick, @next_tick)
@@ -81,10 +92,11 @@ fn Simulation.play(edit self, step: Step) {
     (:request(request), :off) => @log(step.who, :never_began(request))
     (:request(request), _) => computer.backlog.push_back(request)
     (:sleep, :on) => {
-      computer.power = :asleep
+      computer.power = :asleep(@now)
       @log(step.who, :slept)
     }
-    (:wake, :asleep) => {
+    (:wake, :asleep(since)) => {
+      if edit computer.deadline is some(deadline) { deadline += @now - since }
       computer.power = :on
       @log(step.who, :woke)
     }
@@ -121,21 +133,33 @@ fn Simulation.carry_out(edit self, name: Name, output: Output) {
 }
 
 // An idle computer begins its next request. If it has none, its volunteer switches it off as soon
-// as that's allowed and it has passed the same word to the hosts that it retired.
+// as that's allowed and it has passed the same word to the hosts that it retired, or has waited
+// long enough for them.
 fn Simulation.take_next_job(edit self, name: Name) {
   if @computers[name].node.is_busy() { return }
 
   if @computers[name].backlog.pop_front() is some(request) {
+    @computers[name].deadline = none
     @log(name, :began(request))
     @carry_out(name, @computers[name].node.start(request))
     return
   }
 
   node = @computers[name].node
-  if node.may_switch_off and node.farewells_owed.all(host => @computers[host].power is :off) {
+  if not node.may_switch_off { return }
+
+  if node.farewells_owed.all(host => @computers[host].power is :off) or @wait_runs_out(name) {
     @computers[name].power = :off
     @log(name, :switched_off)
   }
+}
+
+// Begins a computer's wait if it hasn't begun, and says whether it's over.
+fn Simulation.wait_runs_out(edit self, name: Name) -> Bool {
+  @last_wait = @now
+  deadline = @computers[name].deadline else (@now + max_wait)
+  @computers[name].deadline = deadline
+  @now >= deadline
 }
 
 fn Simulation.log(edit self, who: Name, take event: Event) {

@@ -16,6 +16,30 @@ fn History.those_who(self, matches: fn(Event) -> Bool) -> List<Name> {
   @entries.filter(entry => matches(entry.event)).map(entry => entry.who).sorted()
 }
 
+// The time of a computer's last event of some kind.
+fn History.time_of(self, who: Name, matches: fn(Event) -> Bool) -> Time {
+  (@entries.last_where(entry => entry.who == who and matches(entry.event))
+    else panic("the event never happened")).time
+}
+
+fn History.time_asleep(self, who: Name, from: Time, until: Time) -> Time {
+  var total = 0, since = 0
+  for entry in @entries.filter(entry => entry.who == who) {
+    time = entry.time.clamp(from, until)
+    if entry.event is :slept { since = time }
+    if entry.event is :woke { total += time - since }
+  }
+
+  total
+}
+
+// How long a computer that has switched off was awake with nothing more to do.
+fn History.time_lingered(self, who: Name) -> Time {
+  ready = @time_of(who, event => event is :finished(_) | :told_to_switch_off(_))
+  off = @time_of(who, event => event is :switched_off)
+  off - ready - @time_asleep(who, ready, off)
+}
+
 fn History.final_roster(self) -> Text? {
   if (try @closing_report()).outcome is :read(record) { record.roster } else { none }
 }
@@ -72,6 +96,40 @@ test "waking a computer that's awake doesn't keep the network losing messages" {
   expect play(text + wakes, weather).entries[1].time == play(text, weather).entries[1].time
 }
 
+const calm = Weather {}
+const unanswered_farewell = "hosts ann bob cy\n0 cy sleep\n0 ann change -ann -cy"
+
+// Steps for a computer that takes many short naps, which either miss every tick or cover them all.
+fn naps(who: Str, phase: Time) -> Text {
+  List
+    .filled_by(60, index => 1000 + 50 * index + phase)
+    .map(time => "\n{time} {who} sleep\n{time + 20} {who} wake")
+    .join("")
+}
+
+test "a retired proposer waits five waking seconds for a crashed host" {
+  rest = each("", "\n2000 ann sleep\n90000 ann wake", naps("ann", 10), naps("ann", 40))
+  history = play(unanswered_farewell + rest, each(calm, stormy, Weather { loss: 100 }))
+  expect 5000 <= history.time_lingered("ann") <= 5100
+}
+
+test "the wait for farewells begins again after another request" {
+  history = play("{unanswered_farewell}\n4000 ann write late", calm)
+  expect history.final_roster() == "late"
+  expect 5000 <= history.time_lingered("ann") <= 5100
+}
+
+test "a retired proposer goes as soon as its farewells are answered" {
+  expect play("hosts ann bob cy\n0 ann change -ann -cy", calm).time_lingered("ann") <= 20
+  woken = play("{unanswered_farewell}\n3000 cy wake", calm)
+  expect 3000 < woken.time_of("ann", event => event is :switched_off) <= 3100
+}
+
+test "a proposer that stays on repeats its farewell for as long as it takes" {
+  history = play("hosts ann bob cy\n0 cy sleep\n0 ann change -cy\n31536000000 cy wake")
+  expect history.those_who(event => event is :switched_off) == ["cy"]
+}
+
 // With so few computers, generated steps often collide: they retire the same host or the last one,
 // bring back a retired one, and leave a majority asleep for good.
 type Member = ann | bob | cy | dee | eve
@@ -116,6 +174,26 @@ test "the rules hold whatever the volunteers do" (
   endings = history.those_who(event => event is :finished(_) | :stuck(_) | :never_began(_))
   callers = plan.steps.filter(step => step.action is :request(_)).map(step => step.who)
   expect endings == (callers + [visitor]).sorted()
+}
+
+test "a host that's told switches off within five waking seconds, unless it's asleep or stuck" (
+  founder_count: FounderCount,
+  moves: Moves,
+  weather: Weather,
+  seed: Int,
+) {
+  // gus retires itself along with hal, who has crashed.
+  var plan = plan_of(founder_count, moves)
+  plan.steps.push(Step { time: 0, who: "hal", action: :sleep })
+  for words in ["+gus", "+hal", "-gus -hal"] {
+    plan.steps.push(Step { time: 0, who: "gus", action: :request(:change(change_of(words))) })
+  }
+
+  history = run(plan, weather, seed)
+  stuck = history.those_who(event => event is :stuck(_))
+  for who in history.those_who(event => event is :told_to_switch_off(_)) {
+    expect history.ends_asleep(who) or stuck.has(who) or history.time_lingered(who) <= 5100
+  }
 }
 
 test "a stuck request is only said to be waiting for computers that are down" (
