@@ -193,6 +193,7 @@ fn has_grounds(call: Call, report: Report) -> Bool {
     :refused(:retired_for_good(name)) => change.add.has(name) and latest.retired.has(name)
     :refused(:no_host_left) => not earliest.retired.has_all(change.retire)
       and call.leaving.has_all(hosts_of(earliest).union(change.add))
+    :refused(:too_few_answered) => true
     :read(_) | :wrote(_) => false
   }
 }

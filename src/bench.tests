@@ -59,7 +59,7 @@ pub fn Bench.deliver_one(edit self, among: Str) -> Bool {
 pub fn Bench.deliver(edit self, index: Int) {
   (from, envelope) = @in_flight.remove(index)
   Envelope { to, message } = envelope
-  if @departed.has(to) and message is :query(_, _) | :ask_directions { return }
+  if @departed.has(to) and message is :query(_, _) | :roll_call(_) | :ask_directions { return }
 
   was_told = @nodes[to].may_switch_off
   @apply(to, @nodes[to].receive(from, message))
@@ -68,6 +68,8 @@ pub fn Bench.deliver(edit self, index: Int) {
     @log(to, :told_to_switch_off(Map.of_pairs(holdings)))
   }
 }
+
+pub fn Bench.close_roll(edit self, name: Name) { @apply(name, @nodes[name].close_roll()) }
 
 // From now on this computer is no help to anyone. It can still finish its own request.
 pub fn Bench.depart(edit self, name: Name) {

@@ -34,7 +34,7 @@ test "under churn the rules hold, nothing is stuck, and retired hosts switch off
 }
 
 test "churn makes forks, shortcuts and departures" {
-  history = simulation.run(scenario(12, 1), Weather { loss: 5, late: 5 }, 1)
+  history = simulation.run(scenario(12, 2), Weather { loss: 5, late: 5 }, 2)
   visits = history.entries.flat_map(entry => {
     if entry.event is :finished(report) { report.trail } else { [] }
   })

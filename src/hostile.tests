@@ -60,6 +60,9 @@ fn Bench.deliver_own(edit self, name: Name, among: Str) -> Bool {
   group = names(among)
   index = @in_flight.find_last_where(((from, envelope)) => match envelope.message {
     :query(_, _) | :ask_directions => from == name and group.has(envelope.to)
+    // A roll call spreads no news, and has to reach computers that aren't hosts yet.
+    :roll_call(_) => from == name
+    :present(_) => envelope.to == name
     else => envelope.to == name and group.has(from)
   }) else return false
 

@@ -28,7 +28,8 @@ test "a refusal says why" with scenarios {
 
 test "a stuck request is shown where it waits, and exits with 3" with scenarios {
   with_tool(() => {
-    result = run_command("run", input: "hosts ann\n0 bob sleep\n0 ann change +bob")
+    result =
+      run_command("run", input: "hosts ann\n0 ann change +bob\n3000 bob sleep\n4000 ann read")
     expect result.exit_code == 3
     expect result.stdout.contains("C1 [ann bob] waiting for a majority")
     expect result.stdout.contains("The roster can't be read until more hosts wake up.")
@@ -172,5 +173,123 @@ test "a retired proposer waits for a host that soon wakes up" with scenarios {
       (visitor): has read the blank roster
       Final hosts: bob
       """,
+  )
+}
+
+test "a change that would leave too few hosts awake is refused, and the roster goes on"
+    with scenarios {
+  expect_brief(
+    """
+      hosts ann bob cy
+      0 ann write March: Ann
+      1000 cy sleep
+      2000 bob change -ann
+      4000 dee read
+      20000 eve change +eve -cy
+      """,
+    """
+      ann: has saved "March: Ann" (version 1, by ann)
+      bob: is refused: too few of the remaining hosts answered
+      cy: falls asleep
+      dee: has read "March: Ann" (version 1, by ann)
+      eve: has completed +eve -cy
+      (visitor): has read "March: Ann" (version 1, by ann)
+      Final hosts: ann bob eve
+      """,
+  )
+}
+
+test "the other reasons for refusal come first, and a refusal blocks no retirement" with scenarios {
+  expect_brief(
+    """
+      hosts ann bob cy
+      0 cy sleep
+      1000 bob change -ann
+      20000 ann change -bob -zed
+      40000 ann change -ann -bob -cy
+      60000 ann change -bob -cy
+      """,
+    """
+      ann: is refused: zed isn't a host
+      ann: is refused: counting retirements under way, no host would be left
+      ann: has completed -bob -cy
+      bob: is refused: too few of the remaining hosts answered
+      bob: is told that it may switch off
+      bob: switches off
+      cy: falls asleep
+      (visitor): has read the blank roster
+      Final hosts: ann
+      """,
+  )
+}
+
+test "a refused change can be asked for again, even on the worst network" with scenarios {
+  expect_brief(
+    """
+      hosts ann
+      0 dee sleep
+      1000 ann change +dee
+      60000 dee wake
+      61000 ann change +dee
+      """,
+    """
+      ann: is refused: too few of the remaining hosts answered
+      ann: has completed +dee
+      dee: falls asleep
+      dee: wakes up
+      (visitor): has read the blank roster
+      Final hosts: ann dee
+      """,
+    options: "--loss 100",
+  )
+}
+
+test "a change waits for a host to wake up, and only needs most of them" with scenarios {
+  expect_brief(
+    """
+      hosts ann
+      0 bob sleep
+      0 cy sleep
+      1000 ann change +bob
+      5000 bob wake
+      20000 ann change +cy
+      """,
+    """
+      ann: has completed +bob
+      ann: has completed +cy
+      bob: falls asleep
+      bob: wakes up
+      cy: falls asleep
+      (visitor): has read the blank roster
+      Final hosts: ann bob cy
+      """,
+  )
+}
+
+test "a proposer's sleep doesn't count, and it follows the hosts that changed meanwhile"
+    with scenarios {
+  expect_brief(
+    """
+      hosts ann
+      0 dee sleep
+      100 fay change +dee
+      1000 fay sleep
+      2000 dee wake
+      3000 eve change +eve -ann
+      20000 fay wake
+      """,
+    """
+      ann: is told that it may switch off
+      ann: switches off
+      dee: falls asleep
+      dee: wakes up
+      eve: has completed +eve -ann
+      fay: falls asleep
+      fay: wakes up
+      fay: has completed +dee
+      (visitor): has read the blank roster
+      Final hosts: dee eve
+      """,
+    options: "--loss 0 --late 0",
   )
 }

@@ -4,12 +4,15 @@
 import ./config { Config, Name }
 import ./operation { Operation, Report, Request }
 import ./replica { Answer, Knowledge, Query, Replica }
+import ./roll { Roll }
 import ./round { Reply, Round }
 import ./walk { Walk }
 
 pub type Message =
   | query(round: Int, Query)
   | answer(round: Int, Answer)
+  | roll_call(round: Int)  // Are you awake?
+  | present(round: Int)
   | ask_directions
   | directions(home: Config)
   | farewell  // Your removal has completed, so you may switch off.
@@ -20,7 +23,13 @@ pub data Envelope { to: Name, message: Message }
 // What a node does in response to one event.
 pub data Output { sent: List<Envelope> = [], finished: Report? = none }
 
-type Work { operation: Operation, round: Round, has_waited: Bool = false }
+type Work { operation: Operation, roll: Roll, round: Round, has_waited: Bool = false }
+
+// A proposer holds back the store that will decide its change until enough hosts have answered, or
+// its time is up. That store then shows whether the hosts changed while it waited.
+fn Work.is_held(self) -> Bool { @operation.awaited(@roll) is not none }
+
+fn Work.is_calling_roll(self) -> Bool { @operation.is_confirming() and not @roll.is_closed }
 
 pub type Node {
   name: Name,
@@ -64,6 +73,8 @@ pub fn Node.new(name: Name, founding: Config, neighbors: List<Name>) -> Node {
 
 pub fn Node.is_busy(self) -> Bool { @work is not none }
 
+pub fn Node.is_calling_roll(self) -> Bool { @work is some(work) and work.is_calling_roll() }
+
 pub fn Node.current_walk(self) -> Walk? { @work?.operation.walk }
 
 // A node works on one request at a time.
@@ -86,7 +97,7 @@ pub fn Node.start(edit self, request: Request) -> Output {
     }
   }
 
-  @begin_round(Operation(@name, request, edit @replica))
+  @begin_round(Operation(@name, request, edit @replica), Roll(@name, @round_number + 1))
 }
 
 pub fn Node.receive(edit self, from: Name, message: Message) -> Output {
@@ -169,7 +180,13 @@ pub fn Node.receive(edit self, from: Name, message: Message) -> Output {
 
   match message {
     :query(round, query) => reply(from, :answer(round, @replica.answer(query)))
-    :answer(round, answer) => if round == @round_number { @hear(from, answer) } else { Output {} }
+    :answer(round, answer) => if round == @round_number {
+      @hear(from, answer)
+    } else {
+      @mark_present(from, round)
+    }
+    :roll_call(round) => reply(from, :present(round))
+    :present(round) => @mark_present(from, round)
     :ask_directions => reply(from, :directions(@replica.knowledge.home))
     :directions(home) => {
       @replica.learn_home(home)
@@ -218,7 +235,31 @@ pub fn Node.tick(edit self) -> Output {
 
   claim identical(@farewells_owed, old @farewells_owed) and @may_switch_off == old @may_switch_off
 
-  Output { sent: @chase_round() + farewells_to(@farewells_owed) }
+  Output { sent: @chase_round() + @call_roll() + farewells_to(@farewells_owed) }
+}
+
+// Call this when a node has been calling the roll for long enough. Its change is then decided on
+// the answers that it has.
+pub fn Node.close_roll(edit self) -> Output {
+  require @is_calling_roll()
+
+  edit work = @work else panic("only a request calls the roll")
+  was_held = work.is_held()
+  work.roll.close()
+  if was_held { Output { sent: work.unanswered_queries(@round_number) } } else { Output {} }
+}
+
+// Everybody is asked, because other changes may make anybody a host before this one is decided.
+fn Node.call_roll(self) -> List<Envelope> {
+  work = @work else return []
+  if work.is_calling_roll() { roll_calls(work.roll, @neighbors, @round_number) } else { [] }
+}
+
+fn Node.mark_present(edit self, from: Name, round: Int) -> Output {
+  edit work = @work else return Output {}
+  was_held = work.is_held()
+  work.roll.mark(from, round)
+  if was_held { Output { sent: work.unanswered_queries(@round_number) } } else { Output {} }
 }
 
 // If a round has gone unanswered for a whole interval, either messages were lost or its hosts have
@@ -231,10 +272,10 @@ fn Node.chase_round(edit self) -> List<Envelope> {
   if not work.round.query.config.includes(home) {
     var operation = copy work.operation
     operation.skip_to(home)
-    return @begin_round(operation).sent
+    return @begin_round(operation, copy work.roll).sent
   }
 
-  unanswered_queries(work.round, @round_number)
+  work.unanswered_queries(@round_number)
     + @neighbors.map(neighbor => Envelope { to: neighbor, message: :ask_directions })
 }
 
@@ -271,7 +312,8 @@ spec fn Node.home_heard_in(self, message: Message) -> Config {
     :query(_, query) => query.knowledge.home
     :answer(number, answer) if number == @round_number and @is_busy() => answer.knowledge.home
     :directions(home) => home
-    :answer(_, _) | :ask_directions | :farewell | :farewell_heard => @replica.knowledge.home
+    :answer(_, _) | :roll_call(_) | :present(_) | :ask_directions | :farewell | :farewell_heard =>
+      @replica.knowledge.home
   }
 }
 
@@ -282,7 +324,7 @@ spec fn Node.may_send(self, envelope: Envelope) -> Bool {
       number == @round_number and @work is some(work) and identical(query, work.round.query)
     :answer(_, _) => false
     :directions(home) => home == @replica.knowledge.home
-    :ask_directions | :farewell | :farewell_heard => true
+    :roll_call(_) | :present(_) | :ask_directions | :farewell | :farewell_heard => true
   }
 }
 
@@ -313,13 +355,14 @@ fn Node.hear(edit self, from: Name, answer: Answer) -> Output {
   var work = @work.take() else return Output {}
   @replica.learn(answer.knowledge)
   work.round.count(from, answer)
+  work.roll.mark(from, @round_number)
   if not work.round.has_majority() {
     @work = work
     return Output {}
   }
 
-  report =
-    work.operation.advance(work.round, edit @replica) else return @begin_round(work.operation)
+  report = work.operation.advance(work.round, work.roll, edit @replica)
+    else return @begin_round(work.operation, work.roll)
   :changed(change) = report.outcome else return Output { finished: report }
   @farewells_owed.add_all(change.retire)
   Output { sent: farewells_to(change.retire), finished: report }
@@ -329,16 +372,27 @@ fn farewells_to(hosts: Set<Name>) -> List<Envelope> {
   hosts.keys().map(host => Envelope { to: host, message: :farewell })
 }
 
-fn Node.begin_round(edit self, take operation: Operation) -> Output {
+fn Node.begin_round(edit self, take operation: Operation, take roll: Roll) -> Output {
   proved require operation.author == @name and operation.has_edit_in(@replica.knowledge)
 
   @round_number += 1
   round = Round(operation.query(@replica))
-  sent = unanswered_queries(round, @round_number)
-  @work = Work { operation, round }
+  work = Work { operation, roll, round }
+  sent = if work.operation.awaited(work.roll) is some(remaining) {
+    roll_calls(work.roll, remaining.hosts(), @round_number)
+  } else {
+    work.unanswered_queries(@round_number)
+  }
+
+  @work = work
   Output { sent }
 }
 
-fn unanswered_queries(round: Round, number: Int) -> List<Envelope> {
-  round.silent_hosts().map(host => Envelope { to: host, message: :query(number, round.query) })
+fn Work.unanswered_queries(self, number: Int) -> List<Envelope> {
+  if @is_held() { return [] }
+  @round.silent_hosts().map(host => Envelope { to: host, message: :query(number, @round.query) })
+}
+
+fn roll_calls(roll: Roll, names: List<Name>, number: Int) -> List<Envelope> {
+  roll.absent_among(names).map(name => Envelope { to: name, message: :roll_call(number) })
 }

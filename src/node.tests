@@ -122,6 +122,11 @@ test "a host isn't told to switch off until its successor has the roster" {
   var bench = Bench()
   _ = bench.run("ann", :write("first"), "bob")
   expect bench.run("eve", change("+dee -ann -bob -cy"), "ann bob cy") is none
+
+  // dee answers the roll call, and then hears nothing more.
+  expect bench.deliver_one("eve dee") and bench.deliver_one("eve dee")
+  bench.settle("ann bob cy eve")
+  expect bench.nodes["eve"].current_walk()?.at == trio("+dee -ann -bob -cy")
   expect not bench.nodes["ann"].may_switch_off
   bench.settle("ann bob cy dee eve")
   expect bench.nodes["dee"].replica.knowledge.record.roster == "first"
@@ -249,4 +254,70 @@ test "a proposer's notice keeps the hosts that it has retired" {
   _ = bench.run("dee", change("-bob"), "bob cy")
   _ = bench.run("dee", change("-cy"), "cy")
   expect bench.nodes["cy"].replica.knowledge.notices.given_by("dee") == Set.of(names("ann bob"))
+}
+
+test "half of the remaining hosts aren't enough, however often they answer" {
+  var bench = Bench()
+  expect bench.run("dee", change("-ann"), "ann bob") is none
+  bench.wait("dee", 5, "ann bob eve fay")
+  expect bench.nodes.all((_, node) => node.replica.pointers.is_empty())
+  bench.settle("dee ann bob cy")
+  expect bench.reports["dee"].config == trio("-ann")
+}
+
+test "an answer to an earlier request doesn't show that a host is awake" {
+  var bench = Bench()
+  _ = bench.run("dee", change("-ann"), "ann bob")
+  bench.close_roll("dee")
+  bench.settle("dee ann bob")
+  expect bench.reports["dee"].outcome == :refused(:too_few_answered)
+
+  // cy answers the old queries and the old roll call, but not the new ones.
+  old_messages = replace(edit bench.in_flight, [])
+  _ = bench.run("dee", change("-ann"), "ann bob")
+  bench.in_flight = old_messages
+  bench.settle("dee ann bob cy")
+  expect bench.nodes["dee"].is_calling_roll() and not bench.reports.has("dee")
+}
+
+test "an answer doesn't count once the time is up" {
+  var bench = Bench()
+  _ = bench.run("dee", change("-ann"), "ann bob")
+  bench.close_roll("dee")
+  bench.settle("dee cy")
+  bench.settle("dee ann bob cy")
+  expect bench.reports["dee"].outcome == :refused(:too_few_answered)
+  expect bench.nodes.all((_, node) => node.replica.pointers.is_empty())
+}
+
+test "a waiting proposer needs the hosts that its change would leave by then" {
+  var bench = Bench()
+  _ = bench.run("dee", change("-ann"), "ann bob")
+  expect bench.run("fay", change("+eve -cy"), "ann bob eve") is some(:changed(_))
+
+  // cy's answer would have been enough before, but now it has to be eve's.
+  bench.settle("dee ann bob cy")
+  expect bench.nodes["dee"].is_calling_roll()
+  bench.settle("dee ann bob eve")
+  expect bench.reports["dee"].config == trio("+eve -ann -cy")
+}
+
+test "a computer that's retired while its addition waits is refused as retired" {
+  var bench = Bench()
+  _ = bench.run("dee", change("+eve -ann -bob"), "ann bob")
+  for words in ["+eve", "-eve"] { _ = bench.run("fay", change(words), "ann bob cy") }
+  bench.close_roll("dee")
+  bench.settle("dee ann bob cy")
+  expect bench.reports["dee"].outcome == :refused(:retired_for_good("eve"))
+}
+
+test "a waiting retirement keeps its place ahead of a later one" {
+  var bench = Bench()
+  _ = bench.run("dee", change("-ann"), "ann bob")
+  bench.start("eve", change("-bob -cy"))
+  bench.run_rounds("eve", 1, "eve ann bob")
+  bench.settle("dee ann bob cy")
+  bench.settle("eve ann bob cy")
+  expect bench.reports["dee"].outcome is :changed(_)
+  expect bench.reports["eve"].outcome == :refused(:no_host_left)
 }

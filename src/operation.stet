@@ -2,12 +2,13 @@
 import ./config { Change, Config, Name }
 import ./notices { Notices }
 import ./replica { Knowledge, Query, Record, Replica, Stamp }
+import ./roll { Roll }
 import ./round { Round }
 import ./walk { Visit, Walk }
 
 pub type Request = read | write(Text) | change(Change)
 pub type Outcome = read(Record) | wrote(Record) | changed(Change) | refused(Refusal)
-pub type Refusal = never_a_host(Name) | retired_for_good(Name) | no_host_left
+pub type Refusal = never_a_host(Name) | retired_for_good(Name) | no_host_left | too_few_answered
 
 // How an operation ended, the configurations that it passed through, and the one it ended in.
 pub data Report { outcome: Outcome, trail: List<Visit>, config: Config }
@@ -16,7 +17,8 @@ type Task =
   | reading
   | drafting(Text)  // An edit that has no stamp yet.
   | writing(Record)
-  | checking(Change, earlier_notice: Set<Name>)  // Giving notice, and reading the others'.
+  | checking(Change, earlier_notice: Set<Name>)    // Giving notice, and reading the others'.
+  | confirming(Change, earlier_notice: Set<Name>)  // Waiting to hear from the remaining hosts.
   | applying(Change)
   | withdrawing(Refusal)  // Taking the notice back, so that it blocks nobody else.
 
@@ -125,6 +127,17 @@ pub fn Operation.query(self, replica: Replica) -> Query {
   Query { config: @walk.at, successors: @walk.successors_to_leave(), knowledge: replica.knowledge }
 }
 
+pub fn Operation.is_confirming(self) -> Bool { @task is :confirming(_, _) }
+
+// The configuration that a change would leave, if its proposer has to hear from more of those hosts
+// before another store could decide it.
+pub fn Operation.awaited(self, roll: Roll) -> Config? {
+  :confirming(change, _) = @task else return none
+  if roll.is_closed or @walk.stage is not :store { return none }
+  remaining = @walk.at.after(change)
+  if roll.has_most_of(remaining) { none } else { remaining }
+}
+
 pub fn Operation.skip_to(edit self, home: Config) { @walk.skip_to(home) }
 
 pub spec fn Operation.has_skipped(self, before: Operation, home: Config) -> Bool {
@@ -137,7 +150,7 @@ pub spec fn Operation.has_skipped(self, before: Operation, home: Config) -> Bool
 }
 
 // Ends a round. Returns none if the operation needs another.
-pub fn Operation.advance(edit self, round: Round, edit replica: Replica) -> Report? {
+pub fn Operation.advance(edit self, round: Round, roll: Roll, edit replica: Replica) -> Report? {
   // A majority of the right configuration has answered, and the computer knows all that they said.
   proved require @is_asking(round.query) and @walk.at.is_majority(round.heard_from)
   proved require round.is_known_to(replica.knowledge)
@@ -206,13 +219,20 @@ pub fn Operation.advance(edit self, round: Round, edit replica: Replica) -> Repo
     :reading => :read(sent.record)
     :drafting(_) => panic("an edit is stamped before it's stored")
     :writing(record) => :wrote(record)
-    :checking(change, earlier_notice) => {
-      if refusal(change, @walk.at, replica.knowledge.notices) is some(reason) {
+    :checking(change, earlier_notice) | :confirming(change, earlier_notice) => {
+      // Notices are only weighed once. Whoever gave one since then has had to allow for this one.
+      notices = if @is_confirming() { Notices() } else { replica.knowledge.notices }
+      if refusal(change, @walk.at, notices) is some(reason) {
         replica.give_notice(@author, earlier_notice)
         @task = :withdrawing(reason)
-      } else {
+      } else if roll.has_most_of(@walk.at.after(change)) {
         @walk.propose(change)
         @task = :applying(change)
+      } else if roll.is_closed {
+        replica.give_notice(@author, earlier_notice)
+        @task = :withdrawing(:too_few_answered)
+      } else {
+        @task = :confirming(copy change, copy earlier_notice)
       }
 
       return none
@@ -236,6 +256,7 @@ spec fn is_grounds(reason: Refusal, change: Change, current: Config, notices: No
     :no_host_left => any name in change.retire { current.has_host(name) } and every name: Name {
       if current.has_host_after(change, name) { not notices.spares(name) }
     }
+    :too_few_answered => false
   }
 }
 

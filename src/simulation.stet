@@ -103,7 +103,7 @@ fn Simulation.play(edit self, step: Step) {
     (:sleep | :wake, _) => return
   }
 
-  if @computers[step.who].power is :on { @take_next_job(step.who) }
+  if @computers[step.who].power is :on { @attend_to(step.who) }
 }
 
 // Passes an event to a computer's node, unless it isn't running.
@@ -123,11 +123,25 @@ fn Simulation.drive(edit self, name: Name, event: fn(edit Node) -> Output) {
   }
 
   @carry_out(name, output)
+  @attend_to(name)
+}
+
+// Does whatever a running computer is due to do, besides what its node does with messages and
+// ticks.
+fn Simulation.attend_to(edit self, name: Name) {
+  if @computers[name].node.is_calling_roll() and @wait_runs_out(name) {
+    @carry_out(name, @computers[name].node.close_roll())
+  }
+
   @take_next_job(name)
 }
 
 fn Simulation.carry_out(edit self, name: Name, output: Output) {
-  if output.finished is some(report) { @log(name, :finished(report)) }
+  if output.finished is some(report) {
+    @computers[name].deadline = none
+    @log(name, :finished(report))
+  }
+
   may_lose = @now <= @last_progress + patience
   for envelope in output.sent { @network.send(@now, name, envelope, may_lose) }
 }

@@ -1,6 +1,7 @@
 import random
 import ./audit
 import ./helpers { change_of, names }
+import ./operation { Outcome }
 import ./scenario { Action }
 import ./transcript
 
@@ -128,6 +129,52 @@ test "a retired proposer goes as soon as its farewells are answered" {
 test "a proposer that stays on repeats its farewell for as long as it takes" {
   history = play("hosts ann bob cy\n0 cy sleep\n0 ann change -cy\n31536000000 cy wake")
   expect history.those_who(event => event is :switched_off) == ["cy"]
+}
+
+const unanswered_change = "hosts ann bob cy\n0 cy sleep\n0 dee change -ann"
+
+fn History.outcome_for(self, who: Name) -> Outcome? {
+  entry = try @entries.last_where(entry => entry.who == who and entry.event is :finished(_))
+  if entry.event is :finished(report) { report.outcome } else { none }
+}
+
+test "a change is refused after five waking seconds of asking, whatever else goes on" {
+  others = "\n1000 ann write first\n2000 bob read\n3000 bob change +eve\n3500 bob change -eve"
+  rest = each(
+    "",
+    "\n2000 dee sleep\n90000 dee wake",
+    naps("dee", 10),
+    naps("dee", 40),
+    "\n0 eve sleep{others}",
+  )
+  history = play(unanswered_change + rest, calm)
+  end = history.time_of("dee", event => event is :finished(_))
+  expect history.outcome_for("dee") == :refused(:too_few_answered)
+  expect 5000 <= end - history.time_asleep("dee", 0, end) <= 5100
+  expect history.closing_report()?.config.hosts() == names("ann bob cy")
+}
+
+test "reads and edits go on while a change waits" {
+  history = play("{unanswered_change}\n1000 ann write first\n1000 bob read", calm)
+  for who in names("ann bob") {
+    expect history.time_of(who, event => event is :finished(_)) < 1100
+  }
+}
+
+test "a host that wakes up just in time counts, and one that's just too late doesn't" {
+  expect play("{unanswered_change}\n4900 cy wake", calm).outcome_for("dee") is some(:changed(_))
+  expect play("{unanswered_change}\n5100 cy wake", calm).outcome_for("dee") is some(:refused(_))
+}
+
+test "the five seconds only begin once the other checks have passed" {
+  history = play("{unanswered_change}\n0 bob sleep\n20000 bob wake\n24000 cy wake", calm)
+  expect history.outcome_for("dee") is some(:changed(_))
+}
+
+test "a proposer that had to wait for answers still gives its farewells five seconds" {
+  history =
+    play("hosts ann bob cy\n0 cy sleep\n0 dee sleep\n0 ann change +dee -ann -cy\n4000 dee wake")
+  expect 5000 <= history.time_lingered("ann") <= 5100
 }
 
 // With so few computers, generated steps often collide: they retire the same host or the last one,

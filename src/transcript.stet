@@ -63,6 +63,7 @@ fn refusal_text(reason: Refusal) -> Text {
     :never_a_host(name) => "{name} isn't a host"
     :retired_for_good(name) => "{name} was retired, and can only return under a new name"
     :no_host_left => "counting retirements under way, no host would be left"
+    :too_few_answered => "too few of the remaining hosts answered"
   }
 }
 
