@@ -1,7 +1,8 @@
 // Checks a run's history against the rules in NOTES.md. It compares stamps and counts majorities in
 // its own way on purpose, so that a slip in the nodes' code isn't repeated here.
-import ./config { Config, Name }
+import ./config { Change, Config, Name }
 import ./history { Entry, History }
+import ./network { Time }
 import ./operation { Report, Request }
 import ./replica { Record, Stamp }
 import ./walk { Visit }
@@ -16,6 +17,13 @@ pub table Rule   | text: Str {
 
 // The entry at which a rule was seen to be broken.
 pub data Breach { rule: Rule, entry: Entry }
+
+// A proposer asks for five seconds, which may be 100 ms out.
+const shortest_wait = 4900
+
+// A host can only miss all of that asking if it's asleep in both the first half second and the
+// last.
+const shortest_absence = 4000
 
 type Rank = (Int, Name)
 fn rank(stamp: Stamp) -> Rank { (stamp.count, stamp.author) }
@@ -44,23 +52,30 @@ type Settled {
 
 type Call {
   request: Request,
+  began: Time,
+  is_alone: Bool,  // No other request has overlapped it, and nothing else has happened.
   settled_at_start: Settled,
   version: Rank? = none,       // An edit's stamp, once anybody has reported it.
   leaving: Set<Name> = Set(),  // Whom this change, and those that overlapped it, asked to retire.
 }
 
+type Nap { who: Name, from: Time, until: Time? = none }
+
 type Audit {
+  has_losses: Bool,
   settled: Settled,
   open_calls: Map<Name, Call> = Map(),
   // Each version that has been read or saved, and the blank roster.
   rosters: Map<Rank, Text> = Map.of_pairs([((0, ""), "")]),
   asleep: Set<Name> = Set(),
+  naps: List<Nap> = [],
   told: Set<Name> = Set(),
   off: Set<Name> = Set(),
 }
 
 pub fn breaches(history: History) -> List<Breach> {
   var audit = Audit {
+    has_losses: history.messages_lost > 0,
     settled: Settled {
       newest: rank(Stamp {}),
       facts: facts_of(history.founding),
@@ -72,16 +87,28 @@ pub fn breaches(history: History) -> List<Breach> {
 }
 
 fn Audit.broken_by(edit self, entry: Entry) -> List<Rule> {
+  for who, edit call in @open_calls {
+    if who != entry.who { call.is_alone = false }
+  }
+
   var verdicts = List<(Rule, Bool)>()
   match entry.event {
     :began(request) => {
-      @open_calls[entry.who] = Call { request, settled_at_start: @settled }
+      @open_calls[entry.who] = Call {
+        request,
+        began: entry.time,
+        is_alone: @open_calls.is_empty(),
+        settled_at_start: @settled,
+      }
+
       @note_who_is_leaving()
     }
     :finished(report) => {
       verdicts.push((:edits_kept, @accept_record(entry.who, report)))
       call = @open_calls.swap_remove(entry.who) else panic("a request begins before it finishes")
-      verdicts.push((:changes_kept, @accept_config(call, report) and has_grounds(call, report)))
+      verdicts.push(
+        (:changes_kept, @accept_config(call, report) and @has_grounds(call, report, entry))
+      )
       verdicts.append(@judge_way(report.trail, [report.config]))
     }
     :told_to_switch_off(holdings) => {
@@ -97,8 +124,14 @@ fn Audit.broken_by(edit self, entry: Entry) -> List<Rule> {
       verdicts.append(@judge_way(walk.trail, [walk.at, walk.goal]))
       verdicts.push((:stays_readable, @asleep.has(entry.who) or @excuses_waiting_at(walk.at)))
     }
-    :slept => @asleep.add(entry.who)
-    :woke => @asleep.swap_remove(entry.who)
+    :slept => {
+      @asleep.add(entry.who)
+      @naps.push(Nap { who: entry.who, from: entry.time })
+    }
+    :woke => {
+      @asleep.swap_remove(entry.who)
+      if edit @naps.last_where(nap => nap.who == entry.who) is some(nap) { nap.until = entry.time }
+    }
     :never_began(_) => {}
   }
 
@@ -182,7 +215,7 @@ fn Audit.note_who_is_leaving(edit self) {
 
 // Says whether a change was rightly made or refused. That was decided in some configuration between
 // the latest one when the request began, and the one that it finished in.
-fn has_grounds(call: Call, report: Report) -> Bool {
+fn Audit.has_grounds(self, call: Call, report: Report, ending: Entry) -> Bool {
   :change(change) = call.request else return true
   (earliest, latest) = (call.settled_at_start.config, report.config)
   match report.outcome {
@@ -193,9 +226,41 @@ fn has_grounds(call: Call, report: Report) -> Bool {
     :refused(:retired_for_good(name)) => change.add.has(name) and latest.retired.has(name)
     :refused(:no_host_left) => not earliest.retired.has_all(change.retire)
       and call.leaving.has_all(hosts_of(earliest).union(change.add))
-    :refused(:too_few_answered) => true
+    :refused(:too_few_answered) => @explains_silence(call, change, report, ending)
     :read(_) | :wrote(_) => false
   }
+}
+
+// The proposer has to have been awake for long enough, and something has to have kept the answers
+// from it. Lost messages alone can't, since the network stops losing them when nothing else
+// happens.
+fn Audit.explains_silence(self, call: Call, change: Change, report: Report, ending: Entry) -> Bool {
+  own_naps = @naps_between(ending.who, call.began, ending.time)
+  time_awake = ending.time - call.began - own_naps.sum(((from, until)) => until - from)
+  if time_awake < shortest_wait { return false }
+  if not own_naps.is_empty() or (@has_losses and not call.is_alone) { return true }
+
+  way = report.trail.map(visit => visit.config) + [report.config]
+  way.any(config => {
+    remaining = Config {
+      added: config.added.union(change.add),
+      retired: config.retired.union(change.retire),
+    }
+
+    facts_of(config).has_all(facts_of(call.settled_at_start.config))
+      and not most_hosts(remaining, host => {
+        naps = @naps_between(host, call.began, ending.time)
+        naps.is_empty() or naps[naps.size - 1].1 - naps[0].0 < shortest_absence
+      })
+  })
+}
+
+// The parts of a computer's naps that fall between two times, in order.
+fn Audit.naps_between(self, who: Name, start: Time, end: Time) -> List<(Time, Time)> {
+  @naps
+    .filter(nap => nap.who == who)
+    .map(nap => (max(nap.from, start), nap.until else end))
+    .filter(((from, until)) => from < until)
 }
 
 // Sleeping hosts are an excuse. Those that were told to switch off aren't, if the latest hosts are

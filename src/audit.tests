@@ -114,6 +114,78 @@ test "a change that takes no host away isn't refused for leaving none" {
   expect broken(rival + proposes("eve", each("-cy", "+ann")) + refusal) == [:changes_kept]
 }
 
+type TimedEvents = List<(Time, Name, Event)>
+
+// Judges dee's change, which begins at 1000 ms and is refused for too few answers.
+fn accepts_silence(
+  others: TimedEvents,
+  words: Str = "-ann",
+  end: Time = 6000,
+  messages_lost: Int = 0,
+  way: List<Config> = [trio()],
+) -> Bool {
+  trail = way[..way.size - 1].map(config => Visit { config, exit: :pointers([]) })
+  report = Report { outcome: :refused(:too_few_answered), trail, config: way[way.size - 1] }
+  own: TimedEvents = [
+    (1000, "dee", :began(:change(change_of(words)))),
+    (end, "dee", :finished(report)),
+  ]
+  entries = (others + own)
+    .sorted_by(event => event.0)
+    .map(((time, who, event)) => Entry { time, who, event })
+  rules = breaches(History {
+    founding: trio(),
+    entries,
+    messages_sent: messages_lost,
+    messages_lost,
+  }).map(breach => breach.rule)
+
+  expect rules == [] or rules == [:changes_kept]
+  rules.is_empty()
+}
+
+fn crash(who: Name) -> TimedEvents { [(0, who, :slept)] }
+
+fn nap(who: Name, from: Time, until: Time) -> TimedEvents {
+  [(from, who, :slept), (until, who, :woke)]
+}
+
+test "too few answers need half of the remaining hosts to have been asleep" {
+  expect not accepts_silence([])
+  expect accepts_silence(crash("cy"))
+  expect not accepts_silence(crash("ann") + crash("eve"))
+  expect not accepts_silence(crash("cy"), "+dee -ann")
+  expect accepts_silence(crash("cy") + crash("eve"), "+eve")
+}
+
+test "a host's sleep only explains its silence if that spanned the wait" {
+  expect not accepts_silence(each(nap("cy", 0, 500), nap("cy", 0, 3000), nap("cy", 3000, 9000)))
+  expect accepts_silence(nap("cy", 1100, 5900))
+  expect accepts_silence(nap("cy", 0, 3000) + nap("cy", 3001, 9000))
+}
+
+test "too few answers need five seconds in which the proposer was awake" {
+  expect accepts_silence(crash("cy"), end: 5900)
+  expect not accepts_silence(crash("cy"), end: 5899)
+  expect not accepts_silence(crash("cy") + nap("dee", 2000, 3000))
+  expect accepts_silence(nap("dee", 2000, 3000), end: 7000)
+  expect not accepts_silence(nap("dee", 0, 1000))
+}
+
+test "lost messages only explain too few answers if something else was going on" {
+  reading: TimedEvents = [(each(0, 2000), "eve", :began(:read))]
+  expect accepts_silence(reading, messages_lost: 1)
+  expect not accepts_silence(reading)
+  expect not accepts_silence([], messages_lost: 1)
+}
+
+test "a host that was replaced before a change began doesn't explain too few answers" {
+  way = [trio(), trio("+eve -cy")]
+  replacement = changes("+eve -cy", way[1]).map(((_, event)) => (500, copy "eve", event))
+  expect not accepts_silence(crash("cy") + replacement, way: way)
+  expect accepts_silence(crash("eve") + replacement, way: way)
+}
+
 test "a change that has to be refused isn't made" {
   expect broken(changes("-fay", trio("-fay"))) == [:changes_kept]
   expect broken(changes("-ann", trio("-ann")) + changes("+ann", trio("-ann"))) == [:changes_kept]
