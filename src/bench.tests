@@ -11,6 +11,7 @@ pub data Bench {
   in_flight: List<(Name, Envelope)> = [],
   reports: Map<Name, Report> = Map(),
   entries: List<Entry> = [],
+  time: Int = 0,
   departed: Set<Name> = Set(),
   asked_in: Map<Name, List<Config>> = Map(),  // Where each open request has sent its queries.
 }
@@ -38,7 +39,8 @@ pub fn Bench.apply(edit self, name: Name, take output: Output) {
 }
 
 fn Bench.log(edit self, who: Name, event: Event) {
-  @entries.push(Entry { time: @entries.size, who, event })
+  @time += 1
+  @entries.push(Entry { time: @time, who, event })
 }
 
 pub fn Bench.start(edit self, name: Name, request: Request) {
@@ -69,7 +71,14 @@ pub fn Bench.deliver(edit self, index: Int) {
   }
 }
 
-pub fn Bench.close_roll(edit self, name: Name) { @apply(name, @nodes[name].close_roll()) }
+// Ends a proposer's five seconds. To the audit, answers that were held back for so long look like
+// answers that it slept through.
+pub fn Bench.close_roll(edit self, name: Name) {
+  @log(name, :slept)
+  @log(name, :woke)
+  @time += 5000
+  @apply(name, @nodes[name].close_roll())
+}
 
 // From now on this computer is no help to anyone. It can still finish its own request.
 pub fn Bench.depart(edit self, name: Name) {

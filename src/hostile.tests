@@ -188,6 +188,7 @@ test "the rules hold when single messages of any request cross, repeat and get l
     name = everyone[rng.below(everyone.size)]
     if not bench.nodes[name].is_busy() { bench.start(name, any_request(edit rng, turn)) }
     if rng.chance(0.03) { bench.apply(name, bench.nodes[name].tick()) }
+    if bench.nodes[name].is_calling_roll() and rng.chance(0.1) { bench.close_roll(name) }
     if bench.in_flight.is_empty() { continue }
 
     // Most picks are recent messages, so that requests get on while others grow very stale.

@@ -1,7 +1,8 @@
 import random
 import ./audit
-import ./helpers { change_of, names }
-import ./operation { Outcome }
+import ./helpers { change_of, names, trio }
+import ./network { Percent }
+import ./operation { Outcome, Report }
 import ./scenario { Action }
 import ./transcript
 
@@ -240,6 +241,74 @@ test "a host that's told switches off within five waking seconds, unless it's as
   stuck = history.those_who(event => event is :stuck(_))
   for who in history.those_who(event => event is :told_to_switch_off(_)) {
     expect history.ends_asleep(who) or stuck.has(who) or history.time_lingered(who) <= 5100
+  }
+}
+
+fn History.has_unanswered_change(self) -> Bool {
+  @entries.any(
+    entry => entry.event is :finished(Report { outcome: :refused(:too_few_answered), .. })
+  )
+}
+
+test "with everybody awake and nothing lost, no change is refused for too few answers" (
+  founder_count: FounderCount,
+  moves: Moves,
+  weather: Weather,
+  seed: Int,
+) {
+  var plan = plan_of(founder_count, moves)
+  plan.steps.retain(step => step.action is not :sleep)
+  expect not run(plan, Weather { ..weather, loss: 0 }, seed).has_unanswered_change()
+}
+
+test "nor is one when the hosts keep leaving, and every message may be late" {
+  set_time_limit(120s)
+  var text = "hosts h0"
+  for index in 1..=12 {
+    text.add("\n0 ann change +h{index} -h{index - 1}\n{400 * index} n{index} change +n{index}")
+    text.add("\n{400 * index} n{index} change -n{index}")
+  }
+
+  history = play(text, Weather { late: 100 }, each(1..=5))
+  expect not history.has_unanswered_change() and not history.has_stuck_request()
+}
+
+// What becomes of a computer in a change from ann, bob and cy.
+table Role      | is_awake: Bool | is_named: Bool {
+  awake         | true           | false
+  awake_named   | true           | true
+  crashed       | false          | false
+  crashed_named | false          | true
+}
+
+test "on its own, a change is made just if most of the remaining hosts are awake" (
+  roles: [Role; 5],
+  weather: Weather,
+  is_hopeless: Bool,
+  seed: Int,
+) {
+  // fay proposes to join, to retire the founders that are named, and to add the others.
+  var text = "hosts ann bob cy", words = "+fay", remaining: List<Role> = [:awake]
+  for index, name in names("ann bob cy dee eve") {
+    (role, is_founder) = (roles[index], index < 3)
+    if not role.is_awake { text.add("\n0 {name} sleep") }
+    if role.is_named {
+      words.add(if is_founder { " -{name}" } else { " +{name}" })
+    }
+
+    if role.is_named != is_founder { remaining.push(role) }
+  }
+
+  loss: Percent = if is_hopeless { 100 } else { weather.loss }
+  history = play("{text}\n0 fay change {words}", Weather { ..weather, loss }, seed)
+  if roles[..3].count(role => role.is_awake) < 2 {
+    expect history.outcome_for("fay") is none
+  } else if 2 * remaining.count(role => role.is_awake) > remaining.size {
+    expect history.outcome_for("fay") == :changed(change_of(words))
+    expect history.closing_report()?.config == trio(words)
+  } else {
+    expect history.outcome_for("fay") == :refused(:too_few_answered)
+    expect history.closing_report()?.config == trio()
   }
 }
 

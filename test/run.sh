@@ -26,6 +26,16 @@ expect_line '^Final roster +"March: Ann"'
 expect_line '^Final hosts +C[0-9]+ \[(n[0-9]+ ){19}n[0-9]+\]$'
 expect_line '^Final roster +"kept"'
 
+# Twenty changes wait for a crashed host at once. Then it can still be replaced.
+{
+  echo 'hosts ann bob cy'
+  echo '0 cy sleep'
+  for n in $(seq 20); do echo "0 n$n change -ann"; done
+  echo '20000 dee change +dee -bob -cy'
+} | "$PROGRAM" run --brief > out
+[ "$(grep -c 'is refused: too few of the remaining hosts answered' out)" = 20 ]
+expect_line '^Final hosts: ann dee$'
+
 "$PROGRAM" churn --bursts 100 > long.txt
 "$PROGRAM" run long.txt > out
 
