@@ -45,6 +45,7 @@ pub type Node {
     work.operation.author == @name
       and work.operation.is_asking(work.round.query)
       and work.round.is_known_to(@replica.knowledge)
+      and work.roll.first_round <= @round_number
   }
 
   // A computer never forgets anything.
@@ -87,6 +88,12 @@ pub fn Node.start(edit self, request: Request) -> Output {
   claim every envelope in result.sent { envelope.message is :query(_, _) and @may_send(envelope) }
   claim @asks_silent_hosts(result)
   claim identical(@farewells_owed, old @farewells_owed) and @may_switch_off == old @may_switch_off
+
+  // Nobody else has answered yet, and no answer to an earlier request will count.
+  claim @work is some(work)
+    and work.roll.first_round > old @round_number
+    and not work.roll.is_closed
+    and every name: Name { work.roll.present.has(name) == (name == @name) }
 
   // A proposer's notice goes out with its first round.
   claim @replica.knowledge.notices.only_differ_for(old @replica.knowledge.notices, @name)
@@ -138,6 +145,19 @@ pub fn Node.receive(edit self, from: Name, message: Message) -> Output {
       and @asks_silent_hosts(result)
   }
 
+  // The roll gains just those who answer this request in time, and a change is decided on it.
+  claim if old @work is some(before) and @work is some(work) {
+    work.has_marked(before, from, message)
+      and work.operation.has_heeded(before.operation, work.roll)
+  }
+
+  // A store that was held back goes out as soon as the roll call has been answered.
+  claim if old @work is some(before)
+      and before.operation.is_waiting_for(before.roll)
+      and message is :present(_) {
+    @asks_silent_hosts(result)
+  }
+
   // Its home gains all of somebody else's, and all of where it has just stored the roster itself.
   // Part of one would be a place where nobody has finished, and no safe end for a shortcut.
   claim Operation.skip_to never called
@@ -153,12 +173,14 @@ pub fn Node.receive(edit self, from: Name, message: Message) -> Output {
   // Only its operation writes a notice, and that claims when it may.
   claim never uses Replica.give_notice except [Operation.advance]
 
-  // A query gets one answer, under its own number.
+  // A query or a roll call gets one answer, under its own number.
   claim if message is :query(number, query) {
     result.sent is [Envelope { to, message: :answer(echoed, answer) }]
       and to == from
       and echoed == number
       and @replica.has_answered(old @replica, query, answer)
+  } else if message is :roll_call(number) {
+    result.sent is [Envelope { to, message: :present(echoed) }] and to == from and echoed == number
   } else {
     every envelope in result.sent { @may_send(envelope) }
   }
@@ -231,6 +253,17 @@ pub fn Node.tick(edit self) -> Output {
     }
   }
 
+  // A tick leaves the roll as it is, and calls everybody who's missing from it.
+  claim if old @work is some(before) and @work is some(work) {
+    identical(work.roll, before.roll) and every name in @neighbors {
+      if before.operation.is_confirming()
+          and not before.roll.is_closed
+          and not work.roll.present.has(name) {
+        result.sends(name, :roll_call(@round_number))
+      }
+    }
+  }
+
   claim every host: Name { result.sends(host, :farewell) == @farewells_owed.has(host) }
 
   claim identical(@farewells_owed, old @farewells_owed) and @may_switch_off == old @may_switch_off
@@ -242,6 +275,14 @@ pub fn Node.tick(edit self) -> Output {
 // the answers that it has.
 pub fn Node.close_roll(edit self) -> Output {
   require @is_calling_roll()
+  claim identical(self, Node { ..old self, work: @work }) and result.finished is none
+  claim every envelope in result.sent { envelope.message is :query(_, _) and @may_send(envelope) }
+  claim old @work is some(before)
+    and @work is some(work)
+    and identical(work, Work { ..before, roll: work.roll })
+    and work.roll.is_closed
+    and identical(work.roll.present, before.roll.present)
+    and if before.operation.is_waiting_for(before.roll) { @asks_silent_hosts(result) }
 
   edit work = @work else panic("only a request calls the roll")
   was_held = work.is_held()
@@ -306,6 +347,17 @@ spec fn Work.follows(self, before: Work, last_reply: Reply) -> Bool {
   }
 }
 
+spec fn Work.has_marked(self, before: Work, from: Name, message: Message) -> Bool {
+  counts = message is :answer(number, _) | :present(number)
+    and number >= before.roll.first_round
+    and not before.roll.is_closed
+  @roll.first_round == before.roll.first_round
+    and @roll.is_closed == before.roll.is_closed
+    and every name: Name {
+      @roll.present.has(name) == (before.roll.present.has(name) or (counts and name == from))
+    }
+}
+
 // The home that a message tells of, or the computer's own if there's none or the message is late.
 spec fn Node.home_heard_in(self, message: Message) -> Config {
   match message {
@@ -317,14 +369,17 @@ spec fn Node.home_heard_in(self, message: Message) -> Config {
   }
 }
 
-// What a computer may send, besides the answer to a query. Farewells have their own claims.
+// What a computer may send, besides an answer. Farewells have their own claims.
 spec fn Node.may_send(self, envelope: Envelope) -> Bool {
   match envelope.message {
-    :query(number, query) =>
-      number == @round_number and @work is some(work) and identical(query, work.round.query)
-    :answer(_, _) => false
+    :query(number, query) => number == @round_number
+      and @work is some(work)
+      and identical(query, work.round.query)
+      and not work.operation.is_waiting_for(work.roll)
+    :roll_call(number) => number == @round_number
+    :answer(_, _) | :present(_) => false
     :directions(home) => home == @replica.knowledge.home
-    :roll_call(_) | :present(_) | :ask_directions | :farewell | :farewell_heard => true
+    :ask_directions | :farewell | :farewell_heard => true
   }
 }
 
@@ -332,10 +387,10 @@ spec fn Output.sends(self, to: Name, message: Message) -> Bool {
   any envelope in @sent { envelope.to == to and identical(envelope.message, message) }
 }
 
-// True if the current query goes to each of its hosts that hasn't answered.
+// True if the current query goes to each of its hosts that hasn't answered, unless it's held back.
 spec fn Node.asks_silent_hosts(self, output: Output) -> Bool {
   work = @work else return false
-  every host: Name {
+  work.operation.is_waiting_for(work.roll) or every host: Name {
     if work.round.query.config.has_host(host) and not work.round.heard_from.has(host) {
       output.sends(host, :query(@round_number, work.round.query))
     }
@@ -374,6 +429,7 @@ fn farewells_to(hosts: Set<Name>) -> List<Envelope> {
 
 fn Node.begin_round(edit self, take operation: Operation, take roll: Roll) -> Output {
   proved require operation.author == @name and operation.has_edit_in(@replica.knowledge)
+  proved require roll.first_round <= @round_number + 1
 
   @round_number += 1
   round = Round(operation.query(@replica))

@@ -71,18 +71,32 @@ pub spec fn Operation.continues(self, before: Operation) -> Bool {
     and (identical(@task, before.task) or match (before.task, @task) {
       (:drafting(roster), :writing(record)) =>
         record.roster == roster and record.stamp.author == @author
-      (:checking(change, _), :applying(applied)) => applied == change
-      (:checking(_, _), :withdrawing(_)) => true
+      (:checking(change, notice), :confirming(confirmed, kept)) =>
+        identical(confirmed, change) and identical(kept, notice)
+      (:checking(change, _) | :confirming(change, _), :applying(applied)) => applied == change
+      (:checking(_, _) | :confirming(_, _), :withdrawing(_)) => true
       else => false
     })
 }
 
 // The walk takes one step, and gains no change of its own unless that was just approved.
 pub spec fn Operation.has_stepped(self, before: Operation, successors: [Config]) -> Bool {
-  if before.task is :checking(change, _) and @task is :applying(_) {
+  if before.task is :checking(change, _) | :confirming(change, _) and @task is :applying(_) {
     @walk.has_proposed(before.walk, change)
   } else {
     @walk.has_advanced(before.walk, successors)
+  }
+}
+
+// A change only goes ahead if most of the hosts that it would leave are present. It's only refused
+// for too few answers if they aren't, and the time is up.
+pub spec fn Operation.has_heeded(self, before: Operation, roll: Roll) -> Bool {
+  :checking(change, _) | :confirming(change, _) = before.task else return true
+  is_answered = before.walk.at.after(change).is_majority(roll.present)
+  match @task {
+    :applying(_) => is_answered
+    :withdrawing(:too_few_answered) => roll.is_closed and not is_answered
+    else => true
   }
 }
 
@@ -129,9 +143,18 @@ pub fn Operation.query(self, replica: Replica) -> Query {
 
 pub fn Operation.is_confirming(self) -> Bool { @task is :confirming(_, _) }
 
+pub spec fn Operation.is_waiting_for(self, roll: Roll) -> Bool {
+  @task is :confirming(change, _)
+    and @walk.stage is :store
+    and not roll.is_closed
+    and not @walk.at.after(change).is_majority(roll.present)
+}
+
 // The configuration that a change would leave, if its proposer has to hear from more of those hosts
 // before another store could decide it.
 pub fn Operation.awaited(self, roll: Roll) -> Config? {
+  claim (result is not none) == @is_waiting_for(roll)
+
   :confirming(change, _) = @task else return none
   if roll.is_closed or @walk.stage is not :store { return none }
   remaining = @walk.at.after(change)
@@ -160,6 +183,7 @@ pub fn Operation.advance(edit self, round: Round, roll: Roll, edit replica: Repl
 
   claim @continues(old self)
   claim @has_stepped(old self, round.successors)
+  claim @has_heeded(old self, roll)
   claim if result is some(report) {
     has_stored
       and report.config == old @walk.at
@@ -169,7 +193,7 @@ pub fn Operation.advance(edit self, round: Round, roll: Roll, edit replica: Repl
 
   // A store that finds no pointer ends any request but a change, which needs more than one.
   claim if has_stored and result is none {
-    old @task is :checking(_, _)
+    old @task is :checking(_, _) | :confirming(_, _)
       or (@task is :applying(change) and not round.query.knowledge.home.has_change(change))
   }
 
@@ -184,21 +208,27 @@ pub fn Operation.advance(edit self, round: Round, roll: Roll, edit replica: Repl
   }
 
   // A change is decided when its notice has been stored, on all that the computer knows by then.
-  claim if old @task is :checking(change, earlier_notice) {
+  // If it has to wait for answers, it's decided again after a later store, without the notices.
+  spec weighed = if old @task is :checking(_, _) { known.notices } else { Notices() }
+  claim if old @task is :checking(change, earlier_notice) | :confirming(change, earlier_notice) {
     match @task {
-      :applying(_) => has_stored and may_go_ahead(change, old @walk.at, known.notices)
+      :applying(_) => has_stored and may_go_ahead(change, old @walk.at, weighed)
+      :confirming(_, _) if has_stored => may_go_ahead(change, old @walk.at, weighed)
+        and not roll.is_closed
+        and not (old @walk.at).after(change).is_majority(roll.present)
       :withdrawing(reason) => has_stored
-        and is_grounds(reason, change, old @walk.at, known.notices)
+        and (is_grounds(reason, change, old @walk.at, weighed)
+          or (reason is :too_few_answered and may_go_ahead(change, old @walk.at, weighed)))
         and every host: Name {
           replica.knowledge.notices.lists(@author, host) == earlier_notice.has(host)
         }
-      else => not has_stored
+      else => not has_stored and identical(@task, old @task)
     }
   }
 
   // Only a refusal takes a notice back, and only the computer's own.
   claim replica.knowledge.notices.only_differ_for(known.notices, @author)
-  claim (old @task is :checking(_, _) and @task is :withdrawing(_))
+  claim (old @task is :checking(_, _) | :confirming(_, _) and @task is :withdrawing(_))
     or replica.knowledge.notices.agree_on(known.notices, @author)
 
   // A configuration becomes home, where others may skip to, once the roster is stored there.
@@ -256,7 +286,7 @@ spec fn is_grounds(reason: Refusal, change: Change, current: Config, notices: No
     :no_host_left => any name in change.retire { current.has_host(name) } and every name: Name {
       if current.has_host_after(change, name) { not notices.spares(name) }
     }
-    :too_few_answered => false
+    :too_few_answered => false  // That depends on the roll, and comes after the other three.
   }
 }
 
