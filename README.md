@@ -24,7 +24,7 @@ edit meets two concurrent changes:
 
 A dotted arrow is a shortcut: the hosts didn't answer in time, and the operation skipped to a
 configuration where another had finished. At the end, a visitor who knows only the founders reads the
-roster, and the whole run is checked against the five rules in NOTES.md.
+roster, and the whole run is checked against the first five rules in NOTES.md.
 
 `run --brief` plays the same run, and prints no times, graphs or "begins". Each event is a line such as
 `bob: switches off`, grouped by computer in byte order, with the visitor last. Then come the final
@@ -48,6 +48,15 @@ action. Lines that begin with `#` are comments. There are more in examples/.
     600 eve read
 
 ## When computers crash
+
+A change only goes ahead once its proposer has heard from more than half of the hosts that it would
+leave, counting itself if it's one. After five waking seconds of asking, it `is refused: too few of the
+remaining hosts answered`. That changes nothing, and it can be asked for again. The check has limits:
+- A host may fail after it has answered.
+- Concurrent changes may together leave too few hosts awake.
+- Heavy loss may get a sound change refused.
+
+After either of the first two, requests wait until enough hosts wake up.
 
 A retired computer that has been told, and has finished its own requests, switches off as soon as the
 hosts that it retired have answered its farewells, and after five waking seconds regardless. A host
@@ -77,18 +86,25 @@ To get past one, add a host that it didn't name, and retire again any host that 
 - *Edits and reads.* An edit is stamped once, just before it's first stored, as newer than any that
   the computer knows. It's only reported as saved after a store that carried it or a newer one, and
   that no host answered with a pointer. A read returns the roster that it carried in such a store.
-- *Changes.* A proposer gives notice before its first round, and decides after such a store, on all
-  the notices that it knows by then. The change is refused exactly if it adds a computer that's retired
+- *Changes.* A proposer gives notice before its first round, and checks after such a store, on all
+  the notices that it knows by then. The change fails that check exactly if it adds a computer that's retired
   there, retires one that was never added there, or retires a current host and would leave none that
   isn't under notice. So a retirement that goes ahead leaves a host, whichever of those notices are
   acted on. A computer writes no notice but its own, and only takes one back when it's refused.
+- *Answers.* A change that passes goes ahead exactly if most of the hosts that it would leave have
+  answered during this request, or are the proposer. Otherwise it waits, and is decided again after a
+  later store, on the hosts there and without the notices. It's only refused for too few answers if it
+  passes the check, lacks that majority and has been told that its time is up. No answer counts after
+  that. A refused request adds no change of its own to its walk.
 - *Farewells.* A computer only tells a host to switch off once it has itself reported that host's
   removal complete. That takes a store in a configuration where the host is retired, which carried the
   computer's roster and a home that has the removal. It says so on every tick until that host answers.
-- *Sending.* Each round's query goes to all of its hosts. From the round's second tick on, the request
-  takes a shortcut if its configuration lacks part of the computer's home. Otherwise the query goes
-  again to the silent hosts, and everyone in the address book is asked for directions. A computer
-  always gives directions, and always answers a farewell.
+- *Sending.* Each round's query goes to all of its hosts, except that a proposer holds its store back
+  while it's waiting for answers. From the round's second tick on, the request takes a shortcut if its
+  configuration lacks part of the computer's home. Otherwise the query goes again to the silent hosts,
+  unless it's held back, and everyone in the address book is asked for directions. On every tick, a
+  waiting proposer calls all who haven't answered. A computer always gives directions, and always
+  answers a roll call and a farewell.
 
 The proofs stop at the edge of that computer, and cover the calls that return. They don't say that
 others' messages are true, that a message arrives, or that a request ends. Nor is it proved that
@@ -96,17 +112,22 @@ requests all finish on one chain of configurations, which is what makes two merg
 that the last proposer to give notice sees all the others'. walk.stet and notices.stet argue those two
 in prose.
 
-So the five rules themselves, across all the computers, are **only tested**:
+Both five-second waits are timed by the simulator, so they're only tested. So is the promise that no
+change is refused for too few answers when everybody is awake and nothing is lost.
+
+The rules in NOTES.md, across all the computers, are **only tested** too:
 - on hand-ordered races, and on generated scenarios and networks;
 - on hostile message schedules. In some, each farewell is checked against what the remaining hosts
   hold, and its host goes the moment that it's sent.
 
-They're also **checked at the end of each run,** by the audit. Its line on edits includes that none
-took effect twice, and its line on changes that each was made or refused with grounds. It sees the
-history and not the notices, so it accepts "no host would be left" if each host was named by some
-retirement that overlapped the request. If the visitor is stuck, there's no final roster or membership
-to check, and `ok` only covers what was seen. The audit, the parser, the simulator and the printing are
-only tested.
+The first five are also **checked at the end of each run,** by the audit. Its line on edits includes
+that none took effect twice, and its line on changes that each was made or refused with grounds. It
+sees the history and not the notices, so it accepts "no host would be left" if each host was named by
+some retirement that overlapped the request. It accepts "too few answered" if the proposer was awake
+for five seconds, and either half of the remaining hosts had sleeps that spanned four seconds of the
+request, or the proposer slept, or the run lost messages and something else was going on. If the
+visitor is stuck, there's no final roster or membership to check, and `ok` only covers what was seen.
+The audit, the parser, the simulator and the printing are only tested.
 
 Every message carries the whole history of changes, so long runs slow down. 300 departures take about
 4 seconds to simulate, and 850 take 30 seconds and 1.7 GB. 30 changes at the same moment take under a
@@ -115,5 +136,6 @@ second, and 100 take a minute and a half.
 ## The code
 
 The nodes' rules are in src/: `config`, `replica` (what a host stores), `walk` (following pointers),
-`notices` (keeping the last host), `round` (counting answers), `operation` and `node`, which are best
-read in that order. They use no clock or network. The other modules simulate, audit and print.
+`notices` (keeping the last host), `round` (counting answers), `roll` (who is awake), `operation` and
+`node`, which are best read in that order. They use no clock or network. The other modules simulate,
+audit and print.
