@@ -12,9 +12,12 @@ None.
 6. No change takes effect unless most of the hosts that it would leave have answered its proposer.
 7. A refused change leaves the roster and its hosts as they were.
 8. A retired host that has been told, stays awake and has no request left always switches off.
+9. No slot ever has two holders, and a holder keeps its slot until a free that names it.
+10. No finished take or free is lost, however the hosts change. Nobody is told to switch off until the remaining hosts have them.
+11. A refused take or free changes nothing.
 
 ## Other rules
-- The roster is one line of text, blank at first, and an edit replaces all of it. Of two concurrent edits, either may win.
+- The roster is one line of text, blank at first, and its slots, vacant at first. An edit replaces all of the text, and no slot. Of two concurrent edits, either may win.
 - A computer needn't be a host to make requests. It works on one at a time, and the rest wait their turn.
 - Every computer knows the founders, and has an address book of all the others. It uses the book to ask for directions when hosts don't answer.
 - A change is made whole or refused whole. It's refused if it retires a computer whose addition it doesn't find, or adds a retired one. Adding a current host again, or retiring a retired one, succeeds.
@@ -33,4 +36,13 @@ None.
 - A sleeping computer misses every message and keeps what it has. One that never wakes has crashed. No computer loses its disk or lies.
 - Steps are played in order of time, which goes up to 10^12 ms. Putting a sleeping computer to sleep, or waking one that isn't asleep, does nothing.
 - After a simulated second with no progress, the network loses no messages until there is some. So a request is only called stuck if it can't go on, even at `--loss 100`.
+- A take succeeds if the slot is vacant or the taker's own, and is refused if another holds it. If it's vacant and another's take of it overlaps this one, it may be refused in that rival's name, and so may all of them.
+- A take whose refusal has been reported blocks no take that begins later. Requests on different slots never affect each other, or the text and its version.
+- Anyone may free any slot. That succeeds if the slot is vacant or the named member holds it, and is refused otherwise. The name needn't appear anywhere else in the scenario.
+- A free that succeeds also gets the named member's unfinished take out of the way, for as long as that member has slept since the free began. No refusal has to have named it first. A refused free doesn't.
+- That take is judged afresh when its member wakes, unless the hosts' answers had already decided it. It never displaces a later holder.
+- A free may take effect at any time until it's reported, like an edit. So one whose computer is asleep may yet free the slot from a take that the named member began later.
+- A read shows every take and free that finished before it began, no older state of a slot than an earlier read did, and no take that ends up refused. That holds slot by slot: two overlapping reads may each show an unfinished take that the other doesn't.
+- A member keeps its slots when its computer is retired or switches off.
+- Takes and frees finish whenever an edit would, though they need more rounds.
 - The sizes of run that README.md gives are enough.
