@@ -2,6 +2,7 @@
 // says what it now has. So a message may be late or repeated without doing any harm.
 import ./config { Config, Name }
 import ./notices { Notices }
+import ./slots { Slots }
 
 // Orders the edits. The author breaks a tie between concurrent ones. None is older than the
 // default.
@@ -26,6 +27,7 @@ pub data Record { stamp: Stamp = Stamp {}, roster: Text = "" }
 // What travels from one configuration to the next.
 pub data Knowledge {
   record: Record = Record {},
+  slots: Slots = Slots(),
   notices: Notices = Notices(),
 
   // The newest configuration that an operation is known to have finished in. A majority of its
@@ -55,6 +57,7 @@ pub fn Knowledge.absorb(edit self, other: Knowledge) {
   claim @merges(old self, other)
 
   if @record.stamp.is_older_than(other.record.stamp) { @record = other.record }
+  @slots.absorb(other.slots)
   @notices.absorb(other.notices)
 
   // Of any two homes, one includes the other, so this keeps the newer.

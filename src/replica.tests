@@ -1,4 +1,5 @@
 import ./helpers { trio }
+import ./slots { Seat, Standing }
 
 fn edit_query(count: Int, author: Str, roster: Str) -> Query {
   record = Record { stamp: Stamp { count, author }, roster }
@@ -35,4 +36,16 @@ test "a computer's home only moves forward" {
   host.learn(Knowledge { home: trio("+dee -ann") })
   host.learn(Knowledge { home: trio("+dee") })
   expect host.knowledge.home == trio("+dee -ann")
+}
+
+test "a host keeps every slot that it's given, whichever edit comes with it" {
+  var host = Replica(trio())
+  seats = [Seat { slot: "April", member: "dee" }, Seat { slot: "May", member: "eve" }]
+  for index, seat in seats {
+    var query = edit_query(2 - index, seat.member, "by {seat.member}")
+    query.knowledge.slots.put(seat, Standing {}.after_move(:holding))
+    _ = host.answer(query)
+  }
+
+  expect host.answer(edit_query(3, "ann", "new")).knowledge.slots.held() == seats
 }
