@@ -148,6 +148,7 @@ fn Audit.accept_record(edit self, who: Name, report: Report) -> Bool {
     (:write(_), :wrote(record)) =>
       @accept_version(record) and @open_calls[who].version == rank(record.stamp)
     (:change(_), :changed(_) | :refused(_)) => true
+    (:take_slot(asked), :slot(slot, _)) => slot == asked
     else => false
   }
 }
@@ -227,7 +228,7 @@ fn Audit.has_grounds(self, call: Call, report: Report, ending: Entry) -> Bool {
     :refused(:no_host_left) => not earliest.retired.has_all(change.retire)
       and call.leaving.has_all(hosts_of(earliest).union(change.add))
     :refused(:too_few_answered) => @explains_silence(call, change, report, ending)
-    :read(_) | :wrote(_) => false
+    :read(_) | :wrote(_) | :slot(_, _) => false
   }
 }
 

@@ -125,3 +125,9 @@ pub fn Bench.roster_seen_by(edit self, name: Name, among: Str) -> Text? {
 }
 
 pub fn change(words: Str) -> Request { :change(change_of(words)) }
+
+// What a read shows of the slots, as in "April: dee, May: eve".
+pub fn Bench.slots_seen_by(edit self, name: Name, among: Str) -> Text? {
+  _ = try @run(name, :read, among)
+  @reports[name].slots.held().map(seat => "{seat.slot}: {seat.member}").join(", ")
+}

@@ -293,3 +293,43 @@ test "a proposer's sleep doesn't count, and it follows the hosts that changed me
     options: "--loss 0 --late 0",
   )
 }
+
+test "takes of different slots and an edit, all at once, are all kept" with scenarios {
+  expect_brief(
+    """
+      hosts ann bob cy
+      0 ann write Reviews
+      5000 dee take April
+      5000 eve take May
+      5000 bob write Reviews for 2027
+      20000 cy read
+      """,
+    """
+      ann: has saved "Reviews" (version 1, by ann)
+      bob: has saved "Reviews for 2027" (version 2, by bob)
+      cy: has read "Reviews for 2027" (version 2, by bob); April: dee, May: eve
+      dee: has taken April
+      eve: has taken May
+      (visitor): has read "Reviews for 2027" (version 2, by bob); April: dee, May: eve
+      Final hosts: ann bob cy
+      """,
+  )
+}
+
+test "a take prints its graph, and the final roster has the slots" with scenarios {
+  with_tool(() => {
+    lines =
+      run_command("run", input: "hosts ann\n0 dee take May").stdout.lines().map(line => copy line)
+    expect lines[2].ends_with("begins: take May") and lines[3].ends_with("has taken May")
+    expect lines[4].trim() == "C0 [ann] finished here"
+    expect lines.has("Final roster  the blank roster; May: dee")
+  })
+}
+
+test "of two takes at once, each may be refused in the other's name" with scenarios {
+  with_tool(() => {
+    result =
+      run_command("run --brief {fair}", input: "hosts ann bob cy\n0 dee take May\n0 eve take May")
+    expect result.stdout.starts_with("dee: is refused: eve is also signing up for May\n")
+  })
+}

@@ -4,14 +4,28 @@ import ./notices { Notices }
 import ./replica { Knowledge, Query, Record, Replica, Stamp }
 import ./roll { Roll }
 import ./round { Round }
+import ./signup { Signup, Verdict }
+import ./slots { Seat, SlotName, Slots }
 import ./walk { Visit, Walk }
 
-pub type Request = read | write(Text) | change(Change)
-pub type Outcome = read(Record) | wrote(Record) | changed(Change) | refused(Refusal)
+pub type Request = read | write(Text) | change(Change) | take_slot(SlotName)
+
+pub type Outcome =
+  | read(Record)
+  | wrote(Record)
+  | changed(Change)
+  | refused(Refusal)
+  | slot(SlotName, Verdict)
+
 pub type Refusal = never_a_host(Name) | retired_for_good(Name) | no_host_left | too_few_answered
 
 // How an operation ended, the configurations that it passed through, and the one it ended in.
-pub data Report { outcome: Outcome, trail: List<Visit>, config: Config }
+pub data Report {
+  outcome: Outcome,
+  trail: List<Visit>,
+  config: Config,
+  slots: Slots = Slots(),  // What its last store carried, which is what a read shows.
+}
 
 type Task =
   | reading
@@ -21,6 +35,7 @@ type Task =
   | confirming(Change, earlier_notice: Set<Name>)  // Waiting to hear from the remaining hosts.
   | applying(Change)
   | withdrawing(Refusal)  // Taking the notice back, so that it blocks nobody else.
+  | signing(Signup)
 
 pub type Operation { pub readonly author: Name, task: Task, pub readonly walk: Walk }
   claim if @task is :applying(change) { @walk.goal.has_change(change) }
@@ -52,6 +67,7 @@ pub fn Operation.new(author: Name, request: Request, edit replica: Replica) -> O
       replica.give_notice(author, earlier_notice.union(change.retire))
       :checking(change, earlier_notice)
     }
+    :take_slot(slot) => :signing(Signup { seat: Seat { slot, member: author }, phase: :taking })
   }
 
   Operation { author, task, walk: Walk(replica.knowledge.home) }
@@ -62,6 +78,8 @@ pub spec fn Operation.is_new_for(self, request: Request) -> Bool {
     :read => @task is :reading
     :write(roster) => @task is :drafting(draft) and draft == roster
     :change(change) => @task is :checking(checked, _) and checked == change
+    :take_slot(slot) => @task is :signing(signup)
+      and signup == Signup { seat: Seat { slot, member: @author }, phase: :taking }
   }
 }
 
@@ -75,6 +93,7 @@ pub spec fn Operation.continues(self, before: Operation) -> Bool {
         identical(confirmed, change) and identical(kept, notice)
       (:checking(change, _) | :confirming(change, _), :applying(applied)) => applied == change
       (:checking(_, _) | :confirming(_, _), :withdrawing(_)) => true
+      (:signing(earlier), :signing(signup)) => signup.seat == earlier.seat
       else => false
     })
 }
@@ -115,6 +134,7 @@ pub spec fn Operation.may_end_with(self, outcome: Outcome, sent: Knowledge) -> B
       and @walk.at.has_change(change)
       and sent.home.has_change(change)
     :refused(reason) => @task is :withdrawing(found) and reason == found
+    :slot(slot, _) => @task is :signing(signup) and slot == signup.seat.slot
   }
 }
 
@@ -191,9 +211,9 @@ pub fn Operation.advance(edit self, round: Round, roll: Roll, edit replica: Repl
       and (old self).may_end_with(report.outcome, round.query.knowledge)
   }
 
-  // A store that finds no pointer ends any request but a change, which needs more than one.
+  // A store that finds no pointer ends a read or an edit. Other requests may need more than one.
   claim if has_stored and result is none {
-    old @task is :checking(_, _) | :confirming(_, _)
+    old @task is :checking(_, _) | :confirming(_, _) | :signing(_)
       or (@task is :applying(change) and not round.query.knowledge.home.has_change(change))
   }
 
@@ -274,9 +294,19 @@ pub fn Operation.advance(edit self, round: Round, roll: Roll, edit replica: Repl
       if not sent.home.has_change(change) { return none }
       :changed(change)
     }
+    :signing(before) => {
+      var signup = copy before
+      verdict = signup.advance(sent.slots, replica.knowledge.slots) else {
+        replica.put_standing(signup.seat, signup.standing)
+        @task = :signing(signup)
+        return none
+      }
+
+      :slot(signup.seat.slot, verdict)
+    }
   }
 
-  Report { outcome, trail: @walk.trail, config: @walk.at }
+  Report { outcome, trail: @walk.trail, config: @walk.at, slots: sent.slots }
 }
 
 spec fn is_grounds(reason: Refusal, change: Change, current: Config, notices: Notices) -> Bool {

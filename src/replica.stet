@@ -2,7 +2,7 @@
 // says what it now has. So a message may be late or repeated without doing any harm.
 import ./config { Config, Name }
 import ./notices { Notices }
-import ./slots { Slots }
+import ./slots { Seat, Slots, Standing }
 
 // Orders the edits. The author breaks a tie between concurrent ones. None is older than the
 // default.
@@ -107,6 +107,10 @@ pub fn Replica.give_notice(edit self, proposer: Name, take hosts: Set<Name>) {
   claim identical(@pointers, old @pointers)
 
   @knowledge.notices.give(proposer, hosts)
+}
+
+pub fn Replica.put_standing(edit self, seat: Seat, standing: Standing) {
+  @knowledge.slots.put(seat, standing)
 }
 
 pub spec fn Replica.has_answered(self, before: Replica, query: Query, answer: Answer) -> Bool {

@@ -2,6 +2,7 @@
 import ./config { Change, Name }
 import ./network { Time }
 import ./operation { Request }
+import ./slots { SlotName }
 
 // About thirty years, which leaves the simulated clock room to run on without overflowing.
 const latest_time = 1_000_000_000_000
@@ -19,8 +20,9 @@ pub table Problem | message: Str {
   bad_name        | "a name is a letter, and then any letters, digits or underscores"
   named_twice     | "a computer is named twice"
   bad_time        | "a step begins with its time, from 0 to 1000000000000 ms"
-  bad_action      | "expected read, write TEXT, change +NAME -NAME, sleep or wake"
+  bad_action      | "expected read, write TEXT, change +NAME -NAME, take SLOT, sleep or wake"
   bad_change      | "a change lists hosts to add or retire, as in `change +dee -ann`"
+  bad_slot        | "a slot's name is one word of ASCII letters, digits, `-` and `_`"
   unsafe_text     | "the roster can't have control characters"
 }
 
@@ -57,6 +59,13 @@ fn parse_name(word: Str) -> Name {
   word
 }
 
+fn parse_slot(word: Str) -> SlotName {
+  is_slot = not word.is_empty()
+    and word.bytes.all(byte => byte.is_letter() or byte.is_digit() or byte is '-' | '_')
+  if not is_slot { fail Problem.bad_slot }
+  word
+}
+
 fn parse_founders(line: Str) -> List<Name> {
   (keyword, rest) = split_first_word(line)
   if keyword != "hosts" or rest.is_empty() { fail Problem.no_founders }
@@ -81,6 +90,7 @@ fn parse_action(text: Str) -> Action {
       :request(:write(roster))
     }
     ("change", words) => :request(:change(parse_change(words)))
+    ("take", slot) => :request(:take_slot(parse_slot(slot)))
     ("sleep", "") => :sleep
     ("wake", "") => :wake
     else => fail Problem.bad_action
@@ -120,6 +130,7 @@ pub fn request_words(request: Request) -> Text {
     :read => "read"
     :write(roster) => "write {roster}"
     :change(change) => "change {change.words()}"
+    :take_slot(slot) => "take {slot}"
   }
 }
 

@@ -47,5 +47,10 @@ test problem_in {
   "hosts ann\n0 ann change +"         => (2, :bad_name)
   "hosts ann\n0 ann change +bob -bob" => (2, :named_twice)
   "hosts ann\n0 ann write a\u{1b}b"   => (2, :unsafe_text)
+  "hosts ann\n0 ann take 2027-a_Z"    => none
+  "hosts ann\n0 ann take"             => (2, :bad_slot)
+  "hosts ann\n0 ann take May ann"     => (2, :bad_slot)
+  "hosts ann\n0 ann take März"        => (2, :bad_slot)
+  "hosts ann\n0 ann Take May"         => (2, :bad_action)
   "hosts ann\n0 ann write"            => none
 }

@@ -41,6 +41,17 @@ pub fn Slots.absorb(edit self, other: Slots) {
   for seat, standing in other.standings { @put(seat, standing) }
 }
 
+// Another member who has this status on the seat's slot.
+pub fn Slots.other_who_is(self, status: Status, seat: Seat) -> Name? {
+  for other, standing in @standings {
+    if standing.status == status and other.slot == seat.slot and other.member != seat.member {
+      return other.member
+    }
+  }
+
+  none
+}
+
 // The seats whose members hold their slots, in byte order of slot.
 pub fn Slots.held(self) -> List<Seat> {
   @standings

@@ -2,9 +2,11 @@
 import ./audit { Breach, Rule }
 import ./graph { Labels }
 import ./history { Entry, History, visitor }
-import ./operation { Outcome, Refusal }
+import ./operation { Refusal, Report }
 import ./replica { Record }
 import ./scenario { request_words }
+import ./signup { Verdict }
+import ./slots { SlotName, Slots }
 
 pub fn lines(history: History, breaches: [Breach]) -> List<Text> {
   var labels = Labels(), name_width = 0
@@ -39,7 +41,7 @@ pub fn brief_lines(history: History, breaches: [Breach]) -> List<Text> {
 fn headline(entry: Entry) -> Text {
   match entry.event {
     :began(request) => "begins: {request_words(request)}"
-    :finished(report) => outcome_text(report.outcome)
+    :finished(report) => outcome_text(report)
     :slept => "falls asleep"
     :woke => "wakes up"
     :told_to_switch_off(_) => "is told that it may switch off"
@@ -49,12 +51,21 @@ fn headline(entry: Entry) -> Text {
   }
 }
 
-fn outcome_text(outcome: Outcome) -> Text {
-  match outcome {
-    :read(record) => "has read {record_text(record)}"
+fn outcome_text(report: Report) -> Text {
+  match report.outcome {
+    :read(record) => "has read {roster_text(record, report.slots)}"
     :wrote(record) => "has saved {record_text(record)}"
     :changed(change) => "has completed {change.words()}"
     :refused(reason) => "is refused: {refusal_text(reason)}"
+    :slot(slot, verdict) => verdict_text(slot, verdict)
+  }
+}
+
+fn verdict_text(slot: SlotName, verdict: Verdict) -> Text {
+  match verdict {
+    :taken => "has taken {slot}"
+    :held_by(holder) => "is refused: {slot} is taken by {holder}"
+    :rival(rival) => "is refused: {rival} is also signing up for {slot}"
   }
 }
 
@@ -65,6 +76,11 @@ fn refusal_text(reason: Refusal) -> Text {
     :no_host_left => "counting retirements under way, no host would be left"
     :too_few_answered => "too few of the remaining hosts answered"
   }
+}
+
+fn roster_text(record: Record, slots: Slots) -> Text {
+  held = slots.held().map(seat => "{seat.slot}: {seat.member}")
+  if held.is_empty() { record_text(record) } else { "{record_text(record)}; {held.join(", ")}" }
 }
 
 fn record_text(record: Record) -> Text {
@@ -88,7 +104,7 @@ fn summary(history: History, edit labels: Labels) -> List<Text> {
   if history.closing_report() is some(report) and report.outcome is :read(record) {
     [
       "Final hosts   {labels.describe(report.config)}",
-      "Final roster  {record_text(record)}",
+      "Final roster  {roster_text(record, report.slots)}",
       traffic,
     ]
   } else {

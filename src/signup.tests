@@ -1,0 +1,78 @@
+// Races for a slot, with their messages in an order that's chosen by hand.
+import ./bench { Bench, change }
+import ./helpers { names }
+import ./operation { Request }
+
+const take_may = Request.take_slot("May")
+
+fn Bench.verdict_for(self, name: Name) -> Verdict? {
+  if (try @reports.get(name)).outcome is :slot(_, verdict) { verdict } else { none }
+}
+
+fn Bench.ask(edit self, name: Name, request: Request, among: Str) -> Verdict? {
+  _ = @run(name, request, among)
+  @verdict_for(name)
+}
+
+// A take's rounds look, store what they found, store its bid, and store the result.
+fn Bench.begin_take(edit self, name: Name, rounds: Int, among: Str) {
+  @start(name, take_may)
+  @run_rounds(name, rounds, "{name} {among}")
+}
+
+test "a slot that one majority gave is refused to others by any majority, but not to its holder" {
+  var bench = Bench()
+  expect bench.ask("dee", take_may, "ann bob") == :taken
+  expect bench.ask("eve", take_may, "bob cy") == :held_by("dee")
+  expect bench.ask("dee", take_may, "ann cy") == :taken
+  expect bench.ask("dee", :take_slot("may"), "ann cy") == :taken
+  expect bench.slots_seen_by("fay", "bob cy") == "May: dee, may: dee"
+}
+
+test "of two takes, at most one wins, however far each has got" {
+  var bench = Bench()
+  bench.begin_take("dee", each(0..=3), "ann bob")
+  bench.begin_take("eve", each(0..=1), "bob cy")
+  bench.settle(each("eve bob cy", "eve ann bob cy dee"))
+  bench.settle("ann bob cy dee eve")
+  winners = names("dee eve").filter(name => bench.verdict_for(name) == :taken)
+  expect bench.reports.size == 2 and winners.size <= 1
+  expect bench.slots_seen_by("fay", "ann cy") == winners.map(name => "May: {name}").join("")
+}
+
+test "bids that cross are both refused, are never read, and then block nobody" {
+  var bench = Bench()
+  bench.begin_take("dee", 2, "ann bob")
+  bench.begin_take("eve", 2, "bob cy")
+  for pair in ["dee ann", "eve cy"] { bench.settle(pair) }
+  expect bench.slots_seen_by("fay", "ann cy") == ""
+  for name in names("dee eve") { bench.run_rounds(name, 1, "{name} ann cy") }
+  bench.settle("ann bob cy dee eve")
+  expect bench.verdict_for("dee") == :rival("eve") and bench.verdict_for("eve") == :rival("dee")
+  expect bench.ask("fay", take_may, "ann bob") == :taken
+}
+
+test "a bid for one slot doesn't block another" {
+  var bench = Bench()
+  bench.begin_take("dee", 3, "ann bob")
+  expect bench.ask("eve", :take_slot("June"), "ann bob") == :taken
+  expect bench.ask("eve", take_may, "ann bob") == :rival("dee")
+}
+
+test "once an unfinished take has been read or has refused another, every later read sees it" {
+  var bench = Bench()
+  bench.begin_take("dee", 3, "ann bob")
+  bench.settle("dee ann")
+  _ = bench.run("eve", each(Request.read, take_may), "ann bob")
+  expect bench.slots_seen_by("fay", "bob cy") == "May: dee"
+}
+
+test "a take that the hosts move away from is carried on, and still has no rival" {
+  var bench = Bench()
+  bench.begin_take("eve", each(0..=3), "ann bob")
+  _ = bench.run("dee", change("+dee -ann -bob -cy"), "ann bob")
+  _ = bench.ask("dee", take_may, "")
+  bench.settle("eve bob cy dee")
+  winners = names("dee eve").filter(name => bench.verdict_for(name) == :taken)
+  expect winners.size == 1 and bench.slots_seen_by("dee", "") == "May: {winners[0]}"
+}
