@@ -149,6 +149,7 @@ fn Audit.accept_record(edit self, who: Name, report: Report) -> Bool {
       @accept_version(record) and @open_calls[who].version == rank(record.stamp)
     (:change(_), :changed(_) | :refused(_)) => true
     (:take_slot(asked), :slot(slot, _)) => slot == asked
+    (:free_slot(seat), :slot(slot, _)) => slot == seat.slot
     else => false
   }
 }

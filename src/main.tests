@@ -48,6 +48,15 @@ test "bad input exits with 2" with scenarios {
   with_tool(() => {
     expect run_command("run", input: "hosts ann\n0 ann change +bob -bob")
       == CommandResult { exit_code: 2, stderr: "roster: line 2: a computer is named twice\n" }
+    expect run_command(
+      "run --brief",
+      input: "hosts ann bob cy\n0 dee take April\n10 dee free April\n",
+    )
+      == CommandResult {
+        exit_code: 2,
+        stderr: "roster: line 3: a free names a slot and one member, as in `free April dee`\n",
+      }
+
     expect run_command("run missing")
       == CommandResult { exit_code: 2, stderr: "roster: \"missing\": no such file or folder\n" }
     expect run_command("run fork.txt --loss 101").exit_code == 2
@@ -332,4 +341,191 @@ test "of two takes at once, each may be refused in the other's name" with scenar
       run_command("run --brief {fair}", input: "hosts ann bob cy\n0 dee take May\n0 eve take May")
     expect result.stdout.starts_with("dee: is refused: eve is also signing up for May\n")
   })
+}
+
+test "a slot is only freed from the member who is named, and then anyone can take it"
+    with scenarios {
+  expect_brief(
+    """
+      hosts ann bob cy
+      0 dee take May
+      5000 eve take May
+      10000 dee take May
+      15000 ann free May eve
+      20000 ann free June eve
+      25000 bob free May dee
+      30000 eve take May
+      35000 bob free May dee
+      40000 eve take april
+      40000 eve take April
+      40000 eve take 2027-12
+      40000 eve write Done
+      """,
+    """
+      ann: is refused: May is taken by dee
+      ann: has freed June
+      bob: has freed May
+      bob: is refused: May is taken by eve
+      dee: has taken May
+      dee: has taken May
+      eve: is refused: May is taken by dee
+      eve: has taken May
+      eve: has taken april
+      eve: has taken April
+      eve: has taken 2027-12
+      eve: has saved "Done" (version 1, by eve)
+      (visitor): has read "Done" (version 1, by eve); 2027-12: eve, April: eve, May: eve, april: eve
+      Final hosts: ann bob cy
+      """,
+  )
+}
+
+test "slots move with the roster, and a member keeps them when its computer goes" with scenarios {
+  expect_brief(
+    """
+      hosts ann bob cy
+      0 ann take 2027-03
+      5000 dee change +dee -ann
+      5000 eve change +eve -bob
+      5000 uma take 2027-04
+      5005 vic take 2027-05
+      20000 fay change +fay -cy
+      40000 wes take 2027-03
+      45000 ann free 2027-03 ann
+      50000 wes free 2027-03 ann
+      60000 wes take 2027-03
+      """,
+    """
+      ann: has taken 2027-03
+      ann: is told that it may switch off
+      ann: switches off
+      ann: never begins: free 2027-03 ann
+      bob: is told that it may switch off
+      bob: switches off
+      cy: is told that it may switch off
+      cy: switches off
+      dee: has completed +dee -ann
+      eve: has completed +eve -bob
+      fay: has completed +fay -cy
+      uma: has taken 2027-04
+      vic: has taken 2027-05
+      wes: is refused: 2027-03 is taken by ann
+      wes: has freed 2027-03
+      wes: has taken 2027-03
+      (visitor): has read the blank roster; 2027-03: wes, 2027-04: uma, 2027-05: vic
+      Final hosts: dee eve fay
+      """,
+  )
+}
+
+test "a take whose member slept through a free is judged afresh" with scenarios {
+  expect_brief(
+    """
+      hosts ann bob cy
+      1000 dee take April
+      1000 dee sleep
+      1000 fay take May
+      1000 fay sleep
+      5000 ann free April dee
+      5000 bob free May fay
+      10000 eve take April
+      15000 cy read
+      20000 dee wake
+      20000 fay wake
+      """,
+    """
+      ann: has freed April
+      bob: has freed May
+      cy: has read the blank roster; April: eve
+      dee: falls asleep
+      dee: wakes up
+      dee: is refused: April is taken by eve
+      eve: has taken April
+      fay: falls asleep
+      fay: wakes up
+      fay: has taken May
+      (visitor): has read the blank roster; April: eve, May: fay
+      Final hosts: ann bob cy
+      """,
+    options: "--loss 0 --late 0 --repeats 0",
+  )
+}
+
+test "a host that missed a take or a free doesn't bring back the old state" with scenarios {
+  expect_brief(
+    """
+      hosts ann bob cy
+      0 dee take April
+      5000 cy sleep
+      10000 bob free April dee
+      15000 ann sleep
+      15000 cy wake
+      20000 cy read
+      25000 dee take April
+      30000 bob sleep
+      30000 ann wake
+      35000 ann read
+      """,
+    """
+      ann: falls asleep
+      ann: wakes up
+      ann: has read the blank roster; April: dee
+      bob: has freed April
+      bob: falls asleep
+      cy: falls asleep
+      cy: wakes up
+      cy: has read the blank roster
+      dee: has taken April
+      dee: has taken April
+      (visitor): has read the blank roster; April: dee
+      Final hosts: ann bob cy
+      """,
+  )
+}
+
+test "takes and frees finish on the worst network" with scenarios {
+  expect_brief(
+    """
+      hosts ann
+      0 dee sleep
+      1000 ann change +dee
+      2000 eve take week_1
+      200000 bob take week_1
+      400000 eve free week_1 eve
+      600000 bob take week_1
+      """,
+    """
+      ann: is refused: too few of the remaining hosts answered
+      bob: is refused: week_1 is taken by eve
+      bob: has taken week_1
+      dee: falls asleep
+      eve: has taken week_1
+      eve: has freed week_1
+      (visitor): has read the blank roster; week_1: bob
+      Final hosts: ann
+      """,
+    options: "--loss 100",
+  )
+}
+
+test "a take needs a majority, even if the slot is the taker's own" with scenarios {
+  expect_brief(
+    """
+      hosts ann bob cy
+      0 ann take April
+      5000 bob sleep
+      5000 cy sleep
+      10000 ann take April
+      11000 ann free April ann
+      """,
+    """
+      ann: has taken April
+      ann: is stuck
+      ann: never begins: free April ann
+      bob: falls asleep
+      cy: falls asleep
+      (visitor): is stuck
+      """,
+    exit_code: 3,
+  )
 }

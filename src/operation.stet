@@ -8,7 +8,7 @@ import ./signup { Signup, Verdict }
 import ./slots { Seat, SlotName, Slots }
 import ./walk { Visit, Walk }
 
-pub type Request = read | write(Text) | change(Change) | take_slot(SlotName)
+pub type Request = read | write(Text) | change(Change) | take_slot(SlotName) | free_slot(Seat)
 
 pub type Outcome =
   | read(Record)
@@ -68,6 +68,7 @@ pub fn Operation.new(author: Name, request: Request, edit replica: Replica) -> O
       :checking(change, earlier_notice)
     }
     :take_slot(slot) => :signing(Signup { seat: Seat { slot, member: author }, phase: :taking })
+    :free_slot(seat) => :signing(Signup { seat, phase: :freeing })
   }
 
   Operation { author, task, walk: Walk(replica.knowledge.home) }
@@ -80,6 +81,7 @@ pub spec fn Operation.is_new_for(self, request: Request) -> Bool {
     :change(change) => @task is :checking(checked, _) and checked == change
     :take_slot(slot) => @task is :signing(signup)
       and signup == Signup { seat: Seat { slot, member: @author }, phase: :taking }
+    :free_slot(seat) => @task is :signing(signup) and signup == Signup { seat, phase: :freeing }
   }
 }
 

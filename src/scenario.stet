@@ -2,7 +2,7 @@
 import ./config { Change, Name }
 import ./network { Time }
 import ./operation { Request }
-import ./slots { SlotName }
+import ./slots { Seat, SlotName }
 
 // About thirty years, which leaves the simulated clock room to run on without overflowing.
 const latest_time = 1_000_000_000_000
@@ -20,9 +20,10 @@ pub table Problem | message: Str {
   bad_name        | "a name is a letter, and then any letters, digits or underscores"
   named_twice     | "a computer is named twice"
   bad_time        | "a step begins with its time, from 0 to 1000000000000 ms"
-  bad_action      | "expected read, write TEXT, change +NAME -NAME, take SLOT, sleep or wake"
+  bad_action      | "expected read, write TEXT, change +NAME -NAME, take SLOT, free SLOT NAME, sleep or wake"
   bad_change      | "a change lists hosts to add or retire, as in `change +dee -ann`"
   bad_slot        | "a slot's name is one word of ASCII letters, digits, `-` and `_`"
+  bad_free        | "a free names a slot and one member, as in `free April dee`"
   unsafe_text     | "the roster can't have control characters"
 }
 
@@ -91,6 +92,10 @@ fn parse_action(text: Str) -> Action {
     }
     ("change", words) => :request(:change(parse_change(words)))
     ("take", slot) => :request(:take_slot(parse_slot(slot)))
+    ("free", words) => {
+      [slot, member] = words.words().list() else fail Problem.bad_free
+      :request(:free_slot(Seat { slot: parse_slot(slot), member: parse_name(member) }))
+    }
     ("sleep", "") => :sleep
     ("wake", "") => :wake
     else => fail Problem.bad_action
@@ -110,7 +115,7 @@ fn parse_change(words: Str) -> Change {
   change
 }
 
-// Every computer that the scenario mentions.
+// Every computer that takes a step, or is a host or named in a change.
 pub fn Scenario.computers(self) -> List<Name> {
   var names = Set.of(@founders)
   for step in @steps {
@@ -131,6 +136,7 @@ pub fn request_words(request: Request) -> Text {
     :write(roster) => "write {roster}"
     :change(change) => "change {change.words()}"
     :take_slot(slot) => "take {slot}"
+    :free_slot(seat) => "free {seat.slot} {seat.member}"
   }
 }
 

@@ -32,25 +32,31 @@ fn problem_in(text: Str) -> (Int, Problem)? {
 }
 
 test problem_in {
-  ""                                  => (1, :no_founders)
-  "\nhosts"                           => (2, :no_founders)
-  "0 ann read"                        => (1, :no_founders)
-  "hosts ann ann"                     => (1, :named_twice)
-  "hosts (ann)"                       => (1, :bad_name)
-  "hosts ann\n5"                      => (2, :bad_name)
-  "hosts ann\n-1 ann read"            => (2, :bad_time)
-  "hosts ann\n1000000000001 ann read" => (2, :bad_time)
-  "hosts ann\n1000000000000 ann read" => none
-  "hosts ann\n0 ann read it"          => (2, :bad_action)
-  "hosts ann\n0 ann change"           => (2, :bad_change)
-  "hosts ann\n0 ann change bob"       => (2, :bad_change)
-  "hosts ann\n0 ann change +"         => (2, :bad_name)
-  "hosts ann\n0 ann change +bob -bob" => (2, :named_twice)
-  "hosts ann\n0 ann write a\u{1b}b"   => (2, :unsafe_text)
-  "hosts ann\n0 ann take 2027-a_Z"    => none
-  "hosts ann\n0 ann take"             => (2, :bad_slot)
-  "hosts ann\n0 ann take May ann"     => (2, :bad_slot)
-  "hosts ann\n0 ann take März"        => (2, :bad_slot)
-  "hosts ann\n0 ann Take May"         => (2, :bad_action)
-  "hosts ann\n0 ann write"            => none
+  ""                                    => (1, :no_founders)
+  "\nhosts"                             => (2, :no_founders)
+  "0 ann read"                          => (1, :no_founders)
+  "hosts ann ann"                       => (1, :named_twice)
+  "hosts (ann)"                         => (1, :bad_name)
+  "hosts ann\n5"                        => (2, :bad_name)
+  "hosts ann\n-1 ann read"              => (2, :bad_time)
+  "hosts ann\n1000000000001 ann read"   => (2, :bad_time)
+  "hosts ann\n1000000000000 ann read"   => none
+  "hosts ann\n0 ann read it"            => (2, :bad_action)
+  "hosts ann\n0 ann change"             => (2, :bad_change)
+  "hosts ann\n0 ann change bob"         => (2, :bad_change)
+  "hosts ann\n0 ann change +"           => (2, :bad_name)
+  "hosts ann\n0 ann change +bob -bob"   => (2, :named_twice)
+  "hosts ann\n0 ann write a\u{1b}b"     => (2, :unsafe_text)
+  "hosts ann\n0 ann take 2027-a_Z"      => none
+  "hosts ann\n0 ann take"               => (2, :bad_slot)
+  "hosts ann\n0 ann take May ann"       => (2, :bad_slot)
+  "hosts ann\n0 ann take März"          => (2, :bad_slot)
+  "hosts ann\n0 ann Take May"           => (2, :bad_action)
+  "hosts ann\n0 ann free 2027-03\t zed" => none
+  "hosts ann\n0 ann free"               => (2, :bad_free)
+  "hosts ann\n0 ann free May"           => (2, :bad_free)
+  "hosts ann\n0 ann free May dee eve"   => (2, :bad_free)
+  "hosts ann\n0 ann free May! dee"      => (2, :bad_slot)
+  "hosts ann\n0 ann free dee 2027-03"   => (2, :bad_name)
+  "hosts ann\n0 ann write"              => none
 }

@@ -1,20 +1,25 @@
-// What a take does each time that it has stored the roster with a majority.
+// What a take or a free does each time that it has stored the roster with a majority.
 //
 // With no leader, a take can't pick a winner, so it makes sure that it has no rival. It stores a
 // bid, and only takes the slot if nobody else turns out to hold it or to be bidding. Of any two
 // bids, the later to be stored meets the other. So at most one wins, and neither has to wait.
+//
+// A free ends the named member's hold or bid, whichever it has. A free can't see a bid that has
+// only reached a few hosts, but it ends that too, since a take stores its count of frees before it
+// bids.
 import ./config { Name }
 import ./slots { Seat, Slots, Standing }
 
-pub type Verdict = taken | held_by(Name) | rival(Name)
+pub type Verdict = taken | freed | held_by(Name) | rival(Name)
 
 pub type Phase =
   | taking            // Finding out how the slot stands.
+  | freeing           // The same.
   | bidding           // Storing a bid, and reading the others'.
   | decided(Verdict)  // Storing the result, so that no later request can miss it.
 
 pub data Signup {
-  seat: Seat,
+  seat: Seat,  // The taker's, or that of the member whom a free names.
   phase: Phase,
   standing: Standing = Standing {},  // The last that this request wrote for its seat.
 }
@@ -23,7 +28,7 @@ pub data Signup {
 // answered. Returns none if `standing` has to be stored first.
 pub fn Signup.advance(edit self, stored: Slots, known: Slots) -> Verdict? {
   match @phase {
-    // Like a read, this only goes by what it has put where later requests will find it.
+    // Like a read, these two only go by what they have put where later requests will find it.
     :taking => {
       current = stored.standing(@seat)
       if current.status is :holding { return :taken }
@@ -31,6 +36,13 @@ pub fn Signup.advance(edit self, stored: Slots, known: Slots) -> Verdict? {
       @standing = current.after_move(:bidding)
       @phase = :bidding
     }
+    :freeing => {
+      if stored.other_who_is(:holding, @seat) is some(holder) { return :held_by(holder) }
+      @standing = stored.standing(@seat).after_free()
+      @phase = :decided(:freed)
+    }
+    // A free has ended the bid, so the take is judged afresh.
+    :bidding if known.standing(@seat) != @standing => @phase = :taking
     :bidding => if obstacle(known, @seat) is some(refusal) {
       @standing = @standing.after_move(:out)
       @phase = :decided(refusal)

@@ -5,6 +5,8 @@ import ./operation { Request }
 
 const take_may = Request.take_slot("May")
 
+fn free_may(member: Name) -> Request { :free_slot(Seat { slot: "May", member }) }
+
 fn Bench.verdict_for(self, name: Name) -> Verdict? {
   if (try @reports.get(name)).outcome is :slot(_, verdict) { verdict } else { none }
 }
@@ -75,4 +77,75 @@ test "a take that the hosts move away from is carried on, and still has no rival
   bench.settle("eve bob cy dee")
   winners = names("dee eve").filter(name => bench.verdict_for(name) == :taken)
   expect winners.size == 1 and bench.slots_seen_by("dee", "") == "May: {winners[0]}"
+}
+
+test "a free gets a crashed member's bid out of the way, and only that member's" {
+  var bench = Bench()
+  bench.begin_take("dee", 2, "ann bob")
+  bench.settle("dee ann")
+  expect bench.ask("eve", take_may, "ann bob") == :rival("dee")
+  expect bench.ask("fay", free_may("eve"), "bob cy") == :freed
+  expect bench.ask("eve", take_may, "bob cy") == :rival("dee")
+  expect bench.ask("fay", free_may("dee"), "bob cy") == :freed
+  expect bench.ask("eve", take_may, "ann cy") == :taken
+}
+
+test "a take that wakes after a free never displaces the next holder" {
+  var bench = Bench()
+  rounds = each(0..=3)
+  bench.begin_take("dee", rounds, "ann bob")
+  expect bench.ask("fay", free_may("dee"), "bob cy") == :freed
+  expect bench.ask("eve", take_may, "bob cy") == :taken
+  bench.settle("dee ann bob")
+  expect bench.verdict_for("dee") == if rounds == 3 { Verdict.taken } else { :held_by("eve") }
+  expect bench.slots_seen_by("fay", "ann bob") == "May: eve"
+}
+
+test "a take that wakes after a free gets the slot, unless it had been decided" {
+  var bench = Bench()
+  rounds = each(0..=3)
+  bench.begin_take("dee", rounds, "ann bob")
+  expect bench.ask("fay", free_may("dee"), "bob cy") == :freed
+  bench.settle("dee ann bob")
+  expect bench.verdict_for("dee") == :taken
+  expect bench.slots_seen_by("fay", "ann cy") == if rounds == 3 { "" } else { "May: dee" }
+}
+
+test "a free also ends a second bid that it can't see" {
+  var bench = Bench()
+  bench.begin_take("dee", 2, "ann bob")
+  expect bench.ask("fay", free_may("dee"), "ann bob") == :freed
+
+  // dee finds that it was freed, bids again, and only reaches ann.
+  bench.run_rounds("dee", 2, "dee ann bob")
+  bench.settle("dee ann")
+  expect bench.nodes["ann"].replica.knowledge.slots.other_who_is(:bidding, Seat {
+    slot: "May",
+    member: "eve",
+  }) == "dee"
+
+  expect bench.ask("fay", free_may("dee"), "bob cy") == :freed
+  expect bench.ask("eve", take_may, "ann bob") == :taken
+}
+
+test "a free that wakes late doesn't free the slot a second time" {
+  var bench = Bench()
+  _ = bench.ask("dee", take_may, "ann bob")
+  bench.start("fay", free_may("dee"))
+  bench.run_rounds("fay", 2, "fay ann bob")
+  bench.settle("fay ann")
+  expect bench.slots_seen_by("eve", "ann bob") == ""
+  next = each("dee", "eve")
+  expect bench.ask(next, take_may, "bob cy") == :taken
+  bench.settle("fay ann bob cy")
+  expect bench.verdict_for("fay") == :freed
+  expect bench.slots_seen_by("fay", "ann cy") == "May: {next}"
+}
+
+test "a refused free changes nothing" {
+  var bench = Bench()
+  _ = bench.ask("dee", take_may, "ann bob")
+  before = copy bench.nodes["bob"].replica.knowledge
+  expect bench.ask("fay", free_may("eve"), "bob cy") == :held_by("dee")
+  expect bench.nodes["bob"].replica.knowledge == before
 }

@@ -64,6 +64,7 @@ fn outcome_text(report: Report) -> Text {
 fn verdict_text(slot: SlotName, verdict: Verdict) -> Text {
   match verdict {
     :taken => "has taken {slot}"
+    :freed => "has freed {slot}"
     :held_by(holder) => "is refused: {slot} is taken by {holder}"
     :rival(rival) => "is refused: {rival} is also signing up for {slot}"
   }
