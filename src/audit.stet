@@ -5,6 +5,7 @@ import ./history { Entry, History }
 import ./network { Time }
 import ./operation { Report, Request }
 import ./replica { Record, Stamp }
+import ./slot_audit
 import ./walk { Visit }
 
 pub table Rule   | text: Str {
@@ -13,6 +14,8 @@ pub table Rule   | text: Str {
   safe_departure | "no host was told to switch off before its removal and the roster's move"
   never_hostless | "the roster always had a host"
   stays_readable | "no request was stuck while a majority was awake"
+  slots_kept     | "no slot had two holders, no take or free was lost, and no refused one counted"
+  slot_refusals  | "every refused take or free had grounds"
 }
 
 // The entry at which a rule was seen to be broken.
@@ -84,6 +87,7 @@ pub fn breaches(history: History) -> List<Breach> {
   }
 
   history.entries.flat_map(entry => audit.broken_by(entry).map(rule => Breach { rule, entry }))
+    + slot_audit.breaches(history)
 }
 
 fn Audit.broken_by(edit self, entry: Entry) -> List<Rule> {
@@ -110,6 +114,7 @@ fn Audit.broken_by(edit self, entry: Entry) -> List<Rule> {
         (:changes_kept, @accept_config(call, report) and @has_grounds(call, report, entry))
       )
       verdicts.append(@judge_way(report.trail, [report.config]))
+      verdicts.push((:slots_kept, fits_request(call.request, report)))
     }
     :told_to_switch_off(holdings) => {
       @told.add(entry.who)
@@ -148,9 +153,17 @@ fn Audit.accept_record(edit self, who: Name, report: Report) -> Bool {
     (:write(_), :wrote(record)) =>
       @accept_version(record) and @open_calls[who].version == rank(record.stamp)
     (:change(_), :changed(_) | :refused(_)) => true
-    (:take_slot(asked), :slot(slot, _)) => slot == asked
-    (:free_slot(seat), :slot(slot, _)) => slot == seat.slot
+    (:take_slot(_) | :free_slot(_), :slot(_, _)) => true
     else => false
+  }
+}
+
+fn fits_request(request: Request, report: Report) -> Bool {
+  :slot(slot, verdict) = report.outcome else return true
+  match request {
+    :take_slot(asked) => slot == asked and verdict is not :freed
+    :free_slot(seat) => slot == seat.slot and verdict is not :taken
+    :read | :write(_) | :change(_) => false
   }
 }
 

@@ -39,3 +39,5 @@ ok      every completed change is in the membership, and no refused one
 ok      no host was told to switch off before its removal and the roster's move
 ok      the roster always had a host
 ok      no request was stuck while a majority was awake
+ok      no slot had two holders, no take or free was lost, and no refused one counted
+ok      every refused take or free had grounds

@@ -1,0 +1,170 @@
+// Checks what callers were told about the slots, and doesn't rely on how the nodes decided it. Each
+// outcome shows who held a slot at some moment of its request. Where two of them differ, the takes
+// and frees that lead from one to the other have to have been under way in between.
+import ./audit { Breach, Rule }
+import ./config { Name }
+import ./history { Entry, History }
+import ./operation { Request }
+import ./signup { Verdict }
+import ./slots { SlotName }
+
+// Positions in the history. A request that never finished ends after its last entry.
+type Span { began: Int, ended: Int }
+
+fn Span.overlaps(self, other: Span) -> Bool { @began < other.ended and other.began < @ended }
+
+type Aim = taking | freeing
+
+// A take by this member, or a free that names it.
+type Attempt { aim: Aim, member: Name, span: Span, verdict: Verdict? }
+
+fn Attempt.is_refused(self) -> Bool { @verdict is some(:held_by(_) | :rival(_)) }
+
+type Sighting { span: Span, holder: Name?, rule: Rule = :slots_kept }
+
+const vacant_at_first = Sighting { span: Span { began: -1, ended: -1 }, holder: none }
+
+pub fn breaches(history: History) -> List<Breach> {
+  var attempts = Map<SlotName, List<Attempt>>(), reads = List<(Span, Map<SlotName, Name>)>()
+  var found = List<(Int, Rule)>()
+  for (who, request, span) in requests_in(history) {
+    ending = history.entries.get(span.ended)?.event
+    verdict = if ending is some(:finished(report)) and report.outcome is :slot(_, given) {
+      given
+    } else {
+      none
+    }
+
+    match request {
+      :take_slot(slot) =>
+        attempts.get_or_insert(slot, []).push(Attempt { aim: :taking, member: who, span, verdict })
+      :free_slot(seat) => attempts.get_or_insert(seat.slot, [])
+        .push(Attempt { aim: :freeing, member: seat.member, span, verdict })
+      :read => if ending is some(:finished(report)) {
+        held = report.slots.held()
+        holders = Map.of(held, seat => (seat.slot, seat.member))
+        if holders.size < held.size { found.push((span.ended, :slots_kept)) }
+        for seat in held { _ = attempts.get_or_insert(seat.slot, []) }
+        reads.push((span, holders))
+      }
+      :write(_) | :change(_) => {}
+    }
+  }
+
+  for slot, on_slot in attempts {
+    sightings = on_slot.filter_map(attempt => attempt.sighting())
+      + reads.map(((span, holders)) => Sighting { span, holder: holders.get(slot) })
+    for sighting in unexplained(sightings, on_slot) {
+      found.push((sighting.span.ended, sighting.rule))
+    }
+
+    for attempt in on_slot {
+      if not attempt.has_grounds(on_slot, history) {
+        found.push((attempt.span.ended, :slot_refusals))
+      }
+    }
+  }
+
+  Set.of(found)
+    .keys()
+    .sorted_by(((at, _)) => at)
+    .map(((at, rule)) => Breach { rule, entry: history.entries[at] })
+}
+
+fn requests_in(history: History) -> List<(Name, Request, Span)> {
+  var requests = List<(Name, Request, Span)>(), latest = Map<Name, Int>()
+  for index, entry in history.entries {
+    if entry.event is :began(request) {
+      latest[entry.who] = requests.size
+      requests.push((entry.who, request, Span { began: index, ended: history.entries.size }))
+    }
+
+    if entry.event is :finished(_) { requests[latest[entry.who]].2.ended = index }
+  }
+
+  requests
+}
+
+fn Attempt.sighting(self) -> Sighting? {
+  match try @verdict {
+    :taken => Sighting { span: @span, holder: @member }
+    :freed => Sighting { span: @span, holder: none }
+    :held_by(holder) => Sighting { span: @span, holder, rule: :slot_refusals }
+    :rival(_) => Sighting { span: @span, holder: none, rule: :slot_refusals }
+  }
+}
+
+// The sightings of one slot that can't be squared with one that ended earlier.
+fn unexplained(sightings: [Sighting], attempts: [Attempt]) -> List<Sighting> {
+  in_order = [vacant_at_first] + sightings.sorted_by(sighting => sighting.span.ended)
+  var found = List<Sighting>()
+  for index, sighting in in_order {
+    // If there's a whole sighting between two others, comparing each with that one is enough.
+    var horizon = vacant_at_first.span.began
+    for other in reverse in_order[..index] {
+      if other.span.ended < horizon { break }
+      if other.span.ended < sighting.span.began { horizon = max(horizon, other.span.began) }
+      if not other.may_lead_to(sighting, attempts) and not sighting.may_lead_to(other, attempts) {
+        found.push(sighting)
+        break
+      }
+    }
+  }
+
+  found
+}
+
+fn Sighting.may_lead_to(self, next: Sighting, attempts: [Attempt]) -> Bool {
+  if @holder == next.holder { return true }
+  between = Span { began: @span.began, ended: next.span.ended }
+  between.began < between.ended
+    and (if @holder is some(member) {
+      may_succeed(attempts, :freeing, member, between)
+    } else {
+      true
+    })
+    and (if next.holder is some(member) {
+      may_succeed(attempts, :taking, member, between)
+    } else {
+      true
+    })
+}
+
+// A request that never finished may have taken effect, but a refused one can't have.
+fn may_succeed(attempts: [Attempt], aim: Aim, member: Name, during: Span) -> Bool {
+  attempts.any(attempt => {
+    attempt.span.overlaps(during)
+      and attempt.aim == aim
+      and attempt.member == member
+      and not attempt.is_refused()
+  })
+}
+
+// Whether the slot was really held or vacant is judged with the other sightings.
+fn Attempt.has_grounds(self, attempts: [Attempt], history: History) -> Bool {
+  match @verdict else return true {
+    :taken | :freed => true
+    :held_by(holder) => holder != @member
+    :rival(rival) =>
+      @aim is :taking and rival != @member and is_in_the_way(rival, @span, attempts, history)
+  }
+}
+
+// A rival needs a take that's under way, and that no free has set aside while the rival slept.
+fn is_in_the_way(rival: Name, during: Span, attempts: [Attempt], history: History) -> Bool {
+  own = attempts.filter(attempt => attempt.member == rival)
+  asleep_since = fell_asleep(rival, history.entries[..during.ended])
+  own.any(attempt => attempt.aim is :taking and attempt.span.overlaps(during))
+    and not own.any(attempt => {
+      attempt.verdict is some(:freed)
+        and attempt.span.ended < during.began
+        and asleep_since is some(since)
+        and since < attempt.span.began
+    })
+}
+
+// Where a computer last fell asleep, unless it has woken since.
+fn fell_asleep(who: Name, entries: [Entry]) -> Int? {
+  at = try entries.find_last_where(entry => entry.who == who and entry.event is :slept | :woke)
+  if entries[at].event is :slept { at } else { none }
+}
