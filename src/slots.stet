@@ -26,7 +26,8 @@ pub fn Standing.after_free(self) -> Standing { Standing { frees: @frees + 1 } }
 
 pub data Seat { slot: SlotName, member: Name }
 
-pub type Slots { pub readonly standings: Map<Seat, Standing> = Map() }
+// Every message and report has a copy, so those that are the same share their memory.
+pub type Slots { pub readonly standings: Frozen<Map<Seat, Standing>> = Frozen.of(Map()) }
 
 pub fn Slots.new() -> Slots { Slots {} }
 
@@ -34,7 +35,9 @@ pub fn Slots.standing(self, seat: Seat) -> Standing { @standings.get(seat) else 
 
 // Does nothing if the seat has a newer standing.
 pub fn Slots.put(edit self, seat: Seat, standing: Standing) {
-  if @standing(seat).is_older_than(standing) { @standings[seat] = standing }
+  if @standing(seat).is_older_than(standing) {
+    @standings.edit_value(standings => { standings[seat] = standing })
+  }
 }
 
 pub fn Slots.absorb(edit self, other: Slots) {

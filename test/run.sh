@@ -36,6 +36,20 @@ expect_line '^Final roster +"kept"'
 [ "$(grep -c 'is refused: too few of the remaining hosts answered' out)" = 20 ]
 expect_line '^Final hosts: ann dee$'
 
+# Five years of weekly sign-ups, in which members race for each slot and the hosts keep changing.
+{
+  echo 'hosts h0 ann bob'
+  for n in $(seq 260); do
+    time=$((n * 604800000))
+    echo "$time dee take week-$n"
+    echo "$time eve take week-$n"
+    echo "$time h$n change +h$n -h$((n - 1))"
+    echo "$((time + 60000)) ann free week-$n eve"
+    echo "$((time + 120000)) dee take week-$n"
+  done
+} | "$PROGRAM" run > out
+expect_line '^Final roster +the blank roster; (week-[0-9]+: dee, ){259}week-99: dee$'
+
 "$PROGRAM" churn --bursts 100 > long.txt
 "$PROGRAM" run long.txt > out
 
