@@ -1,11 +1,12 @@
 // Checks a run's history against the rules in NOTES.md. It compares stamps and counts majorities in
 // its own way on purpose, so that a slip in the nodes' code isn't repeated here.
 import ./config { Change, Config, Name }
-import ./history { Entry, History }
+import ./history { Entry, History, Holding }
 import ./network { Time }
 import ./operation { Report, Request }
 import ./replica { Record, Stamp }
 import ./slot_audit
+import ./slots { Seat, Slots }
 import ./walk { Visit }
 
 pub table Rule   | text: Str {
@@ -31,6 +32,14 @@ const shortest_absence = 4000
 type Rank = (Int, Name)
 fn rank(stamp: Stamp) -> Rank { (stamp.count, stamp.author) }
 
+// How far a seat has got: its frees, and the moves since.
+type Progress = (Int, Int)
+
+fn has_reached(slots: Slots, seat: Seat, progress: Progress) -> Bool {
+  standing = slots.standing(seat)
+  (standing.frees, standing.moves) >= progress
+}
+
 // An addition or a removal.
 type Fact = added(Name) | retired(Name)
 
@@ -51,6 +60,18 @@ type Settled {
   newest: Rank,
   facts: Set<Fact>,  // The founders, and the changes that have completed.
   config: Config,    // The latest that a request has finished in.
+  seats: Map<Seat, Progress> = Map(),
+}
+
+// The text and each seat have to be with a majority, though not all with the same one.
+fn Settled.has_moved_to(self, holdings: Map<Name, Holding>) -> Bool {
+  most_hosts(@config, host => rank(holdings[host].stamp) >= @newest)
+    and @seats.all(
+      (seat, progress) => most_hosts(
+        @config,
+        host => has_reached(holdings[host].slots, seat, progress),
+      )
+    )
 }
 
 type Call {
@@ -114,11 +135,13 @@ fn Audit.broken_by(edit self, entry: Entry) -> List<Rule> {
         (:changes_kept, @accept_config(call, report) and @has_grounds(call, report, entry))
       )
       verdicts.append(@judge_way(report.trail, [report.config]))
-      verdicts.push((:slots_kept, fits_request(call.request, report)))
+      verdicts.push(
+        (:slots_kept, @accept_slots(call, report) and fits_request(call.request, report))
+      )
     }
     :told_to_switch_off(holdings) => {
       @told.add(entry.who)
-      has_moved = most_hosts(@settled.config, host => rank(holdings[host]) >= @settled.newest)
+      has_moved = @settled.has_moved_to(holdings)
       verdicts.push((:safe_departure, @settled.facts.has(:retired(entry.who)) and has_moved))
     }
     :switched_off => {
@@ -156,6 +179,17 @@ fn Audit.accept_record(edit self, who: Name, report: Report) -> Bool {
     (:take_slot(_) | :free_slot(_), :slot(_, _)) => true
     else => false
   }
+}
+
+// No request ends on an older state of a slot than one that had finished when it began.
+fn Audit.accept_slots(edit self, call: Call, report: Report) -> Bool {
+  for seat, standing in report.slots.standings {
+    progress = (standing.frees, standing.moves)
+    edit latest = @settled.seats.get_or_insert(seat, progress)
+    if progress > latest { latest = progress }
+  }
+
+  call.settled_at_start.seats.all((seat, progress) => has_reached(report.slots, seat, progress))
 }
 
 fn fits_request(request: Request, report: Report) -> Bool {

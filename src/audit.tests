@@ -1,8 +1,10 @@
 // The audit is only worth having if it objects, so these give it histories that break each rule.
 import random
 import ./helpers { change_of, names, trio }
-import ./history { Event, visitor }
+import ./history { Event, Holding, visitor }
 import ./operation { Outcome, Refusal }
+import ./signup { Verdict }
+import ./slots { Standing, Status }
 import ./walk { Visit, Walk }
 
 type Events = List<(Name, Event)>
@@ -35,7 +37,7 @@ fn changes(words: Str, config: Config) -> Events {
 // Tells ann to switch off, while these computers hold the first edit.
 fn farewell(holders: [Str]) -> Events {
   holdings = Map.of(trio().hosts(), host => {
-    (host, if holders.has(host) { first.stamp } else { blank.stamp })
+    (host, Holding { stamp: if holders.has(host) { first.stamp } else { blank.stamp } })
   })
 
   [("ann", :told_to_switch_off(holdings))]
@@ -199,6 +201,48 @@ test "a farewell needs a completed removal, and a majority of new hosts with the
   expect broken(removal + [("ann", :switched_off)]) == [:safe_departure]
 }
 
+fn may_at(frees: Int, moves: Int, status: Status) -> Slots {
+  var slots = Slots()
+  slots.put(Seat { slot: "May", member: "eve" }, Standing { frees, moves, status })
+  slots
+}
+
+fn ends_with(slots: Slots, events: Events) -> Events {
+  events.map(((who, event)) => {
+    (who, if event is :finished(report) { :finished(Report { ..report, slots }) } else { event })
+  })
+}
+
+test "a farewell needs a majority of new hosts with each finished take and free" {
+  (bid, hold, free) = (may_at(0, 1, :bidding), may_at(0, 2, :holding), may_at(1, 0, :out))
+  (request, verdict, before, after) = each(
+    (Request.take_slot("May"), Verdict.taken, bid, hold),
+    (Request.free_slot(Seat { slot: "May", member: "eve" }), Verdict.freed, hold, free),
+  )
+  events = ends_with(
+    after,
+    call("eve", request, :slot("May", verdict), trio()) + changes("-ann", trio("-ann")),
+  )
+  behind = each("ann", "cy")
+  holdings = Map.of(trio().hosts(), host => {
+    (host, Holding { stamp: blank.stamp, slots: if host == behind { before } else { after } })
+  })
+
+  rules = broken(events + [("ann", :told_to_switch_off(holdings))])
+  expect rules == if behind == "cy" { [:safe_departure] } else { [] }
+}
+
+test "a take that's still under way doesn't excuse a read from before its free" {
+  (hold, free) = (may_at(0, 2, :holding), may_at(1, 0, :out))
+  freeing =
+    call("ann", :free_slot(Seat { slot: "May", member: "eve" }), :slot("May", :freed), trio())
+  freed = [("eve", Event.began(:take_slot("May")))]
+    + ends_with(hold, reads(blank))
+    + ends_with(free, freeing)
+  expect broken(freed + ends_with(may_at(1, 2, :holding), reads(blank))) == []
+  expect broken(freed + ends_with(hold, reads(blank))) == [:slots_kept]
+}
+
 test "the last host can't go" {
   expect broken(changes("-ann -bob -cy", trio("-ann -bob -cy"))) == [:never_hostless]
 }
@@ -284,7 +328,7 @@ table Fate         | is_told: Bool | is_running: Bool {
 
 test "whatever became of the retired hosts, only those that weren't told can be waited for" {
   fates = [each(Fate.all), each(Fate.all), each(Fate.all)]
-  holdings = Map<Name, Stamp>.of_pairs([("dee", blank.stamp)])
+  holdings = Map<Name, Holding>.of_pairs([("dee", Holding { stamp: blank.stamp })])
   var events = changes("+dee -ann -bob -cy", trio("+dee -ann -bob -cy"))
   for index, host in trio().hosts() {
     fate = fates[index]

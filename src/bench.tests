@@ -1,7 +1,7 @@
 import ./audit { Breach }
 import ./config { Config, Name }
 import ./helpers { change_of, names, trio }
-import ./history { Entry, Event, History }
+import ./history { Entry, Event, History, Holding }
 import ./node { Envelope, Node, Output }
 import ./operation { Outcome, Report, Request }
 
@@ -66,7 +66,7 @@ pub fn Bench.deliver(edit self, index: Int) {
   was_told = @nodes[to].may_switch_off
   @apply(to, @nodes[to].receive(from, message))
   if @nodes[to].may_switch_off and not was_told {
-    holdings = @nodes.map((name, node) => (name, node.replica.knowledge.record.stamp))
+    holdings = @nodes.map((name, node) => (name, Holding.of(node.replica.knowledge)))
     @log(to, :told_to_switch_off(Map.of_pairs(holdings)))
   }
 }

@@ -2,15 +2,23 @@
 import ./config { Config, Name }
 import ./network { Time }
 import ./operation { Report, Request }
-import ./replica { Stamp }
+import ./replica { Knowledge, Stamp }
+import ./slots { Slots }
 import ./walk { Walk }
+
+// How much of the roster a computer has.
+pub data Holding { stamp: Stamp, slots: Slots = Slots() }
+
+pub fn Holding.of(knowledge: Knowledge) -> Holding {
+  Holding { stamp: knowledge.record.stamp, slots: knowledge.slots }
+}
 
 pub type Event =
   | began(Request)
   | finished(Report)
   | slept
   | woke
-  | told_to_switch_off(holdings: Map<Name, Stamp>)  // What each computer held at that instant.
+  | told_to_switch_off(holdings: Map<Name, Holding>)  // What each computer held at that instant.
   | switched_off
   | never_began(Request)  // The computer was off, or stayed asleep or stuck to the end.
   | stuck(Walk)           // Where the computer's request was when the run ended.

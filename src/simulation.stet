@@ -1,6 +1,6 @@
 // Plays a scenario: one node for each computer, joined by the simulated network.
 import ./config { Config, Name }
-import ./history { Entry, Event, History, visitor }
+import ./history { Entry, Event, History, Holding, visitor }
 import ./network { Network, Time, Weather, max_delay }
 import ./node { Node, Output }
 import ./operation { Request }
@@ -117,7 +117,7 @@ fn Simulation.drive(edit self, name: Name, event: fn(edit Node) -> Output) {
   if computer.node.round_number != round_before { @last_progress = @now }
   if computer.node.may_switch_off and not was_told {
     holdings = Map.of_pairs(
-      @computers.map((each_name, other) => (each_name, other.node.replica.knowledge.record.stamp))
+      @computers.map((each_name, other) => (each_name, Holding.of(other.node.replica.knowledge)))
     )
     @log(name, :told_to_switch_off(holdings))
   }
