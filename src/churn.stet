@@ -1,9 +1,10 @@
 // Makes up a scenario in which hosts keep coming and going. Its steps come in bursts, so that
-// edits, departures and naps overlap.
+// edits, sign-ups, departures and naps overlap.
 import random
 import ./config { Change, Name }
 import ./network { Time }
 import ./scenario { Action, Scenario, Step }
+import ./slots { Seat, SlotName }
 
 const first_names: List<Text> =
   "ann bob cy dee eve fay gus hal ivy jo kit lee max ned oz pam".words().map(word => copy word)
@@ -11,11 +12,16 @@ const first_names: List<Text> =
 // Members who use the roster and never host it, so that their idea of the hosts goes out of date.
 const onlookers: List<Name> = ["uma", "vic", "wes"]
 
+// So few that takes compete for them.
+const slot_names: List<SlotName> = ["March", "April", "May"]
+
 const founder_count = 3
 const max_hosts = 5
 
 type Planner {
   rng: random.Rng,
+  slot_rng: random.Rng,
+  takers: Map<SlotName, Name> = Map(),  // Who is likeliest to hold each slot.
   hosts: List<Name> = [],
   newcomers: List<Name> = [],  // Added in this burst, so it's too early to retire them.
   names_used: Int = 0,
@@ -23,13 +29,14 @@ type Planner {
 }
 
 pub fn scenario(bursts: Int, seed: Int) -> Scenario {
-  // The network takes its choices from the same seed, so this uses a separate stream.
-  var planner = Planner { rng: random.stream(seed, 1) }
+  // The network takes its choices from the same seed, so this uses separate streams.
+  var planner = Planner { rng: random.stream(seed, 1), slot_rng: random.stream(seed, 2) }
   founders = List.filled_by(founder_count, _ => planner.new_name())
   planner.hosts = founders
 
   var time = 0
   for _ in 0..bursts {
+    for _ in 0..planner.slot_rng.between(2, 4) { planner.add_slot_steps(time) }
     for _ in 0..planner.rng.between(3, 7) {
       planner.add_step(time)
       time += planner.rng.below(15)
@@ -63,6 +70,30 @@ fn Planner.add_step(edit self, time: Time) {
   if action is :sleep {
     @steps.push(Step { time: time + @rng.between(20, 400), who, action: :wake })
   }
+}
+
+// Adds a free, a take or two rival takes to the burst that begins at this time.
+fn Planner.add_slot_steps(edit self, start: Time) {
+  (who, other) = (@draw_member(), @draw_member())
+  slot = slot_names[@slot_rng.below(slot_names.size)]
+  time = start + @slot_rng.below(60)
+  if @slot_rng.chance(0.5) {
+    member = if @slot_rng.chance(0.8) { @takers.swap_remove(slot) else other } else { other }
+    @steps.push(Step { time, who, action: :request(:free_slot(Seat { slot, member })) })
+    return
+  }
+
+  _ = @takers.get_or_insert(slot, who)
+  action = Action.request(:take_slot(slot))
+  @steps.push(Step { time, who, action })
+  if @slot_rng.chance(0.5) {
+    @steps.push(Step { time: time + @slot_rng.below(30), who: other, action })
+  }
+}
+
+fn Planner.draw_member(edit self) -> Name {
+  members = @hosts + onlookers
+  members[@slot_rng.below(members.size)]
 }
 
 // Adds a host, retires one, or does both.

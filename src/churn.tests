@@ -1,6 +1,7 @@
 import ./audit
 import ./network { Weather }
 import ./scenario { parse }
+import ./signup { Verdict }
 import ./simulation
 
 test "under churn the rules hold, nothing is stuck, and retired hosts switch off" (
@@ -42,6 +43,21 @@ test "churn makes forks, shortcuts and departures" {
   expect visits.any(visit => visit.exit is :pointers(successors) and successors.size > 1)
   expect visits.any(visit => visit.exit is :shortcut(_))
   expect history.entries.count(entry => entry.event is :switched_off) >= 10
+}
+
+test "churn makes takes and frees that succeed, and each kind of refusal" {
+  verdicts: List<Verdict> = simulation.run(scenario(30, 2), Weather {}, 2).entries
+    .filter_map(entry => {
+      if entry.event is :finished(report) and report.outcome is :slot(_, verdict) {
+        verdict
+      } else {
+        none
+      }
+    })
+
+  expect verdicts.has(:taken) and verdicts.has(:freed)
+  expect verdicts.any(verdict => verdict is :held_by(_))
+  expect verdicts.any(verdict => verdict is :rival(_))
 }
 
 test "a printed scenario reads back the same" (seed: Int) {
