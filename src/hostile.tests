@@ -7,6 +7,8 @@ import ./helpers { names, trio }
 import ./history { visitor }
 import ./node { Node }
 import ./operation { Report, Request }
+import ./sheet { fits_one_sheet }
+import ./slots { Seat }
 
 const everyone = names("ann bob cy dee eve fay")
 
@@ -27,10 +29,38 @@ fn any_request(edit rng: random.Rng, turn: Int) -> Request {
   }
 }
 
-fn Bench.play_hostile_schedule(edit self, edit rng: random.Rng, farewells: Farewells) {
+// Mostly a fight over one slot. A free usually names somebody who holds it or is bidding.
+fn Bench.slot_request(self, edit rng: random.Rng, turn: Int) -> Request {
+  if rng.chance(0.2) { return any_request(edit rng, turn) }
+  if rng.chance(0.2) { return :read }
+  if rng.chance(0.5) { return :take_slot("May") }
+
+  someone = everyone[rng.below(everyone.size)]
+  slots = @nodes[someone].replica.knowledge.slots
+  active =
+    everyone.filter(member => slots.standing(Seat { slot: "May", member }).status is not :out)
+  :free_slot(Seat { slot: "May", member: rng.choice(active + [someone]) else someone })
+}
+
+type Mix = edits | sign_ups
+
+fn Bench.start_any(edit self, name: Name, mix: Mix, edit rng: random.Rng, turn: Int) {
+  if @nodes[name].is_busy() { return }
+  @start(
+    name,
+    if mix is :edits { any_request(edit rng, turn) } else { @slot_request(edit rng, turn) },
+  )
+}
+
+fn Bench.play_hostile_schedule(
+  edit self,
+  edit rng: random.Rng,
+  farewells: Farewells,
+  mix: Mix = :edits,
+) {
   for turn in 0..60 {
     name = everyone[rng.below(everyone.size)]
-    if not @nodes[name].is_busy() { @start(name, any_request(edit rng, turn)) }
+    @start_any(name, mix, edit rng, turn)
     if rng.chance(0.3) { @apply(name, @nodes[name].tick()) }
 
     hosts = (@nodes[name].current_walk() else panic("it has a request")).at.hosts()
@@ -181,26 +211,53 @@ test "however their messages cross, three retirements leave a host" {
   expect completions >= 100
 }
 
+fn Bench.play_single_messages(edit self, edit rng: random.Rng, mix: Mix, turns: Int) {
+  for turn in 0..turns {
+    name = everyone[rng.below(everyone.size)]
+    @start_any(name, mix, edit rng, turn)
+    if rng.chance(0.03) { @apply(name, @nodes[name].tick()) }
+    if @nodes[name].is_calling_roll() and rng.chance(0.1) { @close_roll(name) }
+    if @in_flight.is_empty() { continue }
+
+    // Most picks are recent messages, so that requests get on while others grow very stale.
+    count = @in_flight.size
+    index = count - 1 - rng.below(if rng.chance(0.2) { count } else { min(count, 8) })
+    if rng.chance(0.05) { @in_flight.insert(0, @in_flight[index]) }
+    if rng.chance(0.1) { _ = @in_flight.remove(index) } else { @deliver(index) }
+    @expect_newest_edit_is_safe()
+    @obey_farewells()
+  }
+}
+
 test "the rules hold when single messages of any request cross, repeat and get lost" (seed: Int) {
   set_time_limit(120s)
   var bench = Bench(), rng = random.new(seed)
-  for turn in 0..600 {
-    name = everyone[rng.below(everyone.size)]
-    if not bench.nodes[name].is_busy() { bench.start(name, any_request(edit rng, turn)) }
-    if rng.chance(0.03) { bench.apply(name, bench.nodes[name].tick()) }
-    if bench.nodes[name].is_calling_roll() and rng.chance(0.1) { bench.close_roll(name) }
-    if bench.in_flight.is_empty() { continue }
-
-    // Most picks are recent messages, so that requests get on while others grow very stale.
-    count = bench.in_flight.size
-    index = count - 1 - rng.below(if rng.chance(0.2) { count } else { min(count, 8) })
-    if rng.chance(0.05) { bench.in_flight.insert(0, bench.in_flight[index]) }
-    if rng.chance(0.1) { _ = bench.in_flight.remove(index) } else { bench.deliver(index) }
-    bench.expect_newest_edit_is_safe()
-    bench.obey_farewells()
-  }
-
+  bench.play_single_messages(edit rng, :edits, 600)
   bench.recover()
   expect bench.departed == bench.latest_config().retired
   expect bench.breaches() == []
+}
+
+test "under either kind of schedule, a slot behaves like a single sheet of paper" {
+  set_time_limit(120s)
+  (is_single, batch) = (each(false, true), each(0..2))
+  var kinds = Map<Text, Int>()
+  for seed in 150 * batch..150 * (batch + 1) {
+    var bench = Bench(), rng = random.new(seed)
+    if is_single {
+      bench.play_single_messages(edit rng, :sign_ups, 1500)
+    } else {
+      bench.play_hostile_schedule(edit rng, :obeyed, :sign_ups)
+    }
+
+    bench.recover()
+    _ = bench.run("fay", :read, everyone.join(" "))
+    expect bench.breaches() == [] and fits_one_sheet("May", bench.entries)
+    for report in bench.all_reports() {
+      if report.outcome is :slot(_, verdict) { kinds.increment("{verdict}".cut('(').0) }
+    }
+  }
+
+  // Refusing everything would pass too.
+  expect kinds.size == 4 and kinds.all((_, count) => count >= 30)
 }

@@ -4,6 +4,9 @@ import ./helpers { change_of, names, trio }
 import ./network { Percent }
 import ./operation { Outcome, Report }
 import ./scenario { Action }
+import ./sheet { fits_one_sheet }
+import ./signup { Verdict }
+import ./slots { Seat }
 import ./transcript
 
 const stormy = Weather { loss: 30, repeats: 20, late: 20 }
@@ -380,4 +383,77 @@ test "the rules hold in races between departures" {
   set_time_limit(120s)
   text = races[each(0..races.size)]
   for seed in 0..150 { expect play(text, stormy, seed).closing_report() is not none }
+}
+
+// A take, or a free that names a member, of one of two slots.
+type SignUps = List<(u8, Member, Bool, Member?)> where it.size <= 12
+
+test "each slot behaves like a single sheet of paper, whatever else the volunteers do" (
+  founder_count: FounderCount,
+  moves: Moves,
+  sign_ups: SignUps,
+  weather: Weather,
+  seed: Int,
+) {
+  var plan = plan_of(founder_count, moves)
+  for (time, who, is_may, named) in sign_ups {
+    slot = if is_may { "May" } else { "may" }
+    request: Request = if named is some(member) {
+      :free_slot(Seat { slot, member: "{member}" })
+    } else {
+      :take_slot(slot)
+    }
+
+    plan.steps.push(Step { time, who: "{who}", action: :request(request) })
+  }
+
+  history = run(plan, weather, seed)
+  expect audit.breaches(history) == []
+  expect fits_one_sheet("May", history.entries) and fits_one_sheet("may", history.entries)
+}
+
+fn History.verdicts_for(self, who: Name) -> List<Verdict> {
+  @entries.filter(entry => entry.who == who).filter_map(entry => {
+    if entry.event is :finished(Report { outcome: :slot(_, verdict), .. }) { verdict } else { none }
+  })
+}
+
+test "whenever a taker crashes, a free clears the way, and waking displaces nobody" {
+  set_time_limit(120s)
+  weather = each(calm, stormy)
+  var blocked = 0
+  for moment in 0..80 {
+    history = play(
+      """
+        hosts ann bob cy
+        0 ann take May
+        {if weather == calm { moment } else { 10 * moment }} ann sleep
+        10000 eve take May
+        20000 eve free May eve
+        20000 eve free May ann
+        30000 fay change +fay -bob +gus
+        40000 eve take May
+        50000 ann wake
+        """,
+      weather,
+      moment,
+    )
+
+    [first, .., last] = history.verdicts_for("eve") else panic("eve's requests all finish")
+    if first == :rival("ann") { blocked += 1 }
+    expect last == :taken and history.verdicts_for("ann").size == 1
+    expect history.closing_report()?.slots.held() == [Seat { slot: "May", member: "eve" }]
+  }
+
+  expect blocked > 0
+}
+
+test "a crowd's takes of one slot all finish, even on the worst network, and then block nobody" {
+  crowd = List.filled_by(8, index => "\n0 n{index} take May\n0 n{index} free May n{index}").join("")
+  history = play(
+    "hosts ann bob cy{crowd}\n900000 eve take May",
+    each(calm, stormy, Weather { loss: 100 }),
+    each(1..=3),
+  )
+  expect not history.has_stuck_request() and history.verdicts_for("eve") == [:taken]
 }

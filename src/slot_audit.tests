@@ -4,12 +4,17 @@ import ./helpers { trio }
 import ./history { Event }
 import ./operation { Outcome, Report }
 import ./replica { Record }
+import ./sheet { fits_one_sheet }
 import ./slots { Seat, Slots, Standing }
 
 type Events = List<(Name, Event)>
 
+fn entries_of(events: Events) -> List<Entry> {
+  events.map(((who, event)) => Entry { time: 0, who, event })
+}
+
 fn broken(events: Events) -> List<Rule> {
-  entries = events.map(((who, event)) => Entry { time: 0, who, event })
+  entries = entries_of(events)
   history = History { founding: trio(), entries, messages_sent: 0, messages_lost: 0 }
   audit.breaches(history).map(breach => breach.rule)
 }
@@ -108,4 +113,13 @@ test "a take can't end as a free does, or on another slot" {
   expect broken(takes("dee", :freed)) == [:slots_kept]
   expect broken(asks("dee") + frees("dee", :taken)) == [:slots_kept]
   expect broken(asks("dee", "June") + hears("dee", :taken)) == [:slots_kept]
+}
+
+test "the slow model lets a free take effect once, and no more" {
+  once = takes("dee") + asks_to_free("dee") + takes("eve")
+  expect fits_one_sheet("May", entries_of(once + reads("eve")))
+  expect not fits_one_sheet("May", entries_of(once + reads("dee")))
+  again = takes("dee") + asks_to_free("dee") + reads("") + takes("dee")
+  expect fits_one_sheet("May", entries_of(again + reads("dee")))
+  expect not fits_one_sheet("May", entries_of(again + reads("")))
 }
