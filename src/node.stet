@@ -85,6 +85,7 @@ pub fn Node.start(edit self, request: Request) -> Output {
     and work.operation.is_new_for(request)
     and work.operation.walk.at == old @replica.knowledge.home
   claim result.finished is none and @replica.knowledge.home == old @replica.knowledge.home
+  claim identical(@replica.knowledge.slots, old @replica.knowledge.slots)
   claim every envelope in result.sent { envelope.message is :query(_, _) and @may_send(envelope) }
   claim @asks_silent_hosts(result)
   claim identical(@farewells_owed, old @farewells_owed) and @may_switch_off == old @may_switch_off
@@ -132,6 +133,7 @@ pub fn Node.receive(edit self, from: Name, message: Message) -> Output {
       and (old self).has_stored_with(from, message)
       and report.config == before.round.query.config
       and identical(report.trail, before.operation.walk.trail)
+      and identical(report.slots, before.round.query.knowledge.slots)
       and before.operation.may_end_with(report.outcome, before.round.query.knowledge)
   }
 
@@ -170,8 +172,9 @@ pub fn Node.receive(edit self, from: Name, message: Message) -> Output {
     @replica.knowledge.home.unites(old @replica.knowledge.home, (old self).home_heard_in(message))
   }
 
-  // Only its operation writes a notice, and that claims when it may.
+  // Only its operation writes a notice or a standing, and that claims when it may.
   claim never uses Replica.give_notice except [Operation.advance]
+  claim never uses Replica.put_standing except [Operation.advance]
 
   // A query or a roll call gets one answer, under its own number.
   claim if message is :query(number, query) {

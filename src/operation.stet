@@ -5,7 +5,7 @@ import ./replica { Knowledge, Query, Record, Replica, Stamp }
 import ./roll { Roll }
 import ./round { Round }
 import ./signup { Signup, Verdict }
-import ./slots { Seat, SlotName, Slots }
+import ./slots { Seat, SlotName, Slots, Standing }
 import ./walk { Visit, Walk }
 
 pub type Request = read | write(Text) | change(Change) | take_slot(SlotName) | free_slot(Seat)
@@ -45,6 +45,7 @@ pub fn Operation.new(author: Name, request: Request, edit replica: Replica) -> O
   claim result.author == author and result.is_new_for(request)
   claim result.walk.at == old replica.knowledge.home and result.walk.goal == result.walk.at
   claim replica.knowledge.record == old replica.knowledge.record
+  claim identical(replica.knowledge.slots, old replica.knowledge.slots)
   claim identical(replica.knowledge.home, old replica.knowledge.home)
 
   // A proposer gives notice before it asks anything, and keeps what it had given notice of before.
@@ -67,8 +68,8 @@ pub fn Operation.new(author: Name, request: Request, edit replica: Replica) -> O
       replica.give_notice(author, earlier_notice.union(change.retire))
       :checking(change, earlier_notice)
     }
-    :take_slot(slot) => :signing(Signup { seat: Seat { slot, member: author }, phase: :taking })
-    :free_slot(seat) => :signing(Signup { seat, phase: :freeing })
+    :take_slot(slot) => :signing(Signup.to_take(Seat { slot, member: author }))
+    :free_slot(seat) => :signing(Signup.to_free(seat))
   }
 
   Operation { author, task, walk: Walk(replica.knowledge.home) }
@@ -80,8 +81,13 @@ pub spec fn Operation.is_new_for(self, request: Request) -> Bool {
     :write(roster) => @task is :drafting(draft) and draft == roster
     :change(change) => @task is :checking(checked, _) and checked == change
     :take_slot(slot) => @task is :signing(signup)
-      and signup == Signup { seat: Seat { slot, member: @author }, phase: :taking }
-    :free_slot(seat) => @task is :signing(signup) and signup == Signup { seat, phase: :freeing }
+      and signup.seat == Seat { slot, member: @author }
+      and signup.phase is :taking
+      and signup.standing == Standing {}
+    :free_slot(seat) => @task is :signing(signup)
+      and signup.seat == seat
+      and signup.phase is :freeing
+      and signup.standing == Standing {}
   }
 }
 
@@ -136,11 +142,16 @@ pub spec fn Operation.may_end_with(self, outcome: Outcome, sent: Knowledge) -> B
       and @walk.at.has_change(change)
       and sent.home.has_change(change)
     :refused(reason) => @task is :withdrawing(found) and reason == found
-    :slot(slot, _) => @task is :signing(signup) and slot == signup.seat.slot
+    // A take or a free ends once they have been given what it wrote, or something newer.
+    :slot(slot, verdict) => @task is :signing(signup)
+      and slot == signup.seat.slot
+      and signup.may_end_with(verdict, sent.slots)
+      and not sent.slots.standing(signup.seat).is_older_than(signup.standing)
   }
 }
 
-// True if the query is for the walk's current stage, and carries any edit that has been stamped.
+// True if the query is for the walk's current stage, and carries any edit or standing that the
+// request has written.
 pub spec fn Operation.is_asking(self, query: Query) -> Bool {
   identical(query.config, @walk.at)
     and match @walk.stage {
@@ -151,10 +162,10 @@ pub spec fn Operation.is_asking(self, query: Query) -> Bool {
 }
 
 pub spec fn Operation.has_edit_in(self, knowledge: Knowledge) -> Bool {
-  if @task is :writing(record) {
-    not knowledge.record.stamp.is_older_than(record.stamp)
-  } else {
-    true
+  match @task {
+    :writing(record) => not knowledge.record.stamp.is_older_than(record.stamp)
+    :signing(signup) => not knowledge.slots.standing(signup.seat).is_older_than(signup.standing)
+    else => true
   }
 }
 
@@ -210,6 +221,7 @@ pub fn Operation.advance(edit self, round: Round, roll: Roll, edit replica: Repl
     has_stored
       and report.config == old @walk.at
       and identical(report.trail, old @walk.trail)
+      and identical(report.slots, round.query.knowledge.slots)
       and (old self).may_end_with(report.outcome, round.query.knowledge)
   }
 
@@ -252,6 +264,18 @@ pub fn Operation.advance(edit self, round: Round, roll: Roll, edit replica: Repl
   claim replica.knowledge.notices.only_differ_for(known.notices, @author)
   claim (old @task is :checking(_, _) | :confirming(_, _) and @task is :withdrawing(_))
     or replica.knowledge.notices.agree_on(known.notices, @author)
+
+  // A take or a free only moves on after a store, and only writes its own seat. No other request
+  // writes one.
+  claim if has_stored and result is none and old @task is :signing(before) {
+    @task is :signing(signup)
+      and signup.has_advanced(before, round.query.knowledge.slots, known.slots)
+      and replica.knowledge.slots.have_put(known.slots, signup.seat, signup.standing)
+  } else {
+    every seat: Seat {
+      replica.knowledge.slots.standing(seat) == known.slots.standing(seat)
+    } and if old @task is :signing(_) { identical(@task, old @task) }
+  }
 
   // A configuration becomes home, where others may skip to, once the roster is stored there.
   claim if has_stored {

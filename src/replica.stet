@@ -38,6 +38,7 @@ pub data Knowledge {
 // True if nothing that the other knows is news here.
 pub spec fn Knowledge.covers(self, other: Knowledge) -> Bool {
   not @record.stamp.is_older_than(other.record.stamp)
+    and @slots.cover(other.slots)
     and @notices.cover(other.notices)
     and @home.includes(other.home)
 }
@@ -47,6 +48,7 @@ pub spec fn Knowledge.merges(self, first: Knowledge, second: Knowledge) -> Bool 
   @covers(first)
     and @covers(second)
     and (@record == first.record or @record == second.record)
+    and @slots.merge(first.slots, second.slots)
     and every proposer: Name {
       @notices.agree_on(first.notices, proposer) or @notices.agree_on(second.notices, proposer)
     }
@@ -110,6 +112,10 @@ pub fn Replica.give_notice(edit self, proposer: Name, take hosts: Set<Name>) {
 }
 
 pub fn Replica.put_standing(edit self, seat: Seat, standing: Standing) {
+  claim @knowledge.slots.have_put(old @knowledge.slots, seat, standing)
+  claim identical(@knowledge, Knowledge { ..old @knowledge, slots: @knowledge.slots })
+  claim identical(@pointers, old @pointers)
+
   @knowledge.slots.put(seat, standing)
 }
 

@@ -18,15 +18,90 @@ pub type Phase =
   | bidding           // Storing a bid, and reading the others'.
   | decided(Verdict)  // Storing the result, so that no later request can miss it.
 
-pub data Signup {
-  seat: Seat,  // The taker's, or that of the member whom a free names.
-  phase: Phase,
-  standing: Standing = Standing {},  // The last that this request wrote for its seat.
+pub type Signup {
+  pub readonly seat: Seat,  // The taker's, or that of the member whom a free names.
+  pub readonly phase: Phase,
+  pub readonly standing: Standing = Standing {},  // The last that this request wrote for its seat.
+}
+  // Only a take that has won writes a hold, and a refused one has withdrawn its bid.
+  claim (@standing.status is :holding) == (@phase is :decided(:taken))
+  claim if @phase is :decided(_) { @standing.status is not :bidding }
+
+pub fn Signup.to_take(take seat: Seat) -> Signup { Signup { seat, phase: :taking } }
+pub fn Signup.to_free(take seat: Seat) -> Signup { Signup { seat, phase: :freeing } }
+
+// True if this verdict is earned, once a majority has stored these slots.
+pub spec fn Signup.may_end_with(self, verdict: Verdict, stored: Slots) -> Bool {
+  match @phase {
+    :taking => if stored.standing(@seat).status is :holding {
+      verdict is :taken
+    } else {
+      is_grounds(verdict, stored, @seat)
+    }
+    :freeing => verdict is :held_by(_) and is_grounds(verdict, stored, @seat)
+    :bidding => false
+    :decided(decided) => verdict == decided
+  }
+}
+
+// True if this is what `before` has to become, if its store doesn't end it.
+pub spec fn Signup.has_advanced(self, before: Signup, stored: Slots, known: Slots) -> Bool {
+  current = stored.standing(@seat)
+  @seat == before.seat and match (before.phase, @phase) {
+    (:taking, :bidding) => current.status is not :holding
+      and is_clear(stored, @seat)
+      and @standing.is_move_from(current, :bidding)
+    (:freeing, :decided(:freed)) =>
+      not is_held_by_another(stored, @seat) and @standing.is_free_from(current)
+    (:bidding, :taking) => known.standing(@seat) != before.standing and @standing == before.standing
+    (:bidding, :decided(verdict)) => known.standing(@seat) == before.standing
+      and if verdict is :taken {
+        is_clear(known, @seat) and @standing.is_move_from(before.standing, :holding)
+      } else {
+        is_grounds(verdict, known, @seat) and @standing.is_move_from(before.standing, :out)
+      }
+    else => false
+  }
+}
+
+spec fn is_held_by_another(slots: Slots, seat: Seat) -> Bool {
+  any member: Name { slots.show(member, :holding, seat) }
+}
+
+spec fn is_clear(slots: Slots, seat: Seat) -> Bool {
+  every member: Name {
+    not slots.show(member, :holding, seat) and not slots.show(member, :bidding, seat)
+  }
+}
+
+spec fn is_grounds(refusal: Verdict, slots: Slots, seat: Seat) -> Bool {
+  match refusal {
+    :held_by(holder) => slots.show(holder, :holding, seat)
+    :rival(rival) => slots.show(rival, :bidding, seat) and not is_held_by_another(slots, seat)
+    :taken | :freed => false
+  }
 }
 
 // Call this after each store. `stored` is what that carried, and `known` adds what the hosts
 // answered. Returns none if `standing` has to be stored first.
 pub fn Signup.advance(edit self, stored: Slots, known: Slots) -> Verdict? {
+  claim match result {
+    some(verdict) => (old self).may_end_with(verdict, stored) and self == old self
+    none => @has_advanced(old self, stored, known)
+  }
+
+  // No take writes a hold beside one that it knows of, and none counts a free.
+  claim if @standing != old @standing and @standing.status is :holding {
+    every other: Seat {
+      if other.slot == @seat.slot {
+        known.standing(other).status is not :holding or other == @seat
+      }
+    }
+  }
+
+  claim old @phase is :freeing
+    or @standing.frees <= max((old @standing).frees, stored.standing(@seat).frees)
+
   match @phase {
     // Like a read, these two only go by what they have put where later requests will find it.
     :taking => {
@@ -58,6 +133,12 @@ pub fn Signup.advance(edit self, stored: Slots, known: Slots) -> Verdict? {
 
 // Why a member can't take a slot. A holder is named before a rival.
 fn obstacle(slots: Slots, seat: Seat) -> Verdict? {
+  claim if result is some(refusal) {
+    is_grounds(refusal, slots, seat)
+  } else {
+    is_clear(slots, seat)
+  }
+
   if slots.other_who_is(:holding, seat) is some(holder) { return :held_by(holder) }
   :rival(try slots.other_who_is(:bidding, seat))
 }

@@ -18,11 +18,37 @@ pub fn Standing.is_older_than(self, other: Standing) -> Bool {
   Int(@status) < Int(other.status)
 }
 
+// Hosts can't disagree about which of two standings is the newer.
+pub proof fn standings_are_totally_ordered(first: Standing, second: Standing, third: Standing) {
+  claim not first.is_older_than(first) and not first.is_older_than(Standing {})
+  claim if first != second { first.is_older_than(second) != second.is_older_than(first) }
+  claim if first.is_older_than(second) and second.is_older_than(third) {
+    first.is_older_than(third)
+  }
+}
+
+pub spec fn Standing.is_move_from(self, before: Standing, status: Status) -> Bool {
+  before.is_older_than(self) and @status == status and @frees == before.frees
+}
+
+// A free ends any hold or bid that was made since the last one, and none that's made after it.
+pub spec fn Standing.is_free_from(self, before: Standing) -> Bool {
+  @status is :out and @frees > before.frees and every other: Standing {
+    if other.status is not :out { other.is_older_than(self) == (other.frees <= before.frees) }
+  }
+}
+
 pub fn Standing.after_move(self, status: Status) -> Standing {
+  claim result.is_move_from(self, status)
+
   Standing { frees: @frees, moves: @moves + 1, status }
 }
 
-pub fn Standing.after_free(self) -> Standing { Standing { frees: @frees + 1 } }
+pub fn Standing.after_free(self) -> Standing {
+  claim result.is_free_from(self)
+
+  Standing { frees: @frees + 1 }
+}
 
 pub data Seat { slot: SlotName, member: Name }
 
@@ -33,19 +59,54 @@ pub fn Slots.new() -> Slots { Slots {} }
 
 pub fn Slots.standing(self, seat: Seat) -> Standing { @standings.get(seat) else Standing {} }
 
-// Does nothing if the seat has a newer standing.
+// True if each of the other's standings is here, or a newer one.
+pub spec fn Slots.cover(self, other: Slots) -> Bool {
+  every seat: Seat { not @standing(seat).is_older_than(other.standing(seat)) }
+}
+
+// True if each seat has the newer of its two standings.
+pub spec fn Slots.merge(self, first: Slots, second: Slots) -> Bool {
+  every seat: Seat {
+    @standing(seat) == newer(first.standing(seat), second.standing(seat))
+  }
+}
+
+// True if this seat has the newer of its two standings, and every other is as it was.
+pub spec fn Slots.have_put(self, before: Slots, seat: Seat, standing: Standing) -> Bool {
+  @standing(seat) == newer(before.standing(seat), standing)
+    and every other: Seat { other == seat or @standing(other) == before.standing(other) }
+}
+
+spec fn newer(first: Standing, second: Standing) -> Standing {
+  if first.is_older_than(second) { second } else { first }
+}
+
 pub fn Slots.put(edit self, seat: Seat, standing: Standing) {
+  claim @have_put(old self, seat, standing)
+
   if @standing(seat).is_older_than(standing) {
     @standings.edit_value(standings => { standings[seat] = standing })
   }
 }
 
 pub fn Slots.absorb(edit self, other: Slots) {
+  claim @merge(old self, other)
+
   for seat, standing in other.standings { @put(seat, standing) }
 }
 
-// Another member who has this status on the seat's slot.
+// True if this is another member, who has this status on the seat's slot.
+pub spec fn Slots.show(self, member: Name, status: Status, seat: Seat) -> Bool {
+  member != seat.member and @standing(Seat { slot: seat.slot, member }).status == status
+}
+
 pub fn Slots.other_who_is(self, status: Status, seat: Seat) -> Name? {
+  require status is not :out
+  claim match result {
+    some(member) => @show(member, status, seat)
+    none => every member: Name { not @show(member, status, seat) }
+  }
+
   for other, standing in @standings {
     if standing.status == status and other.slot == seat.slot and other.member != seat.member {
       return other.member
@@ -57,6 +118,8 @@ pub fn Slots.other_who_is(self, status: Status, seat: Seat) -> Name? {
 
 // The seats whose members hold their slots, in byte order of slot.
 pub fn Slots.held(self) -> List<Seat> {
+  claim every seat: Seat { result.has(seat) == (@standing(seat).status is :holding) }
+
   @standings
     .filter_map((seat, standing) => if standing.status is :holding { seat } else { none })
     .sorted_by(seat => seat.slot[..])
