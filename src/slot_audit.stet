@@ -118,16 +118,8 @@ fn Sighting.may_lead_to(self, next: Sighting, attempts: [Attempt]) -> Bool {
   if @holder == next.holder { return true }
   between = Span { began: @span.began, ended: next.span.ended }
   between.began < between.ended
-    and (if @holder is some(member) {
-      may_succeed(attempts, :freeing, member, between)
-    } else {
-      true
-    })
-    and (if next.holder is some(member) {
-      may_succeed(attempts, :taking, member, between)
-    } else {
-      true
-    })
+    and (@holder.map(member => may_succeed(attempts, :freeing, member, between)) else true)
+    and (next.holder.map(member => may_succeed(attempts, :taking, member, between)) else true)
 }
 
 // A request that never finished may have taken effect, but a refused one can't have.

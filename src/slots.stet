@@ -50,6 +50,7 @@ pub fn Standing.after_free(self) -> Standing {
   Standing { frees: @frees + 1 }
 }
 
+// One member's place at one slot, whether or not it holds it.
 pub data Seat { slot: SlotName, member: Name }
 
 // Every message and report has a copy, so those that are the same share their memory.
