@@ -40,7 +40,7 @@ None.
 - A take whose refusal has been reported blocks no take that begins later. Requests on different slots never affect each other, or the text and its version.
 - Anyone may free any slot. That succeeds if the slot is vacant or the named member holds it, and is refused otherwise. The name needn't appear anywhere else in the scenario.
 - A free that succeeds also gets the named member's unfinished take out of the way, for as long as that member has slept since the free began. No refusal has to have named it first. A refused free doesn't.
-- That take is judged afresh when its member wakes, unless the hosts' answers had already decided it. It never displaces a later holder.
+- That take is judged afresh when its member wakes, unless it's already decided, which it may be once most hosts have answered its bid without knowing of the free. It never displaces a later holder.
 - A free may take effect at any time until it's reported, like an edit. So one whose computer is asleep may yet free the slot from a take that the named member began later.
 - A read shows every take and free that finished before it began, no older state of a slot than an earlier read did, and no take that ends up refused. That holds slot by slot: two overlapping reads may each show an unfinished take that the other doesn't.
 - A member keeps its slots when its computer is retired or switches off.

@@ -1,9 +1,10 @@
 # roster: a register on changing hosts
 
 A neighborhood keeps its review roster on members' computers, which come and go. Anyone may read it,
-edit it, or add and retire hosts, all at once and with no leader. As in DynaStore, a change leaves a
-pointer at a majority of the old hosts, and every operation follows the pointers, merges the branches
-and carries the newest roster forward. This program runs those rules on a simulated network.
+edit it, sign up for its slots, or add and retire hosts, all at once and with no leader. As in
+DynaStore, a change leaves a pointer at a majority of the old hosts, and every operation follows the
+pointers, merges the branches and carries the newest roster forward. This program runs those rules on
+a simulated network.
 
 ## Running it
 
@@ -24,7 +25,7 @@ edit meets two concurrent changes:
 
 A dotted arrow is a shortcut: the hosts didn't answer in time, and the operation skipped to a
 configuration where another had finished. At the end, a visitor who knows only the founders reads the
-roster, and the whole run is checked against the first five rules in NOTES.md.
+roster, and the whole run is checked against rules 1 to 5 and 9 to 11 in NOTES.md.
 
 `run --brief` plays the same run, and prints no times, graphs or "begins". Each event is a line such as
 `bob: switches off`, grouped by computer in byte order, with the visitor last. Then come the final
@@ -46,6 +47,25 @@ action. Lines that begin with `#` are comments. There are more in examples/.
     10 bob sleep
     500 bob wake
     600 eve read
+    700 eve take May
+    900 ann free May eve
+
+## Slots
+
+Beside its line of text, the roster has slots. A slot's name is one word of ASCII letters, digits, `-`
+and `_`, and case matters. It needn't be declared, and is vacant or has one holder.
+
+| Request | The slot is | Outcome |
+|-|-|-|
+| `dee take May` | vacant, or dee's | `has taken May` |
+| | eve's | `is refused: May is taken by eve` |
+| | vacant, and eve is taking it too | maybe `is refused: eve is also signing up for May` |
+| `ann free May dee` | vacant, or dee's | `has freed May` |
+| | eve's | `is refused: May is taken by eve` |
+
+With no leader to pick a winner, overlapping takes may all be refused, and can be asked for again. A
+read, and the `Final roster` line, end with any slots that are held, in byte order:
+`has read the blank roster; April: dee, May: eve`. `churn` and `soak` draw takes and frees too.
 
 ## When computers crash
 
@@ -65,6 +85,13 @@ that so misses its farewell stays on until somebody retires it again.
 Nobody takes over a crashed proposer's change, so the hosts that it named count as leaving for good.
 To get past one, add a host that it didn't name, and retire again any host that got no farewell.
 
+If dee crashes in the middle of a take, others may be told that dee is also signing up. Then
+`free May dee` gets that take out of the way, for as long as dee sleeps. This has limits:
+- If dee wakes, its take is judged afresh, unless it had already been decided. So dee may report
+  `has taken` for a slot that was freed meanwhile, but it never displaces a later holder.
+- Like an edit, a free may take effect at any time until it's reported. So one whose own computer
+  fell asleep may yet free the slot from dee, even if dee took it later.
+
 ## What's proved, and what's tested
 
 **Proved,** for one computer, whatever messages it gets and in whatever order:
@@ -72,10 +99,10 @@ To get past one, add a host that it didn't name, and retire again any host that 
   it's in have answered the current round, or else by a shortcut. By then the computer has learned
   every answer, and each round carries all that it knew when the round began. Any two majorities of
   a configuration share a host.
-- *Hosts.* A computer answers a query with its roster, its notices of retirement, its home (the latest
-  configuration that it knows a request to have finished in) and all its pointers from the
+- *Hosts.* A computer answers a query with its roster and slots, its notices of retirement, its home
+  (the latest configuration that it knows a request to have finished in) and all its pointers from the
   configuration that's asked about. It forgets no pointer, and never goes back to an older roster,
-  notice or home.
+  notice or home, or to an older standing of any member on any slot.
 - *Walks.* Apart from shortcuts, a walk only leaves a configuration after it has placed and collected
   pointers, and it visits every branch that it collects before it stores. It only stores where it has
   looked and found no pointer, with every change that it has collected, and it makes no change up. A
@@ -85,7 +112,19 @@ To get past one, add a host that it didn't name, and retire again any host that 
   collected there or the shortcut that it took.
 - *Edits and reads.* An edit is stamped once, just before it's first stored, as newer than any that
   the computer knows. It's only reported as saved after a store that carried it or a newer one, and
-  that no host answered with a pointer. A read returns the roster that it carried in such a store.
+  that no host answered with a pointer. A read returns the roster that it carried in such a store,
+  and its slots are just those that were held there.
+- *Takes.* A take is first judged on the slots that it carried in such a store. It ends there if they
+  show a holder or a rival's bid, and otherwise it bids. After storing the bid, it starts again if the
+  computer knows a newer standing for its member, as a free leaves. If not, it wins exactly if the
+  computer knows of no other holder or bid. A refusal names another member who holds that slot, or one
+  who is bidding for it while no other holds it. A refused take has written no hold, and has withdrawn
+  any bid that it didn't find replaced.
+- *Frees.* A free is refused, having written nothing, exactly if the slots that it carried in such a
+  store show another holder. Otherwise it outranks each hold and bid of the named member, except those
+  made after a free that it hadn't stored, or after this one. A take or a free writes one member's
+  standing on one slot, and leaves the text alone. It's only reported after a store that carried that
+  standing or a newer one. No other request writes a standing.
 - *Changes.* A proposer gives notice before its first round, and checks after such a store, on all
   the notices that it knows by then. The change fails that check exactly if it adds a computer that's retired
   there, retires one that was never added there, or retires a current host and would leave none that
@@ -108,9 +147,10 @@ To get past one, add a host that it didn't name, and retire again any host that 
 
 The proofs stop at the edge of that computer, and cover the calls that return. They don't say that
 others' messages are true, that a message arrives, or that a request ends. Nor is it proved that
-requests all finish on one chain of configurations, which is what makes two merged homes a home, or
-that the last proposer to give notice sees all the others'. walk.stet and notices.stet argue those two
-in prose.
+requests all finish on one chain of configurations, which is what makes two merged homes a home, that
+the last proposer to give notice sees all the others', or that the later of two bids meets the earlier,
+which is what keeps a slot to one holder. walk.stet, notices.stet and signup.stet argue those three in
+prose.
 
 Both five-second waits are timed by the simulator, so they're only tested. So is the promise that no
 change is refused for too few answers when everybody is awake and nothing is lost.
@@ -118,24 +158,32 @@ change is refused for too few answers when everybody is awake and nothing is los
 The rules in NOTES.md, across all the computers, are **only tested** too:
 - on hand-ordered races, and on generated scenarios and networks;
 - on hostile message schedules. In some, each farewell is checked against what the remaining hosts
-  hold, and its host goes the moment that it's sent.
+  hold, and its host goes the moment that it's sent;
+- against a slow model of a slot, which serves one request at a time and tries every order.
 
-The first five are also **checked at the end of each run,** by the audit. Its line on edits includes
-that none took effect twice, and its line on changes that each was made or refused with grounds. It
-sees the history and not the notices, so it accepts "no host would be left" if each host was named by
-some retirement that overlapped the request. It accepts "too few answered" if the proposer was awake
-for five seconds, and either half of the remaining hosts had sleeps that spanned four seconds of the
-request, or the proposer slept, or the run lost messages and something else was going on. If the
+Rules 1 to 5 and 9 to 11 are also **checked at the end of each run,** by the audit. Its line on edits
+includes that none took effect twice, and its line on changes that each was made or refused with
+grounds. It sees the history and not the notices, so it accepts "no host would be left" if each host
+was named by some retirement that overlapped the request. It accepts "too few answered" if the proposer
+was awake for five seconds, and either half of the remaining hosts had sleeps that spanned four seconds
+of the request, or the proposer slept, or the run lost messages and something else was going on. If the
 visitor is stuck, there's no final roster or membership to check, and `ok` only covers what was seen.
+
+For slots, the audit checks that no request ends on an older state than one that had finished when it
+began, that the remaining hosts have them at each farewell, and that each refusal had grounds. Where two
+outcomes show different holders, it looks for the free and the take in between. It compares outcomes
+in pairs, so it may let one long free explain two changes of holder, which the slow model doesn't.
 The audit, the parser, the simulator and the printing are only tested.
 
 Every message carries the whole history of changes, so long runs slow down. 300 departures take about
 4 seconds to simulate, and 850 take 30 seconds and 1.7 GB. 30 changes at the same moment take under a
-second, and 100 take a minute and a half.
+second, and 100 take a minute and a half. Every message carries all the slots too. Five years of weekly
+sign-ups take under a quarter of a second, or a second if a host is also replaced each week. With ten
+members racing for each of those 260 slots, they take 2 seconds and 0.7 GB.
 
 ## The code
 
-The nodes' rules are in src/: `config`, `replica` (what a host stores), `walk` (following pointers),
-`notices` (keeping the last host), `round` (counting answers), `roll` (who is awake), `operation` and
-`node`, which are best read in that order. They use no clock or network. The other modules simulate,
-audit and print.
+The nodes' rules are in src/: `config`, `slots` (who holds or bids for what), `replica` (what a host
+stores), `walk` (following pointers), `notices` (keeping the last host), `round` (counting answers),
+`roll` (who is awake), `signup` (taking and freeing), `operation` and `node`, which are best read in
+that order. They use no clock or network. The other modules simulate, audit and print.
