@@ -1,7 +1,7 @@
 # Notes
 
 ## Open questions
-None.
+- Should there be a way to clear a crashed member's unfinished take while somebody else holds the slot? It can get every handover of that slot refused, and a free that names the crashed member is refused too, and so changes nothing. Today the holder has to be freed first, which leaves the slot vacant for a while.
 
 ## Rules that must always hold
 1. An edit that was saved is never lost, however the hosts change. A read gives the newest roster, and no later read gives an older one.
@@ -12,9 +12,10 @@ None.
 6. No change takes effect unless most of the hosts that it would leave have answered its proposer.
 7. A refused change leaves the roster and its hosts as they were.
 8. A retired host that has been told, stays awake and has no request left always switches off.
-9. No slot ever has two holders, and a holder keeps its slot until a free that names it.
+9. No slot ever has two holders, and a holder keeps its slot until a free or a handover that names it.
 10. No finished take or free is lost, however the hosts change. Nobody is told to switch off until the remaining hosts have them.
 11. A refused take or free changes nothing.
+12. In a handover (`take SLOT from NAME`), the slot goes straight from NAME to the taker. It's never vacant in between, for a read to show or for somebody else to take.
 
 ## Other rules
 - The roster is one line of text, blank at first, and its slots, vacant at first. An edit replaces all of the text, and no slot. Of two concurrent edits, either may win.
@@ -37,6 +38,9 @@ None.
 - Steps are played in order of time, which goes up to 10^12 ms. Putting a sleeping computer to sleep, or waking one that isn't asleep, does nothing.
 - After a simulated second with no progress, the network loses no messages until there is some. So a request is only called stuck if it can't go on, even at `--loss 100`.
 - A take succeeds if the slot is vacant or the taker's own, and is refused if another holds it. If it's vacant and another's take of it overlaps this one, it may be refused in that rival's name, and so may all of them.
+- A handover is a take in every rule here, except that the named member's hold doesn't get it refused, and ends if it succeeds. That member isn't asked, keeps its other slots, and needn't appear anywhere else in the scenario.
+- So a handover may be refused in the name of a rival whose take overlaps it, even while the named member holds the slot. If all of them are refused, that member still holds it.
+- A handover of a slot that's vacant or the taker's own, or that names the taker, is an ordinary take. Unlike a free, it doesn't get the named member's unfinished take out of the way, and may be refused in that member's name.
 - A take whose refusal has been reported blocks no take that begins later. Requests on different slots never affect each other, or the text and its version.
 - Anyone may free any slot. That succeeds if the slot is vacant or the named member holds it, and is refused otherwise. The name needn't appear anywhere else in the scenario.
 - A free that succeeds also gets the named member's unfinished take out of the way, for as long as that member has slept since the free began. No refusal has to have named it first. A refused free doesn't.
