@@ -6,7 +6,7 @@ import ./network { Time }
 import ./operation { Report, Request }
 import ./replica { Record, Stamp }
 import ./slot_audit
-import ./slots { Seat, Slots }
+import ./slots { Seat, Slots, Standing }
 import ./walk { Visit }
 
 pub table Rule   | text: Str {
@@ -32,12 +32,13 @@ const shortest_absence = 4000
 type Rank = (Int, Name)
 fn rank(stamp: Stamp) -> Rank { (stamp.count, stamp.author) }
 
-// How far a seat has got: its frees, and the moves since.
-type Progress = (Int, Int)
+// How far a seat has got: its term, its frees in that term, and the moves since.
+type Progress = (Int, Int, Int)
+
+fn progress_of(standing: Standing) -> Progress { (standing.term, standing.frees, standing.moves) }
 
 fn has_reached(slots: Slots, seat: Seat, progress: Progress) -> Bool {
-  standing = slots.standing(seat)
-  (standing.frees, standing.moves) >= progress
+  progress_of(slots.standing(seat)) >= progress
 }
 
 // An addition or a removal.
@@ -184,7 +185,7 @@ fn Audit.accept_record(edit self, who: Name, report: Report) -> Bool {
 // No request ends on an older state of a slot than one that had finished when it began.
 fn Audit.accept_slots(edit self, call: Call, report: Report) -> Bool {
   for seat, standing in report.slots.standings {
-    progress = (standing.frees, standing.moves)
+    progress = progress_of(standing)
     edit latest = @settled.seats.get_or_insert(seat, progress)
     if progress > latest { latest = progress }
   }

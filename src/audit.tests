@@ -201,9 +201,9 @@ test "a farewell needs a completed removal, and a majority of new hosts with the
   expect broken(removal + [("ann", :switched_off)]) == [:safe_departure]
 }
 
-fn may_at(frees: Int, moves: Int, status: Status) -> Slots {
+fn may_at(frees: Int, moves: Int, status: Status, term: Int = 0) -> Slots {
   var slots = Slots()
-  slots.put(Seat { slot: "May", member: "eve" }, Standing { frees, moves, status })
+  slots.put(Seat { slot: "May", member: "eve" }, Standing { term, frees, moves, status })
   slots
 }
 
@@ -241,6 +241,12 @@ test "a take that's still under way doesn't excuse a read from before its free" 
     + ends_with(free, freeing)
   expect broken(freed + ends_with(may_at(1, 2, :holding), reads(blank))) == []
   expect broken(freed + ends_with(hold, reads(blank))) == [:slots_kept]
+}
+
+test "a member's new term is a newer state than all of its last one" {
+  (freed, renewed) = (may_at(2, 0, :out), may_at(0, 0, :out, term: 1))
+  expect broken(ends_with(freed, reads(blank)) + ends_with(renewed, reads(blank))) == []
+  expect broken(ends_with(renewed, reads(blank)) + ends_with(freed, reads(blank))) == [:slots_kept]
 }
 
 test "the last host can't go" {

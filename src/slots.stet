@@ -7,12 +7,14 @@ pub type SlotName = Text
 pub type Status = out | bidding | holding
 
 // Anyone may count a free, but only the member makes moves. A free outranks every move that was
-// made without knowing of it, so a member who wakes up late can't undo one. None is older than the
-// default.
-pub data Standing { frees: Int = 0, moves: Int = 0, status: Status = :out }
-  where frees >= 0 and moves >= 0
+// made without knowing of it, so a member who wakes up late can't undo one. Only the member begins
+// a new term, which in turn outranks every free that was made without knowing of it. None is older
+// than the default.
+pub data Standing { term: Int = 0, frees: Int = 0, moves: Int = 0, status: Status = :out }
+  where term >= 0 and frees >= 0 and moves >= 0
 
 pub fn Standing.is_older_than(self, other: Standing) -> Bool {
+  if @term != other.term { return @term < other.term }
   if @frees != other.frees { return @frees < other.frees }
   if @moves != other.moves { return @moves < other.moves }
   Int(@status) < Int(other.status)
@@ -28,26 +30,44 @@ pub proof fn standings_are_totally_ordered(first: Standing, second: Standing, th
 }
 
 pub spec fn Standing.is_move_from(self, before: Standing, status: Status) -> Bool {
-  before.is_older_than(self) and @status == status and @frees == before.frees
+  before.is_older_than(self)
+    and @status == status
+    and @term == before.term
+    and @frees == before.frees
 }
 
-// A free ends any hold or bid that was made since the last one, and none that's made after it.
+// A free ends any hold or bid that was made since the last one, and none that's made after it or
+// in a later term.
 pub spec fn Standing.is_free_from(self, before: Standing) -> Bool {
-  @status is :out and @frees > before.frees and every other: Standing {
-    if other.status is not :out { other.is_older_than(self) == (other.frees <= before.frees) }
+  @status is :out and @term == before.term and @frees > before.frees and every other: Standing {
+    if other.status is not :out {
+      other.is_older_than(self)
+        == (other.term < before.term or (other.term == before.term and other.frees <= before.frees))
+    }
   }
+}
+
+// A new term withdraws any bid, and outranks all that was or will be written in the earlier ones.
+pub spec fn Standing.is_new_term_from(self, before: Standing) -> Bool {
+  @status is :out and @term > before.term
 }
 
 pub fn Standing.after_move(self, status: Status) -> Standing {
   claim result.is_move_from(self, status)
 
-  Standing { frees: @frees, moves: @moves + 1, status }
+  Standing { ..self, moves: @moves + 1, status }
 }
 
 pub fn Standing.after_free(self) -> Standing {
   claim result.is_free_from(self)
 
-  Standing { frees: @frees + 1 }
+  Standing { term: @term, frees: @frees + 1 }
+}
+
+pub fn Standing.in_new_term(self) -> Standing {
+  claim result.is_new_term_from(self)
+
+  Standing { term: @term + 1 }
 }
 
 // One member's place at one slot, whether or not it holds it.

@@ -11,6 +11,15 @@ test "a late move doesn't undo a free, and a later one does" {
   expect slots.held() == [april]
 }
 
+test "a hold in a new term outlasts the frees that didn't know of that term, and no other" {
+  var slots = Slots()
+  slots.put(april, bid.in_new_term().after_move(:holding))
+  slots.put(april, bid.after_free().after_free())
+  expect slots.held() == [april]
+  slots.put(april, bid.in_new_term().after_free())
+  expect slots.held() == []
+}
+
 test "held slots are listed in byte order, and bids aren't" {
   var slots = Slots()
   for slot in ["april", "May", "_", "2027-12", "-"] {
@@ -22,12 +31,13 @@ test "held slots are listed in byte order, and bids aren't" {
 }
 
 // Each is a slot, a member and a standing, from so few that they often collide.
-type Puts = List<(Bool, Bool, Bool, Bool, Status)>
+type Puts = List<(Bool, Bool, Bool, Bool, Bool, Status)>
 
 fn slots_of(puts: Puts) -> Slots {
   var slots = Slots()
-  for (slot, member, is_freed, has_moved, status) in puts {
+  for (slot, member, is_new_term, is_freed, has_moved, status) in puts {
     standing = Standing {
+      term: if is_new_term { 1 } else { 0 },
       frees: if is_freed { 1 } else { 0 },
       moves: if has_moved { 1 } else { 0 },
       status,
