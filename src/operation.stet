@@ -8,7 +8,13 @@ import ./signup { Signup, Verdict }
 import ./slots { Seat, SlotName, Slots, Standing }
 import ./walk { Visit, Walk }
 
-pub type Request = read | write(Text) | change(Change) | take_slot(SlotName) | free_slot(Seat)
+pub type Request =
+  | read
+  | write(Text)
+  | change(Change)
+  | take_slot(SlotName)
+  | take_over(Seat)  // A handover, from this seat's member.
+  | free_slot(Seat)
 
 pub type Outcome =
   | read(Record)
@@ -68,7 +74,9 @@ pub fn Operation.new(author: Name, request: Request, edit replica: Replica) -> O
       replica.give_notice(author, earlier_notice.union(change.retire))
       :checking(change, earlier_notice)
     }
-    :take_slot(slot) => :signing(Signup.to_take(Seat { slot, member: author }))
+    :take_slot(slot) => :signing(Signup.to_take(Seat { slot, member: author }, author))
+    :take_over(seat) =>
+      :signing(Signup.to_take(Seat { slot: seat.slot, member: author }, seat.member))
     :free_slot(seat) => :signing(Signup.to_free(seat))
   }
 
@@ -82,6 +90,10 @@ pub spec fn Operation.is_new_for(self, request: Request) -> Bool {
     :change(change) => @task is :checking(checked, _) and checked == change
     :take_slot(slot) => @task is :signing(signup)
       and signup.seat == Seat { slot, member: @author }
+      and signup.phase is :taking
+      and signup.standing == Standing {}
+    :take_over(seat) => @task is :signing(signup)
+      and signup.seat == Seat { slot: seat.slot, member: @author }
       and signup.phase is :taking
       and signup.standing == Standing {}
     :free_slot(seat) => @task is :signing(signup)
@@ -324,6 +336,7 @@ pub fn Operation.advance(edit self, round: Round, roll: Roll, edit replica: Repl
       var signup = copy before
       verdict = signup.advance(sent.slots, replica.knowledge.slots) else {
         replica.put_standing(signup.seat, signup.standing)
+        if signup.release() is some(release) { replica.put_standing(signup.givers_seat(), release) }
         @task = :signing(signup)
         return none
       }

@@ -136,6 +136,7 @@ pub fn request_words(request: Request) -> Text {
     :write(roster) => "write {roster}"
     :change(change) => "change {change.words()}"
     :take_slot(slot) => "take {slot}"
+    :take_over(seat) => "take {seat.slot} from {seat.member}"
     :free_slot(seat) => "free {seat.slot} {seat.member}"
   }
 }

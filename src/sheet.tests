@@ -26,7 +26,7 @@ fn turns_at(slot: SlotName, entries: [Entry]) -> List<Turn> {
   turns.filter(turn => match turn.request {
     :read => turn.ended is not none
     :take_slot(asked) => asked == slot
-    :free_slot(seat) => seat.slot == slot
+    :take_over(seat) | :free_slot(seat) => seat.slot == slot
     :write(_) | :change(_) => false
   })
 }

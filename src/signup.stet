@@ -7,6 +7,16 @@
 // A free ends the named member's hold or bid, whichever it has. A free can't see a bid that has
 // only reached a few hosts, but it ends that too, since a take stores its count of frees before it
 // bids.
+//
+// A handover is a take that looks past one member's hold, the giver's. If it wins, it ends that
+// hold in the step that writes its own. Every message carries all the slots, so nobody learns of
+// one without the other.
+//
+// That leaves one way to a vacancy. A slow free of the taker, which found the slot vacant before
+// the giver took it, could land on the taker's hold after the giver's has ended. So a handover
+// stores a new term before it bids. A free only counts in a term that it knows of, and whoever
+// knows of this one knows of the giver's hold. Such a free is refused unless that hold has already
+// ended.
 import ./config { Name }
 import ./slots { Seat, Slots, Standing }
 
@@ -19,16 +29,28 @@ pub type Phase =
   | decided(Verdict)  // Storing the result, so that no later request can miss it.
 
 pub type Signup {
-  pub readonly seat: Seat,  // The taker's, or that of the member whom a free names.
+  pub readonly seat: Seat,   // The taker's, or that of the member whom a free names.
+  pub readonly giver: Name,  // Whom a handover names. For other requests, the seat's own member.
   pub readonly phase: Phase,
   pub readonly standing: Standing = Standing {},  // The last that this request wrote for its seat.
+  pub readonly target: Standing? = none,  // The giver's hold that a handover began its term for.
 }
   // Only a take that has won writes a hold, and a refused one has withdrawn its bid.
   claim (@standing.status is :holding) == (@phase is :decided(:taken))
   claim if @phase is :decided(_) { @standing.status is not :bidding }
 
-pub fn Signup.to_take(take seat: Seat) -> Signup { Signup { seat, phase: :taking } }
-pub fn Signup.to_free(take seat: Seat) -> Signup { Signup { seat, phase: :freeing } }
+pub fn Signup.to_take(take seat: Seat, giver: Name) -> Signup {
+  Signup { seat, giver, phase: :taking }
+}
+
+pub fn Signup.to_free(seat: Seat) -> Signup { Signup { seat, giver: seat.member, phase: :freeing } }
+
+pub fn Signup.givers_seat(self) -> Seat { Seat { slot: @seat.slot, member: @giver } }
+
+// What a handover that has won writes for the giver, along with `standing`.
+pub fn Signup.release(self) -> Standing? {
+  if @phase is :decided(:taken) { (try @target).after_free() } else { none }
+}
 
 // True if this verdict is earned, once a majority has stored these slots.
 pub spec fn Signup.may_end_with(self, verdict: Verdict, stored: Slots) -> Bool {
@@ -107,9 +129,14 @@ pub fn Signup.advance(edit self, stored: Slots, known: Slots) -> Verdict? {
     :taking => {
       current = stored.standing(@seat)
       if current.status is :holding { return :taken }
-      if obstacle(stored, @seat) is some(refusal) { return refusal }
-      @standing = current.after_move(:bidding)
-      @phase = :bidding
+      if obstacle(stored, @seat, @giver) is some(refusal) { return refusal }
+      if @new_target_in(stored) is some(hold) {
+        @standing = current.in_new_term()
+        @target = hold
+      } else {
+        @standing = current.after_move(:bidding)
+        @phase = :bidding
+      }
     }
     :freeing => {
       if stored.other_who_is(:holding, @seat) is some(holder) { return :held_by(holder) }
@@ -118,9 +145,14 @@ pub fn Signup.advance(edit self, stored: Slots, known: Slots) -> Verdict? {
     }
     // A free has ended the bid, so the take is judged afresh.
     :bidding if known.standing(@seat) != @standing => @phase = :taking
-    :bidding => if obstacle(known, @seat) is some(refusal) {
+    :bidding => if obstacle(known, @seat, @giver) is some(refusal) {
       @standing = @standing.after_move(:out)
       @phase = :decided(refusal)
+    } else if @new_target_in(known) is some(hold) {
+      // The giver has taken the slot meanwhile, so the bid has to be made again in a new term.
+      @standing = @standing.in_new_term()
+      @target = hold
+      @phase = :taking
     } else {
       @standing = @standing.after_move(:holding)
       @phase = :decided(:taken)
@@ -131,14 +163,20 @@ pub fn Signup.advance(edit self, stored: Slots, known: Slots) -> Verdict? {
   none
 }
 
+// The giver's hold, if it has one that this request hasn't begun a term for.
+fn Signup.new_target_in(self, slots: Slots) -> Standing? {
+  hold = slots.standing(@givers_seat())
+  if @giver != @seat.member and hold.status is :holding and hold != @target { hold } else { none }
+}
+
 // Why a member can't take a slot. A holder is named before a rival.
-fn obstacle(slots: Slots, seat: Seat) -> Verdict? {
+fn obstacle(slots: Slots, seat: Seat, giver: Name) -> Verdict? {
   claim if result is some(refusal) {
     is_grounds(refusal, slots, seat)
   } else {
     is_clear(slots, seat)
   }
 
-  if slots.other_who_is(:holding, seat) is some(holder) { return :held_by(holder) }
+  if slots.other_who_is(:holding, seat, besides: giver) is some(holder) { return :held_by(holder) }
   :rival(try slots.other_who_is(:bidding, seat))
 }

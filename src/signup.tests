@@ -149,3 +149,129 @@ test "a refused free changes nothing" {
   expect bench.ask("fay", free_may("eve"), "bob cy") == :held_by("dee")
   expect bench.nodes["bob"].replica.knowledge == before
 }
+
+fn take_may_from(giver: Name) -> Request { :take_over(Seat { slot: "May", member: giver }) }
+
+fn held_by_dee() -> Bench {
+  var bench = Bench()
+  expect bench.ask("dee", take_may, "ann bob") == :taken
+  bench
+}
+
+// A handover's rounds look, store what they found, and store its new term, its bid and the result.
+fn Bench.begin_handover(edit self, name: Name, rounds: Int, among: Str) {
+  @start(name, take_may_from("dee"))
+  @run_rounds(name, rounds, "{name} {among}")
+}
+
+test "a handover only takes a slot from the member who is named, and only that slot" {
+  var bench = held_by_dee()
+  expect bench.ask("dee", :take_slot("June"), "ann bob") == :taken
+  expect bench.ask("eve", take_may_from(each("eve", "fay")), "bob cy") == :held_by("dee")
+  expect bench.ask("eve", take_may_from("dee"), "bob cy") == :taken
+  expect bench.slots_seen_by("fay", "ann cy") == "June: dee, May: eve"
+}
+
+test "however far a handover has got, nobody finds the slot vacant" {
+  var bench = held_by_dee()
+  rounds = each(0..=4)
+  bench.begin_handover("eve", rounds, "ann bob")
+  bench.settle("eve ann")
+  among = each("ann cy", "bob cy")
+  holder = if rounds == 4 and among == "ann cy" { "eve" } else { "dee" }
+  expect bench.slots_seen_by("fay", among) == "May: {holder}"
+  expect bench.ask("fay", take_may, among) == :held_by(holder)
+  bench.settle("eve ann bob")
+  expect bench.verdict_for("eve") == :taken and bench.slots_seen_by("fay", among) == "May: eve"
+}
+
+test "if two handovers cross and both are refused, the giver keeps the slot" {
+  var bench = held_by_dee()
+  bench.begin_handover("eve", 3, "ann bob")
+  bench.begin_handover("fay", 3, "bob cy")
+  for pair in ["eve ann", "fay cy"] { bench.settle(pair) }
+  for name in names("eve fay") { bench.run_rounds(name, 1, "{name} ann cy") }
+  bench.settle("ann bob cy eve fay")
+  expect bench.verdict_for("eve") == :rival("fay") and bench.verdict_for("fay") == :rival("eve")
+  expect bench.slots_seen_by("dee", "ann bob") == "May: dee"
+  expect bench.ask("fay", take_may_from("dee"), "ann bob") == :taken
+}
+
+test "a handover that began on a vacant slot takes it from a giver who got there first" {
+  var bench = Bench()
+  bench.begin_handover("eve", each(0..=2), "ann bob")
+  expect bench.ask("dee", take_may, "bob cy") == :taken
+  bench.settle("eve ann bob")
+  expect bench.verdict_for("eve") == :taken and bench.slots_seen_by("fay", "ann cy") == "May: eve"
+}
+
+test "a handover of a vacant slot treats the giver's bid like any other" {
+  var bench = Bench()
+  bench.begin_take("dee", 3, "ann bob")
+  expect bench.ask("eve", take_may_from("dee"), "bob cy") == :rival("dee")
+  bench.settle("dee ann bob")
+  expect bench.slots_seen_by("fay", "ann cy") == "May: dee"
+}
+
+test "slow frees of the taker, which found the slot vacant, can't make a handover leave it so" {
+  var bench = Bench()
+
+  // fay's free only reaches cy, whose own free builds on it. eve hears of neither.
+  bench.start("fay", free_may("eve"))
+  bench.run_rounds("fay", 2, "fay ann bob")
+  bench.start("cy", free_may("eve"))
+  bench.settle("fay cy")
+  bench.run_rounds("cy", 1, "cy bob")
+
+  expect bench.ask("dee", take_may, "ann bob") == :taken
+  bench.start("eve", take_may_from("dee"))
+  bench.run_until_holding("eve", "ann bob")
+  bench.settle("ann bob cy fay")
+  expect bench.verdict_for("fay") == :freed and bench.verdict_for("cy") == :freed
+  expect bench.slots_seen_by("fay", "ann bob") == "May: dee"
+  bench.settle("eve ann bob")
+  expect bench.verdict_for("eve") == :taken and bench.slots_seen_by("fay", "ann cy") == "May: eve"
+}
+
+// Stops when a take has won, and no host has heard of that.
+fn Bench.run_until_holding(edit self, name: Name, among: Str) {
+  while not @nodes[name].replica.knowledge.slots.held().has(Seat { slot: "May", member: name }) {
+    expect @deliver_one("{name} {among}")
+  }
+}
+
+test "nor can one that came between two of the giver's holds" {
+  var bench = held_by_dee()
+  bench.begin_handover("eve", 3, "ann bob")
+  expect bench.ask("fay", free_may("dee"), "ann bob") == :freed
+  bench.start("fay", free_may("eve"))
+  bench.run_rounds("fay", 2, "fay ann bob")
+  expect bench.ask("dee", take_may, "ann bob") == :taken
+  bench.run_until_holding("eve", "ann bob")
+  bench.settle("ann bob fay")
+  expect bench.verdict_for("fay") == :freed and bench.slots_seen_by("fay", "ann bob") == "May: dee"
+  bench.settle("eve ann bob")
+  expect bench.slots_seen_by("fay", "ann cy") == "May: eve"
+}
+
+test "two frees get a crashed handover out of the way, and it displaces nobody when it wakes" {
+  var bench = held_by_dee()
+  rounds = each(3, 4)
+  bench.begin_handover("eve", rounds, "ann bob")
+  if rounds == 3 { bench.settle("eve ann") }
+  expect bench.ask("fay", free_may("eve"), "bob cy") == :held_by("dee")
+  for member in names("dee eve") {
+    expect bench.ask("fay", free_may(member), "bob cy") == :freed
+  }
+
+  next = each("dee", "fay")
+  expect bench.ask(next, take_may, "ann cy") == :taken
+  bench.settle("eve ann bob")
+
+  // One that hadn't been decided is judged afresh, and may then take the slot from dee.
+  is_afresh = rounds == 3
+  expect bench.verdict_for("eve")
+    == if is_afresh and next == "fay" { Verdict.held_by("fay") } else { :taken }
+  holder = if is_afresh and next == "dee" { "eve" } else { next }
+  expect bench.slots_seen_by("fay", "ann bob") == "May: {holder}"
+}

@@ -6,7 +6,7 @@ import ./config { Name }
 import ./history { Entry, History }
 import ./operation { Request }
 import ./signup { Verdict }
-import ./slots { SlotName }
+import ./slots { Seat, SlotName }
 
 // Positions in the history. A request that never finished ends after its last entry.
 type Span { began: Int, ended: Int }
@@ -36,7 +36,7 @@ pub fn breaches(history: History) -> List<Breach> {
     }
 
     match request {
-      :take_slot(slot) =>
+      :take_slot(slot) | :take_over(Seat { slot, .. }) =>
         attempts.get_or_insert(slot, []).push(Attempt { aim: :taking, member: who, span, verdict })
       :free_slot(seat) => attempts.get_or_insert(seat.slot, [])
         .push(Attempt { aim: :freeing, member: seat.member, span, verdict })

@@ -121,15 +121,18 @@ pub spec fn Slots.show(self, member: Name, status: Status, seat: Seat) -> Bool {
   member != seat.member and @standing(Seat { slot: seat.slot, member }).status == status
 }
 
-pub fn Slots.other_who_is(self, status: Status, seat: Seat) -> Name? {
+pub fn Slots.other_who_is(self, status: Status, seat: Seat, besides: Name? = none) -> Name? {
   require status is not :out
   claim match result {
-    some(member) => @show(member, status, seat)
-    none => every member: Name { not @show(member, status, seat) }
+    some(member) => @show(member, status, seat) and member != besides
+    none => every member: Name { member == besides or not @show(member, status, seat) }
   }
 
   for other, standing in @standings {
-    if standing.status == status and other.slot == seat.slot and other.member != seat.member {
+    if standing.status == status
+        and other.slot == seat.slot
+        and other.member != seat.member
+        and other.member != besides {
       return other.member
     }
   }
