@@ -6,7 +6,7 @@ import ./config { Name }
 import ./history { Entry, History }
 import ./operation { Request }
 import ./signup { Verdict }
-import ./slots { Seat, SlotName }
+import ./slots { SlotName }
 
 // Positions in the history. A request that never finished ends after its last entry.
 type Span { began: Int, ended: Int }
@@ -15,14 +15,23 @@ fn Span.overlaps(self, other: Span) -> Bool { @began < other.ended and other.beg
 
 type Aim = taking | freeing
 
-// A take by this member, or a free that names it.
-type Attempt { aim: Aim, member: Name, span: Span, verdict: Verdict? }
+// A take by this member, or a free that names it. Only a handover's giver is somebody else.
+type Attempt { aim: Aim, member: Name, giver: Name, span: Span, verdict: Verdict? }
+
+// An attempt that succeeds leads from one of these to the next, where none is a vacancy. So a
+// handover can explain a new holder, and never a vacancy.
+fn Attempt.holders_before(self) -> List<Name?> { [none, @giver] }
+
+fn Attempt.holder_after(self) -> Name? {
+  if @aim is :taking { @member } else { none }
+}
 
 fn Attempt.is_refused(self) -> Bool { @verdict is some(:held_by(_) | :rival(_)) }
 
-type Sighting { span: Span, holder: Name?, rule: Rule = :slots_kept }
+// At some moment of the span, the slot's holder was one of these.
+type Sighting { span: Span, holders: List<Name?>, rule: Rule = :slots_kept }
 
-const vacant_at_first = Sighting { span: Span { began: -1, ended: -1 }, holder: none }
+const vacant_at_first = Sighting { span: Span { began: -1, ended: -1 }, holders: [none] }
 
 pub fn breaches(history: History) -> List<Breach> {
   var attempts = Map<SlotName, List<Attempt>>(), reads = List<(Span, Map<SlotName, Name>)>()
@@ -36,10 +45,12 @@ pub fn breaches(history: History) -> List<Breach> {
     }
 
     match request {
-      :take_slot(slot) | :take_over(Seat { slot, .. }) =>
-        attempts.get_or_insert(slot, []).push(Attempt { aim: :taking, member: who, span, verdict })
+      :take_slot(slot) => attempts.get_or_insert(slot, [])
+        .push(Attempt { aim: :taking, member: who, giver: who, span, verdict })
+      :take_over(seat) => attempts.get_or_insert(seat.slot, [])
+        .push(Attempt { aim: :taking, member: who, giver: seat.member, span, verdict })
       :free_slot(seat) => attempts.get_or_insert(seat.slot, [])
-        .push(Attempt { aim: :freeing, member: seat.member, span, verdict })
+        .push(Attempt { aim: :freeing, member: seat.member, giver: seat.member, span, verdict })
       :read => if ending is some(:finished(report)) {
         held = report.slots.held()
         holders = Map.of(held, seat => (seat.slot, seat.member))
@@ -53,7 +64,7 @@ pub fn breaches(history: History) -> List<Breach> {
 
   for slot, on_slot in attempts {
     sightings = on_slot.filter_map(attempt => attempt.sighting())
-      + reads.map(((span, holders)) => Sighting { span, holder: holders.get(slot) })
+      + reads.map(((span, holders)) => Sighting { span, holders: [holders.get(slot)] })
     for sighting in unexplained(sightings, on_slot) {
       found.push((sighting.span.ended, sighting.rule))
     }
@@ -87,10 +98,12 @@ fn requests_in(history: History) -> List<(Name, Request, Span)> {
 
 fn Attempt.sighting(self) -> Sighting? {
   match try @verdict {
-    :taken => Sighting { span: @span, holder: @member }
-    :freed => Sighting { span: @span, holder: none }
-    :held_by(holder) => Sighting { span: @span, holder, rule: :slot_refusals }
-    :rival(_) => Sighting { span: @span, holder: none, rule: :slot_refusals }
+    :taken | :freed => Sighting { span: @span, holders: [@holder_after()] }
+    :held_by(holder) => Sighting { span: @span, holders: [holder], rule: :slot_refusals }
+    :rival(_) => {
+      holders: List<Name?> = if @giver == @member { [none] } else { [none, @giver] }
+      Sighting { span: @span, holders, rule: :slot_refusals }
+    }
   }
 }
 
@@ -99,11 +112,15 @@ fn unexplained(sightings: [Sighting], attempts: [Attempt]) -> List<Sighting> {
   in_order = [vacant_at_first] + sightings.sorted_by(sighting => sighting.span.ended)
   var found = List<Sighting>()
   for index, sighting in in_order {
-    // If there's a whole sighting between two others, comparing each with that one is enough.
+    // If there's a whole sighting between two others, and it leaves no doubt about the holder,
+    // comparing each with that one is enough.
     var horizon = vacant_at_first.span.began
     for other in reverse in_order[..index] {
       if other.span.ended < horizon { break }
-      if other.span.ended < sighting.span.began { horizon = max(horizon, other.span.began) }
+      if other.span.ended < sighting.span.began and other.holders.size == 1 {
+        horizon = max(horizon, other.span.began)
+      }
+
       if not other.may_lead_to(sighting, attempts) and not sighting.may_lead_to(other, attempts) {
         found.push(sighting)
         break
@@ -115,28 +132,31 @@ fn unexplained(sightings: [Sighting], attempts: [Attempt]) -> List<Sighting> {
 }
 
 fn Sighting.may_lead_to(self, next: Sighting, attempts: [Attempt]) -> Bool {
-  if @holder == next.holder { return true }
+  if @holders.any(holder => next.holders.has(holder)) { return true }
   between = Span { began: @span.began, ended: next.span.ended }
-  between.began < between.ended
-    and (@holder.map(member => may_succeed(attempts, :freeing, member, between)) else true)
-    and (next.holder.map(member => may_succeed(attempts, :taking, member, between)) else true)
-}
+  if between.began >= between.ended { return false }
 
-// A request that never finished may have taken effect, but a refused one can't have.
-fn may_succeed(attempts: [Attempt], aim: Aim, member: Name, during: Span) -> Bool {
-  attempts.any(attempt => {
-    attempt.span.overlaps(during)
-      and attempt.aim == aim
-      and attempt.member == member
-      and not attempt.is_refused()
-  })
+  // A request that never finished may have taken effect, but a refused one can't have.
+  possible = attempts.filter(attempt => attempt.span.overlaps(between) and not attempt.is_refused())
+  var reached = copy @holders, unexplored = copy @holders
+  while unexplored.pop() is some(holder) {
+    for attempt in possible {
+      after = attempt.holder_after()
+      if attempt.holders_before().has(holder) and not reached.has(after) {
+        reached.push(after)
+        unexplored.push(after)
+      }
+    }
+  }
+
+  reached.any(holder => next.holders.has(holder))
 }
 
 // Whether the slot was really held or vacant is judged with the other sightings.
 fn Attempt.has_grounds(self, attempts: [Attempt], history: History) -> Bool {
   match @verdict else return true {
     :taken | :freed => true
-    :held_by(holder) => holder != @member
+    :held_by(holder) => holder != @member and holder != @giver
     :rival(rival) =>
       @aim is :taking and rival != @member and is_in_the_way(rival, @span, attempts, history)
   }

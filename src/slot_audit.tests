@@ -115,6 +115,52 @@ test "a take can't end as a free does, or on another slot" {
   expect broken(asks("dee", "June") + hears("dee", :taken)) == [:slots_kept]
 }
 
+fn asks_from(who: Name, giver: Name, slot: SlotName = "May") -> Events {
+  [(who, :began(:take_over(Seat { slot, member: giver })))]
+}
+
+fn takes_from(who: Name, giver: Name, verdict: Verdict = :taken) -> Events {
+  asks_from(who, giver) + hears(who, verdict)
+}
+
+test "a handover takes a slot that's vacant, the taker's or the giver's, and no other" {
+  before: Events = each([], takes("eve"), takes("dee"))
+  expect broken(before + takes_from("eve", "dee") + reads("eve")) == []
+  expect broken(before + takes_from("eve", "dee") + reads("dee")) == [:slots_kept]
+  expect broken(takes("fay") + takes_from("eve", "dee")) == [:slots_kept]
+}
+
+test "a handover never leaves the slot vacant, for a read or for another take" {
+  handing = takes("dee") + asks_from("eve", "dee")
+  expect broken(handing + reads("dee") + reads("eve")) == []
+  expect broken(handing + reads("eve") + reads("dee")) == [:slots_kept]
+  expect broken(handing + each(reads(""), takes("fay"), frees("fay"))) == [:slots_kept]
+  expect broken(handing + takes("fay", :rival("eve"))) == [:slot_refusals]
+  expect broken(handing + asks_to_free(each("dee", "eve")) + reads("")) == []
+}
+
+test "handovers may follow one another unseen, but only one takes the slot from its giver" {
+  handing = takes("dee") + asks_from("eve", "dee")
+  expect broken(handing + takes_from("fay", "eve")) == []
+  expect broken(handing + takes_from("fay", "dee") + hears("eve", :taken)) == [:slots_kept]
+}
+
+test "a handover may be refused for a rival while the giver holds the slot, and changes nothing" {
+  refusal = asks_from("fay", "dee") + takes_from("eve", "dee", :rival("fay"))
+  both = refusal + hears("fay", :rival("eve"))
+  expect broken(both + reads("")) == [] and broken(takes("dee") + both + reads("dee")) == []
+  expect broken(takes("dee") + both + reads(each("", "eve"))).has(:slots_kept)
+  expect broken(takes("gus") + refusal) == [:slot_refusals]
+  expect broken(takes("dee") + takes_from("eve", "dee", :rival("fay"))) == [:slot_refusals]
+}
+
+test "a handover isn't refused for its giver's hold, and ends on its own slot as a take does" {
+  expect broken(takes("fay") + takes_from("eve", "dee", :held_by("fay"))) == []
+  expect broken(takes("dee") + takes_from("eve", "dee", :held_by("dee"))) == [:slot_refusals]
+  expect broken(takes_from("eve", "dee", :freed)) == [:slots_kept]
+  expect broken(asks_from("eve", "dee", "June") + hears("eve", :taken)) == [:slots_kept]
+}
+
 test "the slow model lets a free take effect once, and no more" {
   once = takes("dee") + asks_to_free("dee") + takes("eve")
   expect fits_one_sheet("May", entries_of(once + reads("eve")))
