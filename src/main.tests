@@ -529,3 +529,202 @@ test "a take needs a majority, even if the slot is the taker's own" with scenari
     exit_code: 3,
   )
 }
+
+test "a handover gives the taker one of the giver's slots" with scenarios {
+  expect_brief(
+    """
+      hosts ann bob cy
+      0 ann write Reviews
+      0 dee take April
+      0 dee take May
+      10000 eve take May from dee
+      20000 cy read
+      """,
+    """
+      ann: has saved "Reviews" (version 1, by ann)
+      cy: has read "Reviews" (version 1, by ann); April: dee, May: eve
+      dee: has taken April
+      dee: has taken May
+      eve: has taken May
+      (visitor): has read "Reviews" (version 1, by ann); April: dee, May: eve
+      Final hosts: ann bob cy
+      """,
+  )
+}
+
+test "a handover is an ordinary take unless the giver holds the slot" with scenarios {
+  expect_brief(
+    """
+      hosts ann bob cy
+      0 eve take May
+      10000 fay take May from dee
+      20000 fay take May from fay
+      30000 eve take May from dee
+      40000 eve take May from eve
+      50000 fay take June from nobody
+      60000 ann take July from ann
+      """,
+    """
+      ann: has taken July
+      eve: has taken May
+      eve: has taken May
+      eve: has taken May
+      fay: is refused: May is taken by eve
+      fay: is refused: May is taken by eve
+      fay: has taken June
+      (visitor): has read the blank roster; July: ann, June: fay, May: eve
+      Final hosts: ann bob cy
+      """,
+  )
+}
+
+test "a slot that was handed over can be taken back, handed on and freed" with scenarios {
+  expect_brief(
+    """
+      hosts ann bob cy
+      0 dee take May
+      10000 eve take May from dee
+      20000 dee take May
+      30000 ann free May dee
+      40000 dee take May from eve
+      50000 bob read
+      60000 fay take May from dee
+      70000 ann free May fay
+      80000 bob read
+      90000 eve take May
+      """,
+    """
+      ann: is refused: May is taken by eve
+      ann: has freed May
+      bob: has read the blank roster; May: dee
+      bob: has read the blank roster
+      dee: has taken May
+      dee: is refused: May is taken by eve
+      dee: has taken May
+      eve: has taken May
+      eve: has taken May
+      fay: has taken May
+      (visitor): has read the blank roster; May: eve
+      Final hosts: ann bob cy
+      """,
+  )
+}
+
+test "a giver may be asleep or retired, while the hosts change" with scenarios {
+  expect_brief(
+    """
+      hosts ann bob cy
+      0 ann take April
+      0 uma take May
+      10000 uma sleep
+      10000 dee change +dee -ann
+      30000 eve change +eve -bob
+      30000 fay change +fay -cy
+      30000 vic take April from ann
+      30005 wes take May from uma
+      60000 uma wake
+      60000 uma read
+      """,
+    """
+      ann: has taken April
+      ann: is told that it may switch off
+      ann: switches off
+      bob: is told that it may switch off
+      bob: switches off
+      cy: is told that it may switch off
+      cy: switches off
+      dee: has completed +dee -ann
+      eve: has completed +eve -bob
+      fay: has completed +fay -cy
+      uma: has taken May
+      uma: falls asleep
+      uma: wakes up
+      uma: has read the blank roster; April: vic, May: wes
+      vic: has taken April
+      wes: has taken May
+      (visitor): has read the blank roster; April: vic, May: wes
+      Final hosts: dee eve fay
+      """,
+  )
+}
+
+test "two members can swap slots, even on the worst network" with scenarios {
+  expect_brief(
+    """
+      hosts ann bob cy
+      0 dee take April
+      0 eve take May
+      200000 dee take May from eve
+      200000 eve take April from dee
+      """,
+    """
+      dee: has taken April
+      dee: has taken May
+      eve: has taken May
+      eve: has taken April
+      (visitor): has read the blank roster; April: eve, May: dee
+      Final hosts: ann bob cy
+      """,
+    options: "--loss 100",
+  )
+}
+
+test "a slot or a member may be called `from`" with scenarios {
+  expect_brief(
+    """
+      hosts ann
+      0 from take from
+      10000 ann take from from from
+      20000 from take from
+      """,
+    """
+      ann: has taken from
+      from: has taken from
+      from: is refused: from is taken by ann
+      (visitor): has read the blank roster; from: ann
+      Final hosts: ann
+      """,
+  )
+}
+
+test "a handover needs a majority, and waits its turn" with scenarios {
+  expect_brief(
+    """
+      hosts ann bob cy
+      0 dee take April
+      10000 bob sleep
+      10000 cy sleep
+      20000 eve take April from dee
+      21000 eve take May from ann
+      """,
+    """
+      bob: falls asleep
+      cy: falls asleep
+      dee: has taken April
+      eve: is stuck
+      eve: never begins: take May from ann
+      (visitor): is stuck
+      """,
+    exit_code: 3,
+  )
+}
+
+test "a handover begins with its whole request, and prints its graph" with scenarios {
+  with_tool(() => {
+    output =
+      run_command("run", input: "hosts ann\n0 dee take May\n9000 eve take May from dee").stdout
+    lines = output.lines()
+    expect lines[5].ends_with("begins: take May from dee") and lines[6].ends_with("has taken May")
+    expect lines[7].trim() == "C0 [ann] finished here"
+  })
+}
+
+test "a handover with a word missing is bad input" with scenarios {
+  with_tool(() => {
+    input = "hosts ann bob cy\n0 dee take May\n10 eve take May from dee\n20 fay take May from\n"
+    expect run_command("run --brief", input: input) == CommandResult {
+      exit_code: 2,
+      stderr: "roster: line 4: a handover names a slot and one member, as in `take April from dee`\n",
+    }
+  })
+}

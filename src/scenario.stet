@@ -20,9 +20,10 @@ pub table Problem | message: Str {
   bad_name        | "a name is a letter, and then any letters, digits or underscores"
   named_twice     | "a computer is named twice"
   bad_time        | "a step begins with its time, from 0 to 1000000000000 ms"
-  bad_action      | "expected read, write TEXT, change +NAME -NAME, take SLOT, free SLOT NAME, sleep or wake"
+  bad_action      | "expected read, write TEXT, change +NAME -NAME, take SLOT, take SLOT from NAME, free SLOT NAME, sleep or wake"
   bad_change      | "a change lists hosts to add or retire, as in `change +dee -ann`"
   bad_slot        | "a slot's name is one word of ASCII letters, digits, `-` and `_`"
+  bad_handover    | "a handover names a slot and one member, as in `take April from dee`"
   bad_free        | "a free names a slot and one member, as in `free April dee`"
   unsafe_text     | "the roster can't have control characters"
 }
@@ -67,6 +68,10 @@ fn parse_slot(word: Str) -> SlotName {
   word
 }
 
+fn parse_seat(slot: Str, member: Str) -> Seat {
+  Seat { slot: parse_slot(slot), member: parse_name(member) }
+}
+
 fn parse_founders(line: Str) -> List<Name> {
   (keyword, rest) = split_first_word(line)
   if keyword != "hosts" or rest.is_empty() { fail Problem.no_founders }
@@ -91,10 +96,14 @@ fn parse_action(text: Str) -> Action {
       :request(:write(roster))
     }
     ("change", words) => :request(:change(parse_change(words)))
-    ("take", slot) => :request(:take_slot(parse_slot(slot)))
+    ("take", words) => match words.words().list() {
+      [slot, "from", giver] => :request(:take_over(parse_seat(slot, giver)))
+      [_, "from", ..] | [_, _, _, ..] => fail Problem.bad_handover
+      else => :request(:take_slot(parse_slot(words)))
+    }
     ("free", words) => {
       [slot, member] = words.words().list() else fail Problem.bad_free
-      :request(:free_slot(Seat { slot: parse_slot(slot), member: parse_name(member) }))
+      :request(:free_slot(parse_seat(slot, member)))
     }
     ("sleep", "") => :sleep
     ("wake", "") => :wake

@@ -60,3 +60,23 @@ test problem_in {
   "hosts ann\n0 ann free dee 2027-03"   => (2, :bad_name)
   "hosts ann\n0 ann write"              => none
 }
+
+test "a handover has just three words, and any name may be `from`" {
+  plan = parse("hosts ann\n0 from take from\t from  from\n0 ann take from\n0 ann take May from zed")
+  expect plan.lines()[1..]
+    == ["0 from take from from from", "0 ann take from", "0 ann take May from zed"]
+  expect plan.computers() == names("ann from")
+
+  (words, problem) = each(
+    ("May from", Problem.bad_handover),
+    ("from from", Problem.bad_handover),
+    ("May form dee", Problem.bad_handover),
+    ("May From dee", Problem.bad_handover),
+    ("May from dee eve", Problem.bad_handover),
+    ("May June from dee", Problem.bad_handover),
+    ("from dee", Problem.bad_slot),
+    ("May! from dee", Problem.bad_slot),
+    ("May from 2027", Problem.bad_name),
+  )
+  expect problem_in("hosts ann\n0 ann take {words}") == (2, problem)
+}
