@@ -42,14 +42,25 @@ fn Bench.slot_request(self, edit rng: random.Rng, turn: Int) -> Request {
   :free_slot(Seat { slot: "May", member: rng.choice(active + [someone]) else someone })
 }
 
-type Mix = edits | sign_ups
+// The same fight, in which two members keep being named as givers, and in frees.
+fn Bench.handover_request(self, name: Name, edit rng: random.Rng, turn: Int) -> Request {
+  if rng.chance(0.3) { return @slot_request(edit rng, turn) }
+  if rng.chance(0.2) { return :read }
+  named = Seat { slot: "May", member: if rng.chance(0.5) { "dee" } else { "eve" } }
+  if name is "dee" | "eve" or rng.chance(0.2) { :take_over(named) } else { :free_slot(named) }
+}
+
+type Mix = edits | sign_ups | handovers
 
 fn Bench.start_any(edit self, name: Name, mix: Mix, edit rng: random.Rng, turn: Int) {
   if @nodes[name].is_busy() { return }
-  @start(
-    name,
-    if mix is :edits { any_request(edit rng, turn) } else { @slot_request(edit rng, turn) },
-  )
+  request = match mix {
+    :edits => any_request(edit rng, turn)
+    :sign_ups => @slot_request(edit rng, turn)
+    :handovers => @handover_request(name, edit rng, turn)
+  }
+
+  @start(name, request)
 }
 
 fn Bench.play_hostile_schedule(
@@ -241,13 +252,14 @@ test "the rules hold when single messages of any request cross, repeat and get l
 test "under either kind of schedule, a slot behaves like a single sheet of paper" {
   set_time_limit(120s)
   (is_single, batch) = (each(false, true), each(0..2))
+  mix = each(Mix.sign_ups, Mix.handovers)
   var kinds = Map<Text, Int>()
   for seed in 150 * batch..150 * (batch + 1) {
     var bench = Bench(), rng = random.new(seed)
     if is_single {
-      bench.play_single_messages(edit rng, :sign_ups, 1500)
+      bench.play_single_messages(edit rng, mix, 1500)
     } else {
-      bench.play_hostile_schedule(edit rng, :obeyed, :sign_ups)
+      bench.play_hostile_schedule(edit rng, :obeyed, mix)
     }
 
     bench.recover()
@@ -260,4 +272,57 @@ test "under either kind of schedule, a slot behaves like a single sheet of paper
 
   // Refusing everything would pass too.
   expect kinds.size == 4 and kinds.all((_, count) => count >= 30)
+}
+
+// None of them is a host, so what one has written stays with it while it's held back.
+const members = names("dee eve fay gus")
+
+// The schedules above seldom hold one request back while several others run from start to end. Here
+// a request is often left just as it has written something, and uma reads after every turn.
+fn Bench.play_long_pauses(edit self, edit rng: random.Rng) {
+  for name in names("gus uma") { @nodes[name] = Node(name, trio(), everyone) }
+  for _ in 0..60 {
+    index = rng.below(members.size)
+    name = members[index]
+    if not @nodes[name].is_busy() {
+      // dee and eve take the slot from each other, and the rest mostly free it from them.
+      named = Seat {
+        slot: "May",
+        member: members[if index < 2 { 1 - index } else { rng.below(2) }],
+      }
+
+      @start(name, if index < 2 or rng.chance(0.1) { :take_over(named) } else { :free_slot(named) })
+    }
+
+    group = (a_majority(trio().hosts(), edit rng) + [name]).join(" ")
+    while @nodes[name].is_busy() {
+      (round, before) = (@nodes[name].round_number, copy @nodes[name].replica.knowledge.slots)
+      expect @deliver_own(name, group)
+      has_written =
+        @nodes[name].round_number > round and @nodes[name].replica.knowledge.slots != before
+      if has_written and rng.chance(0.4) { break }
+    }
+
+    if rng.chance(0.2) { _ = @deliver_own(name, group) }
+    _ = @run("uma", :read, a_majority(trio().hosts(), edit rng).join(" "))
+    @in_flight.retain(((from, envelope)) => @nodes[from].is_busy() or @nodes[envelope.to].is_busy())
+  }
+}
+
+test "a handover leaves no vacancy, however long a take or a free is held back" {
+  set_time_limit(120s)
+  batch = each(0..4)
+  var terms = 0
+  for seed in 150 * batch..150 * (batch + 1) {
+    var bench = Bench(), rng = random.new(seed)
+    bench.play_long_pauses(edit rng)
+    bench.settle("ann bob cy dee eve fay gus")
+    _ = bench.run("uma", :read, "ann bob")
+    expect bench.nodes.all((_, node) => not node.is_busy())
+    expect bench.breaches() == [] and fits_one_sheet("May", bench.entries)
+    terms += bench.reports["uma"].slots.standings.values().sum(standing => standing.term)
+  }
+
+  // Otherwise few handovers would have found their givers holding the slot.
+  expect terms >= 300
 }

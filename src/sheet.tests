@@ -34,8 +34,16 @@ fn turns_at(slot: SlotName, entries: [Entry]) -> List<Turn> {
 // Serves a turn, and says whether its caller can have been told what it was.
 fn serve(turn: Turn, slot: SlotName, edit holder: Name?) -> Bool {
   told = if turn.report?.outcome is some(:slot(_, verdict)) { verdict } else { none }
+
+  // If its giver holds the slot, a handover frees it and takes it in one step, unless a rival gets
+  // it refused. Otherwise it's an ordinary take.
+  if turn.request is :take_over(seat) and holder == seat.member and holder != turn.who {
+    if told is some(:rival(_)) { return true }
+    holder = none
+  }
+
   (member, success) = match turn.request {
-    :take_slot(_) => (turn.who, Verdict.taken)
+    :take_slot(_) | :take_over(_) => (turn.who, Verdict.taken)
     :free_slot(seat) => (seat.member, Verdict.freed)
     else => {
       shown = (turn.report else panic("only finished reads are kept")).slots.held()

@@ -385,8 +385,9 @@ test "the rules hold in races between departures" {
   for seed in 0..150 { expect play(text, stormy, seed).closing_report() is not none }
 }
 
-// A take, or a free that names a member, of one of two slots.
-type SignUps = List<(u8, Member, Bool, Member?)> where it.size <= 12
+// A take, a handover or a free of one of two slots.
+type SignUp = plain | from(Member) | free(Member)
+type SignUps = List<(u8, Member, Bool, SignUp)> where it.size <= 12
 
 test "each slot behaves like a single sheet of paper, whatever else the volunteers do" (
   founder_count: FounderCount,
@@ -396,12 +397,12 @@ test "each slot behaves like a single sheet of paper, whatever else the voluntee
   seed: Int,
 ) {
   var plan = plan_of(founder_count, moves)
-  for (time, who, is_may, named) in sign_ups {
+  for (time, who, is_may, sign_up) in sign_ups {
     slot = if is_may { "May" } else { "may" }
-    request: Request = if named is some(member) {
-      :free_slot(Seat { slot, member: "{member}" })
-    } else {
-      :take_slot(slot)
+    request: Request = match sign_up {
+      :plain => :take_slot(slot)
+      :from(giver) => :take_over(Seat { slot, member: "{giver}" })
+      :free(member) => :free_slot(Seat { slot, member: "{member}" })
     }
 
     plan.steps.push(Step { time, who: "{who}", action: :request(request) })
@@ -456,4 +457,51 @@ test "a crowd's takes of one slot all finish, even on the worst network, and the
     each(1..=3),
   )
   expect not history.has_stuck_request() and history.verdicts_for("eve") == [:taken]
+}
+
+test "whenever a handover's taker crashes, the slot has a holder for every read and take" {
+  set_time_limit(120s)
+  weather = each(calm, stormy)
+  var holders = Set<Name>()
+  for moment in 0..100 {
+    history = play(
+      """
+        hosts ann bob cy
+        0 dee take May
+        10000 ann take May from dee
+        {10000 + if weather == calm { moment } else { 10 * moment }} ann sleep
+        10020 fay take May
+        10030 uma read
+        20000 gus change +gus -bob +hal
+        30000 fay take May
+        30000 uma read
+        40000 ann wake
+        """,
+      weather,
+      moment,
+    )
+
+    for verdict in history.verdicts_for("fay") {
+      :held_by(holder) = verdict else panic("fay is always refused for a holder")
+      holders.add(holder)
+    }
+
+    expect history.verdicts_for("ann") == [:taken] and fits_one_sheet("May", history.entries)
+    expect history.closing_report()?.slots.held() == [Seat { slot: "May", member: "ann" }]
+  }
+
+  expect holders == Set.of(names("ann dee"))
+}
+
+test "of a crowd's handovers at most one wins, even on the worst network, and the rest block nobody" {
+  crowd = List.filled_by(8, index => "n{index}")
+  steps = crowd.map(who => "\n200000 {who} take May from dee").join("")
+  history = play(
+    "hosts ann bob cy\n0 dee take May{steps}\n900000 eve take May from dee",
+    each(calm, stormy, Weather { loss: 100 }),
+    each(1..=3),
+  )
+  winners = (crowd + ["eve"]).filter(who => history.verdicts_for(who) == [:taken])
+  expect not history.has_stuck_request() and winners.size == 1
+  expect history.closing_report()?.slots.held() == [Seat { slot: "May", member: winners[0] }]
 }

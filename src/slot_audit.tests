@@ -169,3 +169,13 @@ test "the slow model lets a free take effect once, and no more" {
   expect fits_one_sheet("May", entries_of(again + reads("dee")))
   expect not fits_one_sheet("May", entries_of(again + reads("")))
 }
+
+test "the slow model hands a slot over in one step, and only from its giver" {
+  handing = takes("dee") + asks_from("eve", "dee")
+  expect fits_one_sheet("May", entries_of(handing + reads("dee") + reads("eve")))
+  expect not fits_one_sheet("May", entries_of(handing + each(reads(""), takes("fay"))))
+  expect not fits_one_sheet("May", entries_of(takes("fay") + takes_from("eve", "dee")))
+  refused = handing + hears("eve", :rival("fay"))
+  expect fits_one_sheet("May", entries_of(refused + reads("dee")))
+  expect not fits_one_sheet("May", entries_of(refused + reads(each("", "eve"))))
+}
