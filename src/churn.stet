@@ -72,23 +72,34 @@ fn Planner.add_step(edit self, time: Time) {
   }
 }
 
-// Adds a free, a take or two rival takes to the burst that begins at this time.
+// Adds a free, a take or two rival takes to the burst that begins at this time. Some of the takes
+// are handovers.
 fn Planner.add_slot_steps(edit self, start: Time) {
   (who, other) = (@draw_member(), @draw_member())
   slot = slot_names[@slot_rng.below(slot_names.size)]
   time = start + @slot_rng.below(60)
   if @slot_rng.chance(0.5) {
-    member = if @slot_rng.chance(0.8) { @takers.swap_remove(slot) else other } else { other }
+    member = @draw_holder(slot, other)
     @steps.push(Step { time, who, action: :request(:free_slot(Seat { slot, member })) })
     return
   }
 
+  action: Action = if @slot_rng.chance(0.4) {
+    :request(:take_over(Seat { slot, member: @draw_holder(slot, other) }))
+  } else {
+    :request(:take_slot(slot))
+  }
+
   _ = @takers.get_or_insert(slot, who)
-  action = Action.request(:take_slot(slot))
   @steps.push(Step { time, who, action })
   if @slot_rng.chance(0.5) {
     @steps.push(Step { time: time + @slot_rng.below(30), who: other, action })
   }
+}
+
+// Whom a free or a handover names. That's usually the likeliest holder, who then no longer is.
+fn Planner.draw_holder(edit self, slot: SlotName, other: Name) -> Name {
+  if @slot_rng.chance(0.8) { @takers.swap_remove(slot) else other } else { other }
 }
 
 fn Planner.draw_member(edit self) -> Name {

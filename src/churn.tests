@@ -60,6 +60,12 @@ test "churn makes takes and frees that succeed, and each kind of refusal" {
   expect verdicts.any(verdict => verdict is :rival(_))
 }
 
+test "churn makes handovers that find their givers holding the slot" {
+  history = simulation.run(scenario(30, 2), Weather {}, 2)
+  standings = (history.closing_report() else panic("nothing is stuck")).slots.standings
+  expect standings.any((_, standing) => standing.term > 0)
+}
+
 test "a printed scenario reads back the same" (seed: Int) {
   expect parse(scenario(20, seed).lines().join("\n")) == scenario(20, seed)
 }

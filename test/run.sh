@@ -50,6 +50,19 @@ expect_line '^Final hosts: ann dee$'
 } | "$PROGRAM" run > out
 expect_line '^Final roster +the blank roster; (week-[0-9]+: dee, ){259}week-99: dee$'
 
+# Five years in which each week's slot is handed over, while fay tries for it and the hosts change.
+{
+  echo 'hosts h0 ann bob'
+  for n in $(seq 260); do
+    time=$((n * 604800000))
+    echo "$time dee take week-$n"
+    echo "$((time + 60000)) eve take week-$n from dee"
+    echo "$((time + 60000)) h$n change +h$n -h$((n - 1))"
+    echo "$((time + 60000 + n)) fay take week-$n"
+  done
+} | "$PROGRAM" run > out
+expect_line '^Final roster +the blank roster; (week-[0-9]+: eve, ){259}week-99: eve$'
+
 "$PROGRAM" churn --bursts 100 > long.txt
 "$PROGRAM" run long.txt > out
 
