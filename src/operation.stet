@@ -4,7 +4,7 @@ import ./notices { Notices }
 import ./replica { Knowledge, Query, Record, Replica, Stamp }
 import ./roll { Roll }
 import ./round { Round }
-import ./signup { Signup, Verdict }
+import ./signup { Phase, Signup, Verdict }
 import ./slots { Seat, SlotName, Slots, Standing }
 import ./walk { Visit, Walk }
 
@@ -75,8 +75,7 @@ pub fn Operation.new(author: Name, request: Request, edit replica: Replica) -> O
       :checking(change, earlier_notice)
     }
     :take_slot(slot) => :signing(Signup.to_take(Seat { slot, member: author }, author))
-    :take_over(seat) =>
-      :signing(Signup.to_take(Seat { slot: seat.slot, member: author }, seat.member))
+    :take_over(seat) => :signing(Signup.to_take(Seat { ..seat, member: author }, seat.member))
     :free_slot(seat) => :signing(Signup.to_free(seat))
   }
 
@@ -88,19 +87,19 @@ pub spec fn Operation.is_new_for(self, request: Request) -> Bool {
     :read => @task is :reading
     :write(roster) => @task is :drafting(draft) and draft == roster
     :change(change) => @task is :checking(checked, _) and checked == change
-    :take_slot(slot) => @task is :signing(signup)
-      and signup.seat == Seat { slot, member: @author }
-      and signup.phase is :taking
-      and signup.standing == Standing {}
-    :take_over(seat) => @task is :signing(signup)
-      and signup.seat == Seat { slot: seat.slot, member: @author }
-      and signup.phase is :taking
-      and signup.standing == Standing {}
-    :free_slot(seat) => @task is :signing(signup)
-      and signup.seat == seat
-      and signup.phase is :freeing
-      and signup.standing == Standing {}
+    :take_slot(slot) => @is_new_signup(:taking, Seat { slot, member: @author }, @author)
+    :take_over(seat) => @is_new_signup(:taking, Seat { ..seat, member: @author }, seat.member)
+    :free_slot(seat) => @is_new_signup(:freeing, seat, seat.member)
   }
+}
+
+spec fn Operation.is_new_signup(self, phase: Phase, seat: Seat, giver: Name) -> Bool {
+  @task is :signing(signup)
+    and signup.phase == phase
+    and signup.seat == seat
+    and signup.giver == giver
+    and signup.standing == Standing {}
+    and signup.target is none
 }
 
 // True if this is the same request as before. An edit that had a stamp still has that one.
@@ -113,7 +112,8 @@ pub spec fn Operation.continues(self, before: Operation) -> Bool {
         identical(confirmed, change) and identical(kept, notice)
       (:checking(change, _) | :confirming(change, _), :applying(applied)) => applied == change
       (:checking(_, _) | :confirming(_, _), :withdrawing(_)) => true
-      (:signing(earlier), :signing(signup)) => signup.seat == earlier.seat
+      (:signing(earlier), :signing(signup)) =>
+        signup.seat == earlier.seat and signup.giver == earlier.giver
       else => false
     })
 }
@@ -158,7 +158,7 @@ pub spec fn Operation.may_end_with(self, outcome: Outcome, sent: Knowledge) -> B
     :slot(slot, verdict) => @task is :signing(signup)
       and slot == signup.seat.slot
       and signup.may_end_with(verdict, sent.slots)
-      and not sent.slots.standing(signup.seat).is_older_than(signup.standing)
+      and signup.is_written_in(sent.slots)
   }
 }
 
@@ -176,7 +176,7 @@ pub spec fn Operation.is_asking(self, query: Query) -> Bool {
 pub spec fn Operation.has_edit_in(self, knowledge: Knowledge) -> Bool {
   match @task {
     :writing(record) => not knowledge.record.stamp.is_older_than(record.stamp)
-    :signing(signup) => not knowledge.slots.standing(signup.seat).is_older_than(signup.standing)
+    :signing(signup) => signup.is_written_in(knowledge.slots)
     else => true
   }
 }
@@ -277,16 +277,32 @@ pub fn Operation.advance(edit self, round: Round, roll: Roll, edit replica: Repl
   claim (old @task is :checking(_, _) | :confirming(_, _) and @task is :withdrawing(_))
     or replica.knowledge.notices.agree_on(known.notices, @author)
 
-  // A take or a free only moves on after a store, and only writes its own seat. No other request
-  // writes one.
+  // A take or a free only moves on after a store, and only writes its own seat, and the giver's if
+  // it's a handover that has just won. No other request writes one.
   claim if has_stored and result is none and old @task is :signing(before) {
     @task is :signing(signup)
       and signup.has_advanced(before, round.query.knowledge.slots, known.slots)
-      and replica.knowledge.slots.have_put(known.slots, signup.seat, signup.standing)
+      and signup.has_written(known.slots, replica.knowledge.slots)
   } else {
     every seat: Seat {
       replica.knowledge.slots.standing(seat) == known.slots.standing(seat)
     } and if old @task is :signing(_) { identical(@task, old @task) }
+  }
+
+  // No take leaves a slot vacant that another held, and none gives it a second holder.
+  claim if old @task is :signing(before) and before.phase is not :freeing {
+    now = replica.knowledge.slots
+    holds = now.standing(before.seat).status is :holding
+    has_won = holds and known.slots.standing(before.seat).status is not :holding
+    every other: Seat {
+      if other != before.seat {
+        if other.slot == before.seat.slot and has_won {
+          now.standing(other).status is not :holding
+        } else {
+          now.standing(other) == known.slots.standing(other)
+        }
+      }
+    }
   }
 
   // A configuration becomes home, where others may skip to, once the roster is stored there.

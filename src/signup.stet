@@ -38,6 +38,7 @@ pub type Signup {
   // Only a take that has won writes a hold, and a refused one has withdrawn its bid.
   claim (@standing.status is :holding) == (@phase is :decided(:taken))
   claim if @phase is :decided(_) { @standing.status is not :bidding }
+  claim if @target is some(hold) { hold.status is :holding and @giver != @seat.member }
 
 pub fn Signup.to_take(take seat: Seat, giver: Name) -> Signup {
   Signup { seat, giver, phase: :taking }
@@ -47,9 +48,35 @@ pub fn Signup.to_free(seat: Seat) -> Signup { Signup { seat, giver: seat.member,
 
 pub fn Signup.givers_seat(self) -> Seat { Seat { slot: @seat.slot, member: @giver } }
 
+// The hold that this request ends, if it's a handover that has won.
+pub spec fn Signup.hold_taken_over(self) -> Standing? {
+  if @phase is :decided(:taken) { @target } else { none }
+}
+
 // What a handover that has won writes for the giver, along with `standing`.
 pub fn Signup.release(self) -> Standing? {
   if @phase is :decided(:taken) { (try @target).after_free() } else { none }
+}
+
+// True if these slots have all that this request has written, or something newer.
+pub spec fn Signup.is_written_in(self, slots: Slots) -> Bool {
+  not slots.standing(@seat).is_older_than(@standing)
+    and if @hold_taken_over() is some(hold) { slots.standing(@givers_seat()).has_ended(hold) }
+}
+
+// True if `after` is `before` with just what this request has written.
+pub spec fn Signup.has_written(self, before: Slots, after: Slots) -> Bool {
+  hold = @hold_taken_over() else return after.have_put(before, @seat, @standing)
+  giver = @givers_seat()
+  after.standing(@seat) == @standing
+    and if before.standing(giver).has_ended(hold) {
+      after.standing(giver) == before.standing(giver)
+    } else {
+      after.standing(giver).is_free_from(hold)
+    }
+    and every other: Seat {
+      other == @seat or other == giver or after.standing(other) == before.standing(other)
+    }
 }
 
 // True if this verdict is earned, once a majority has stored these slots.
@@ -58,9 +85,9 @@ pub spec fn Signup.may_end_with(self, verdict: Verdict, stored: Slots) -> Bool {
     :taking => if stored.standing(@seat).status is :holding {
       verdict is :taken
     } else {
-      is_grounds(verdict, stored, @seat)
+      is_grounds(verdict, stored, @seat, @giver)
     }
-    :freeing => verdict is :held_by(_) and is_grounds(verdict, stored, @seat)
+    :freeing => verdict is :held_by(_) and is_grounds(verdict, stored, @seat, @seat.member)
     :bidding => false
     :decided(decided) => verdict == decided
   }
@@ -69,54 +96,83 @@ pub spec fn Signup.may_end_with(self, verdict: Verdict, stored: Slots) -> Bool {
 // True if this is what `before` has to become, if its store doesn't end it.
 pub spec fn Signup.has_advanced(self, before: Signup, stored: Slots, known: Slots) -> Bool {
   current = stored.standing(@seat)
-  @seat == before.seat and match (before.phase, @phase) {
-    (:taking, :bidding) => current.status is not :holding
-      and is_clear(stored, @seat)
-      and @standing.is_move_from(current, :bidding)
-    (:freeing, :decided(:freed)) =>
-      not is_held_by_another(stored, @seat) and @standing.is_free_from(current)
-    (:bidding, :taking) => known.standing(@seat) != before.standing and @standing == before.standing
-    (:bidding, :decided(verdict)) => known.standing(@seat) == before.standing
-      and if verdict is :taken {
-        is_clear(known, @seat) and @standing.is_move_from(before.standing, :holding)
+  is_freed = known.standing(@seat) != before.standing
+  @seat == before.seat
+    and @giver == before.giver
+    and (@target == before.target or @phase is :taking)
+    and match (before.phase, @phase) {
+      (:taking, :taking) =>
+        current.status is not :holding and @has_begun_term(before, current, stored)
+      (:taking, :bidding) => current.status is not :holding
+        and @may_proceed(stored)
+        and @standing.is_move_from(current, :bidding)
+      (:freeing, :decided(:freed)) =>
+        not is_held_by_another(stored, @seat, @seat.member) and @standing.is_free_from(current)
+      (:bidding, :taking) => if is_freed {
+        @standing == before.standing and @target == before.target
       } else {
-        is_grounds(verdict, known, @seat) and @standing.is_move_from(before.standing, :out)
+        @has_begun_term(before, before.standing, known)
       }
-    else => false
-  }
+      (:bidding, :decided(verdict)) => not is_freed
+        and if verdict is :taken {
+          @may_proceed(known) and @standing.is_move_from(before.standing, :holding)
+        } else {
+          is_grounds(verdict, known, @seat, @giver)
+            and @standing.is_move_from(before.standing, :out)
+        }
+      else => false
+    }
 }
 
-spec fn is_held_by_another(slots: Slots, seat: Seat) -> Bool {
-  any member: Name { slots.show(member, :holding, seat) }
+// A take only bids or wins beside one hold: the giver's, which it has begun a term for.
+spec fn Signup.may_proceed(self, slots: Slots) -> Bool {
+  is_clear(slots, @seat, @giver)
+    and if slots.show(@giver, :holding, @seat) { @target == slots.standing(@givers_seat()) }
 }
 
-spec fn is_clear(slots: Slots, seat: Seat) -> Bool {
+// It begins a term once for each hold of the giver's that it meets, and for no other reason.
+spec fn Signup.has_begun_term(self, before: Signup, current: Standing, slots: Slots) -> Bool {
+  is_clear(slots, @seat, @giver)
+    and slots.show(@giver, :holding, @seat)
+    and @target == slots.standing(@givers_seat())
+    and @target != before.target
+    and @standing.is_new_term_from(current)
+}
+
+spec fn is_held_by_another(slots: Slots, seat: Seat, giver: Name) -> Bool {
+  any member: Name { member != giver and slots.show(member, :holding, seat) }
+}
+
+spec fn is_clear(slots: Slots, seat: Seat, giver: Name) -> Bool {
   every member: Name {
-    not slots.show(member, :holding, seat) and not slots.show(member, :bidding, seat)
+    (member == giver or not slots.show(member, :holding, seat))
+      and not slots.show(member, :bidding, seat)
   }
 }
 
-spec fn is_grounds(refusal: Verdict, slots: Slots, seat: Seat) -> Bool {
+spec fn is_grounds(refusal: Verdict, slots: Slots, seat: Seat, giver: Name) -> Bool {
   match refusal {
-    :held_by(holder) => slots.show(holder, :holding, seat)
-    :rival(rival) => slots.show(rival, :bidding, seat) and not is_held_by_another(slots, seat)
+    :held_by(holder) => holder != giver and slots.show(holder, :holding, seat)
+    :rival(rival) =>
+      slots.show(rival, :bidding, seat) and not is_held_by_another(slots, seat, giver)
     :taken | :freed => false
   }
 }
 
 // Call this after each store. `stored` is what that carried, and `known` adds what the hosts
-// answered. Returns none if `standing` has to be stored first.
+// answered. Returns none if `standing`, and any release, has to be stored first.
 pub fn Signup.advance(edit self, stored: Slots, known: Slots) -> Verdict? {
   claim match result {
     some(verdict) => (old self).may_end_with(verdict, stored) and self == old self
     none => @has_advanced(old self, stored, known)
   }
 
-  // No take writes a hold beside one that it knows of, and none counts a free.
+  // No take writes a hold beside one that it knows of and doesn't end, and none counts a free of
+  // its own member.
   claim if @standing != old @standing and @standing.status is :holding {
     every other: Seat {
-      if other.slot == @seat.slot {
-        known.standing(other).status is not :holding or other == @seat
+      if other.slot == @seat.slot and other != @seat and known.standing(other).status is :holding {
+        other == @givers_seat() and @hold_taken_over() == known.standing(other)
       }
     }
   }
@@ -172,9 +228,9 @@ fn Signup.new_target_in(self, slots: Slots) -> Standing? {
 // Why a member can't take a slot. A holder is named before a rival.
 fn obstacle(slots: Slots, seat: Seat, giver: Name) -> Verdict? {
   claim if result is some(refusal) {
-    is_grounds(refusal, slots, seat)
+    is_grounds(refusal, slots, seat, giver)
   } else {
-    is_clear(slots, seat)
+    is_clear(slots, seat, giver)
   }
 
   if slots.other_who_is(:holding, seat, besides: giver) is some(holder) { return :held_by(holder) }

@@ -47,6 +47,11 @@ pub spec fn Standing.is_free_from(self, before: Standing) -> Bool {
   }
 }
 
+// True if a free or a new term has come since this hold.
+pub spec fn Standing.has_ended(self, hold: Standing) -> Bool {
+  @term > hold.term or (@term == hold.term and @frees > hold.frees)
+}
+
 // A new term withdraws any bid, and outranks all that was or will be written in the earlier ones.
 pub spec fn Standing.is_new_term_from(self, before: Standing) -> Bool {
   @status is :out and @term > before.term
