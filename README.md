@@ -25,7 +25,7 @@ edit meets two concurrent changes:
 
 A dotted arrow is a shortcut: the hosts didn't answer in time, and the operation skipped to a
 configuration where another had finished. At the end, a visitor who knows only the founders reads the
-roster, and the whole run is checked against rules 1 to 5 and 9 to 11 in NOTES.md.
+roster, and the whole run is checked against rules 1 to 5 and 9 to 12 in NOTES.md.
 
 `run --brief` plays the same run, and prints no times, graphs or "begins". Each event is a line such as
 `bob: switches off`, grouped by computer in byte order, with the visitor last. Then come the final
@@ -48,7 +48,8 @@ action. Lines that begin with `#` are comments. There are more in examples/.
     500 bob wake
     600 eve read
     700 eve take May
-    900 ann free May eve
+    800 fay take May from eve
+    900 ann free May fay
 
 ## Slots
 
@@ -60,12 +61,20 @@ and `_`, and case matters. It needn't be declared, and is vacant or has one hold
 | `dee take May` | vacant, or dee's | `has taken May` |
 | | eve's | `is refused: May is taken by eve` |
 | | vacant, and eve is taking it too | maybe `is refused: eve is also signing up for May` |
+| `dee take May from fay` | fay's | `has taken May` |
+| | fay's, and eve is taking it too | maybe `is refused: eve is also signing up for May` |
+| | anything else | as for `dee take May` |
 | `ann free May dee` | vacant, or dee's | `has freed May` |
 | | eve's | `is refused: May is taken by eve` |
 
 With no leader to pick a winner, overlapping takes may all be refused, and can be asked for again. A
 read, and the `Final roster` line, end with any slots that are held, in byte order:
-`has read the blank roster; April: dee, May: eve`. `churn` and `soak` draw takes and frees too.
+`has read the blank roster; April: dee, May: eve`. `churn` and `soak` draw all three requests.
+
+`take SLOT from NAME` is a *handover*. The slot goes straight from NAME to the taker, so no read shows
+it vacant in between and nobody else can take it. As with a free, NAME isn't asked, and may be asleep
+or switched off. It keeps its other slots, and can take this one back in the same way. A refused
+handover leaves the slot as it was. A slot or a member may be called `from`.
 
 ## When computers crash
 
@@ -91,6 +100,10 @@ If dee crashes in the middle of a take, others may be told that dee is also sign
   `has taken` for a slot that was freed meanwhile, but it never displaces a later holder.
 - Like an edit, a free may take effect at any time until it's reported. So one whose own computer
   fell asleep may yet free the slot from dee, even if dee took it later.
+- While fay holds the slot, dee's unfinished take or handover may get handovers from fay refused, and
+  `free May dee` is refused too. fay keeps the slot. To get past that before dee wakes, free it from
+  fay and then from dee, which does leave it vacant.
+- `take May from dee` doesn't get dee's unfinished take of a vacant slot out of the way.
 
 ## What's proved, and what's tested
 
@@ -120,11 +133,16 @@ If dee crashes in the middle of a take, others may be told that dee is also sign
   computer knows of no other holder or bid. A refusal names another member who holds that slot, or one
   who is bidding for it while no other holds it. A refused take has written no hold, and has withdrawn
   any bid that it didn't find replaced.
+- *Handovers.* A handover follows the rules for takes, except that the named member's hold isn't
+  counted. It only bids or wins beside that hold if it has begun a new term since it met it, which
+  outranks every free of the taker that didn't know of that term. If it wins, it ends that hold, and no
+  hold made after a free of it, in the step that writes its own. So in what the computer knows, no take
+  ends another's hold unless the taker becomes the slot's only holder, and none touches another slot.
 - *Frees.* A free is refused, having written nothing, exactly if the slots that it carried in such a
   store show another holder. Otherwise it outranks each hold and bid of the named member, except those
-  made after a free that it hadn't stored, or after this one. A take or a free writes one member's
-  standing on one slot, and leaves the text alone. It's only reported after a store that carried that
-  standing or a newer one. No other request writes a standing.
+  made after a free or in a term that it hadn't stored, or after this free. A take or a free writes one
+  member's standing on one slot, or two if it wins a handover, and leaves the text alone. It's only
+  reported after a store that carried those standings or newer ones. No other request writes one.
 - *Changes.* A proposer gives notice before its first round, and checks after such a store, on all
   the notices that it knows by then. The change fails that check exactly if it adds a computer that's retired
   there, retires one that was never added there, or retires a current host and would leave none that
@@ -148,9 +166,10 @@ If dee crashes in the middle of a take, others may be told that dee is also sign
 The proofs stop at the edge of that computer, and cover the calls that return. They don't say that
 others' messages are true, that a message arrives, or that a request ends. Nor is it proved that
 requests all finish on one chain of configurations, which is what makes two merged homes a home, that
-the last proposer to give notice sees all the others', or that the later of two bids meets the earlier,
-which is what keeps a slot to one holder. walk.stet, notices.stet and signup.stet argue those three in
-prose.
+the last proposer to give notice sees all the others', that the later of two bids meets the earlier,
+which is what keeps a slot to one holder, or that a free which knows of a handover's term knows of the
+hold that it takes over, which is what keeps a slow free from leaving that slot vacant. walk.stet,
+notices.stet and signup.stet argue those four in prose.
 
 Both five-second waits are timed by the simulator, so they're only tested. So is the promise that no
 change is refused for too few answers when everybody is awake and nothing is lost.
@@ -161,7 +180,7 @@ The rules in NOTES.md, across all the computers, are **only tested** too:
   hold, and its host goes the moment that it's sent;
 - against a slow model of a slot, which serves one request at a time and tries every order.
 
-Rules 1 to 5 and 9 to 11 are also **checked at the end of each run,** by the audit. Its line on edits
+Rules 1 to 5 and 9 to 12 are also **checked at the end of each run,** by the audit. Its line on edits
 includes that none took effect twice, and its line on changes that each was made or refused with
 grounds. It sees the history and not the notices, so it accepts "no host would be left" if each host
 was named by some retirement that overlapped the request. It accepts "too few answered" if the proposer
@@ -171,19 +190,21 @@ visitor is stuck, there's no final roster or membership to check, and `ok` only 
 
 For slots, the audit checks that no request ends on an older state than one that had finished when it
 began, that the remaining hosts have them at each farewell, and that each refusal had grounds. Where two
-outcomes show different holders, it looks for the free and the take in between. It compares outcomes
-in pairs, so it may let one long free explain two changes of holder, which the slow model doesn't.
+outcomes show different holders, it looks for the frees, takes and handovers in between, and a handover
+never explains a vacancy. It compares outcomes in pairs, so it may let one long free or handover
+explain two changes of holder, which the slow model doesn't.
 The audit, the parser, the simulator and the printing are only tested.
 
 Every message carries the whole history of changes, so long runs slow down. 300 departures take about
 4 seconds to simulate, and 850 take 30 seconds and 1.7 GB. 30 changes at the same moment take under a
 second, and 100 take a minute and a half. Every message carries all the slots too. Five years of weekly
 sign-ups take under a quarter of a second, or a second if a host is also replaced each week. With ten
-members racing for each of those 260 slots, they take 2 seconds and 0.7 GB.
+members racing for each of those 260 slots, they take 2 seconds and 0.8 GB, or 3 seconds and 0.9 GB if
+they race to take it over.
 
 ## The code
 
 The nodes' rules are in src/: `config`, `slots` (who holds or bids for what), `replica` (what a host
 stores), `walk` (following pointers), `notices` (keeping the last host), `round` (counting answers),
-`roll` (who is awake), `signup` (taking and freeing), `operation` and `node`, which are best read in
-that order. They use no clock or network. The other modules simulate, audit and print.
+`roll` (who is awake), `signup` (taking, handing over and freeing), `operation` and `node`, which are
+best read in that order. They use no clock or network. The other modules simulate, audit and print.
