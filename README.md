@@ -107,74 +107,85 @@ If dee crashes in the middle of a take, others may be told that dee is also sign
 
 ## What's proved, and what's tested
 
-**Proved,** for one computer, whatever messages it gets and in whatever order:
-- *Majorities.* A request moves to its next stage exactly when most hosts of the configuration that
-  it's in have answered the current round, or else by a shortcut. By then the computer has learned
-  every answer, and each round carries all that it knew when the round began. Any two majorities of
-  a configuration share a host.
-- *Hosts.* A computer answers a query with its roster and slots, its notices of retirement, its home
-  (the latest configuration that it knows a request to have finished in) and all its pointers from the
-  configuration that's asked about. It forgets no pointer, and never goes back to an older roster,
-  notice or home, or to an older standing of any member on any slot.
-- *Walks.* Apart from shortcuts, a walk only leaves a configuration after it has placed and collected
-  pointers, and it visits every branch that it collects before it stores. It only stores where it has
-  looked and found no pointer, with every change that it has collected, and it makes no change up. A
-  shortcut only leads to the computer's home. That's only ever merged with the whole of another's
-  home, or of a configuration where it has itself stored the roster.
+The proofs are about the steps that **one computer** takes, whatever messages it gets and in whatever
+order. What the computers achieve together is **only tested**. That includes all the rules in NOTES.md,
+such as that no saved edit is lost, that no slot has two holders, and that a handover leaves no vacancy.
+
+The list below uses these words:
+- A *configuration* is a set of hosts, and a *pointer* leads from one to a later one.
+- In a *round*, a request asks the hosts of one configuration and waits for most of them.
+- To *store* something is to send it in a round that finds no pointer, in a configuration that has
+  every change that the request has met.
+- A computer's *home* is the latest configuration where it knows the roster to have been stored.
+- A *notice* says which hosts a proposer means to retire. A *bid* says that a member is taking a slot.
+
+**Proved,** for one computer:
+- *Majorities.* Apart from shortcuts, a request only moves on when most hosts have answered its current
+  round, and the computer has taken in each answer that it counted. Each round carries all that the
+  computer knew when it began. Any two majorities of a configuration share a host. That no answer goes
+  uncounted is only tested.
+- *Hosts.* A host answers with its roster, slots, notices and home, and with all its pointers from the
+  configuration that's asked about. It forgets no pointer, and never goes back to an older version of
+  the rest.
+- *Following changes.* Apart from shortcuts, a request only leaves a configuration after it has left
+  pointers there and collected the others', and it visits every branch before it stores. It only stores
+  where it has already looked and found no pointer, and it makes no change up. A shortcut only leads to
+  the computer's home. That only grows by merging with another's home, or with a configuration where the
+  computer has itself stored the roster.
 - *Graphs.* A request reports each configuration that it left, in order, with the pointers that it
   collected there or the shortcut that it took.
-- *Edits and reads.* An edit is stamped once, just before it's first stored, as newer than any that
-  the computer knows. It's only reported as saved after a store that carried it or a newer one, and
-  that no host answered with a pointer. A read returns the roster that it carried in such a store,
-  and its slots are just those that were held there.
-- *Takes.* A take is first judged on the slots that it carried in such a store. It ends there if they
-  show a holder or a rival's bid, and otherwise it bids. After storing the bid, it starts again if the
-  computer knows a newer standing for its member, as a free leaves. If not, it wins exactly if the
-  computer knows of no other holder or bid. A refusal names another member who holds that slot, or one
-  who is bidding for it while no other holds it. A refused take has written no hold, and has withdrawn
-  any bid that it didn't find replaced.
-- *Handovers.* A handover follows the rules for takes, except that the named member's hold isn't
-  counted. It only bids or wins beside that hold if it has begun a new term since it met it, which
-  outranks every free of the taker that didn't know of that term. If it wins, it ends that hold, and no
-  hold made after a free of it, in the step that writes its own. So in what the computer knows, no take
-  ends another's hold unless the taker becomes the slot's only holder, and none touches another slot.
-- *Frees.* A free is refused, having written nothing, exactly if the slots that it carried in such a
-  store show another holder. Otherwise it outranks each hold and bid of the named member, except those
-  made after a free or in a term that it hadn't stored, or after this free. A take or a free writes one
-  member's standing on one slot, or two if it wins a handover, and leaves the text alone. It's only
-  reported after a store that carried those standings or newer ones. No other request writes one.
-- *Changes.* A proposer gives notice before its first round, and checks after such a store, on all
-  the notices that it knows by then. The change fails that check exactly if it adds a computer that's retired
-  there, retires one that was never added there, or retires a current host and would leave none that
-  isn't under notice. So a retirement that goes ahead leaves a host, whichever of those notices are
-  acted on. A computer writes no notice but its own, and only takes one back when it's refused.
-- *Answers.* A change that passes goes ahead exactly if most of the hosts that it would leave have
-  answered during this request, or are the proposer. Otherwise it waits, and is decided again after a
-  later store, on the hosts there and without the notices. It's only refused for too few answers if it
-  passes the check, lacks that majority and has been told that its time is up. No answer counts after
-  that. A refused request adds no change of its own to its walk.
-- *Farewells.* A computer only tells a host to switch off once it has itself reported that host's
-  removal complete. That takes a store in a configuration where the host is retired, which carried the
-  computer's roster and a home that has the removal. It says so on every tick until that host answers.
-- *Sending.* Each round's query goes to all of its hosts, except that a proposer holds its store back
-  while it's waiting for answers. From the round's second tick on, the request takes a shortcut if its
-  configuration lacks part of the computer's home. Otherwise the query goes again to the silent hosts,
-  unless it's held back, and everyone in the address book is asked for directions. On every tick, a
-  waiting proposer calls all who haven't answered. A computer always gives directions, and always
-  answers a roll call and a farewell.
+- *Edits and reads.* An edit gets one version, newer than any that the computer knows. It's only
+  reported as saved once it, or a newer edit, has been stored. A read gives just the text and the
+  holders that it has itself stored.
+- *Takes.* A take first stores the slots as it finds them. If they show a holder or a rival's bid, it
+  ends there. Otherwise it stores a bid, and then wins exactly if the computer knows of no other holder
+  or bid. If it has learned by then that a free cancelled its bid, it starts again.
+- *Refused takes.* A refusal names another member who holds the slot or, if none does, one who is
+  bidding for it. A refused take hasn't made its member the holder, and leaves no bid behind.
+- *Handovers.* A handover is a take that doesn't count the named member's hold. If it wins, it ends
+  that hold in the same step that makes the taker the only holder. If that hold was freed meanwhile,
+  it doesn't end a later one. It touches no other slot. Before it bids for a slot that the named member
+  holds, it stores a *mark* (a new term, in the code). A free that names the taker, and was decided
+  without knowing of that mark, can't undo the handover.
+- *Frees.* A free also first stores the slots as it finds them. It's refused, and changes nothing,
+  exactly if they show another holder. Otherwise it cancels the named member's hold or bid, even one
+  that it hasn't seen. It spares just those made after this free, or after another free or a handover's
+  mark that it hadn't stored.
+- *Slots.* A take or a free is only reported once what it wrote, or something newer, has been stored.
+  It leaves the text alone, and writes for one member on one slot, or for two if it wins a handover. No
+  other request writes to a slot.
+- *Changes.* A proposer stores its notice, and then checks its change against all the notices that it
+  knows. The change fails exactly if it adds a retired computer, retires one that was never added, or
+  retires a current host and would leave none that isn't under notice. So a retirement that goes ahead
+  leaves a host, whichever of those notices are acted on. A computer writes no notice but its own, and
+  only takes one back when it's refused.
+- *Enough answers.* A change that passes that check goes ahead exactly if most of the hosts that it
+  would leave have answered during this request, counting the proposer. Otherwise it waits, and is
+  checked again after a later store, without the notices. It's only refused for too few answers if it
+  still lacks them when its time is up, and no answer counts after that. A proposer never starts to
+  carry out a change that's then refused.
+- *Farewells.* A computer only tells a host to switch off once it has itself completed that host's
+  removal. By then it has stored its roster, and word of the removal, in a configuration without that
+  host. It repeats the farewell on every tick of its clock until the host answers.
+- *Retries.* Each round goes to all of its hosts, unless a proposer is waiting for enough answers. That
+  proposer calls everyone who hasn't answered, on every tick. From a round's second tick on, the request
+  takes a shortcut if its home has a change that its configuration lacks. Otherwise it asks the silent
+  hosts again, unless it's waiting, and asks everyone for directions. A computer always gives
+  directions, and always answers a proposer's call and a farewell.
 
-The proofs stop at the edge of that computer, and cover the calls that return. They don't say that
-others' messages are true, that a message arrives, or that a request ends. Nor is it proved that
-requests all finish on one chain of configurations, which is what makes two merged homes a home, that
-the last proposer to give notice sees all the others', that the later of two bids meets the earlier,
-which is what keeps a slot to one holder, or that a free which knows of a handover's term knows of the
-hold that it takes over, which is what keeps a slow free from leaving that slot vacant. walk.stet,
-notices.stet and signup.stet argue those four in prose.
+The proofs cover the calls that return. They don't say that others' messages are true, that a message
+arrives, or that a request ends. Four steps from one computer to all of them are only argued in prose,
+in walk.stet, notices.stet and signup.stet:
+- Requests all finish on one chain of configurations, so a shortcut misses no edit.
+- The last proposer to give notice sees all the others', so a host is always left.
+- The later of two bids meets the earlier, so a slot has one holder.
+- A free that knows of a handover's mark also knows of the hold that's being taken over, so a slow free
+  can't leave that slot vacant.
 
 Both five-second waits are timed by the simulator, so they're only tested. So is the promise that no
 change is refused for too few answers when everybody is awake and nothing is lost.
 
-The rules in NOTES.md, across all the computers, are **only tested** too:
+The rules in NOTES.md are tested:
 - on hand-ordered races, and on generated scenarios and networks;
 - on hostile message schedules. In some, each farewell is checked against what the remaining hosts
   hold, and its host goes the moment that it's sent;
