@@ -66,3 +66,59 @@ for a new line. Run them with `--loss 0 --late 0 --repeats 0`.
    would be left, though ann remains one.
 7. **A request that's never carried out can still end with exit code 0.**
    `hosts ann bob cy / 0 ann sleep / 1 ann write hi` prints `never begins: write hi`, and exits with 0.
+
+## 2027-01-09, a second look (b16b50a)
+
+I looked where the review above didn't, and didn't repeat its cases. I found no wrong answer, lost data
+or panic. I found one more case of slowness, which also uses a great deal of memory. The numbers go on
+from those above, and "calm" means `--loss 0 --late 0 --repeats 0`.
+
+### Tried
+- 115,000 random scenarios, mostly of changes, with naps and crashes, at 0 to 100% loss. A checker of my
+  own read what was printed: each graph's labels, hosts, arrows and branches, both five-second waits,
+  the farewells, the exit code, that no request vanishes, and that `--brief` agrees.
+- 10,000 scenarios with no handover print just what they did before the ticket (3946868). For 1,000
+  seeds, `churn | run` has as many requests and departures as `soak` counts.
+- Files and options: links, a pipe, a folder, an empty file, UTF-16, bare CRs, the same scenario twice,
+  odd file names, a full disk, and bad or repeated options.
+- README.md's ways past a crashed take, handover and proposer. They work.
+- README.md's two largest sizes. With the default options, `churn --bursts 570` takes 23 s and 1.8 GB,
+  and 100 simultaneous additions take 85 s, much as it says. Also its other sizes on calm and lossy
+  networks, 300 departures among up to 11 hosts (16 s), and 300 crashed hosts replaced in turn.
+- Reads that sleep through many handovers of one slot. 260 of each, all by different members, take 25 s,
+  and 520 take 7 minutes. I don't count that as a bug, since it needs hundreds of such sleepers at once.
+
+### Bugs
+**3. On a calm network, a run of README.md's size can take minutes and over 13 GB.** ann and bob stay,
+and each week a newcomer takes over as the third host:
+
+    { echo 'hosts h0 ann bob'
+      for n in $(seq 850); do echo "$((n * 604800000)) h$n change +h$n -h$((n - 1))"; done
+    } | tmp/main run --loss 0 --late 0 --repeats 0
+
+- Right: "300 departures take about 4 seconds to simulate, and 850 take 30 seconds and 1.7 GB". NOTES.md
+  calls those sizes enough, and these are the options of README.md's first example. With the default
+  options, the same scenario takes 5 s and 0.8 GB.
+- Seen: after **4 minutes** it had **13.7 GB** and had printed nothing, so I stopped it. Watch its memory
+  if you try it. With 300 in place of 850, it ends with the right hosts after 25 s and 1.4 GB (2.7 GB
+  with `--brief`), against 0.7 s and 0.1 GB with the default options. Five years of weekly sign-ups with
+  such a replacement each week take 19 s and 1 GB, where README.md says "a second".
+
+### More known gaps, for the owner to decide
+README.md or NOTES.md allows each of these too. Run them calm. A `/` stands for a new line.
+
+8. **A retirement goes ahead on answers that are a week old, and the roster becomes unreadable.**
+   `hosts ann bob cy / 0 uma change -ann / 25 uma sleep / 5000 cy sleep / 10000 bob write hi /
+   604800000 uma wake`. bob's edit is saved without cy. Then uma wakes, and both uma and the visitor are
+   stuck until cy does, though ann and bob are running. Asked for afresh, the change would be refused.
+   Unlike gap 2, this doesn't need a well-timed crash: cy may fail at any time while uma sleeps.
+9. **A week-old edit replaces all the edits that were saved since.**
+   `hosts ann bob cy / 0 zoe write old / 1 zoe sleep / 1000 ann write new / 2000 ann write newer /
+   604800000 zoe wake`. The roster ends as `"old" (version 3, by zoe)`, and neither member is warned.
+10. **Two members who sign up at once may both be turned away, each in the other's name.**
+    `hosts ann bob cy / 0 dee take May / 0 eve take May`, with `--seed 10`, or about one seed in ten.
+    Each may think that the other has May, but it's vacant.
+11. **A handover can't get past the giver's own crashed take.**
+    `hosts ann bob cy / 0 dee take May / 30 dee sleep / 1000 eve take May from dee`. eve is told that
+    dee is also signing up, though the ticket says that a handover does the work of `free May dee` and
+    `take May`, and that dee's computer may be asleep. It takes those two requests, as it did before.
