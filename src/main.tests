@@ -728,3 +728,48 @@ test "a handover with a word missing is bad input" with scenarios {
     }
   })
 }
+
+test "a request that never began on a sleeping computer exits with 3" with scenarios {
+  expect_brief(
+    """
+      hosts ann bob cy
+      0 ann sleep
+      1 ann write hi
+      """,
+    """
+      ann: falls asleep
+      ann: never begins: write hi
+      (visitor): has read the blank roster
+      Final hosts: ann bob cy
+      """,
+    exit_code: 3,
+  )
+}
+
+test "a request to a computer that has switched off doesn't, and nor does a sleeper without one"
+    with scenarios {
+  expect_brief(
+    """
+      hosts ann bob cy
+      0 dee sleep
+      1 dee write hi
+      1000 bob change -ann
+      20000 ann sleep
+      21000 ann read
+      30000 dee wake
+      40000 dee sleep
+      """,
+    """
+      ann: is told that it may switch off
+      ann: switches off
+      ann: never begins: read
+      bob: has completed -ann
+      dee: falls asleep
+      dee: wakes up
+      dee: has saved "hi" (version 1, by dee)
+      dee: falls asleep
+      (visitor): has read "hi" (version 1, by dee)
+      Final hosts: bob cy
+      """,
+  )
+}
