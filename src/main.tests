@@ -773,3 +773,33 @@ test "a request to a computer that has switched off doesn't, and nor does a slee
       """,
   )
 }
+
+type Member = ann | bob | cy | dee
+type Move = read | retire(Member) | sleep | wake
+type Moves = List<(u8, Member, Move)> where it.size <= 10
+
+test "the exit code is 0 just if all who haven't switched off had every request answered" (
+  moves: Moves,
+  is_hurried: Bool,
+) with scenarios {
+  var input = "hosts ann bob cy", asked: Map<Text, Int> = Map.of_pairs([("(visitor)", 1)])
+  for (time, who, move) in moves {
+    action = match move {
+      :retire(host) => "change -{host}"
+      :read | :sleep | :wake => "{move}"
+    }
+
+    input.add("\n{Int(time) * if is_hurried { 1 } else { 1000 }} {who} {action}")
+    if move is :read | :retire(_) { asked.increment("{who}") }
+  }
+
+  with_tool(() => {
+    result = run_command("run --brief", input: input)
+    is_all_answered = asked.all((who, count) => {
+      answers = result.stdout.count("{who}: has ") + result.stdout.count("{who}: is refused")
+      answers == count or result.stdout.contains("{who}: switches off")
+    })
+
+    expect result.exit_code == if is_all_answered { 0 } else { 3 }
+  })
+}
