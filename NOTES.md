@@ -16,6 +16,7 @@
 10. No finished take or free is lost, however the hosts change. Nobody is told to switch off until the remaining hosts have them.
 11. A refused take or free changes nothing.
 12. In a handover (`take SLOT from NAME`), the slot goes straight from NAME to the taker. It's never vacant in between, for a read to show or for somebody else to take.
+13. Exit code 0 means that every request was answered, apart from those to computers that had switched off.
 
 ## Other rules
 - The roster is one line of text, blank at first, and its slots, vacant at first. An edit replaces all of the text, and no slot. Of two concurrent edits, either may win.

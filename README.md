@@ -34,7 +34,8 @@ hosts, if the visitor finished, and any BROKEN lines.
 `--loss`, `--repeats` and `--late` are percentages of messages, 5 by default. The same `--seed` gives
 the same run, so `churn` and `run` repeat any seed that `soak` reports, given the same options. The
 exit code is 1 if a rule was broken, 2 for bad input, and 3 if a request was left stuck, waiting for a
-majority or for its own computer to wake up. A request that never began doesn't count as stuck.
+majority or for its own computer to wake up, whether or not it had begun. So 0 means that every
+request was answered, apart from those to computers that had switched off.
 
 ## Scenarios
 

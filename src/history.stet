@@ -41,4 +41,9 @@ pub fn History.ends_asleep(self, who: Name) -> Bool {
     and latest.event is :slept
 }
 
-pub fn History.has_stuck_request(self) -> Bool { @entries.any(entry => entry.event is :stuck(_)) }
+// True if the run ended with a request still waiting, begun or not. One to a computer that has
+// switched off isn't waiting, since it can never begin.
+pub fn History.has_stuck_request(self) -> Bool {
+  off = Set.of(@entries.filter(entry => entry.event is :switched_off).map(entry => entry.who))
+  @entries.any(entry => entry.event is :stuck(_) | :never_began(_) and not off.has(entry.who))
+}
