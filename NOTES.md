@@ -33,7 +33,7 @@
 - No change is refused for too few answers if no message is lost and every computer is awake, apart from those that have switched off. Nor is one with enough hosts awake while nothing else happens, even at `--loss 100`.
 - If a configuration has no majority awake all the same, requests wait there until it has.
 - The proposer tells a retired host that it may switch off, and repeats that until the host answers or the proposer switches off. If the proposer is gone for good, anyone can retire the host again.
-- A computer that's been told switches off for good, once it has finished its own requests, and the hosts that it retired have answered or are off. Its volunteer can see that they're off, though no message says so. It waits five seconds for them at most. A request that comes during the wait is carried out, and the wait begins again after it. Later requests never begin.
+- A computer that's been told switches off for good, once it has finished its own requests, and the hosts that it retired have answered or are off. Its volunteer can see that they're off, though no message says so. It waits five seconds for them at most. A request that comes during the wait is carried out, and the wait begins again after it. If it's a change, it has five seconds of its own to hear from the hosts. Later requests never begin.
 - Time asleep doesn't count toward either five-second wait, and each may be 100 ms out.
 - A sleeping computer misses every message and keeps what it has. One that never wakes has crashed. No computer loses its disk or lies.
 - Steps are played in order of time, which goes up to 10^12 ms. Putting a sleeping computer to sleep, or waking one that isn't asleep, does nothing.

@@ -803,3 +803,28 @@ test "the exit code is 0 just if all who haven't switched off had every request 
     expect result.exit_code == if is_all_answered { 0 } else { 3 }
   })
 }
+
+test "a change that's asked for during the wait for farewells has five seconds of its own"
+    with scenarios {
+  expect_brief(
+    """
+      hosts ann bob cy
+      0 cy sleep
+      0 zed sleep
+      1000 ann change -ann -cy
+      5000 ann change +zed
+      9000 zed wake
+      """,
+    """
+      ann: has completed -ann -cy
+      ann: is told that it may switch off
+      ann: has completed +zed
+      ann: switches off
+      cy: falls asleep
+      zed: falls asleep
+      zed: wakes up
+      (visitor): has read the blank roster
+      Final hosts: bob zed
+      """,
+  )
+}
