@@ -1,7 +1,7 @@
 # Notes
 
 ## Open questions
-- Should there be a way to clear a crashed member's unfinished take while somebody else holds the slot? It can get every handover of that slot refused, and a free that names the crashed member is refused too, and so changes nothing. Today the holder has to be freed first, which leaves the slot vacant for a while.
+None.
 
 ## Rules that must always hold
 1. An edit that was saved is never lost, however the hosts change. A read gives the newest roster, and no later read gives an older one.
@@ -45,6 +45,7 @@
 - A take whose refusal has been reported blocks no take that begins later. Requests on different slots never affect each other, or the text and its version.
 - Anyone may free any slot. That succeeds if the slot is vacant or the named member holds it, and is refused otherwise. The name needn't appear anywhere else in the scenario.
 - A free that succeeds also gets the named member's unfinished take out of the way, for as long as that member has slept since the free began. No refusal has to have named it first. A refused free doesn't.
+- So while somebody else holds the slot, a crashed member's unfinished handover can't be cleared, and may get every other handover refused. The holder has to be freed first, which leaves the slot vacant for a while.
 - That take is judged afresh when its member wakes, unless it's already decided, which it may be once most hosts have answered its bid without knowing of the free. It never displaces a later holder.
 - A free may take effect at any time until it's reported, like an edit. So one whose computer is asleep may yet free the slot from a take that the named member began later.
 - A read shows every take and free that finished before it began, no older state of a slot than an earlier read did, and no take that ends up refused. That holds slot by slot: two overlapping reads may each show an unfinished take that the other doesn't.
