@@ -828,3 +828,65 @@ test "a change that's asked for during the wait for farewells has five seconds o
       """,
   )
 }
+
+// Members m1, m2 and so on each take their own week, a minute apart.
+fn weekly_takes(count: Int, start: Int) -> Text {
+  List
+    .filled_by(count, index => index + 1)
+    .map(n => "\n{start + 60000 * n} m{n} take week-{n}")
+    .join("")
+}
+
+// A line for each of those members' numbers, in the order of a brief transcript.
+fn in_byte_order(count: Int, line: fn(Text) -> Text) -> List<Text> {
+  List.filled_by(count, index => index + 1).map(n => "{n}").sorted().map(line)
+}
+
+fn weeks_taken(count: Int) -> Text {
+  in_byte_order(count, n => "m{n}: has taken week-{n}").join("\n")
+}
+
+fn weeks_held(count: Int) -> Text { in_byte_order(count, n => "week-{n}: m{n}").join(", ") }
+
+const outage = "hosts ann bob cy\n0 ann sleep\n0 bob sleep"
+
+test "a hundred sign-ups wait out a day's outage" with scenarios {
+  expect_brief(
+    "{outage}{weekly_takes(100, 0)}\n86400000 ann wake",
+    """
+      ann: falls asleep
+      ann: wakes up
+      bob: falls asleep
+      {weeks_taken(100)}
+      (visitor): has read the blank roster; {weeks_held(100)}
+      Final hosts: ann bob cy
+      """,
+  )
+}
+
+test "they're all stuck if the hosts never wake" with scenarios {
+  stuck = in_byte_order(100, n => "m{n}: is stuck").join("\n")
+  expect_brief(
+    "{outage}{weekly_takes(100, 0)}",
+    "ann: falls asleep\nbob: falls asleep\n{stuck}\n(visitor): is stuck",
+    exit_code: 3,
+  )
+}
+
+test "waiting members get directions from a host that wakes, even on the worst network"
+    with scenarios {
+  expect_brief(
+    "hosts ann\n0 zed change +zed -ann\n600000 zed sleep{weekly_takes(12, 600000)}\n86400000 zed wake",
+    """
+      ann: is told that it may switch off
+      ann: switches off
+      {weeks_taken(12)}
+      zed: has completed +zed -ann
+      zed: falls asleep
+      zed: wakes up
+      (visitor): has read the blank roster; {weeks_held(12)}
+      Final hosts: zed
+      """,
+    options: "--loss 100",
+  )
+}

@@ -63,6 +63,25 @@ expect_line '^Final roster +the blank roster; (week-[0-9]+: dee, ){259}week-99: 
 } | "$PROGRAM" run > out
 expect_line '^Final roster +the blank roster; (week-[0-9]+: eve, ){259}week-99: eve$'
 
+# 260 members wait out an outage in under ten seconds, whatever they ask and however it ends.
+outage() {
+  printf '%s\n' 'hosts ann bob cy' '0 ann sleep' '0 bob sleep'
+  for n in $(seq 260); do echo "$((n * 60000)) m$n $1" | sed "s/NUMBER/$n/"; done
+}
+
+for request in 'read' 'write version NUMBER' 'take week-NUMBER'; do
+  for loss in 5 100; do
+    { outage "$request"; echo '86400000 ann wake'; } |
+      timeout 10 "$PROGRAM" run --brief --loss $loss > out
+    [ "$(grep -c '^m[0-9]*: has ' out)" = 260 ]
+
+    status=0
+    outage "$request" | timeout 10 "$PROGRAM" run --brief --loss $loss > out || status=$?
+    [ $status = 3 ]
+    [ "$(grep -c '^m[0-9]*: is stuck' out)" = 260 ]
+  done
+done
+
 "$PROGRAM" churn --bursts 100 > long.txt
 "$PROGRAM" run long.txt > out
 
