@@ -505,3 +505,73 @@ test "of a crowd's handovers at most one wins, even on the worst network, and th
   expect not history.has_stuck_request() and winners.size == 1
   expect history.closing_report()?.slots.held() == [Seat { slot: "May", member: winners[0] }]
 }
+
+// Long after the generated steps have played out, on any network.
+const much_later = 100_000_000
+
+test "whatever is left waiting sends nothing, until something happens that could help it" (
+  founder_count: FounderCount,
+  moves: Moves,
+  weather: Weather,
+  pause: u16,
+  seed: Int,
+) {
+  // gus is no host, and knows only the founders.
+  var plan = plan_of(founder_count, moves)
+  plan.steps.push(Step { time: much_later, who: "gus", action: :sleep })
+  expected = run(plan, weather, seed).messages_sent
+
+  for index in 1..=6 {
+    action: Action = if index % 2 == 1 { :wake } else { :sleep }
+    plan.steps.push(Step { time: much_later + index * Int(pause), who: "gus", action })
+  }
+
+  expect run(plan, weather, seed).messages_sent == expected
+}
+
+type Errand = read | write | take_slot | take_over | free_slot
+
+fn errand_words(errand: Errand, week: Int) -> Text {
+  match errand {
+    :read => "read"
+    :write => "write week {week}"
+    :take_slot => "take week-{week}"
+    :take_over => "take week-{week} from ann"
+    :free_slot => "free week-{week} ann"
+  }
+}
+
+test "an outage adds little to a crowd's messages, however they're spaced and however it ends" (
+  errands: [Errand; 3],
+  pause: u16,
+  does_wake: Bool,
+  repeats: Percent,
+  seed: Int,
+) {
+  crowd =
+    List.filled_by(24, n => "\n{n * Int(pause)} m{n} {errand_words(errands[n % 3], n)}").join("")
+  ending = if does_wake { "\n{much_later} ann wake" } else { "" }
+  usual = play("hosts ann bob cy{crowd}", Weather { repeats }, seed)
+  outage =
+    play("hosts ann bob cy\n0 ann sleep\n0 bob sleep{crowd}{ending}", Weather { repeats }, seed)
+  expect outage.has_stuck_request() != does_wake
+  expect outage.messages_sent <= 2 * usual.messages_sent
+}
+
+test "every request goes on when the sleepers wake, however long it has waited" (
+  founder_count: FounderCount,
+  moves: Moves,
+  weather: Weather,
+  is_hopeless: Bool,
+  waits: [u32; 5],
+  seed: Int,
+) {
+  var plan = plan_of(founder_count, moves)
+  for index, member in Member.all {
+    plan.steps.push(Step { time: 256 + 200 * Int(waits[index]), who: "{member}", action: :wake })
+  }
+
+  loss: Percent = if is_hopeless { 100 } else { weather.loss }
+  history = run(plan, Weather { ..weather, loss }, seed)
+  expect audit.breaches(history) == [] and not history.has_stuck_request()
+}
