@@ -17,6 +17,7 @@ None.
 11. A refused take or free changes nothing.
 12. In a handover (`take SLOT from NAME`), the slot goes straight from NAME to the taker. It's never vacant in between, for a read to show or for somebody else to take.
 13. Exit code 0 means that every request was answered, apart from those to computers that had switched off.
+14. A waiting request goes on once enough hosts are awake, however long it has waited and even at `--loss 100`. It's only called stuck if it can't go on.
 
 ## Other rules
 - The roster is one line of text, blank at first, and its slots, vacant at first. An edit replaces all of the text, and no slot. Of two concurrent edits, either may win.
@@ -37,7 +38,8 @@ None.
 - Time asleep doesn't count toward either five-second wait, and each may be 100 ms out.
 - A sleeping computer misses every message and keeps what it has. One that never wakes has crashed. No computer loses its disk or lies.
 - Steps are played in order of time, which goes up to 10^12 ms. Putting a sleeping computer to sleep, or waking one that isn't asleep, does nothing.
-- After a simulated second with no progress, the network loses no messages until there is some. So a request is only called stuck if it can't go on, even at `--loss 100`.
+- After a simulated second with no progress, the network loses no messages until there is some.
+- A waiting computer asks again on every tick, but the simulator leaves out what couldn't help: a tick that would only repeat messages to computers that are down, and a request for directions to one that is down or knows no more than the asker. Those aren't counted as messages.
 - A take succeeds if the slot is vacant or the taker's own, and is refused if another holds it. If it's vacant and another's take of it overlaps this one, it may be refused in that rival's name, and so may all of them.
 - A handover is a take in every rule here, except that the named member's hold doesn't get it refused, and ends if it succeeds. That member isn't asked, keeps its other slots, and needn't appear anywhere else in the scenario.
 - So a handover may be refused in the name of a rival whose take overlaps it, even while the named member holds the slot. If all of them are refused, that member still holds it.

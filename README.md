@@ -171,8 +171,11 @@ The list below uses these words:
 - *Retries.* Each round goes to all of its hosts, unless a proposer is waiting for enough answers. That
   proposer calls everyone who hasn't answered, on every tick. From a round's second tick on, the request
   takes a shortcut if its home has a change that its configuration lacks. Otherwise it asks the silent
-  hosts again, unless it's waiting, and asks everyone for directions. A computer always gives
-  directions, and always answers a proposer's call and a farewell.
+  hosts again, unless it's waiting, and asks for directions from each *guide* that the simulator names.
+  A computer always gives directions, and always answers a proposer's call and a farewell.
+- *Outages.* If a computer calls itself stalled and has no guide, a tick would change nothing in it, and
+  send nothing to any computer that's running. The simulator skips such ticks. That it names as guides
+  all who know of a later home, and skips no other tick, is only tested.
 
 The proofs cover the calls that return. They don't say that others' messages are true, that a message
 arrives, or that a request ends. Four steps from one computer to all of them are only argued in prose,

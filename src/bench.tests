@@ -5,6 +5,8 @@ import ./history { Entry, Event, History, Holding }
 import ./node { Envelope, Node, Output }
 import ./operation { Outcome, Report, Request }
 
+pub const everyone = names("ann bob cy dee eve fay")
+
 // A few nodes, whose messages are delivered just as a test says. ann, bob and cy are the founders.
 pub data Bench {
   nodes: Map<Name, Node>,
@@ -17,7 +19,6 @@ pub data Bench {
 }
 
 pub fn Bench.new() -> Bench {
-  everyone = names("ann bob cy dee eve fay")
   Bench { nodes: Map.of(everyone, name => (name, Node(name, trio(), everyone))) }
 }
 
@@ -99,10 +100,12 @@ pub fn Bench.settle(edit self, among: Str) {
   while @deliver_one(among) {}
 }
 
+pub fn Bench.tick(edit self, name: Name) { @apply(name, @nodes[name].tick(everyone)) }
+
 // Gives a computer this many ticks, and lets it talk to the others after each.
 pub fn Bench.wait(edit self, name: Name, ticks: Int, among: Str) {
   for _ in 0..ticks {
-    @apply(name, @nodes[name].tick())
+    @tick(name)
     @settle("{name} {among}")
   }
 }

@@ -1,7 +1,7 @@
 // The simulated network soon spreads news to everyone, which can hide a missing step. These tests
 // keep cutting it into small groups, and hold all other messages back for as long as they like.
 import random
-import ./bench { Bench, change }
+import ./bench { Bench, change, everyone }
 import ./config { Config, Name }
 import ./helpers { names, trio }
 import ./history { visitor }
@@ -9,8 +9,6 @@ import ./node { Node }
 import ./operation { Report, Request }
 import ./sheet { fits_one_sheet }
 import ./slots { Seat }
-
-const everyone = names("ann bob cy dee eve fay")
 
 // A shortcut takes two ticks, and these computers can only make nine additions and removals.
 const enough_ticks = 2 * 9 + 2
@@ -72,7 +70,7 @@ fn Bench.play_hostile_schedule(
   for turn in 0..60 {
     name = everyone[rng.below(everyone.size)]
     @start_any(name, mix, edit rng, turn)
-    if rng.chance(0.3) { @apply(name, @nodes[name].tick()) }
+    if rng.chance(0.3) { @tick(name) }
 
     hosts = (@nodes[name].current_walk() else panic("it has a request")).at.hosts()
     expect not hosts.is_empty()
@@ -80,7 +78,7 @@ fn Bench.play_hostile_schedule(
 
     // The hosts may be gone, so there has to be somebody else to ask for directions.
     if group.any(member => @departed.has(member)) {
-      @apply(name, @nodes[name].tick())
+      @tick(name)
       group.push(everyone[rng.below(everyone.size)])
     }
 
@@ -149,7 +147,7 @@ fn Bench.obey_farewells(edit self) {
 fn Bench.recover(edit self) {
   @in_flight.clear()
   for _ in 0..enough_ticks {
-    for name in everyone { @apply(name, @nodes[name].tick()) }
+    for name in everyone { @tick(name) }
     while not @in_flight.is_empty() {
       @deliver(0)
       @obey_farewells()
@@ -226,7 +224,7 @@ fn Bench.play_single_messages(edit self, edit rng: random.Rng, mix: Mix, turns: 
   for turn in 0..turns {
     name = everyone[rng.below(everyone.size)]
     @start_any(name, mix, edit rng, turn)
-    if rng.chance(0.03) { @apply(name, @nodes[name].tick()) }
+    if rng.chance(0.03) { @tick(name) }
     if @nodes[name].is_calling_roll() and rng.chance(0.1) { @close_roll(name) }
     if @in_flight.is_empty() { continue }
 

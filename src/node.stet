@@ -229,8 +229,9 @@ pub fn Node.receive(edit self, from: Name, message: Message) -> Output {
 }
 
 // Call this at regular intervals, so that lost messages are sent again. Nothing but speed depends
-// on the interval.
-pub fn Node.tick(edit self) -> Output {
+// on the interval. The guides are whom it may ask for directions, which is everybody in the address
+// book, unless the driver can tell that some have none to give.
+pub fn Node.tick(edit self, guides: [Name]) -> Output {
   claim identical(@replica, old @replica) and result.finished is none
   claim every envelope in result.sent { @may_send(envelope) }
 
@@ -244,13 +245,13 @@ pub fn Node.tick(edit self) -> Output {
   }
 
   // From its second tick on, a round is chased. The request takes any shortcut that the computer
-  // knows, or else asks everybody for one.
+  // knows, or else asks every guide for one.
   claim if old @work is some(before) and @work is some(work) {
     if before.has_waited {
       @asks_silent_hosts(result)
         and work.operation.walk.at.includes(@replica.knowledge.home)
         and (@round_number != old @round_number
-          or every neighbor in @neighbors { result.sends(neighbor, :ask_directions) })
+          or every guide in guides { result.sends(guide, :ask_directions) })
     } else {
       work.has_waited
     }
@@ -269,9 +270,27 @@ pub fn Node.tick(edit self) -> Output {
 
   claim every host: Name { result.sends(host, :farewell) == @farewells_owed.has(host) }
 
+  // Nothing is lost if a stalled node that has no guides misses a tick.
+  claim every running: Set<Name> {
+    if (old self).is_stalled(running) and guides.is_empty() {
+      identical(self, old self) and every envelope in result.sent { not running.has(envelope.to) }
+    }
+  }
+
   claim identical(@farewells_owed, old @farewells_owed) and @may_switch_off == old @may_switch_off
 
-  Output { sent: @chase_round() + @call_roll() + farewells_to(@farewells_owed) }
+  Output { sent: @chase_round(guides) + @call_roll() + farewells_to(@farewells_owed) }
+}
+
+// True if all that a tick would do, apart from asking for directions, is to repeat itself to
+// computers that aren't running.
+pub fn Node.is_stalled(self, running: Set<Name>) -> Bool {
+  if @farewells_owed.any(host => running.has(host)) { return false }
+  work = @work else return true
+  work.has_waited
+    and not work.is_calling_roll()
+    and not work.round.silent_hosts().any(host => running.has(host))
+    and work.round.query.config.includes(@replica.knowledge.home)
 }
 
 // Call this when a node has been calling the roll for long enough. Its change is then decided on
@@ -308,7 +327,7 @@ fn Node.mark_present(edit self, from: Name, round: Int) -> Output {
 
 // If a round has gone unanswered for a whole interval, either messages were lost or its hosts have
 // switched off. Only a newer home can have made them do that, so the node asks around for one.
-fn Node.chase_round(edit self) -> List<Envelope> {
+fn Node.chase_round(edit self, guides: [Name]) -> List<Envelope> {
   edit work = @work else return []
   if not replace(edit work.has_waited, true) { return [] }
 
@@ -320,7 +339,7 @@ fn Node.chase_round(edit self) -> List<Envelope> {
   }
 
   work.unanswered_queries(@round_number)
-    + @neighbors.map(neighbor => Envelope { to: neighbor, message: :ask_directions })
+    + guides.map(guide => Envelope { to: guide, message: :ask_directions })
 }
 
 // True if this message is the answer that gives the current round a majority of its hosts.

@@ -1,4 +1,4 @@
-import ./bench { Bench, change }
+import ./bench { Bench, change, everyone }
 import ./helpers { names, trio }
 
 test "the roster is blank at first" {
@@ -156,7 +156,7 @@ test "a lost farewell is sent again until it's heard" {
   bench.in_flight.clear()
   bench.wait("dee", 1, "cy")
   expect bench.nodes["cy"].may_switch_off
-  expect bench.nodes["dee"].tick().sent.is_empty()
+  expect bench.nodes["dee"].tick(everyone).sent.is_empty()
 }
 
 test "a reader finds the roster after the founders and the proposer have all gone" {

@@ -32,7 +32,8 @@ type Simulation {
   now: Time = 0,
   next_tick: Time = 0,
   last_progress: Time = 0,
-  last_wait: Time = 0,  // Waiting keeps the ticks coming, but isn't progress.
+  last_wait: Time = 0,       // Waiting keeps the ticks coming, but isn't progress.
+  is_at_rest: Bool = false,  // Nothing more can happen until the scenario's next step.
   entries: List<Entry> = [],
 }
 
@@ -69,15 +70,49 @@ fn Simulation.run_until(edit self, end: Time?) {
     if @network.take_due(time) is some(packet) {
       @drive(packet.envelope.to, node => node.receive(packet.from, packet.envelope.message))
     } else {
-      @next_tick = time + tick_interval
-      for name in @computers.keys() { @drive(name, node => node.tick()) }
+      @tick()
     }
   }
 }
 
+// Ticks the clock of each computer that has a use for it. A real one would keep asking hosts that
+// are down, and neighbors who know no more than it does, but nothing could come of that. So an
+// outage costs little, and a request still asks again on the first tick when that could help.
+fn Simulation.tick(edit self) {
+  @next_tick = @now + tick_interval
+  @is_at_rest = @network.next_due() is none
+
+  names = @computers.keys().filter(name => @computers[name].power is :on)
+  running = Set.of(names)
+  homes = names  // The visitor isn't in anybody's address book.
+    .filter(name => name != visitor)
+    .map(name => (name, @computers[name].home_size()))
+  for name in names {
+    computer = @computers[name]
+    guides = computer.guides_among(homes)
+    if not guides.is_empty() or not computer.node.is_stalled(running) or computer.is_leaving() {
+      @is_at_rest = false
+      @drive(name, node => node.tick(guides))
+    }
+  }
+}
+
+// Of any two homes, the one with more changes includes the other.
+fn Computer.home_size(self) -> Int { @node.replica.knowledge.home.change_count() }
+
+// Those who could give this computer's request directions that it doesn't have.
+fn Computer.guides_among(self, homes: [(Name, Int)]) -> List<Name> {
+  if not @node.is_busy() { return [] }
+  own_size = @home_size()
+  homes.filter_map(((name, size)) => if size > own_size { name } else { none })
+}
+
+// True if it has nothing left to do but wait on its farewells.
+fn Computer.is_leaving(self) -> Bool { @node.may_switch_off and not @node.is_busy() }
+
 fn Simulation.next_event_time(self) -> Time? {
   due = @network.next_due()
-  if @next_tick > max(@last_progress, @last_wait) + 2 * patience {
+  if @is_at_rest or @next_tick > max(@last_progress, @last_wait) + 2 * patience {
     due
   } else {
     min(due else @next_tick, @next_tick)
@@ -86,7 +121,6 @@ fn Simulation.next_event_time(self) -> Time? {
 
 fn Simulation.play(edit self, step: Step) {
   @now = step.time
-  @next_tick = max(@next_tick, @now)
   edit computer = @computers[step.who]
   match (step.action, computer.power) {
     (:request(request), :off) => @log(step.who, :never_began(request))
@@ -103,6 +137,8 @@ fn Simulation.play(edit self, step: Step) {
     (:sleep | :wake, _) => return
   }
 
+  @next_tick = max(@next_tick, @now)
+  @is_at_rest = false
   if @computers[step.who].power is :on { @attend_to(step.who) }
 }
 
@@ -159,9 +195,9 @@ fn Simulation.take_next_job(edit self, name: Name) {
     return
   }
 
-  node = @computers[name].node
-  if not node.may_switch_off { return }
+  if not @computers[name].is_leaving() { return }
 
+  node = @computers[name].node
   if node.farewells_owed.all(host => @computers[host].power is :off) or @wait_runs_out(name) {
     @computers[name].power = :off
     @log(name, :switched_off)

@@ -25,8 +25,8 @@ Founded as C0 [ann bob cy]
                         C1 [ann cy eve] ───> C3 +dee -ann
                         C2 [bob cy dee] ───> C3 +eve -bob
                         C3 [cy dee eve] finished here
-  2150 ms  (visitor)  begins: read
-  2280 ms  (visitor)  has read "March: Ann, April: Dee" (version 1, by cy)
+   200 ms  (visitor)  begins: read
+   330 ms  (visitor)  has read "March: Ann, April: Dee" (version 1, by cy)
                         C0 [ann bob cy] ···> C3 shortcut, as no majority answered in time
                         C3 [cy dee eve] finished here
 
