@@ -82,6 +82,28 @@ for request in 'read' 'write version NUMBER' 'take week-NUMBER'; do
   done
 done
 
+# Each week a newcomer replaces the third host, on a calm network.
+replacements() {
+  printf '%s\n' 'hosts h0 ann bob' '0 ann write Reviews' '0 bob take May'
+  for n in $(seq "$1"); do echo "$((n * 604800000)) h$n change +h$n -h$((n - 1))"; done
+}
+
+calm='--loss 0 --late 0 --repeats 0'
+{
+  printf '%s\n' 'ann: has saved "Reviews" (version 1, by ann)' 'bob: has taken May'
+  for n in $(seq 0 300 | LC_ALL=C sort); do
+    [ "$n" = 0 ] || echo "h$n: has completed +h$n -h$((n - 1))"
+    [ "$n" = 300 ] || printf '%s\n' "h$n: is told that it may switch off" "h$n: switches off"
+  done
+  echo '(visitor): has read "Reviews" (version 1, by ann); May: bob'
+  echo 'Final hosts: ann bob h300'
+} > expected
+replacements 300 | timeout 4 "$PROGRAM" run --brief $calm > out
+cmp expected out
+
+replacements 850 | timeout 30 "$PROGRAM" run $calm > out
+expect_line '^Final hosts +C850 \[ann bob h850\]$'
+
 "$PROGRAM" churn --bursts 100 > long.txt
 "$PROGRAM" run long.txt > out
 
