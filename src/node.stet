@@ -244,6 +244,9 @@ pub fn Node.tick(edit self, guides: [Name]) -> Output {
     (before, work) => before is none and work is none
   }
 
+  // No request is left to retrace, one by one, changes that its computer already knows of.
+  claim if @work is some(work) { work.operation.walk.goal.includes(@replica.knowledge.home) }
+
   // From its second tick on, a round is chased. The request takes any shortcut that the computer
   // knows, or else asks every guide for one.
   claim if old @work is some(before) and @work is some(work) {

@@ -575,3 +575,27 @@ test "every request goes on when the sleepers wake, however long it has waited" 
   history = run(plan, Weather { ..weather, loss }, seed)
   expect audit.breaches(history) == [] and not history.has_stuck_request()
 }
+
+type HostCount = Int where 0 <= it <= 3
+
+test "a request visits few configurations, however many changes its computer has missed" (
+  steady_count: HostCount,
+  errand: Errand,
+  has_slept: Bool,
+  weather: Weather,
+  is_calm: Bool,
+  seed: Int,
+) {
+  // Some hosts stay throughout, and can answer for the configurations that they were in.
+  steady = names("ann bob cy")[..steady_count].join(" ")
+  var text = "hosts h0 {steady}\n0 uma {errand_words(errand, 1)}"
+  if has_slept { text.add("\n15 uma sleep\n{much_later} uma wake") }
+  for n in 1..=20 { text.add("\n{100_000 * n} h{n} change +h{n} -h{n - 1}") }
+  text.add("\n{much_later} vic {errand_words(errand, 2)}")
+
+  history = play(text, if is_calm { calm } else { weather }, seed)
+  expect history.closing_report()?.config.has_host("h20") == true
+  for entry in history.entries {
+    if entry.event is :finished(report) { expect report.trail.size <= 10 }
+  }
+}
