@@ -23,6 +23,7 @@ None.
 - The roster is one line of text, blank at first, and its slots, vacant at first. An edit replaces all of the text, and no slot. Of two concurrent edits, either may win.
 - A computer needn't be a host to make requests. It works on one at a time, and the rest wait their turn.
 - Every computer knows the founders, and has an address book of all the others. It uses the book to ask for directions when hosts don't answer.
+- A request follows the pointers, but takes a shortcut at the next tick (every 50 ms) if its computer has learned of later changes than they have led it to. So a newcomer's graph shows the first few changes at most, and not the whole history.
 - A change is made whole or refused whole. It's refused if it retires a computer whose addition it doesn't find, or adds a retired one. Adding a current host again, or retiring a retired one, succeeds.
 - A retired name can't return. The computer can join under a new one.
 - A change that might leave no host is refused. With no leader to pick a winner, both of two such changes may be.

@@ -23,9 +23,10 @@ edit meets two concurrent changes:
                             C2 [bob cy dee] ───> C3 +eve -bob
                             C3 [cy dee eve] finished here
 
-A dotted arrow is a shortcut: the hosts didn't answer in time, and the operation skipped to a
-configuration where another had finished. At the end, a visitor who knows only the founders reads the
-roster, and the whole run is checked against rules 1 to 5 and 9 to 12 in NOTES.md.
+A dotted arrow is a shortcut, by which the operation skipped to a configuration where another had
+finished. Its line says why: either `no majority answered in time`, or `it learned of later changes`
+than the pointers had led it to. At the end, a visitor who knows only the founders reads the roster,
+and the whole run is checked against rules 1 to 5 and 9 to 12 in NOTES.md.
 
 `run --brief` plays the same run, and prints no times, graphs or "begins". Each event is a line such as
 `bob: switches off`, grouped by computer in byte order, with the visitor last. Then come the final
@@ -134,7 +135,7 @@ The list below uses these words:
   the computer's home. That only grows by merging with another's home, or with a configuration where the
   computer has itself stored the roster.
 - *Graphs.* A request reports each configuration that it left, in order, with the pointers that it
-  collected there or the shortcut that it took.
+  collected there or the shortcut that it took, and the true cause of that.
 - *Edits and reads.* An edit gets one version, newer than any that the computer knows. It's only
   reported as saved once it, or a newer edit, has been stored. A read gives just the text and the
   holders that it has itself stored.
@@ -173,6 +174,8 @@ The list below uses these words:
   takes a shortcut if its home has a change that its configuration lacks. Otherwise it asks the silent
   hosts again, unless it's waiting, and asks for directions from each *guide* that the simulator names.
   A computer always gives directions, and always answers a proposer's call and a farewell.
+- *Catching up.* On a round's first tick, the request takes a shortcut exactly if its home has a change
+  that it hasn't met. So after any tick it's bound for its home, or somewhere later.
 - *Outages.* If a computer calls itself stalled and has no guide, a tick would change nothing in it, and
   send nothing to any computer that's running. The simulator skips such ticks. That it names as guides
   all who know of a later home, and skips no other tick, is only tested.

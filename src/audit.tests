@@ -254,7 +254,7 @@ test "the last host can't go" {
 }
 
 test "nor can it be gone for a while" {
-  trail = [Visit { config: trio("-ann -bob -cy"), exit: :shortcut(trio()) }]
+  trail = [Visit { config: trio("-ann -bob -cy"), exit: :shortcut(trio(), :silence) }]
   report = Report { outcome: :read(blank), trail, config: trio() }
   reading: Events = [("eve", :began(:read)), ("eve", :finished(report))]
   expect broken(proposes("dee", "-ann -bob -cy") + reading) == [:never_hostless]
@@ -263,7 +263,7 @@ test "nor can it be gone for a while" {
 test "nor can a request be stuck where there's no host, though it has heard of a newcomer" {
   var walk = Walk(trio())
   walk.propose(change_of("+dee"))
-  walk.skip_to(trio("-ann -bob -cy"))
+  walk.skip_to(trio("-ann -bob -cy"), :silence)
   proposals = proposes("dee", "+dee") + proposes("eve", "-ann -bob -cy")
   expect broken(proposals + [("dee", :stuck(walk))]) == [:never_hostless]
 }
@@ -292,8 +292,8 @@ test "each configuration on a request's way is judged, whether or not the reques
   is_stuck: Bool,
 ) {
   var walk = Walk(trio())
-  for stop in stops { walk.skip_to(trio(stop.words)) }
-  walk.skip_to(trio())
+  for stop in stops { walk.skip_to(trio(stop.words), :silence) }
+  walk.skip_to(trio(), :silence)
 
   ending: Events = if is_stuck {
     [("uma", :slept), ("uma", :stuck(walk))]

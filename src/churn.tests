@@ -41,7 +41,7 @@ test "churn makes forks, shortcuts and departures" {
   })
 
   expect visits.any(visit => visit.exit is :pointers(successors) and successors.size > 1)
-  expect visits.any(visit => visit.exit is :shortcut(_))
+  expect visits.any(visit => visit.exit is :shortcut(_, _))
   expect history.entries.count(entry => entry.event is :switched_off) >= 10
 }
 

@@ -1,7 +1,7 @@
 // Draws the configurations that an operation visited, one under another, with an arrow for each
 // pointer that it found. A configuration keeps its number for the whole run.
 import ./config { Change, Config }
-import ./walk { Visit }
+import ./walk { Cause, Visit }
 
 pub type Labels { numbers: Map<Text, Int> = Map() }
 
@@ -28,8 +28,7 @@ pub fn Labels.draw(edit self, trail: [Visit], last: Config, ending: Str) -> List
         edge = "{arrow(index, successors.size)} {@label(to)} {difference(visit.config, to)}"
         rows.push((if index == 0 { from } else { "" }, edge))
       }
-      :shortcut(to) =>
-        rows.push((from, "···> {@label(to)} shortcut, as no majority answered in time"))
+      :shortcut(to, cause) => rows.push((from, "···> {@label(to)} shortcut, as {reason(cause)}"))
     }
   }
 
@@ -37,6 +36,11 @@ pub fn Labels.draw(edit self, trail: [Visit], last: Config, ending: Str) -> List
   var width = 0
   for (left, _) in rows { width = max(width, left.size) }
   rows.map(((left, right)) => "{left.pad_end(width)} {right}")
+}
+
+table reason(cause: Cause) -> Str {
+  :silence    => "no majority answered in time"
+  :far_behind => "it learned of later changes"
 }
 
 table arrow_between(is_first: Bool, is_last: Bool) -> Str {

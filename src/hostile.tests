@@ -178,7 +178,7 @@ test "under hostile schedules, a host can go the moment that its farewell is sen
     bench.play_hostile_schedule(edit rng, :obeyed)
     early_departures += bench.departed.size
     shortcuts += bench.all_reports()
-      .count(report => report.trail.any(visit => visit.exit is :shortcut(_)))
+      .count(report => report.trail.any(visit => visit.exit is :shortcut(_, _)))
     bench.recover()
     expect bench.departed == bench.latest_config().retired
 

@@ -235,12 +235,19 @@ pub fn Node.tick(edit self, guides: [Name]) -> Output {
   claim identical(@replica, old @replica) and result.finished is none
   claim every envelope in result.sent { @may_send(envelope) }
 
-  // All that time can do to a request is to send it on to a home that it hasn't passed.
+  // All that time can do to a request is to send it on to a home that it hasn't passed. It blames
+  // the hosts just if they've had a whole interval to answer, and otherwise keeps to the pointers
+  // if they've led it as far.
   claim match (old @work, @work) {
     (some(before), some(work)) => (identical(work.round, before.round)
         and @round_number == old @round_number)
-      or (work.operation.has_skipped(before.operation, @replica.knowledge.home)
-        and not before.operation.walk.at.includes(@replica.knowledge.home))
+      or if before.has_waited {
+        work.operation.has_skipped(before.operation, @replica.knowledge.home, :silence)
+          and not before.operation.walk.at.includes(@replica.knowledge.home)
+      } else {
+        work.operation.has_skipped(before.operation, @replica.knowledge.home, :far_behind)
+          and not before.operation.walk.goal.includes(@replica.knowledge.home)
+      }
     (before, work) => before is none and work is none
   }
 
@@ -255,8 +262,10 @@ pub fn Node.tick(edit self, guides: [Name]) -> Output {
         and work.operation.walk.at.includes(@replica.knowledge.home)
         and (@round_number != old @round_number
           or every guide in guides { result.sends(guide, :ask_directions) })
-    } else {
+    } else if @round_number == old @round_number {
       work.has_waited
+    } else {
+      @asks_silent_hosts(result)
     }
   }
 
@@ -330,17 +339,22 @@ fn Node.mark_present(edit self, from: Name, round: Int) -> Output {
 
 // If a round has gone unanswered for a whole interval, either messages were lost or its hosts have
 // switched off. Only a newer home can have made them do that, so the node asks around for one.
+//
+// Hosts that do answer could lead a newcomer through every change since the founding. So a request
+// also skips if a tick finds that the pointers haven't led it as far as its computer's home.
 fn Node.chase_round(edit self, guides: [Name]) -> List<Envelope> {
   edit work = @work else return []
-  if not replace(edit work.has_waited, true) { return [] }
+  is_overdue = replace(edit work.has_waited, true)
 
   home = @replica.knowledge.home
-  if not work.round.query.config.includes(home) {
+  reach = if is_overdue { work.operation.walk.at } else { work.operation.walk.goal }
+  if not reach.includes(home) {
     var operation = copy work.operation
-    operation.skip_to(home)
+    operation.skip_to(home, if is_overdue { :silence } else { :far_behind })
     return @begin_round(operation, copy work.roll).sent
   }
 
+  if not is_overdue { return [] }
   work.unanswered_queries(@round_number)
     + guides.map(guide => Envelope { to: guide, message: :ask_directions })
 }

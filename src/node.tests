@@ -167,7 +167,22 @@ test "a reader finds the roster after the founders and the proposer have all gon
   bench.wait("fay", 3, "dee")
   expect bench.reports["fay"].outcome is :read(record) and record.roster == "first"
   expect bench.reports["fay"].trail.map(visit => visit.exit)
-    == [:shortcut(trio("+dee -ann -bob -cy"))]
+    == [:shortcut(trio("+dee -ann -bob -cy"), :silence)]
+}
+
+test "at a tick, a reader skips ahead unless the pointers have led it as far as its home" {
+  var bench = Bench()
+  for words in ["+dee", "+eve"] { _ = bench.run("ann", change(words), "bob cy dee eve") }
+
+  // It takes three rounds to leave a configuration.
+  rounds = each(1..=6)
+  bench.start("fay", :read)
+  bench.run_rounds("fay", rounds, "fay ann bob cy")
+  bench.wait("fay", 1, "ann bob cy")
+
+  last_exit = bench.reports["fay"].trail.last()?.exit
+  home = trio("+dee +eve")
+  expect last_exit == if rounds < 6 { :shortcut(home, :far_behind) } else { :pointers([home]) }
 }
 
 test "a computer gives directions while it's busy with its own request" {

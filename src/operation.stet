@@ -6,7 +6,7 @@ import ./roll { Roll }
 import ./round { Round }
 import ./signup { Phase, Signup, Verdict }
 import ./slots { Seat, SlotName, Slots, Standing }
-import ./walk { Visit, Walk }
+import ./walk { Cause, Visit, Walk }
 
 pub type Request =
   | read
@@ -206,15 +206,16 @@ pub fn Operation.awaited(self, roll: Roll) -> Config? {
   if roll.has_most_of(remaining) { none } else { remaining }
 }
 
-pub fn Operation.skip_to(edit self, home: Config) { @walk.skip_to(home) }
+pub fn Operation.skip_to(edit self, home: Config, cause: Cause) { @walk.skip_to(home, cause) }
 
-pub spec fn Operation.has_skipped(self, before: Operation, home: Config) -> Bool {
+pub spec fn Operation.has_skipped(self, before: Operation, home: Config, cause: Cause) -> Bool {
   identical(self, Operation { ..before, walk: @walk })
     and @walk.stage is :look
     and @walk.at == home
     and @walk.goal.unites(before.walk.goal, home)
-    and @walk.exit_since(before.walk) is some(:shortcut(to))
+    and @walk.exit_since(before.walk) is some(:shortcut(to, given))
     and to == home
+    and given == cause
 }
 
 // Ends a round. Returns none if the operation needs another.

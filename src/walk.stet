@@ -17,7 +17,12 @@ pub type Stage =
 // A configuration that the walk has left, and where it led.
 pub data Visit { config: Config, exit: Exit }
 
-pub type Exit = pointers(List<Config>) | shortcut(Config)
+pub type Exit = pointers(List<Config>) | shortcut(Config, Cause)
+
+// Why a walk took a shortcut.
+pub type Cause =
+  | silence     // No majority answered in time.
+  | far_behind  // Its computer knew of changes that the pointers hadn't led it to yet.
 
 pub type Walk {
   pub readonly at: Config,
@@ -147,14 +152,15 @@ pub spec fn Walk.has_proposed(self, before: Walk, change: Change) -> Bool {
 }
 
 // Skips to a configuration in which some operation has finished. This is how a walk gets past hosts
-// that have switched off. It's safe because all that was saved before it has been carried there.
-pub fn Walk.skip_to(edit self, home: Config) {
+// that have switched off, or a long history. It's safe because all that was saved before it has
+// been carried there.
+pub fn Walk.skip_to(edit self, home: Config, cause: Cause) {
   claim @goal.unites(old @goal, home)
   claim @stage is :look and @at == home
-  claim @exit_since(old self) is some(:shortcut(to)) and to == home
+  claim @exit_since(old self) is some(:shortcut(to, given)) and to == home and given == cause
 
   @stage = :look
-  @trail.push(Visit { config: replace(edit @at, home), exit: :shortcut(home) })
+  @trail.push(Visit { config: replace(edit @at, home), exit: :shortcut(home, cause) })
   @goal.absorb(home)
   @frontier.clear()
 }

@@ -52,6 +52,6 @@ test "a pointer that appears during the store is followed" {
 test "a shortcut keeps the walk's own change" {
   var walk = Walk(trio())
   walk.propose(change_of("+dee"))
-  walk.skip_to(trio("-ann"))
+  walk.skip_to(trio("-ann"), :silence)
   lead_on(edit walk, trio("+dee -ann"))
 }

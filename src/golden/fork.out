@@ -26,8 +26,8 @@ Founded as C0 [ann bob cy]
                         C2 [bob cy dee] ───> C3 +eve -bob
                         C3 [cy dee eve] finished here
    200 ms  (visitor)  begins: read
-   330 ms  (visitor)  has read "March: Ann, April: Dee" (version 1, by cy)
-                        C0 [ann bob cy] ···> C3 shortcut, as no majority answered in time
+   280 ms  (visitor)  has read "March: Ann, April: Dee" (version 1, by cy)
+                        C0 [ann bob cy] ···> C3 shortcut, as it learned of later changes
                         C3 [cy dee eve] finished here
 
 Final hosts   C3 [cy dee eve]
