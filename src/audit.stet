@@ -293,11 +293,7 @@ fn Audit.explains_silence(self, call: Call, change: Change, report: Report, endi
 
   way = report.trail.map(visit => visit.config) + [report.config]
   way.any(config => {
-    remaining = Config {
-      added: config.added.union(change.add),
-      retired: config.retired.union(change.retire),
-    }
-
+    remaining = Config(config.added.union(change.add), config.retired.union(change.retire))
     facts_of(config).has_all(facts_of(call.settled_at_start.config))
       and not most_hosts(remaining, host => {
         naps = @naps_between(host, call.began, ending.time)

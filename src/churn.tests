@@ -31,7 +31,7 @@ test "under churn the rules hold, nothing is stuck, and retired hosts switch off
     if entry.event is :told_to_switch_off(_) { expect off.has(entry.who) }
   }
 
-  expect history.closing_report()?.config.retired == missed.union(Set.of(off.keys()))
+  expect history.closing_report()?.config.retired.value == missed.union(Set.of(off.keys()))
 }
 
 test "churn makes forks, shortcuts and departures" {

@@ -12,9 +12,14 @@ pub fn Change.words(self) -> Text {
   (@add.map(name => "+{name}").sorted() + @retire.map(name => "-{name}").sorted()).join(" ")
 }
 
-pub data Config { added: Set<Name>, retired: Set<Name> = Set() }
+// Every message and graph has copies, so those that are the same share their memory.
+pub data Config { added: Frozen<Set<Name>>, retired: Frozen<Set<Name>> }
 
-pub fn Config.founded_by(hosts: [Name]) -> Config { Config { added: Set.of(hosts) } }
+pub fn Config.new(take added: Set<Name>, take retired: Set<Name>) -> Config {
+  Config { added: Frozen.of(added), retired: Frozen.of(retired) }
+}
+
+pub fn Config.founded_by(hosts: [Name]) -> Config { Config(Set.of(hosts), Set()) }
 
 pub fn Config.has_host(self, name: Name) -> Bool { @added.has(name) and not @retired.has(name) }
 
@@ -80,8 +85,12 @@ pub spec fn Config.is_drawn_from(self, first: Config, others: [Config]) -> Bool 
 pub fn Config.absorb(edit self, other: Config) {
   claim @unites(old self, other)
 
-  @added.add_all(other.added)
-  @retired.add_all(other.retired)
+  if other.includes(self) {
+    self = other
+  } else if not @includes(other) {
+    @added.edit_value(added => added.add_all(other.added))
+    @retired.edit_value(retired => retired.add_all(other.retired))
+  }
 }
 
 pub fn Config.after(take self, change: Change) -> Config {
@@ -93,7 +102,7 @@ pub fn Config.after(take self, change: Change) -> Config {
     result.retired.has(name) == (@retired.has(name) or change.retire.has(name))
   }
 
-  Config { added: @added.union(change.add), retired: @retired.union(change.retire) }
+  Config(@added.union(change.add), @retired.union(change.retire))
 }
 
 // Computers that aren't hosts here don't count.

@@ -180,7 +180,7 @@ test "under hostile schedules, a host can go the moment that its farewell is sen
     shortcuts += bench.all_reports()
       .count(report => report.trail.any(visit => visit.exit is :shortcut(_, _)))
     bench.recover()
-    expect bench.departed == bench.latest_config().retired
+    expect bench.departed == bench.latest_config().retired.value
 
     // Somebody who only knows the founders needs no more than a majority of the final hosts.
     bench.nodes[visitor] = Node(visitor, trio(), everyone)
@@ -243,7 +243,7 @@ test "the rules hold when single messages of any request cross, repeat and get l
   var bench = Bench(), rng = random.new(seed)
   bench.play_single_messages(edit rng, :edits, 600)
   bench.recover()
-  expect bench.departed == bench.latest_config().retired
+  expect bench.departed == bench.latest_config().retired.value
   expect bench.breaches() == []
 }
 

@@ -11,7 +11,8 @@ import ./config { Change, Config, Name }
 // a reader may see this notice before it sees their removal.
 data Notice { version: Int, hosts: Set<Name> }
 
-pub type Notices { by_proposer: Map<Name, Notice> = Map() }
+// Every message has a copy, so those that are the same share their memory.
+pub type Notices { by_proposer: Frozen<Map<Name, Notice>> = Frozen.of(Map()) }
   claim every _, notice in @by_proposer { notice.version >= 1 }
 
 pub fn Notices.new() -> Notices { Notices {} }
@@ -52,7 +53,8 @@ pub fn Notices.give(edit self, proposer: Name, take hosts: Set<Name>) {
   claim @only_differ_for(old self, proposer)
 
   version = (@by_proposer.get(proposer)?.version else 0) + 1
-  @by_proposer[proposer] = Notice { version, hosts }
+  notice = Notice { version, hosts }
+  @by_proposer.edit_value(notices => { notices[proposer] = notice })
 }
 
 pub fn Notices.absorb(edit self, other: Notices) {
@@ -67,7 +69,9 @@ pub fn Notices.absorb(edit self, other: Notices) {
 
   for proposer, notice in other.by_proposer {
     known_version = @by_proposer.get(proposer)?.version else 0
-    if known_version < notice.version { @by_proposer[proposer] = notice }
+    if known_version < notice.version {
+      @by_proposer.edit_value(notices => { notices[proposer] = notice })
+    }
   }
 }
 

@@ -328,13 +328,13 @@ pub fn Operation.advance(edit self, round: Round, roll: Roll, edit replica: Repl
       // Notices are only weighed once. Whoever gave one since then has had to allow for this one.
       notices = if @is_confirming() { Notices() } else { replica.knowledge.notices }
       if refusal(change, @walk.at, notices) is some(reason) {
-        replica.give_notice(@author, earlier_notice)
+        replica.give_notice(@author, copy earlier_notice)
         @task = :withdrawing(reason)
       } else if roll.has_most_of(@walk.at.after(change)) {
         @walk.propose(change)
         @task = :applying(change)
       } else if roll.is_closed {
-        replica.give_notice(@author, earlier_notice)
+        replica.give_notice(@author, copy earlier_notice)
         @task = :withdrawing(:too_few_answered)
       } else {
         @task = :confirming(copy change, copy earlier_notice)

@@ -147,7 +147,7 @@ pub fn Walk.propose(edit self, change: Change) {
 }
 
 pub spec fn Walk.has_proposed(self, before: Walk, change: Change) -> Bool {
-  @goal.unites(before.goal, Config { added: change.add, retired: change.retire })
+  @goal.unites(before.goal, Config(change.add, change.retire))
     and identical(self, Walk { ..before, stage: :look, goal: @goal })
 }
 
