@@ -193,7 +193,8 @@ Both five-second waits are timed by the simulator, so they're only tested. So is
 change is refused for too few answers when everybody is awake and nothing is lost.
 
 The rules in NOTES.md are tested:
-- on hand-ordered races, and on generated scenarios and networks;
+- on hand-ordered races, and on generated scenarios and networks. Those also check the exit code, that
+  waiting costs no messages, that requests go on after any outage, and that graphs stay short;
 - on hostile message schedules. In some, each farewell is checked against what the remaining hosts
   hold, and its host goes the moment that it's sent;
 - against a slow model of a slot, which serves one request at a time and tries every order.
@@ -213,12 +214,39 @@ never explains a vacancy. It compares outcomes in pairs, so it may let one long 
 explain two changes of holder, which the slow model doesn't.
 The audit, the parser, the simulator and the printing are only tested.
 
-Every message carries the whole history of changes, so long runs slow down. 300 departures take about
-4 seconds to simulate, and 850 take 30 seconds and 1.7 GB. 30 changes at the same moment take under a
-second, and 100 take a minute and a half. Every message carries all the slots too. Five years of weekly
-sign-ups take under a quarter of a second, or a second if a host is also replaced each week. With ten
-members racing for each of those 260 slots, they take 2 seconds and 0.8 GB, or 3 seconds and 0.9 GB if
-they race to take it over.
+## How long a run takes
+
+Every message carries all the slots and the whole history of changes, so long runs slow down. These
+are times for `run` with `--seed 1`, from `sh slow/sizes.sh` on one machine, where they vary by up to
+half from one try to the next. *Calm* is `--loss 0 --late 0 --repeats 0`. The memory is the most that
+any of the columns used, and `--brief` makes little difference to either.
+
+| Scenario | Defaults | Calm | `--late 100` | `--loss 100` | Memory |
+|-|-:|-:|-:|-:|-:|
+| An outage | 0.1 s | 0.1 s | 0.3 s | 0.7 s | 30 MB |
+| An outage that never ends | 0.1 s | 0.1 s | 0.2 s | 0.5 s | 5 MB |
+| An outage after 300 replacements | 3 s | 3 s | 7 s | 25 s | 100 MB |
+| 300 replacements | 0.3 s | 0.3 s | 0.6 s | 2 s | 35 MB |
+| 850 replacements | 2 s | 2 s | 5 s | 13 s | 280 MB |
+| `churn --bursts 200` (300 departures) | 1 s | 1 s | 12 s | 55 s | 45 MB |
+| `churn --bursts 600` (850 departures) | 7 s | 6 s | over 7 minutes | not run | 300 MB |
+| Weekly sign-ups | 0.1 s | 0.1 s | 0.1 s | 0.1 s | 10 MB |
+| Weekly sign-ups and replacements | 0.6 s | 0.5 s | 0.8 s | 2 s | 60 MB |
+| Weekly races to take a slot | 4 s | 4 s | 7 s | 4 s | 920 MB |
+| Weekly races to take one over | 5 s | 5 s | 7 s | 5 s | 950 MB |
+| 30 founders replaced at once | 1.5 s | 1.5 s | 2.5 s | 1.5 s | 5 MB |
+| 30 additions at once | 0.1 s | 0.1 s | 0.4 s | 0.3 s | 5 MB |
+| 100 additions at once | 10 s | 17 s | not run | not run | 30 MB |
+
+There are three founders, except where it says 30.
+- In an *outage*, two of the three hosts sleep while 260 members each take a different slot, a minute
+  apart. One host wakes after a day. Reads and edits take no longer. How long the outage lasts doesn't
+  matter, since the simulator leaves out retries that couldn't help.
+- In a *replacement*, a newcomer asks to take the third host's place. There's one each week.
+- The *weekly* runs last five years, with a new slot each week. In a *race*, ten members ask at once.
+- In the last three, each newcomer proposes its own change at time 0, such as `change +n1 -h1` or
+  `change +n1`.
+- On a slow or lossy network, `churn`'s bursts overlap, so changes pile up as they do in those three.
 
 ## The code
 
