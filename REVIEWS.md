@@ -122,3 +122,8 @@ README.md or NOTES.md allows each of these too. Run them calm. A `/` stands for 
     `hosts ann bob cy / 0 dee take May / 30 dee sleep / 1000 eve take May from dee`. eve is told that
     dee is also signing up, though the ticket says that a handover does the work of `free May dee` and
     `take May`, and that dee's computer may be asleep. It takes those two requests, as it did before.
+
+## 2027-01-09, what became of these
+
+Bugs 1 and 3 and gap 7 are fixed, and README.md now gives true figures for bug 2. The owner decided that
+the other gaps stay as limits. Gap 5 is no longer an open question in NOTES.md, but a rule.
