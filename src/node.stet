@@ -469,6 +469,7 @@ fn farewells_to(hosts: Set<Name>) -> List<Envelope> {
 fn Node.begin_round(edit self, take operation: Operation, take roll: Roll) -> Output {
   proved require operation.author == @name and operation.has_edit_in(@replica.knowledge)
   proved require roll.first_round <= @round_number + 1
+  claim @asks_silent_hosts(result)
 
   @round_number += 1
   round = Round(operation.query(@replica))
