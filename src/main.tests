@@ -3,6 +3,9 @@ import server/scenarios { CommandResult, run_command }
 
 const fork: [u8] = embed "../examples/fork.txt"
 const fork_output: [u8] = embed "golden/fork.out"
+const shortcuts_output: [u8] = embed "golden/shortcuts.out"
+const crashed_handover_output: [u8] = embed "golden/crashed-handover.out"
+const churn_output: [u8] = embed "golden/churn.out"
 const fair = "--loss 0 --repeats 0 --late 0"
 
 fn with_tool(scene: fn()) {
@@ -889,4 +892,149 @@ test "waiting members get directions from a host that wakes, even on the worst n
       """,
     options: "--loss 100",
   )
+}
+
+test "a file may have comments, steps out of order, any text, and sleeps and wakes that do nothing"
+    with scenarios {
+  input = """
+    # Steps needn't be in order.
+    hosts ann bob cy
+
+    30000 bob write
+    0 ann write Room #4: Zoë
+    10000 cy wake
+    10000 cy read
+    20000 cy sleep
+    21000 cy sleep
+    40000 dee read
+    """
+  output = """
+    ann: has saved "Room #4: Zoë" (version 1, by ann)
+    bob: has saved "" (version 2, by bob)
+    cy: has read "Room #4: Zoë" (version 1, by ann)
+    cy: falls asleep
+    dee: has read "" (version 2, by bob)
+    (visitor): has read "" (version 2, by bob)
+    Final hosts: ann bob cy
+    """
+  with_tool(() => {
+    scenarios.write_file("plan.txt", "{input}\n")
+    expect run_command("run plan.txt --brief") == CommandResult { stdout: "{output}\n" }
+  })
+}
+
+test "a change may repeat an earlier one, but is refused whole if it brings a retired host back"
+    with scenarios {
+  expect_brief(
+    """
+      hosts ann bob cy
+      0 uma change -cy
+      20000 uma change +ann
+      40000 uma change -cy
+      60000 uma change +dee +cy
+      80000 uma change -dee
+      """,
+    """
+      cy: is told that it may switch off
+      cy: switches off
+      uma: has completed -cy
+      uma: has completed +ann
+      uma: has completed -cy
+      uma: is refused: cy was retired, and can only return under a new name
+      uma: is refused: dee isn't a host
+      (visitor): has read the blank roster
+      Final hosts: ann bob
+      """,
+  )
+}
+
+test "a crashed handover blocks later ones, until the holder and then the taker are freed"
+    with scenarios {
+  // With this seed, eve falls asleep just after her bid has gone out.
+  input = """
+    hosts ann bob cy
+    0 dee take May
+    1000 eve take May from dee
+    1030 eve sleep
+    5000 fay take May from dee
+    6000 ann free May eve
+    7000 ann free May dee
+    8000 ann free May eve
+    9000 fay take May
+    10000 eve wake
+    """
+  output = """
+    ann: is refused: May is taken by dee
+    ann: has freed May
+    ann: has freed May
+    dee: has taken May
+    eve: falls asleep
+    eve: wakes up
+    eve: is refused: May is taken by fay
+    fay: is refused: eve is also signing up for May
+    fay: has taken May
+    (visitor): has read the blank roster; May: fay
+    Final hosts: ann bob cy
+    """
+  with_tool(() => {
+    expect run_command("run --brief --seed 1 {fair}", input: input)
+      == CommandResult { stdout: "{output}\n" }
+  })
+}
+
+test "a bad line's number counts comments and blank lines" with scenarios {
+  with_tool(() => {
+    input = "# One host, and a slip.\nhosts ann\n\n0 ann write Reviews\n10 dee change +dee -dee\n"
+    expect run_command("run", input: input)
+      == CommandResult { exit_code: 2, stderr: "roster: line 5: a computer is named twice\n" }
+  })
+}
+
+test "a seed fixes the times, graphs and message count of a run with shortcuts and an outage"
+    with scenarios {
+  input = """
+    hosts ann bob cy
+    0 ann write Reviews
+    1000 dee change +dee -ann
+    2000 eve change +eve -bob
+    3000 uma take May
+    4000 dee sleep
+    4000 eve sleep
+    5000 vic read
+    """
+  with_tool(() => {
+    expect run_command("run {fair}", input: input)
+      == CommandResult { exit_code: 3, stdout: shortcuts_output.utf8_lossy() }
+  })
+}
+
+test "a seed fixes which messages are lost, in a run with a crashed handover" with scenarios {
+  input = """
+    hosts ann bob cy
+    0 ann write Reviews
+    0 dee change +dee -ann
+    0 eve change +eve -bob
+    3000 uma take May
+    4000 vic take May from uma
+    4001 vic sleep
+    """
+  with_tool(() => {
+    expect run_command("run --seed 3 --loss 5", input: input)
+      == CommandResult { exit_code: 3, stdout: crashed_handover_output.utf8_lossy() }
+  })
+}
+
+test "a seed fixes the scenario that churn prints" with scenarios {
+  with_tool(() => {
+    expect run_command("churn --seed 7 --bursts 2")
+      == CommandResult { stdout: churn_output.utf8_lossy() }
+  })
+}
+
+test "a seed fixes what a soak counts" with scenarios {
+  with_tool(() => {
+    expect run_command("soak --seed 7 --runs 20") == CommandResult {
+      stdout: "Every rule held in 20 runs, with 514 requests and 82 departures.\n",
+    }
+  })
 }
