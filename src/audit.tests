@@ -2,7 +2,8 @@
 import random
 import ./helpers { change_of, names, trio }
 import ./history { Event, Holding, visitor }
-import ./operation { Outcome, Refusal }
+import ./operation { Outcome }
+import ./proposal { Refusal }
 import ./signup { Verdict }
 import ./slots { Standing, Status }
 import ./walk { Visit, Walk }

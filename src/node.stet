@@ -29,7 +29,7 @@ type Work { operation: Operation, roll: Roll, round: Round, has_waited: Bool = f
 // its time is up. That store then shows whether the hosts changed while it waited.
 fn Work.is_held(self) -> Bool { @operation.awaited(@roll) is not none }
 
-fn Work.is_calling_roll(self) -> Bool { @operation.is_confirming() and not @roll.is_closed }
+fn Work.is_calling_roll(self) -> Bool { @operation.is_calling(@roll) }
 
 pub type Node {
   name: Name,

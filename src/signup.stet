@@ -18,6 +18,7 @@
 // knows of this one knows of the giver's hold. Such a free is refused unless that hold has already
 // ended.
 import ./config { Name }
+import ./replica { Replica }
 import ./slots { Seat, Slots, Standing }
 
 pub type Verdict = taken | freed | held_by(Name) | rival(Name)
@@ -51,11 +52,6 @@ pub fn Signup.givers_seat(self) -> Seat { Seat { slot: @seat.slot, member: @give
 // The hold that this request ends, if it's a handover that has won.
 pub spec fn Signup.hold_taken_over(self) -> Standing? {
   if @phase is :decided(:taken) { @target } else { none }
-}
-
-// What a handover that has won writes for the giver, along with `standing`.
-pub fn Signup.release(self) -> Standing? {
-  if @phase is :decided(:taken) { (try @target).after_free() } else { none }
 }
 
 // True if these slots have all that this request has written, or something newer.
@@ -160,7 +156,7 @@ spec fn is_grounds(refusal: Verdict, slots: Slots, seat: Seat, giver: Name) -> B
 }
 
 // Call this after each store. `stored` is what that carried, and `known` adds what the hosts
-// answered. Returns none if `standing`, and any release, has to be stored first.
+// answered. Returns none if the request needs another store, after a call of `write_to`.
 pub fn Signup.advance(edit self, stored: Slots, known: Slots) -> Verdict? {
   claim match result {
     some(verdict) => (old self).may_end_with(verdict, stored) and self == old self
@@ -217,6 +213,14 @@ pub fn Signup.advance(edit self, stored: Slots, known: Slots) -> Verdict? {
   }
 
   none
+}
+
+// A handover that has won ends the giver's hold in the same step that it writes its own.
+pub fn Signup.write_to(self, edit replica: Replica) {
+  replica.put_standing(@seat, @standing)
+  if @phase is :decided(:taken) and @target is some(hold) {
+    replica.put_standing(@givers_seat(), hold.after_free())
+  }
 }
 
 // The giver's hold, if it has one that this request hasn't begun a term for.

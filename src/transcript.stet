@@ -2,7 +2,8 @@
 import ./audit { Breach, Rule }
 import ./graph { Labels }
 import ./history { Entry, History, visitor }
-import ./operation { Refusal, Report }
+import ./operation { Report }
+import ./proposal { Refusal }
 import ./replica { Record }
 import ./scenario { request_words }
 import ./signup { Verdict }
