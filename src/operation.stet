@@ -71,6 +71,120 @@ pub fn Operation.new(author: Name, request: Request, edit replica: Replica) -> O
   Operation { author, task, walk: Walk(replica.knowledge.home) }
 }
 
+// What to ask the hosts next.
+pub fn Operation.query(self, replica: Replica) -> Query {
+  Query { config: @walk.at, successors: @walk.successors_to_leave(), knowledge: replica.knowledge }
+}
+
+pub fn Operation.is_calling(self, roll: Roll) -> Bool {
+  @task is :changing(proposal) and proposal.is_calling(roll)
+}
+
+// The configuration that a change would leave, if its proposer has to hear from more of those hosts
+// before another store could decide it.
+pub fn Operation.awaited(self, roll: Roll) -> Config? {
+  claim (result is not none) == @is_waiting_for(roll)
+
+  :changing(proposal) = @task else return none
+  if @walk.stage is :store { proposal.awaited(@walk.at, roll) } else { none }
+}
+
+pub fn Operation.skip_to(edit self, home: Config, cause: Cause) { @walk.skip_to(home, cause) }
+
+// Ends a round. Returns none if the operation needs another.
+pub fn Operation.advance(edit self, round: Round, roll: Roll, edit replica: Replica) -> Report? {
+  // A majority of the right configuration has answered, and the computer knows all that they said.
+  proved require @is_asking(round.query) and @walk.at.is_majority(round.heard_from)
+  proved require round.is_known_to(replica.knowledge)
+
+  spec has_stored = old @walk.stage is :store and round.successors.is_empty()
+  spec before = old self
+  spec known = old replica.knowledge
+  spec carried = round.query.knowledge
+
+  claim @continues(before) and @has_stepped(before, round.successors) and @has_heeded(before, roll)
+  claim match result {
+    some(report) => has_stored and before.may_report(report, carried)
+    none => not has_stored or before.may_store_again(carried)
+  }
+
+  claim @accounts_for_record(before, known.record, replica.knowledge.record)
+  claim @accounts_for_proposal(before, has_stored, known.notices, roll)
+  claim @accounts_for_notices(before, known.notices, replica.knowledge.notices)
+
+  // Only a take or a free writes to the slots, and only after a store.
+  claim if has_stored and result is none and before.task is :signing(earlier) {
+    @task is :signing(signup)
+      and signup.has_advanced(earlier, carried.slots, known.slots)
+      and signup.has_written(known.slots, replica.knowledge.slots)
+  } else {
+    @leaves_slots_alone(before, known.slots, replica.knowledge.slots)
+  }
+
+  claim if before.task is :signing(signup) {
+    signup.does_no_harm(known.slots, replica.knowledge.slots)
+  }
+
+  // A configuration becomes home, where others may skip to, once the roster is stored there.
+  claim if has_stored {
+    replica.knowledge.home.unites(known.home, before.walk.at)
+  } else {
+    replica.knowledge.home == known.home
+  }
+
+  sent = round.query.knowledge
+  if not @walk.advance(round.successors) {
+    if @walk.stage is :store { @task.stamp_draft(@author, edit replica) }
+    return none
+  }
+
+  replica.learn_home(@walk.at)
+  outcome = try @act_on_store(sent, roll, edit replica)
+  Report { outcome, trail: @walk.trail, config: @walk.at, slots: sent.slots }
+}
+
+// Acts on a store that found no pointer. Returns none if the request needs another.
+fn Operation.act_on_store(
+  edit self,
+  sent: Knowledge,
+  roll: Roll,
+  edit replica: Replica,
+) -> Outcome? {
+  match edit @task {
+    :reading => :read(sent.record)
+    :drafting(_) => panic("an edit is stamped before it's stored")
+    :writing(record) => :wrote(record)
+    :changing(proposal) => {
+      if not proposal.advance(@author, sent, roll, edit @walk, edit replica) { return none }
+      if proposal.phase is :withdrawing(reason) {
+        :refused(reason)
+      } else {
+        :changed(proposal.change)
+      }
+    }
+    :signing(signup) => {
+      verdict = signup.advance(sent.slots, replica.knowledge.slots) else {
+        signup.write_to(edit replica)
+        return none
+      }
+
+      :slot(signup.seat.slot, verdict)
+    }
+  }
+}
+
+// An edit is stamped when the walk has seen every edit that was saved before it began. It keeps
+// that stamp if the walk has to go on, since a reader may have seen it already.
+fn Task.stamp_draft(edit self, author: Name, edit replica: Replica) {
+  :drafting(roster) = self else return
+  stamp = Stamp { count: replica.knowledge.record.stamp.count + 1, author }
+  record = Record { stamp, roster }
+  replica.learn(Knowledge { record, home: replica.knowledge.home })
+  self = :writing(record)
+}
+
+// The rest of this file defines the words that the claims use, here and in node.stet.
+
 pub spec fn Operation.is_new_for(self, request: Request) -> Bool {
   @walk.stage is :look and @walk.trail.is_empty() and match request {
     :read => @task is :reading
@@ -151,6 +265,14 @@ pub spec fn Operation.may_end_with(self, outcome: Outcome, sent: Knowledge) -> B
   }
 }
 
+// A report gives that outcome, the walk as it stands, and the slots that were stored.
+spec fn Operation.may_report(self, report: Report, sent: Knowledge) -> Bool {
+  report.config == @walk.at
+    and identical(report.trail, @walk.trail)
+    and identical(report.slots, sent.slots)
+    and @may_end_with(report.outcome, sent)
+}
+
 // A store that finds no pointer ends a read or an edit. Other requests may need more than one.
 spec fn Operation.may_store_again(self, sent: Knowledge) -> Bool {
   match @task {
@@ -159,6 +281,56 @@ spec fn Operation.may_store_again(self, sent: Knowledge) -> Bool {
       or (proposal.phase is :applying and not sent.home.has_change(proposal.change))
     :signing(_) => true
   }
+}
+
+// An edit is stamped just before it's first stored, as newer than all that the computer knows.
+// Nothing else makes a new version of the roster.
+spec fn Operation.accounts_for_record(self, before: Operation, known: Record, now: Record) -> Bool {
+  if before.task is :drafting(_) and @task is :writing(record) {
+    @walk.stage is :store and known.stamp.is_older_than(record.stamp) and now == record
+  } else {
+    now == known
+  }
+}
+
+// A change is only decided after a store, on all that the computer knows by then.
+spec fn Operation.accounts_for_proposal(
+  self,
+  before: Operation,
+  has_stored: Bool,
+  known: Notices,
+  roll: Roll,
+) -> Bool {
+  :changing(earlier) = before.task else return true
+  :changing(proposal) = @task else return false
+  if has_stored and earlier.is_undecided() {
+    proposal.follows(earlier, before.walk.at, known, roll)
+  } else {
+    identical(proposal, earlier)
+  }
+}
+
+// Only a refusal takes a notice back, and only the computer's own.
+spec fn Operation.accounts_for_notices(
+  self,
+  before: Operation,
+  known: Notices,
+  now: Notices,
+) -> Bool {
+  now.only_differ_for(known, @author)
+    and if @proposal_since(before) is some(proposal) and proposal.phase is :withdrawing(_) {
+      every host: Name {
+        now.lists(@author, host) == proposal.earlier_notice.has(host)
+      }
+    } else {
+      now.agree_on(known, @author)
+    }
+}
+
+// True if no standing has changed, and no take or free has moved on.
+spec fn Operation.leaves_slots_alone(self, before: Operation, known: Slots, now: Slots) -> Bool {
+  every seat: Seat { now.standing(seat) == known.standing(seat) }
+    and if before.task is :signing(_) { identical(@task, before.task) }
 }
 
 // True if the query is for the walk's current stage, and carries any edit or standing that the
@@ -180,17 +352,8 @@ pub spec fn Operation.has_edit_in(self, knowledge: Knowledge) -> Bool {
   }
 }
 
-// What to ask the hosts next.
-pub fn Operation.query(self, replica: Replica) -> Query {
-  Query { config: @walk.at, successors: @walk.successors_to_leave(), knowledge: replica.knowledge }
-}
-
 pub spec fn Operation.is_confirming(self) -> Bool {
   @task is :changing(proposal) and proposal.phase is :confirming
-}
-
-pub fn Operation.is_calling(self, roll: Roll) -> Bool {
-  @task is :changing(proposal) and proposal.is_calling(roll)
 }
 
 pub spec fn Operation.is_waiting_for(self, roll: Roll) -> Bool {
@@ -201,17 +364,6 @@ pub spec fn Operation.is_waiting_for(self, roll: Roll) -> Bool {
     and not @walk.at.after(proposal.change).is_majority(roll.present)
 }
 
-// The configuration that a change would leave, if its proposer has to hear from more of those hosts
-// before another store could decide it.
-pub fn Operation.awaited(self, roll: Roll) -> Config? {
-  claim (result is not none) == @is_waiting_for(roll)
-
-  :changing(proposal) = @task else return none
-  if @walk.stage is :store { proposal.awaited(@walk.at, roll) } else { none }
-}
-
-pub fn Operation.skip_to(edit self, home: Config, cause: Cause) { @walk.skip_to(home, cause) }
-
 pub spec fn Operation.has_skipped(self, before: Operation, home: Config, cause: Cause) -> Bool {
   identical(self, Operation { ..before, walk: @walk })
     and @walk.stage is :look
@@ -220,133 +372,4 @@ pub spec fn Operation.has_skipped(self, before: Operation, home: Config, cause: 
     and @walk.exit_since(before.walk) is some(:shortcut(to, given))
     and to == home
     and given == cause
-}
-
-// Ends a round. Returns none if the operation needs another.
-pub fn Operation.advance(edit self, round: Round, roll: Roll, edit replica: Replica) -> Report? {
-  // A majority of the right configuration has answered, and the computer knows all that they said.
-  proved require @is_asking(round.query) and @walk.at.is_majority(round.heard_from)
-  proved require round.is_known_to(replica.knowledge)
-
-  spec has_stored = old @walk.stage is :store and round.successors.is_empty()
-  spec known = old replica.knowledge
-
-  claim @continues(old self)
-  claim @has_stepped(old self, round.successors)
-  claim @has_heeded(old self, roll)
-  claim if result is some(report) {
-    has_stored
-      and report.config == old @walk.at
-      and identical(report.trail, old @walk.trail)
-      and identical(report.slots, round.query.knowledge.slots)
-      and (old self).may_end_with(report.outcome, round.query.knowledge)
-  }
-
-  claim if has_stored and result is none { (old self).may_store_again(round.query.knowledge) }
-
-  // An edit is stamped just before it's first stored, as newer than all that the computer knows.
-  // Nothing else makes a new version of the roster.
-  claim if old @task is :drafting(_) and @task is :writing(record) {
-    @walk.stage is :store
-      and known.record.stamp.is_older_than(record.stamp)
-      and replica.knowledge.record == record
-  } else {
-    replica.knowledge.record == known.record
-  }
-
-  // A change is only decided after a store, on all that the computer knows by then.
-  claim if old @task is :changing(before) {
-    @task is :changing(proposal)
-      and if has_stored and before.is_undecided() {
-        proposal.follows(before, old @walk.at, known.notices, roll)
-      } else {
-        identical(proposal, before)
-      }
-  }
-
-  // Only a refusal takes a notice back, and only the computer's own.
-  claim replica.knowledge.notices.only_differ_for(known.notices, @author)
-  claim if @proposal_since(old self) is some(proposal) and proposal.phase is :withdrawing(_) {
-    every host: Name {
-      replica.knowledge.notices.lists(@author, host) == proposal.earlier_notice.has(host)
-    }
-  } else {
-    replica.knowledge.notices.agree_on(known.notices, @author)
-  }
-
-  // A take or a free only moves on after a store, and only writes its own seat, and the giver's if
-  // it's a handover that has just won. No other request writes one.
-  claim if has_stored and result is none and old @task is :signing(before) {
-    @task is :signing(signup)
-      and signup.has_advanced(before, round.query.knowledge.slots, known.slots)
-      and signup.has_written(known.slots, replica.knowledge.slots)
-  } else {
-    every seat: Seat {
-      replica.knowledge.slots.standing(seat) == known.slots.standing(seat)
-    } and if old @task is :signing(_) { identical(@task, old @task) }
-  }
-
-  // No take leaves a slot vacant that another held, and none gives it a second holder.
-  claim if old @task is :signing(before) and before.phase is not :freeing {
-    now = replica.knowledge.slots
-    holds = now.standing(before.seat).status is :holding
-    has_won = holds and known.slots.standing(before.seat).status is not :holding
-    every other: Seat {
-      if other != before.seat {
-        if other.slot == before.seat.slot and has_won {
-          now.standing(other).status is not :holding
-        } else {
-          now.standing(other) == known.slots.standing(other)
-        }
-      }
-    }
-  }
-
-  // A configuration becomes home, where others may skip to, once the roster is stored there.
-  claim if has_stored {
-    replica.knowledge.home.unites(known.home, old @walk.at)
-  } else {
-    replica.knowledge.home == known.home
-  }
-
-  sent = round.query.knowledge
-  if not @walk.advance(round.successors) {
-    if @walk.stage is :store { @task.stamp_draft(@author, edit replica) }
-    return none
-  }
-
-  replica.learn_home(@walk.at)
-  outcome: Outcome = match edit @task {
-    :reading => :read(sent.record)
-    :drafting(_) => panic("an edit is stamped before it's stored")
-    :writing(record) => :wrote(record)
-    :changing(proposal) => {
-      if not proposal.advance(@author, sent, roll, edit @walk, edit replica) { return none }
-      if proposal.phase is :withdrawing(reason) {
-        :refused(reason)
-      } else {
-        :changed(proposal.change)
-      }
-    }
-    :signing(signup) => {
-      verdict = signup.advance(sent.slots, replica.knowledge.slots) else {
-        signup.write_to(edit replica)
-        return none
-      }
-
-      :slot(signup.seat.slot, verdict)
-    }
-  }
-
-  Report { outcome, trail: @walk.trail, config: @walk.at, slots: sent.slots }
-}
-
-// An edit is stamped when the walk has seen every edit that was saved before it began. It keeps
-// that stamp if the walk has to go on, since a reader may have seen it already.
-fn Task.stamp_draft(edit self, author: Name, edit replica: Replica) {
-  :drafting(roster) = self else return
-  stamp = Stamp { count: replica.knowledge.record.stamp.count + 1, author }
-  record = Record { stamp, roster }
-  replica.learn(Knowledge { record, home: replica.knowledge.home })
-  self = :writing(record)
 }

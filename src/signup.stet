@@ -75,6 +75,21 @@ pub spec fn Signup.has_written(self, before: Slots, after: Slots) -> Bool {
     }
 }
 
+// No take leaves a slot vacant that another held, and none gives it a second holder.
+pub spec fn Signup.does_no_harm(self, before: Slots, after: Slots) -> Bool {
+  has_won =
+    after.standing(@seat).status is :holding and before.standing(@seat).status is not :holding
+  @phase is :freeing or every other: Seat {
+    if other != @seat {
+      if other.slot == @seat.slot and has_won {
+        after.standing(other).status is not :holding
+      } else {
+        after.standing(other) == before.standing(other)
+      }
+    }
+  }
+}
+
 // True if this verdict is earned, once a majority has stored these slots.
 pub spec fn Signup.may_end_with(self, verdict: Verdict, stored: Slots) -> Bool {
   match @phase {
