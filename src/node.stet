@@ -23,11 +23,23 @@ pub data Envelope { to: Name, message: Message }
 // What a node does in response to one event.
 pub data Output { sent: List<Envelope> = [], finished: Report? = none }
 
-type Work { operation: Operation, roll: Roll, round: Round, has_waited: Bool = false }
+type Work {
+  operation: Operation,
+  roll: Roll,
+  round: Round,
+  has_seen_tick: Bool = false,  // By its next tick, this round will have had a whole interval.
+}
 
-// A proposer holds back the store that will decide its change until enough hosts have answered, or
+// A proposer puts off the store that will decide its change until enough hosts have answered, or
 // its time is up. That store then shows whether the hosts changed while it waited.
-fn Work.is_held(self) -> Bool { @operation.awaited(@roll) is not none }
+fn Work.is_waiting_for_roll(self) -> Bool { @operation.awaited(@roll) is not none }
+
+// Changes the roll, and sends the store that was put off if that ends the wait.
+fn Work.update_roll(edit self, round_number: Int, update: fn(edit Roll)) -> Output {
+  was_waiting = @is_waiting_for_roll()
+  update(edit @roll)
+  if was_waiting { Output { sent: @unanswered_queries(round_number) } } else { Output {} }
+}
 
 fn Work.is_calling_roll(self) -> Bool { @operation.is_calling(@roll) }
 
@@ -63,7 +75,7 @@ pub type Node {
           old @work is some(before)
             and identical(work.operation, before.operation)
             and identical(work.round.query, before.round.query)
-            and (work.has_waited or not before.has_waited)
+            and (work.has_seen_tick or not before.has_seen_tick)
         }
       }
   }
@@ -153,7 +165,7 @@ pub fn Node.receive(edit self, from: Name, message: Message) -> Output {
       and work.operation.has_heeded(before.operation, work.roll)
   }
 
-  // A store that was held back goes out as soon as the roll call has been answered.
+  // A store that was put off goes out as soon as the roll call has been answered.
   claim if old @work is some(before)
       and before.operation.is_waiting_for(before.roll)
       and message is :present(_) {
@@ -241,7 +253,7 @@ pub fn Node.tick(edit self, guides: [Name]) -> Output {
   claim match (old @work, @work) {
     (some(before), some(work)) => (identical(work.round, before.round)
         and @round_number == old @round_number)
-      or if before.has_waited {
+      or if before.has_seen_tick {
         work.operation.has_skipped(before.operation, @replica.knowledge.home, :silence)
           and not before.operation.walk.at.includes(@replica.knowledge.home)
       } else {
@@ -257,13 +269,13 @@ pub fn Node.tick(edit self, guides: [Name]) -> Output {
   // From its second tick on, a round is chased. The request takes any shortcut that the computer
   // knows, or else asks every guide for one.
   claim if old @work is some(before) and @work is some(work) {
-    if before.has_waited {
+    if before.has_seen_tick {
       @asks_silent_hosts(result)
         and work.operation.walk.at.includes(@replica.knowledge.home)
         and (@round_number != old @round_number
           or every guide in guides { result.sends(guide, :ask_directions) })
     } else if @round_number == old @round_number {
-      work.has_waited
+      work.has_seen_tick
     } else {
       @asks_silent_hosts(result)
     }
@@ -299,7 +311,7 @@ pub fn Node.tick(edit self, guides: [Name]) -> Output {
 pub fn Node.is_stalled(self, running: Set<Name>) -> Bool {
   if @farewells_owed.any(host => running.has(host)) { return false }
   work = @work else return true
-  work.has_waited
+  work.has_seen_tick
     and not work.is_calling_roll()
     and not work.round.silent_hosts().any(host => running.has(host))
     and work.round.query.config.includes(@replica.knowledge.home)
@@ -319,9 +331,7 @@ pub fn Node.close_roll(edit self) -> Output {
     and if before.operation.is_waiting_for(before.roll) { @asks_silent_hosts(result) }
 
   edit work = @work else panic("only a request calls the roll")
-  was_held = work.is_held()
-  work.roll.close()
-  if was_held { Output { sent: work.unanswered_queries(@round_number) } } else { Output {} }
+  work.update_roll(@round_number, roll => roll.close())
 }
 
 // Everybody is asked, because other changes may make anybody a host before this one is decided.
@@ -332,9 +342,7 @@ fn Node.call_roll(self) -> List<Envelope> {
 
 fn Node.mark_present(edit self, from: Name, round: Int) -> Output {
   edit work = @work else return Output {}
-  was_held = work.is_held()
-  work.roll.mark(from, round)
-  if was_held { Output { sent: work.unanswered_queries(@round_number) } } else { Output {} }
+  work.update_roll(@round_number, roll => roll.mark(from, round))
 }
 
 // If a round has gone unanswered for a whole interval, either messages were lost or its hosts have
@@ -344,7 +352,7 @@ fn Node.mark_present(edit self, from: Name, round: Int) -> Output {
 // also skips if a tick finds that the pointers haven't led it as far as its computer's home.
 fn Node.chase_round(edit self, guides: [Name]) -> List<Envelope> {
   edit work = @work else return []
-  is_overdue = replace(edit work.has_waited, true)
+  is_overdue = replace(edit work.has_seen_tick, true)
 
   home = @replica.knowledge.home
   reach = if is_overdue { work.operation.walk.at } else { work.operation.walk.goal }
@@ -426,7 +434,7 @@ spec fn Output.sends(self, to: Name, message: Message) -> Bool {
   any envelope in @sent { envelope.to == to and identical(envelope.message, message) }
 }
 
-// True if the current query goes to each of its hosts that hasn't answered, unless it's held back.
+// True if the current query goes to each of its hosts that hasn't answered, unless it's put off.
 spec fn Node.asks_silent_hosts(self, output: Output) -> Bool {
   work = @work else return false
   work.operation.is_waiting_for(work.roll) or every host: Name {
@@ -485,7 +493,7 @@ fn Node.begin_round(edit self, take operation: Operation, take roll: Roll) -> Ou
 }
 
 fn Work.unanswered_queries(self, number: Int) -> List<Envelope> {
-  if @is_held() { return [] }
+  if @is_waiting_for_roll() { return [] }
   @round.silent_hosts().map(host => Envelope { to: host, message: :query(number, @round.query) })
 }
 
