@@ -177,7 +177,7 @@ fn Audit.accept_record(edit self, who: Name, report: Report) -> Bool {
     (:write(_), :wrote(record)) =>
       @accept_version(record) and @open_calls[who].version == rank(record.stamp)
     (:change(_), :changed(_) | :refused(_)) => true
-    (:take_slot(_) | :take_over(_) | :free_slot(_), :slot(_, _)) => true
+    (:take_slot(_, _) | :free_slot(_), :slot(_, _)) => true
     else => false
   }
 }
@@ -196,8 +196,7 @@ fn Audit.accept_slots(edit self, call: Call, report: Report) -> Bool {
 fn fits_request(request: Request, report: Report) -> Bool {
   :slot(slot, verdict) = report.outcome else return true
   match request {
-    :take_slot(asked) | :take_over(Seat { slot: asked, .. }) =>
-      slot == asked and verdict is not :freed
+    :take_slot(asked, _) => slot == asked and verdict is not :freed
     :free_slot(seat) => slot == seat.slot and verdict is not :taken
     :read | :write(_) | :change(_) => false
   }

@@ -217,7 +217,7 @@ fn ends_with(slots: Slots, events: Events) -> Events {
 test "a farewell needs a majority of new hosts with each finished take and free" {
   (bid, hold, free) = (may_at(0, 1, :bidding), may_at(0, 2, :holding), may_at(1, 0, :out))
   (request, verdict, before, after) = each(
-    (Request.take_slot("May"), Verdict.taken, bid, hold),
+    (Request.take_slot("May", none), Verdict.taken, bid, hold),
     (Request.free_slot(Seat { slot: "May", member: "eve" }), Verdict.freed, hold, free),
   )
   events = ends_with(
@@ -237,7 +237,7 @@ test "a take that's still under way doesn't excuse a read from before its free" 
   (hold, free) = (may_at(0, 2, :holding), may_at(1, 0, :out))
   freeing =
     call("ann", :free_slot(Seat { slot: "May", member: "eve" }), :slot("May", :freed), trio())
-  freed = [("eve", Event.began(:take_slot("May")))]
+  freed = [("eve", Event.began(:take_slot("May", none)))]
     + ends_with(hold, reads(blank))
     + ends_with(free, freeing)
   expect broken(freed + ends_with(may_at(1, 2, :holding), reads(blank))) == []

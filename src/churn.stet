@@ -20,7 +20,11 @@ const max_hosts = 5
 
 type Planner {
   rng: random.Rng,
+
+  // Takes and frees are drawn apart, so that a change to how they're drawn leaves a seed's reads,
+  // edits, changes and naps as they were. Merging the streams would change every seed's scenario.
   slot_rng: random.Rng,
+
   takers: Map<SlotName, Name> = Map(),  // Who is likeliest to hold each slot.
   hosts: List<Name> = [],
   newcomers: List<Name> = [],  // Added in this burst, so it's too early to retire them.
@@ -84,12 +88,8 @@ fn Planner.add_slot_steps(edit self, start: Time) {
     return
   }
 
-  action: Action = if @slot_rng.chance(0.4) {
-    :request(:take_over(Seat { slot, member: @draw_holder(slot, other) }))
-  } else {
-    :request(:take_slot(slot))
-  }
-
+  giver: Name? = if @slot_rng.chance(0.4) { @draw_holder(slot, other) } else { none }
+  action: Action = :request(:take_slot(slot, giver))
   _ = @takers.get_or_insert(slot, who)
   @steps.push(Step { time, who, action })
   if @slot_rng.chance(0.5) {

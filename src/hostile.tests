@@ -31,7 +31,7 @@ fn any_request(edit rng: random.Rng, turn: Int) -> Request {
 fn Bench.slot_request(self, edit rng: random.Rng, turn: Int) -> Request {
   if rng.chance(0.2) { return any_request(edit rng, turn) }
   if rng.chance(0.2) { return :read }
-  if rng.chance(0.5) { return :take_slot("May") }
+  if rng.chance(0.5) { return :take_slot("May", none) }
 
   someone = everyone[rng.below(everyone.size)]
   slots = @nodes[someone].replica.knowledge.slots
@@ -44,8 +44,12 @@ fn Bench.slot_request(self, edit rng: random.Rng, turn: Int) -> Request {
 fn Bench.handover_request(self, name: Name, edit rng: random.Rng, turn: Int) -> Request {
   if rng.chance(0.3) { return @slot_request(edit rng, turn) }
   if rng.chance(0.2) { return :read }
-  named = Seat { slot: "May", member: if rng.chance(0.5) { "dee" } else { "eve" } }
-  if name is "dee" | "eve" or rng.chance(0.2) { :take_over(named) } else { :free_slot(named) }
+  named = if rng.chance(0.5) { "dee" } else { "eve" }
+  take_or_free(named, name is "dee" | "eve" or rng.chance(0.2))
+}
+
+fn take_or_free(named: Name, is_take: Bool) -> Request {
+  if is_take { :take_slot("May", named) } else { :free_slot(Seat { slot: "May", member: named }) }
 }
 
 type Mix = edits | sign_ups | handovers
@@ -284,12 +288,8 @@ fn Bench.play_long_pauses(edit self, edit rng: random.Rng) {
     name = members[index]
     if not @nodes[name].is_busy() {
       // dee and eve take the slot from each other, and the rest mostly free it from them.
-      named = Seat {
-        slot: "May",
-        member: members[if index < 2 { 1 - index } else { rng.below(2) }],
-      }
-
-      @start(name, if index < 2 or rng.chance(0.1) { :take_over(named) } else { :free_slot(named) })
+      named = members[if index < 2 { 1 - index } else { rng.below(2) }]
+      @start(name, take_or_free(named, index < 2 or rng.chance(0.1)))
     }
 
     group = (a_majority(trio().hosts(), edit rng) + [name]).join(" ")

@@ -13,8 +13,7 @@ pub type Request =
   | read
   | write(Text)
   | change(Change)
-  | take_slot(SlotName)
-  | take_over(Seat)  // A handover, from this seat's member.
+  | take_slot(SlotName, giver: Name?)  // With a giver, it's a handover.
   | free_slot(Seat)
 
 pub type Outcome =
@@ -63,8 +62,7 @@ pub fn Operation.new(author: Name, request: Request, edit replica: Replica) -> O
     :read => :reading
     :write(roster) => :drafting(roster)
     :change(change) => :changing(Proposal.announce(change, author, edit replica))
-    :take_slot(slot) => :signing(Signup.to_take(Seat { slot, member: author }, author))
-    :take_over(seat) => :signing(Signup.to_take(Seat { ..seat, member: author }, seat.member))
+    :take_slot(slot, giver) => :signing(Signup.to_take(Seat { slot, member: author }, giver))
     :free_slot(seat) => :signing(Signup.to_free(seat))
   }
 
@@ -191,19 +189,18 @@ pub spec fn Operation.is_new_for(self, request: Request) -> Bool {
     :write(roster) => @task is :drafting(draft) and draft == roster
     :change(change) =>
       @task is :changing(proposal) and proposal.phase is :checking and proposal.change == change
-    :take_slot(slot) => @is_new_signup(:taking, Seat { slot, member: @author }, @author)
-    :take_over(seat) => @is_new_signup(:taking, Seat { ..seat, member: @author }, seat.member)
-    :free_slot(seat) => @is_new_signup(:freeing, seat, seat.member)
+    :take_slot(slot, giver) => @is_new_signup(:taking, Seat { slot, member: @author }, giver)
+    :free_slot(seat) => @is_new_signup(:freeing, seat, none)
   }
 }
 
-spec fn Operation.is_new_signup(self, phase: Phase, seat: Seat, giver: Name) -> Bool {
+spec fn Operation.is_new_signup(self, phase: Phase, seat: Seat, named: Name?) -> Bool {
   @task is :signing(signup)
     and signup.phase == phase
     and signup.seat == seat
-    and signup.giver == giver
+    and if named == seat.member { signup.giver is none } else { signup.giver == named }
     and signup.standing == Standing {}
-    and signup.target is none
+    and signup.givers_hold is none
 }
 
 // True if this is the same request as before. An edit that had a stamp still has that one.

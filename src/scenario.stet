@@ -68,10 +68,6 @@ fn parse_slot(word: Str) -> SlotName {
   word
 }
 
-fn parse_seat(slot: Str, member: Str) -> Seat {
-  Seat { slot: parse_slot(slot), member: parse_name(member) }
-}
-
 fn parse_founders(line: Str) -> List<Name> {
   (keyword, rest) = split_first_word(line)
   if keyword != "hosts" or rest.is_empty() { fail Problem.no_founders }
@@ -97,13 +93,13 @@ fn parse_action(text: Str) -> Action {
     }
     ("change", words) => :request(:change(parse_change(words)))
     ("take", words) => match words.words().list() {
-      [slot, "from", giver] => :request(:take_over(parse_seat(slot, giver)))
+      [slot, "from", giver] => :request(:take_slot(parse_slot(slot), parse_name(giver)))
       [_, "from", ..] | [_, _, _, ..] => fail Problem.bad_handover
-      else => :request(:take_slot(parse_slot(words)))
+      else => :request(:take_slot(parse_slot(words), none))
     }
     ("free", words) => {
       [slot, member] = words.words().list() else fail Problem.bad_free
-      :request(:free_slot(parse_seat(slot, member)))
+      :request(:free_slot(Seat { slot: parse_slot(slot), member: parse_name(member) }))
     }
     ("sleep", "") => :sleep
     ("wake", "") => :wake
@@ -144,8 +140,11 @@ pub fn request_words(request: Request) -> Text {
     :read => "read"
     :write(roster) => "write {roster}"
     :change(change) => "change {change.words()}"
-    :take_slot(slot) => "take {slot}"
-    :take_over(seat) => "take {seat.slot} from {seat.member}"
+    :take_slot(slot, giver) => if giver is some(name) {
+      "take {slot} from {name}"
+    } else {
+      "take {slot}"
+    }
     :free_slot(seat) => "free {seat.slot} {seat.member}"
   }
 }

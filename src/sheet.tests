@@ -25,8 +25,8 @@ fn turns_at(slot: SlotName, entries: [Entry]) -> List<Turn> {
 
   turns.filter(turn => match turn.request {
     :read => turn.ended is not none
-    :take_slot(asked) => asked == slot
-    :take_over(seat) | :free_slot(seat) => seat.slot == slot
+    :take_slot(asked, _) => asked == slot
+    :free_slot(seat) => seat.slot == slot
     :write(_) | :change(_) => false
   })
 }
@@ -37,13 +37,13 @@ fn serve(turn: Turn, slot: SlotName, edit holder: Name?) -> Bool {
 
   // If its giver holds the slot, a handover frees it and takes it in one step, unless a rival gets
   // it refused. Otherwise it's an ordinary take.
-  if turn.request is :take_over(seat) and holder == seat.member and holder != turn.who {
+  if turn.request is :take_slot(_, some(giver)) and holder == giver and holder != turn.who {
     if told is some(:rival(_)) { return true }
     holder = none
   }
 
   (member, success) = match turn.request {
-    :take_slot(_) | :take_over(_) => (turn.who, Verdict.taken)
+    :take_slot(_, _) => (turn.who, Verdict.taken)
     :free_slot(seat) => (seat.member, Verdict.freed)
     else => {
       shown = (turn.report else panic("only finished reads are kept")).slots.held()

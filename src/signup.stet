@@ -30,40 +30,43 @@ pub type Phase =
   | decided(Verdict)  // Storing the result, so that no later request can miss it.
 
 pub type Signup {
-  pub readonly seat: Seat,   // The taker's, or that of the member whom a free names.
-  pub readonly giver: Name,  // Whom a handover names. For other requests, the seat's own member.
+  pub readonly seat: Seat,           // The taker's, or that of the member whom a free names.
+  pub readonly giver: Name? = none,  // Only a handover has one.
   pub readonly phase: Phase,
   pub readonly standing: Standing = Standing {},  // The last that this request wrote for its seat.
-  pub readonly target: Standing? = none,  // The giver's hold that a handover began its term for.
+  pub readonly givers_hold: Standing? = none,  // The hold that a handover has begun a term to end.
 }
+  claim @giver != @seat.member
+  claim if @phase is :freeing { @giver is none }
+
   // Only a take that has won writes a hold, and a refused one has withdrawn its bid.
   claim (@standing.status is :holding) == (@phase is :decided(:taken))
   claim if @phase is :decided(_) { @standing.status is not :bidding }
-  claim if @target is some(hold) { hold.status is :holding and @giver != @seat.member }
+  claim if @givers_hold is some(hold) { hold.status is :holding and @giver is not none }
 
-pub fn Signup.to_take(take seat: Seat, giver: Name) -> Signup {
+// A take that names its own member as the giver is no handover.
+pub fn Signup.to_take(take seat: Seat, named: Name?) -> Signup {
+  giver = if named == seat.member { none } else { named }
   Signup { seat, giver, phase: :taking }
 }
 
-pub fn Signup.to_free(seat: Seat) -> Signup { Signup { seat, giver: seat.member, phase: :freeing } }
+pub fn Signup.to_free(seat: Seat) -> Signup { Signup { seat, phase: :freeing } }
 
-pub fn Signup.givers_seat(self) -> Seat { Seat { slot: @seat.slot, member: @giver } }
-
-// The hold that this request ends, if it's a handover that has won.
-pub spec fn Signup.hold_taken_over(self) -> Standing? {
-  if @phase is :decided(:taken) { @target } else { none }
-}
+fn Signup.givers_seat(self) -> Seat? { Seat { slot: @seat.slot, member: try @giver } }
 
 // True if these slots have all that this request has written, or something newer.
 pub spec fn Signup.is_written_in(self, slots: Slots) -> Bool {
   not slots.standing(@seat).is_older_than(@standing)
-    and if @hold_taken_over() is some(hold) { slots.standing(@givers_seat()).has_ended(hold) }
+    and if @phase is :decided(:taken) and @givers_hold is some(hold) {
+      @givers_seat() is some(giver) and slots.standing(giver).has_ended(hold)
+    }
 }
 
 // True if `after` is `before` with just what this request has written.
 pub spec fn Signup.has_written(self, before: Slots, after: Slots) -> Bool {
-  hold = @hold_taken_over() else return after.have_put(before, @seat, @standing)
-  giver = @givers_seat()
+  (:decided(:taken), some(hold)) =
+    (@phase, @givers_hold) else return after.have_put(before, @seat, @standing)
+  giver = @givers_seat() else return false
   after.standing(@seat) == @standing
     and if before.standing(giver).has_ended(hold) {
       after.standing(giver) == before.standing(giver)
@@ -98,7 +101,7 @@ pub spec fn Signup.may_end_with(self, verdict: Verdict, stored: Slots) -> Bool {
     } else {
       is_grounds(verdict, stored, @seat, @giver)
     }
-    :freeing => verdict is :held_by(_) and is_grounds(verdict, stored, @seat, @seat.member)
+    :freeing => verdict is :held_by(_) and is_grounds(verdict, stored, @seat, none)
     :bidding => false
     :decided(decided) => verdict == decided
   }
@@ -110,7 +113,7 @@ pub spec fn Signup.has_advanced(self, before: Signup, stored: Slots, known: Slot
   is_freed = known.standing(@seat) != before.standing
   @seat == before.seat
     and @giver == before.giver
-    and (@target == before.target or @phase is :taking)
+    and (@givers_hold == before.givers_hold or @phase is :taking)
     and match (before.phase, @phase) {
       (:taking, :taking) =>
         current.status is not :holding and @has_begun_term(before, current, stored)
@@ -118,9 +121,9 @@ pub spec fn Signup.has_advanced(self, before: Signup, stored: Slots, known: Slot
         and @may_proceed(stored)
         and @standing.is_move_from(current, :bidding)
       (:freeing, :decided(:freed)) =>
-        not is_held_by_another(stored, @seat, @seat.member) and @standing.is_free_from(current)
+        not is_held_by_another(stored, @seat, none) and @standing.is_free_from(current)
       (:bidding, :taking) => if is_freed {
-        @standing == before.standing and @target == before.target
+        @standing == before.standing and @givers_hold == before.givers_hold
       } else {
         @has_begun_term(before, before.standing, known)
       }
@@ -138,30 +141,33 @@ pub spec fn Signup.has_advanced(self, before: Signup, stored: Slots, known: Slot
 // A take only bids or wins beside one hold: the giver's, which it has begun a term for.
 spec fn Signup.may_proceed(self, slots: Slots) -> Bool {
   is_clear(slots, @seat, @giver)
-    and if slots.show(@giver, :holding, @seat) { @target == slots.standing(@givers_seat()) }
+    and if @givers_seat() is some(giver) and slots.standing(giver).status is :holding {
+      @givers_hold == slots.standing(giver)
+    }
 }
 
 // It begins a term once for each hold of the giver's that it meets, and for no other reason.
 spec fn Signup.has_begun_term(self, before: Signup, current: Standing, slots: Slots) -> Bool {
   is_clear(slots, @seat, @giver)
-    and slots.show(@giver, :holding, @seat)
-    and @target == slots.standing(@givers_seat())
-    and @target != before.target
+    and @givers_seat() is some(giver)
+    and slots.standing(giver).status is :holding
+    and @givers_hold == slots.standing(giver)
+    and @givers_hold != before.givers_hold
     and @standing.is_new_term_from(current)
 }
 
-spec fn is_held_by_another(slots: Slots, seat: Seat, giver: Name) -> Bool {
+spec fn is_held_by_another(slots: Slots, seat: Seat, giver: Name?) -> Bool {
   any member: Name { member != giver and slots.show(member, :holding, seat) }
 }
 
-spec fn is_clear(slots: Slots, seat: Seat, giver: Name) -> Bool {
+spec fn is_clear(slots: Slots, seat: Seat, giver: Name?) -> Bool {
   every member: Name {
     (member == giver or not slots.show(member, :holding, seat))
       and not slots.show(member, :bidding, seat)
   }
 }
 
-spec fn is_grounds(refusal: Verdict, slots: Slots, seat: Seat, giver: Name) -> Bool {
+spec fn is_grounds(refusal: Verdict, slots: Slots, seat: Seat, giver: Name?) -> Bool {
   match refusal {
     :held_by(holder) => holder != giver and slots.show(holder, :holding, seat)
     :rival(rival) =>
@@ -183,7 +189,9 @@ pub fn Signup.advance(edit self, stored: Slots, known: Slots) -> Verdict? {
   claim if @standing != old @standing and @standing.status is :holding {
     every other: Seat {
       if other.slot == @seat.slot and other != @seat and known.standing(other).status is :holding {
-        other == @givers_seat() and @hold_taken_over() == known.standing(other)
+        other == @givers_seat()
+          and @phase is :decided(:taken)
+          and @givers_hold == known.standing(other)
       }
     }
   }
@@ -197,9 +205,9 @@ pub fn Signup.advance(edit self, stored: Slots, known: Slots) -> Verdict? {
       current = stored.standing(@seat)
       if current.status is :holding { return :taken }
       if obstacle(stored, @seat, @giver) is some(refusal) { return refusal }
-      if @new_target_in(stored) is some(hold) {
+      if @new_hold_in(stored) is some(hold) {
         @standing = current.in_new_term()
-        @target = hold
+        @givers_hold = hold
       } else {
         @standing = current.after_move(:bidding)
         @phase = :bidding
@@ -215,10 +223,10 @@ pub fn Signup.advance(edit self, stored: Slots, known: Slots) -> Verdict? {
     :bidding => if obstacle(known, @seat, @giver) is some(refusal) {
       @standing = @standing.after_move(:out)
       @phase = :decided(refusal)
-    } else if @new_target_in(known) is some(hold) {
+    } else if @new_hold_in(known) is some(hold) {
       // The giver has taken the slot meanwhile, so the bid has to be made again in a new term.
       @standing = @standing.in_new_term()
-      @target = hold
+      @givers_hold = hold
       @phase = :taking
     } else {
       @standing = @standing.after_move(:holding)
@@ -233,19 +241,19 @@ pub fn Signup.advance(edit self, stored: Slots, known: Slots) -> Verdict? {
 // A handover that has won ends the giver's hold in the same step that it writes its own.
 pub fn Signup.write_to(self, edit replica: Replica) {
   replica.put_standing(@seat, @standing)
-  if @phase is :decided(:taken) and @target is some(hold) {
-    replica.put_standing(@givers_seat(), hold.after_free())
+  if @phase is :decided(:taken) and @givers_seat() is some(giver) and @givers_hold is some(hold) {
+    replica.put_standing(giver, hold.after_free())
   }
 }
 
 // The giver's hold, if it has one that this request hasn't begun a term for.
-fn Signup.new_target_in(self, slots: Slots) -> Standing? {
-  hold = slots.standing(@givers_seat())
-  if @giver != @seat.member and hold.status is :holding and hold != @target { hold } else { none }
+fn Signup.new_hold_in(self, slots: Slots) -> Standing? {
+  hold = slots.standing(try @givers_seat())
+  if hold.status is :holding and hold != @givers_hold { hold } else { none }
 }
 
 // Why a member can't take a slot. A holder is named before a rival.
-fn obstacle(slots: Slots, seat: Seat, giver: Name) -> Verdict? {
+fn obstacle(slots: Slots, seat: Seat, giver: Name?) -> Verdict? {
   claim if result is some(refusal) {
     is_grounds(refusal, slots, seat, giver)
   } else {

@@ -3,7 +3,7 @@ import ./bench { Bench, change }
 import ./helpers { names }
 import ./operation { Request }
 
-const take_may = Request.take_slot("May")
+const take_may = Request.take_slot("May", none)
 
 fn free_may(member: Name) -> Request { :free_slot(Seat { slot: "May", member }) }
 
@@ -27,7 +27,7 @@ test "a slot that one majority gave is refused to others by any majority, but no
   expect bench.ask("dee", take_may, "ann bob") == :taken
   expect bench.ask("eve", take_may, "bob cy") == :held_by("dee")
   expect bench.ask("dee", take_may, "ann cy") == :taken
-  expect bench.ask("dee", :take_slot("may"), "ann cy") == :taken
+  expect bench.ask("dee", :take_slot("may", none), "ann cy") == :taken
   expect bench.slots_seen_by("fay", "bob cy") == "May: dee, may: dee"
 }
 
@@ -57,7 +57,7 @@ test "bids that cross are both refused, are never read, and then block nobody" {
 test "a bid for one slot doesn't block another" {
   var bench = Bench()
   bench.begin_take("dee", 3, "ann bob")
-  expect bench.ask("eve", :take_slot("June"), "ann bob") == :taken
+  expect bench.ask("eve", :take_slot("June", none), "ann bob") == :taken
   expect bench.ask("eve", take_may, "ann bob") == :rival("dee")
 }
 
@@ -150,7 +150,7 @@ test "a refused free changes nothing" {
   expect bench.nodes["bob"].replica.knowledge == before
 }
 
-fn take_may_from(giver: Name) -> Request { :take_over(Seat { slot: "May", member: giver }) }
+fn take_may_from(giver: Name) -> Request { :take_slot("May", giver) }
 
 fn held_by_dee() -> Bench {
   var bench = Bench()
@@ -166,7 +166,7 @@ fn Bench.begin_handover(edit self, name: Name, rounds: Int, among: Str) {
 
 test "a handover only takes a slot from the member who is named, and only that slot" {
   var bench = held_by_dee()
-  expect bench.ask("dee", :take_slot("June"), "ann bob") == :taken
+  expect bench.ask("dee", :take_slot("June", none), "ann bob") == :taken
   expect bench.ask("eve", take_may_from(each("eve", "fay")), "bob cy") == :held_by("dee")
   expect bench.ask("eve", take_may_from("dee"), "bob cy") == :taken
   expect bench.slots_seen_by("fay", "ann cy") == "June: dee, May: eve"

@@ -400,8 +400,8 @@ test "each slot behaves like a single sheet of paper, whatever else the voluntee
   for (time, who, is_may, sign_up) in sign_ups {
     slot = if is_may { "May" } else { "may" }
     request: Request = match sign_up {
-      :plain => :take_slot(slot)
-      :from(giver) => :take_over(Seat { slot, member: "{giver}" })
+      :plain => :take_slot(slot, none)
+      :from(giver) => :take_slot(slot, "{giver}")
       :free(member) => :free_slot(Seat { slot, member: "{member}" })
     }
 

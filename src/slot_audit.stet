@@ -15,12 +15,12 @@ fn Span.overlaps(self, other: Span) -> Bool { @began < other.ended and other.beg
 
 type Aim = taking | freeing
 
-// A take by this member, or a free that names it. Only a handover's giver is somebody else.
-type Attempt { aim: Aim, member: Name, giver: Name, span: Span, verdict: Verdict? }
+// A take by this member, or a free that names it. Only a handover has a giver.
+type Attempt { aim: Aim, member: Name, giver: Name? = none, span: Span, verdict: Verdict? }
 
 // An attempt that succeeds leads from one of these to the next, where none is a vacancy. So a
 // handover can explain a new holder, and never a vacancy.
-fn Attempt.holders_before(self) -> List<Name?> { [none, @giver] }
+fn Attempt.holders_before(self) -> List<Name?> { [none, @giver else @member] }
 
 fn Attempt.holder_after(self) -> Name? {
   if @aim is :taking { @member } else { none }
@@ -45,12 +45,13 @@ pub fn breaches(history: History) -> List<Breach> {
     }
 
     match request {
-      :take_slot(slot) => attempts.get_or_insert(slot, [])
-        .push(Attempt { aim: :taking, member: who, giver: who, span, verdict })
-      :take_over(seat) => attempts.get_or_insert(seat.slot, [])
-        .push(Attempt { aim: :taking, member: who, giver: seat.member, span, verdict })
+      :take_slot(slot, named) => {
+        giver = if named == who { none } else { named }
+        attempts.get_or_insert(slot, [])
+          .push(Attempt { aim: :taking, member: who, giver, span, verdict })
+      }
       :free_slot(seat) => attempts.get_or_insert(seat.slot, [])
-        .push(Attempt { aim: :freeing, member: seat.member, giver: seat.member, span, verdict })
+        .push(Attempt { aim: :freeing, member: seat.member, span, verdict })
       :read => if ending is some(:finished(report)) {
         held = report.slots.held()
         holders = Map.of(held, seat => (seat.slot, seat.member))
@@ -101,7 +102,7 @@ fn Attempt.sighting(self) -> Sighting? {
     :taken | :freed => Sighting { span: @span, holders: [@holder_after()] }
     :held_by(holder) => Sighting { span: @span, holders: [holder], rule: :slot_refusals }
     :rival(_) => {
-      holders: List<Name?> = if @giver == @member { [none] } else { [none, @giver] }
+      holders: List<Name?> = if @giver is none { [none] } else { [none, @giver] }
       Sighting { span: @span, holders, rule: :slot_refusals }
     }
   }

@@ -19,7 +19,7 @@ fn broken(events: Events) -> List<Rule> {
   audit.breaches(history).map(breach => breach.rule)
 }
 
-fn asks(who: Name, slot: SlotName = "May") -> Events { [(who, :began(:take_slot(slot)))] }
+fn asks(who: Name, slot: SlotName = "May") -> Events { [(who, :began(:take_slot(slot, none)))] }
 
 fn asks_to_free(member: Name) -> Events {
   [("ann", :began(:free_slot(Seat { slot: "May", member })))]
@@ -116,7 +116,7 @@ test "a take can't end as a free does, or on another slot" {
 }
 
 fn asks_from(who: Name, giver: Name, slot: SlotName = "May") -> Events {
-  [(who, :began(:take_over(Seat { slot, member: giver })))]
+  [(who, :began(:take_slot(slot, giver)))]
 }
 
 fn takes_from(who: Name, giver: Name, verdict: Verdict = :taken) -> Events {
