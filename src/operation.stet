@@ -106,6 +106,7 @@ pub fn Operation.advance(edit self, round: Round, roll: Roll, edit replica: Repl
     none => not has_stored or before.may_store_again(carried)
   }
 
+  claim replica.remembers(old replica)
   claim @accounts_for_record(before, known.record, replica.knowledge.record)
   claim @accounts_for_proposal(before, has_stored, known.notices, roll)
   claim @accounts_for_notices(before, known.notices, replica.knowledge.notices)

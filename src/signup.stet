@@ -36,8 +36,8 @@ pub type Signup {
   pub readonly standing: Standing = Standing {},  // The last that this request wrote for its seat.
   pub readonly givers_hold: Standing? = none,  // The hold that a handover has begun a term to end.
 }
-  claim @giver != @seat.member
-  claim if @phase is :freeing { @giver is none }
+  // Only a take has a giver, and that's somebody else.
+  claim if @giver is some(giver) { giver != @seat.member and @phase is not :freeing }
 
   // Only a take that has won writes a hold, and a refused one has withdrawn its bid.
   claim (@standing.status is :holding) == (@phase is :decided(:taken))
@@ -64,18 +64,20 @@ pub spec fn Signup.is_written_in(self, slots: Slots) -> Bool {
 
 // True if `after` is `before` with just what this request has written.
 pub spec fn Signup.has_written(self, before: Slots, after: Slots) -> Bool {
-  (:decided(:taken), some(hold)) =
-    (@phase, @givers_hold) else return after.have_put(before, @seat, @standing)
-  giver = @givers_seat() else return false
-  after.standing(@seat) == @standing
-    and if before.standing(giver).has_ended(hold) {
-      after.standing(giver) == before.standing(giver)
-    } else {
-      after.standing(giver).is_free_from(hold)
-    }
-    and every other: Seat {
-      other == @seat or other == giver or after.standing(other) == before.standing(other)
-    }
+  if @phase is :decided(:taken) and @givers_hold is some(hold) {
+    @givers_seat() is some(giver)
+      and after.standing(@seat) == @standing
+      and if before.standing(giver).has_ended(hold) {
+        after.standing(giver) == before.standing(giver)
+      } else {
+        after.standing(giver).is_free_from(hold)
+      }
+      and every other: Seat {
+        other == @seat or other == giver or after.standing(other) == before.standing(other)
+      }
+  } else {
+    after.have_put(before, @seat, @standing)
+  }
 }
 
 // No take leaves a slot vacant that another held, and none gives it a second holder.
@@ -138,20 +140,22 @@ pub spec fn Signup.has_advanced(self, before: Signup, stored: Slots, known: Slot
     }
 }
 
+spec fn Signup.givers_hold_in(self, slots: Slots) -> Standing? {
+  member = try @giver
+  if slots.show(member, :holding, @seat) { slots.standing(Seat { ..@seat, member }) } else { none }
+}
+
 // A take only bids or wins beside one hold: the giver's, which it has begun a term for.
 spec fn Signup.may_proceed(self, slots: Slots) -> Bool {
   is_clear(slots, @seat, @giver)
-    and if @givers_seat() is some(giver) and slots.standing(giver).status is :holding {
-      @givers_hold == slots.standing(giver)
-    }
+    and if @givers_hold_in(slots) is some(hold) { @givers_hold == hold }
 }
 
 // It begins a term once for each hold of the giver's that it meets, and for no other reason.
 spec fn Signup.has_begun_term(self, before: Signup, current: Standing, slots: Slots) -> Bool {
   is_clear(slots, @seat, @giver)
-    and @givers_seat() is some(giver)
-    and slots.standing(giver).status is :holding
-    and @givers_hold == slots.standing(giver)
+    and @givers_hold_in(slots) is some(hold)
+    and @givers_hold == hold
     and @givers_hold != before.givers_hold
     and @standing.is_new_term_from(current)
 }
