@@ -1,21 +1,15 @@
 // Plays a scenario: one node for each computer, joined by the simulated network.
 import ./config { Config, Name }
 import ./history { Entry, Event, History, Holding, visitor }
-import ./network { Network, Time, Weather, max_delay }
+import ./network { Network, Time, Weather }
 import ./node { Node, Output }
 import ./operation { Request }
 import ./scenario { Scenario, Step }
-
-const tick_interval = 50
+import ./ticker { Ticker }
 
 // How long a computer waits for others who may have crashed, not counting the time that it's
 // asleep.
 const max_wait = 5000
-
-// When nothing has moved for this long, the network stops losing messages until something does. If
-// nothing moves for as long again, then it can't, so bad luck is never mistaken for being stuck.
-// That takes time for a question and its answer, and a tick before and after them.
-const patience = 2 * (2 * max_delay + 2 * tick_interval)
 
 type Power = on | asleep(since: Time) | off
 
@@ -30,10 +24,7 @@ type Simulation {
   computers: Map<Name, Computer>,
   network: Network,
   now: Time = 0,
-  next_tick: Time = 0,
-  last_progress: Time = 0,
-  last_wait: Time = 0,       // Waiting keeps the ticks coming, but isn't progress.
-  is_at_rest: Bool = false,  // Nothing more can happen until the scenario's next step.
+  ticker: Ticker = Ticker(),
   entries: List<Entry> = [],
 }
 
@@ -75,13 +66,16 @@ fn Simulation.run_until(edit self, end: Time?) {
   }
 }
 
+fn Simulation.next_event_time(self) -> Time? {
+  tick = @ticker.next_due() else return @network.next_due()
+  min(tick, @network.next_due() else tick)
+}
+
 // Ticks the clock of each computer that has a use for it. A real one would keep asking hosts that
 // are down, and neighbors who know no more than it does, but nothing could come of that. So an
 // outage costs little, and a request still asks again on the first tick when that could help.
 fn Simulation.tick(edit self) {
-  @next_tick = @now + tick_interval
-  @is_at_rest = @network.next_due() is none
-
+  var is_at_rest = @network.next_due() is none
   names = @computers.keys().filter(name => @computers[name].power is :on)
   running = Set.of(names)
   homes = names  // The visitor isn't in anybody's address book.
@@ -91,10 +85,12 @@ fn Simulation.tick(edit self) {
     computer = @computers[name]
     guides = computer.guides_among(homes)
     if not guides.is_empty() or not computer.node.is_stalled(running) or computer.is_leaving() {
-      @is_at_rest = false
+      is_at_rest = false
       @drive(name, node => node.tick(guides))
     }
   }
+
+  @ticker.note_tick(@now, is_at_rest)
 }
 
 // Of any two homes, the one with more changes includes the other.
@@ -110,35 +106,25 @@ fn Computer.guides_among(self, homes: [(Name, Int)]) -> List<Name> {
 // True if it has nothing left to do but wait on its farewells.
 fn Computer.is_leaving(self) -> Bool { @node.may_switch_off and not @node.is_busy() }
 
-fn Simulation.next_event_time(self) -> Time? {
-  due = @network.next_due()
-  if @is_at_rest or @next_tick > max(@last_progress, @last_wait) + 2 * patience {
-    due
-  } else {
-    min(due else @next_tick, @next_tick)
-  }
-}
-
 fn Simulation.play(edit self, step: Step) {
   @now = step.time
   edit computer = @computers[step.who]
   match (step.action, computer.power) {
-    (:request(request), :off) => @log(step.who, :never_began(request))
+    (:request(request), :off) => @log_progress(step.who, :never_began(request))
     (:request(request), _) => computer.backlog.push_back(request)
     (:sleep, :on) => {
       computer.power = :asleep(@now)
-      @log(step.who, :slept)
+      @log_progress(step.who, :slept)
     }
     (:wake, :asleep(since)) => {
       if edit computer.deadline is some(deadline) { deadline += @now - since }
       computer.power = :on
-      @log(step.who, :woke)
+      @log_progress(step.who, :woke)
     }
     (:sleep | :wake, _) => return
   }
 
-  @next_tick = max(@next_tick, @now)
-  @is_at_rest = false
+  @ticker.note_step(@now)
   if @computers[step.who].power is :on { @attend_to(step.who) }
 }
 
@@ -150,12 +136,12 @@ fn Simulation.drive(edit self, name: Name, event: fn(edit Node) -> Output) {
   round_before = computer.node.round_number
   was_told = computer.node.may_switch_off
   output = event(edit computer.node)
-  if computer.node.round_number != round_before { @last_progress = @now }
+  if computer.node.round_number != round_before { @ticker.note_progress(@now) }
   if computer.node.may_switch_off and not was_told {
     holdings = Map.of_pairs(
       @computers.map((each_name, other) => (each_name, Holding.of(other.node.replica.knowledge)))
     )
-    @log(name, :told_to_switch_off(holdings))
+    @log_progress(name, :told_to_switch_off(holdings))
   }
 
   @carry_out(name, output)
@@ -175,10 +161,10 @@ fn Simulation.attend_to(edit self, name: Name) {
 fn Simulation.carry_out(edit self, name: Name, output: Output) {
   if output.finished is some(report) {
     @computers[name].deadline = none
-    @log(name, :finished(report))
+    @log_progress(name, :finished(report))
   }
 
-  may_lose = @now <= @last_progress + patience
+  may_lose = not @ticker.is_impatient(@now)
   for envelope in output.sent { @network.send(@now, name, envelope, may_lose) }
 }
 
@@ -190,7 +176,7 @@ fn Simulation.take_next_job(edit self, name: Name) {
 
   if @computers[name].backlog.pop_front() is some(request) {
     @computers[name].deadline = none
-    @log(name, :began(request))
+    @log_progress(name, :began(request))
     @carry_out(name, @computers[name].node.start(request))
     return
   }
@@ -200,20 +186,20 @@ fn Simulation.take_next_job(edit self, name: Name) {
   node = @computers[name].node
   if node.farewells_owed.all(host => @computers[host].power is :off) or @wait_runs_out(name) {
     @computers[name].power = :off
-    @log(name, :switched_off)
+    @log_progress(name, :switched_off)
   }
 }
 
 // Begins a computer's wait if it hasn't begun, and says whether it's over.
 fn Simulation.wait_runs_out(edit self, name: Name) -> Bool {
-  @last_wait = @now
+  @ticker.note_waiting(@now)
   deadline = @computers[name].deadline else (@now + max_wait)
   @computers[name].deadline = deadline
   @now >= deadline
 }
 
-fn Simulation.log(edit self, who: Name, take event: Event) {
-  @last_progress = @now
+fn Simulation.log_progress(edit self, who: Name, take event: Event) {
+  @ticker.note_progress(@now)
   @entries.push(Entry { time: @now, who, event })
 }
 
