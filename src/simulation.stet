@@ -11,13 +11,26 @@ import ./ticker { Ticker }
 // asleep.
 const max_wait = 5000
 
+type Wait { deadline: Time? = none }  // It has none until it begins.
+
+fn Wait.begin_once(edit self, now: Time) {
+  if @deadline is none { @deadline = now + max_wait }
+}
+
+fn Wait.extend(edit self, time_asleep: Time) {
+  if edit @deadline is some(deadline) { deadline += time_asleep }
+}
+
+fn Wait.is_over(self, now: Time) -> Bool { @deadline is some(deadline) and now >= deadline }
+
 type Power = on | asleep(since: Time) | off
 
 type Computer {
   node: Node,
   power: Power = :on,
   backlog: Deque<Request> = Deque(),
-  deadline: Time? = none,  // When its current wait runs out.
+  roll_wait: Wait = Wait {},      // For answers from the hosts that its change would leave.
+  farewell_wait: Wait = Wait {},  // For answers from the hosts that it retired, before it goes.
 }
 
 type Simulation {
@@ -117,7 +130,8 @@ fn Simulation.play(edit self, step: Step) {
       @log_progress(step.who, :slept)
     }
     (:wake, :asleep(since)) => {
-      if edit computer.deadline is some(deadline) { deadline += @now - since }
+      computer.roll_wait.extend(@now - since)
+      computer.farewell_wait.extend(@now - since)
       computer.power = :on
       @log_progress(step.who, :woke)
     }
@@ -151,51 +165,50 @@ fn Simulation.drive(edit self, name: Name, event: fn(edit Node) -> Output) {
 // Does whatever a running computer is due to do, besides what its node does with messages and
 // ticks.
 fn Simulation.attend_to(edit self, name: Name) {
-  if @computers[name].node.is_calling_roll() and @wait_runs_out(name) {
-    @carry_out(name, @computers[name].node.close_roll())
-  }
-
-  @take_next_job(name)
-}
-
-fn Simulation.carry_out(edit self, name: Name, output: Output) {
-  if output.finished is some(report) {
-    @computers[name].deadline = none
-    @log_progress(name, :finished(report))
-  }
-
-  may_lose = not @ticker.is_impatient(@now)
-  for envelope in output.sent { @network.send(@now, name, envelope, may_lose) }
-}
-
-// An idle computer begins its next request. If it has none, its volunteer switches it off as soon
-// as that's allowed and it has passed the same word to the hosts that it retired, or has waited
-// long enough for them.
-fn Simulation.take_next_job(edit self, name: Name) {
+  if @computers[name].node.is_calling_roll() { @wait_for_roll(name) }
   if @computers[name].node.is_busy() { return }
 
   if @computers[name].backlog.pop_front() is some(request) {
-    @computers[name].deadline = none
-    @log_progress(name, :began(request))
-    @carry_out(name, @computers[name].node.start(request))
-    return
+    @begin(name, request)
+  } else if @computers[name].is_leaving() {
+    @wait_for_farewells(name)
   }
+}
 
-  if not @computers[name].is_leaving() { return }
+// Each change has a whole wait of its own, and the wait for farewells begins again after a request.
+fn Simulation.begin(edit self, name: Name, request: Request) {
+  @computers[name].roll_wait = Wait {}
+  @computers[name].farewell_wait = Wait {}
+  @log_progress(name, :began(request))
+  @carry_out(name, @computers[name].node.start(request))
+}
 
-  node = @computers[name].node
-  if node.farewells_owed.all(host => @computers[host].power is :off) or @wait_runs_out(name) {
+fn Simulation.wait_for_roll(edit self, name: Name) {
+  @ticker.note_waiting(@now)
+  edit computer = @computers[name]
+  computer.roll_wait.begin_once(@now)
+  if computer.roll_wait.is_over(@now) { @carry_out(name, computer.node.close_roll()) }
+}
+
+// A computer that's leaving is switched off by its volunteer as soon as it has passed the same word
+// to the hosts that it retired, or has waited long enough for them.
+fn Simulation.wait_for_farewells(edit self, name: Name) {
+  @ticker.note_waiting(@now)
+  @computers[name].farewell_wait.begin_once(@now)
+
+  computer = @computers[name]
+  if computer.node.farewells_owed.all(host => @computers[host].power is :off)
+      or computer.farewell_wait.is_over(@now) {
     @computers[name].power = :off
     @log_progress(name, :switched_off)
   }
 }
 
-// Begins a computer's wait if it hasn't begun, and says whether it's over.
-fn Simulation.wait_runs_out(edit self, name: Name) -> Bool {
-  @ticker.note_waiting(@now)
-  deadline = @computers[name].deadline else (@now + max_wait)
-  @computers[name].deadline = deadline
-  @now >= deadline
+fn Simulation.carry_out(edit self, name: Name, output: Output) {
+  if output.finished is some(report) { @log_progress(name, :finished(report)) }
+
+  may_lose = not @ticker.is_impatient(@now)
+  for envelope in output.sent { @network.send(@now, name, envelope, may_lose) }
 }
 
 fn Simulation.log_progress(edit self, who: Name, take event: Event) {
