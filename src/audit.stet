@@ -1,26 +1,14 @@
 // Checks a run's history against the rules in NOTES.md. It compares stamps and counts majorities in
-// its own way on purpose, so that a slip in the nodes' code isn't repeated here.
+// its own way on purpose, so that a slip in the nodes' code isn't repeated here. All that it checks
+// about the slots is in slot_audit.stet.
 import ./config { Change, Config, Name }
 import ./history { Entry, History, Holding }
 import ./network { Time }
 import ./operation { Report, Request }
 import ./replica { Record, Stamp }
-import ./slot_audit
-import ./slots { Seat, Slots, Standing }
+import ./rules { Breach, Rule, hosts_of, most_hosts }
+import ./slot_audit { SettledSlots }
 import ./walk { Visit }
-
-pub table Rule   | text: Str {
-  edits_kept     | "no saved edit was lost, and no read was stale"
-  changes_kept   | "every completed change is in the membership, and no refused one"
-  safe_departure | "no host was told to switch off before its removal and the roster's move"
-  never_hostless | "the roster always had a host"
-  stays_readable | "no request was stuck while a majority was awake"
-  slots_kept     | "no slot had two holders, no take or free was lost, and no refused one counted"
-  slot_refusals  | "every refused take or free had grounds"
-}
-
-// The entry at which a rule was seen to be broken.
-pub data Breach { rule: Rule, entry: Entry }
 
 // A proposer asks for five seconds, which may be 100 ms out.
 const shortest_wait = 4900
@@ -32,15 +20,6 @@ const shortest_absence = 4000
 type Rank = (Int, Name)
 fn rank(stamp: Stamp) -> Rank { (stamp.count, stamp.author) }
 
-// How far a seat has got: its term, its frees in that term, and the moves since.
-type Progress = (Int, Int, Int)
-
-fn progress_of(standing: Standing) -> Progress { (standing.term, standing.frees, standing.moves) }
-
-fn has_reached(slots: Slots, seat: Seat, progress: Progress) -> Bool {
-  progress_of(slots.standing(seat)) >= progress
-}
-
 // An addition or a removal.
 type Fact = added(Name) | retired(Name)
 
@@ -49,30 +28,19 @@ fn facts(added: Set<Name>, retired: Set<Name>) -> Set<Fact> {
 }
 
 fn facts_of(config: Config) -> Set<Fact> { facts(config.added, config.retired) }
-fn hosts_of(config: Config) -> Set<Name> { config.added.difference(config.retired) }
-
-fn most_hosts(config: Config, passes: fn(Name) -> Bool) -> Bool {
-  hosts = hosts_of(config)
-  hosts.count(passes) > hosts.size / 2
-}
 
 // What finished requests have shown to their callers. Any request that begins later has to see it.
 type Settled {
   newest: Rank,
   facts: Set<Fact>,  // The founders, and the changes that have completed.
   config: Config,    // The latest that a request has finished in.
-  seats: Map<Seat, Progress> = Map(),
+  slots: SettledSlots = SettledSlots(),
 }
 
 // The text and each seat have to be with a majority, though not all with the same one.
 fn Settled.has_moved_to(self, holdings: Map<Name, Holding>) -> Bool {
   most_hosts(@config, host => rank(holdings[host].stamp) >= @newest)
-    and @seats.all(
-      (seat, progress) => most_hosts(
-        @config,
-        host => has_reached(holdings[host].slots, seat, progress),
-      )
-    )
+    and @slots.have_moved_to(@config, holdings)
 }
 
 type Call {
@@ -136,9 +104,8 @@ fn Audit.broken_by(edit self, entry: Entry) -> List<Rule> {
         (:changes_kept, @accept_config(call, report) and @has_grounds(call, report, entry))
       )
       verdicts.append(@judge_way(report.trail, [report.config]))
-      verdicts.push(
-        (:slots_kept, @accept_slots(call, report) and fits_request(call.request, report))
-      )
+      verdicts.push((:slots_kept, call.settled_at_start.slots.admit(call.request, report)))
+      @settled.slots.note(report)
     }
     :told_to_switch_off(holdings) => {
       @told.add(entry.who)
@@ -179,26 +146,6 @@ fn Audit.accept_record(edit self, who: Name, report: Report) -> Bool {
     (:change(_), :changed(_) | :refused(_)) => true
     (:take_slot(_, _) | :free_slot(_), :slot(_, _)) => true
     else => false
-  }
-}
-
-// No request ends on an older state of a slot than one that had finished when it began.
-fn Audit.accept_slots(edit self, call: Call, report: Report) -> Bool {
-  for seat, standing in report.slots.standings {
-    progress = progress_of(standing)
-    edit latest = @settled.seats.get_or_insert(seat, progress)
-    if progress > latest { latest = progress }
-  }
-
-  call.settled_at_start.seats.all((seat, progress) => has_reached(report.slots, seat, progress))
-}
-
-fn fits_request(request: Request, report: Report) -> Bool {
-  :slot(slot, verdict) = report.outcome else return true
-  match request {
-    :take_slot(asked, _) => slot == asked and verdict is not :freed
-    :free_slot(seat) => slot == seat.slot and verdict is not :taken
-    :read | :write(_) | :change(_) => false
   }
 }
 

@@ -5,7 +5,7 @@ import ./history { Event, Holding, visitor }
 import ./operation { Outcome }
 import ./proposal { Refusal }
 import ./signup { Verdict }
-import ./slots { Standing, Status }
+import ./slots { Seat, Slots, Standing, Status }
 import ./walk { Visit, Walk }
 
 type Events = List<(Name, Event)>

@@ -1,9 +1,10 @@
-import ./audit { Breach }
+import ./audit
 import ./config { Config, Name }
 import ./helpers { change_of, names, trio }
 import ./history { Entry, Event, History, Holding }
 import ./node { Envelope, Node, Output }
 import ./operation { Outcome, Report, Request }
+import ./rules { Breach }
 
 pub const everyone = names("ann bob cy dee eve fay")
 

@@ -1,12 +1,61 @@
-// Checks what callers were told about the slots, and doesn't rely on how the nodes decided it. Each
-// outcome shows who held a slot at some moment of its request. Where two of them differ, the takes
-// and frees that lead from one to the other have to have been under way in between.
-import ./audit { Breach, Rule }
-import ./config { Name }
-import ./history { Entry, History }
-import ./operation { Request }
+// Checks the slots in a run's history, in two ways, and doesn't rely on how the nodes decided them.
+//
+// As the audit goes through the history, `SettledSlots` checks that no finished take or free goes
+// missing from what requests store, or from what the hosts have at a farewell.
+//
+// Then `breaches` checks what callers were told. Each outcome shows who held a slot at some moment
+// of its request. Where two of them differ, the takes and frees that lead from one to the other
+// have to have been under way in between.
+import ./config { Config, Name }
+import ./history { Entry, History, Holding }
+import ./operation { Report, Request }
+import ./rules { Breach, Rule, most_hosts }
 import ./signup { Verdict }
-import ./slots { SlotName }
+import ./slots { Seat, SlotName, Slots, Standing }
+
+// How far a seat has got: its term, its frees in that term, and the moves since.
+type Progress = (Int, Int, Int)
+
+fn progress_of(standing: Standing) -> Progress { (standing.term, standing.frees, standing.moves) }
+
+fn has_reached(slots: Slots, seat: Seat, progress: Progress) -> Bool {
+  progress_of(slots.standing(seat)) >= progress
+}
+
+// The furthest that each seat has got in any request that has finished.
+pub type SettledSlots { seats: Map<Seat, Progress> = Map() }
+
+pub fn SettledSlots.new() -> SettledSlots { SettledSlots {} }
+
+pub fn SettledSlots.note(edit self, report: Report) {
+  for seat, standing in report.slots.standings {
+    progress = progress_of(standing)
+    edit latest = @seats.get_or_insert(seat, progress)
+    if progress > latest { latest = progress }
+  }
+}
+
+// True if a request that began with these settled may end with this report. It can't end on an
+// older state of any slot.
+pub fn SettledSlots.admit(self, request: Request, report: Report) -> Bool {
+  @seats.all((seat, progress) => has_reached(report.slots, seat, progress))
+    and fits_request(request, report)
+}
+
+pub fn SettledSlots.have_moved_to(self, config: Config, holdings: Map<Name, Holding>) -> Bool {
+  @seats.all((seat, progress) => {
+    most_hosts(config, host => has_reached(holdings[host].slots, seat, progress))
+  })
+}
+
+fn fits_request(request: Request, report: Report) -> Bool {
+  :slot(slot, verdict) = report.outcome else return true
+  match request {
+    :take_slot(asked, _) => slot == asked and verdict is not :freed
+    :free_slot(seat) => slot == seat.slot and verdict is not :taken
+    :read | :write(_) | :change(_) => false
+  }
+}
 
 // Positions in the history. A request that never finished ends after its last entry.
 type Span { began: Int, ended: Int }

@@ -1,10 +1,10 @@
 // Words a run's history for a person: what happened, what it came to, and whether the rules held.
-import ./audit { Breach, Rule }
 import ./graph { Labels }
 import ./history { Entry, History, visitor }
 import ./operation { Report }
 import ./proposal { Refusal }
 import ./replica { Record }
+import ./rules { Breach, Rule }
 import ./scenario { request_words }
 import ./signup { Verdict }
 import ./slots { SlotName, Slots }

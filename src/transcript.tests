@@ -1,3 +1,4 @@
+import ./audit
 import ./helpers { trio }
 
 test "a broken rule is reported with the place to look" {
