@@ -3,6 +3,7 @@
 // about the slots is in slot_audit.stet.
 import ./config { Change, Config, Name }
 import ./history { Entry, History, Holding }
+import ./naps { Naps }
 import ./network { Time }
 import ./operation { Report, Request }
 import ./replica { Record, Stamp }
@@ -52,16 +53,13 @@ type Call {
   leaving: Set<Name> = Set(),  // Whom this change, and those that overlapped it, asked to retire.
 }
 
-type Nap { who: Name, from: Time, until: Time? = none }
-
 type Audit {
   has_losses: Bool,
+  naps: Naps,
   settled: Settled,
   open_calls: Map<Name, Call> = Map(),
   // Each version that has been read or saved, and the blank roster.
   rosters: Map<Rank, Text> = Map.of_pairs([((0, ""), "")]),
-  asleep: Set<Name> = Set(),
-  naps: List<Nap> = [],
   told: Set<Name> = Set(),
   off: Set<Name> = Set(),
 }
@@ -69,6 +67,7 @@ type Audit {
 pub fn breaches(history: History) -> List<Breach> {
   var audit = Audit {
     has_losses: history.messages_lost > 0,
+    naps: Naps.of(history),
     settled: Settled {
       newest: rank(Stamp {}),
       facts: facts_of(history.founding),
@@ -76,11 +75,15 @@ pub fn breaches(history: History) -> List<Breach> {
     },
   }
 
-  history.entries.flat_map(entry => audit.broken_by(entry).map(rule => Breach { rule, entry }))
-    + slot_audit.breaches(history)
+  var found = List<Breach>()
+  for position, entry in history.entries {
+    for rule in audit.broken_by(entry, position) { found.push(Breach { rule, entry }) }
+  }
+
+  found + slot_audit.breaches(history, audit.naps)
 }
 
-fn Audit.broken_by(edit self, entry: Entry) -> List<Rule> {
+fn Audit.broken_by(edit self, entry: Entry, position: Int) -> List<Rule> {
   for who, edit call in @open_calls {
     if who != entry.who { call.is_alone = false }
   }
@@ -118,17 +121,14 @@ fn Audit.broken_by(edit self, entry: Entry) -> List<Rule> {
     }
     :stuck(walk) => {
       verdicts.append(@judge_way(walk.trail, [walk.at, walk.goal]))
-      verdicts.push((:stays_readable, @asleep.has(entry.who) or @excuses_waiting_at(walk.at)))
+      verdicts.push(
+        (
+          :stays_readable,
+          @naps.is_asleep(entry.who, position) or @excuses_waiting_at(walk.at, position),
+        )
+      )
     }
-    :slept => {
-      @asleep.add(entry.who)
-      @naps.push(Nap { who: entry.who, from: entry.time })
-    }
-    :woke => {
-      @asleep.swap_remove(entry.who)
-      if edit @naps.last_where(nap => nap.who == entry.who) is some(nap) { nap.until = entry.time }
-    }
-    :never_began(_) => {}
+    :slept | :woke | :never_began(_) => {}
   }
 
   verdicts.filter_map(((rule, held)) => if held { none } else { rule })
@@ -232,7 +232,7 @@ fn Audit.has_grounds(self, call: Call, report: Report, ending: Entry) -> Bool {
 // from it. Lost messages alone can't, since the network stops losing them when nothing else
 // happens.
 fn Audit.explains_silence(self, call: Call, change: Change, report: Report, ending: Entry) -> Bool {
-  own_naps = @naps_between(ending.who, call.began, ending.time)
+  own_naps = @naps.between(ending.who, call.began, ending.time)
   time_awake = ending.time - call.began - own_naps.sum(((from, until)) => until - from)
   if time_awake < shortest_wait { return false }
   if not own_naps.is_empty() or (@has_losses and not call.is_alone) { return true }
@@ -242,27 +242,20 @@ fn Audit.explains_silence(self, call: Call, change: Change, report: Report, endi
     remaining = Config(config.added.union(change.add), config.retired.union(change.retire))
     facts_of(config).has_all(facts_of(call.settled_at_start.config))
       and not most_hosts(remaining, host => {
-        naps = @naps_between(host, call.began, ending.time)
+        naps = @naps.between(host, call.began, ending.time)
         naps.is_empty() or naps[naps.size - 1].1 - naps[0].0 < shortest_absence
       })
   })
 }
 
-// The parts of a computer's naps that fall between two times, in order.
-fn Audit.naps_between(self, who: Name, start: Time, end: Time) -> List<(Time, Time)> {
-  @naps
-    .filter(nap => nap.who == who)
-    .map(nap => (max(nap.from, start), nap.until else end))
-    .filter(((from, until)) => from < until)
-}
-
 // Sleeping hosts are an excuse. Those that were told to switch off aren't, if the latest hosts are
 // there to give directions.
-fn Audit.excuses_waiting_at(self, config: Config) -> Bool {
+fn Audit.excuses_waiting_at(self, config: Config, position: Int) -> Bool {
   has_lost_a_host = hosts_of(config).has_any(@told)
-  not @is_reachable(config) and not (has_lost_a_host and @is_reachable(@settled.config))
+  not @is_reachable(config, position)
+    and not (has_lost_a_host and @is_reachable(@settled.config, position))
 }
 
-fn Audit.is_reachable(self, config: Config) -> Bool {
-  most_hosts(config, host => not @asleep.has(host) and not @off.has(host))
+fn Audit.is_reachable(self, config: Config, position: Int) -> Bool {
+  most_hosts(config, host => not @naps.is_asleep(host, position) and not @off.has(host))
 }

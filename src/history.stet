@@ -36,11 +36,6 @@ pub fn History.closing_report(self) -> Report? {
   if closing.event is :finished(report) { report } else { none }
 }
 
-pub fn History.ends_asleep(self, who: Name) -> Bool {
-  @entries.last_where(entry => entry.who == who and entry.event is :slept | :woke) is some(latest)
-    and latest.event is :slept
-}
-
 // True if the run ended with a request still waiting, begun or not. One to a computer that has
 // switched off isn't waiting, since it can never begin.
 pub fn History.has_stuck_request(self) -> Bool {

@@ -1,6 +1,7 @@
 import random
 import ./audit
 import ./helpers { change_of, names, trio }
+import ./naps { Naps }
 import ./network { Percent }
 import ./operation { Outcome, Report }
 import ./scenario { Action }
@@ -243,7 +244,8 @@ test "a host that's told switches off within five waking seconds, unless it's as
   history = run(plan, weather, seed)
   stuck = history.those_who(event => event is :stuck(_))
   for who in history.those_who(event => event is :told_to_switch_off(_)) {
-    expect history.ends_asleep(who) or stuck.has(who) or history.time_lingered(who) <= 5100
+    ends_asleep = Naps.of(history).is_asleep(who, history.entries.size)
+    expect ends_asleep or stuck.has(who) or history.time_lingered(who) <= 5100
   }
 }
 

@@ -7,7 +7,8 @@
 // of its request. Where two of them differ, the takes and frees that lead from one to the other
 // have to have been under way in between.
 import ./config { Config, Name }
-import ./history { Entry, History, Holding }
+import ./history { History, Holding }
+import ./naps { Naps }
 import ./operation { Report, Request }
 import ./rules { Breach, Rule, most_hosts }
 import ./signup { Verdict }
@@ -82,7 +83,7 @@ type Sighting { span: Span, holders: List<Name?>, rule: Rule = :slots_kept }
 
 const vacant_at_first = Sighting { span: Span { began: -1, ended: -1 }, holders: [none] }
 
-pub fn breaches(history: History) -> List<Breach> {
+pub fn breaches(history: History, naps: Naps) -> List<Breach> {
   var attempts = Map<SlotName, List<Attempt>>(), reads = List<(Span, Map<SlotName, Name>)>()
   var found = List<(Int, Rule)>()
   for (who, request, span) in requests_in(history) {
@@ -120,9 +121,7 @@ pub fn breaches(history: History) -> List<Breach> {
     }
 
     for attempt in on_slot {
-      if not attempt.has_grounds(on_slot, history) {
-        found.push((attempt.span.ended, :slot_refusals))
-      }
+      if not attempt.has_grounds(on_slot, naps) { found.push((attempt.span.ended, :slot_refusals)) }
     }
   }
 
@@ -203,19 +202,19 @@ fn Sighting.may_lead_to(self, next: Sighting, attempts: [Attempt]) -> Bool {
 }
 
 // Whether the slot was really held or vacant is judged with the other sightings.
-fn Attempt.has_grounds(self, attempts: [Attempt], history: History) -> Bool {
+fn Attempt.has_grounds(self, attempts: [Attempt], naps: Naps) -> Bool {
   match @verdict else return true {
     :taken | :freed => true
     :held_by(holder) => holder != @member and holder != @giver
     :rival(rival) =>
-      @aim is :taking and rival != @member and is_in_the_way(rival, @span, attempts, history)
+      @aim is :taking and rival != @member and is_in_the_way(rival, @span, attempts, naps)
   }
 }
 
 // A rival needs a take that's under way, and that no free has set aside while the rival slept.
-fn is_in_the_way(rival: Name, during: Span, attempts: [Attempt], history: History) -> Bool {
+fn is_in_the_way(rival: Name, during: Span, attempts: [Attempt], naps: Naps) -> Bool {
   own = attempts.filter(attempt => attempt.member == rival)
-  asleep_since = fell_asleep(rival, history.entries[..during.ended])
+  asleep_since = naps.asleep_since(rival, during.ended)
   own.any(attempt => attempt.aim is :taking and attempt.span.overlaps(during))
     and not own.any(attempt => {
       attempt.verdict is some(:freed)
@@ -223,10 +222,4 @@ fn is_in_the_way(rival: Name, during: Span, attempts: [Attempt], history: Histor
         and asleep_since is some(since)
         and since < attempt.span.began
     })
-}
-
-// Where a computer last fell asleep, unless it has woken since.
-fn fell_asleep(who: Name, entries: [Entry]) -> Int? {
-  at = try entries.find_last_where(entry => entry.who == who and entry.event is :slept | :woke)
-  if entries[at].event is :slept { at } else { none }
 }

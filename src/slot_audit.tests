@@ -1,7 +1,7 @@
 // Histories of one slot, which break each rule or come close to it.
 import ./audit
 import ./helpers { trio }
-import ./history { Event }
+import ./history { Entry, Event }
 import ./operation { Outcome, Report }
 import ./replica { Record }
 import ./sheet { fits_one_sheet }

@@ -1,6 +1,7 @@
 // Words a run's history for a person: what happened, what it came to, and whether the rules held.
 import ./graph { Labels }
 import ./history { Entry, History, visitor }
+import ./naps { Naps }
 import ./operation { Report }
 import ./proposal { Refusal }
 import ./replica { Record }
@@ -14,10 +15,11 @@ pub fn lines(history: History, breaches: [Breach]) -> List<Text> {
   for entry in history.entries { name_width = max(name_width, entry.who.size) }
 
   var output: List<Text> = ["Founded as {labels.describe(history.founding)}", ""]
-  for entry in history.entries {
+  naps = Naps.of(history)
+  for position, entry in history.entries {
     prefix = "{"{entry.time}".pad_start(6)} ms  {entry.who.pad_end(name_width)}  "
     output.push(prefix + headline(entry))
-    for row in graph_of(entry, history, edit labels) {
+    for row in graph_of(entry, naps.is_asleep(entry.who, position), edit labels) {
       output.push(" ".repeat(prefix.size + 2) + row)
     }
   }
@@ -90,11 +92,11 @@ fn record_text(record: Record) -> Text {
   "\"{record.roster}\" (version {record.stamp.count}, by {record.stamp.author})"
 }
 
-fn graph_of(entry: Entry, history: History, edit labels: Labels) -> List<Text> {
+fn graph_of(entry: Entry, is_asleep: Bool, edit labels: Labels) -> List<Text> {
   match entry.event {
     :finished(report) => labels.draw(report.trail, report.config, "finished here")
     :stuck(walk) => {
-      awaited = if history.ends_asleep(entry.who) { "{entry.who} to wake up" } else { "a majority" }
+      awaited = if is_asleep { "{entry.who} to wake up" } else { "a majority" }
       labels.draw(walk.trail, walk.at, "waiting for {awaited}")
     }
     else => []
