@@ -5,7 +5,7 @@ import ./config { Change, Config, Name }
 import ./history { Entry, History, Holding }
 import ./naps { Naps }
 import ./network { Time }
-import ./operation { Report, Request }
+import ./operation { Outcome, Report, Request }
 import ./replica { Record, Stamp }
 import ./rules { Breach, Rule, hosts_of, most_hosts }
 import ./slot_audit { SettledSlots }
@@ -29,6 +29,10 @@ fn facts(added: Set<Name>, retired: Set<Name>) -> Set<Fact> {
 }
 
 fn facts_of(config: Config) -> Set<Fact> { facts(config.added, config.retired) }
+
+fn has_all_of(whole: Config, part: Config) -> Bool {
+  whole.added.has_all(part.added) and whole.retired.has_all(part.retired)
+}
 
 // What finished requests have shown to their callers. Any request that begins later has to see it.
 type Settled {
@@ -78,17 +82,18 @@ pub fn breaches(history: History) -> List<Breach> {
   var found = List<Breach>()
   for position, entry in history.entries {
     for rule in audit.broken_by(entry, position) { found.push(Breach { rule, entry }) }
+    audit.note(entry)
   }
 
   found + slot_audit.breaches(history, audit.naps)
 }
 
-fn Audit.broken_by(edit self, entry: Entry, position: Int) -> List<Rule> {
+// Keeps what later entries will be judged by. It judges nothing itself.
+fn Audit.note(edit self, entry: Entry) {
   for who, edit call in @open_calls {
     if who != entry.who { call.is_alone = false }
   }
 
-  var verdicts = List<(Rule, Bool)>()
   match entry.event {
     :began(request) => {
       @open_calls[entry.who] = Call {
@@ -100,103 +105,11 @@ fn Audit.broken_by(edit self, entry: Entry, position: Int) -> List<Rule> {
 
       @note_who_is_leaving()
     }
-    :finished(report) => {
-      verdicts.push((:edits_kept, @accept_record(entry.who, report)))
-      call = @open_calls.swap_remove(entry.who) else panic("a request begins before it finishes")
-      verdicts.push(
-        (:changes_kept, @accept_config(call, report) and @has_grounds(call, report, entry))
-      )
-      verdicts.append(@judge_way(report.trail, [report.config]))
-      verdicts.push((:slots_kept, call.settled_at_start.slots.admit(call.request, report)))
-      @settled.slots.note(report)
-    }
-    :told_to_switch_off(holdings) => {
-      @told.add(entry.who)
-      has_moved = @settled.has_moved_to(holdings)
-      verdicts.push((:safe_departure, @settled.facts.has(:retired(entry.who)) and has_moved))
-    }
-    :switched_off => {
-      @off.add(entry.who)
-      verdicts.push((:safe_departure, @told.has(entry.who)))
-    }
-    :stuck(walk) => {
-      verdicts.append(@judge_way(walk.trail, [walk.at, walk.goal]))
-      verdicts.push(
-        (
-          :stays_readable,
-          @naps.is_asleep(entry.who, position) or @excuses_waiting_at(walk.at, position),
-        )
-      )
-    }
-    :slept | :woke | :never_began(_) => {}
+    :finished(report) => @note_ending(entry.who, report)
+    :told_to_switch_off(_) => @told.add(entry.who)
+    :switched_off => @off.add(entry.who)
+    :slept | :woke | :never_began(_) | :stuck(_) => {}
   }
-
-  verdicts.filter_map(((rule, held)) => if held { none } else { rule })
-}
-
-// The history is linearizable if each edit has one stamp, and ordering the requests by their stamps
-// agrees with real time.
-fn Audit.accept_record(edit self, who: Name, report: Report) -> Bool {
-  call = @open_calls[who]
-  match (call.request, report.outcome) {
-    (:read, :read(record)) =>
-      @accept_version(record) and rank(record.stamp) >= call.settled_at_start.newest
-    (:write(_), :wrote(record)) =>
-      @accept_version(record) and @open_calls[who].version == rank(record.stamp)
-    (:change(_), :changed(_) | :refused(_)) => true
-    (:take_slot(_, _) | :free_slot(_), :slot(_, _)) => true
-    else => false
-  }
-}
-
-// A version that's new has to be the edit that its author is making now. That edit can't have
-// appeared under another stamp, or it could take effect a second time and undo a later one.
-fn Audit.accept_version(edit self, record: Record) -> Bool {
-  version = rank(record.stamp)
-  if version > @settled.newest { @settled.newest = version }
-  if @rosters.get(version) is some(roster) { return roster == record.roster }
-
-  @rosters[version] = record.roster
-  edit call = @open_calls.get(record.stamp.author) else return false
-  replace(edit call.version, version) is none
-    and call.request == :write(record.roster)
-    and version > call.settled_at_start.newest
-}
-
-fn Audit.accept_config(edit self, call: Call, report: Report) -> Bool {
-  var required = call.settled_at_start.facts.union(facts_of(call.settled_at_start.config))
-  if call.request is :change(change) and report.outcome is :changed(_) {
-    required.add_all(facts(change.add, change.retire))
-    @settled.facts.add_all(facts(change.add, change.retire))
-  }
-
-  // Requests finish in configurations that form a chain, and never on two sides of a fork.
-  found = facts_of(report.config)
-  latest = facts_of(@settled.config)
-  if found.has_all(latest) { @settled.config = report.config }
-  is_on_chain = found.has_all(latest) or latest.has_all(found)
-
-  is_on_chain and found.has_all(required)
-}
-
-// Wherever a request has been or is bound for, there's a host, and no refused or made-up change.
-fn Audit.judge_way(self, trail: [Visit], rest: List<Config>) -> List<(Rule, Bool)> {
-  way = trail.map(visit => visit.config) + rest
-  possible = @possible_facts()
-  [
-    (:never_hostless, way.all(config => not hosts_of(config).is_empty())),
-    (:changes_kept, way.all(config => possible.has_all(facts_of(config)))),
-  ]
-}
-
-// The changes that have completed or are under way. A refused one is neither.
-fn Audit.possible_facts(self) -> Set<Fact> {
-  var possible = copy @settled.facts
-  for _, call in @open_calls {
-    if call.request is :change(change) { possible.add_all(facts(change.add, change.retire)) }
-  }
-
-  possible
 }
 
 fn Audit.note_who_is_leaving(edit self) {
@@ -208,6 +121,123 @@ fn Audit.note_who_is_leaving(edit self) {
   for _, edit call in @open_calls {
     if call.request is :change(_) { call.leaving.add_all(leaving) }
   }
+}
+
+fn Audit.note_ending(edit self, who: Name, report: Report) {
+  call = @open_calls.swap_remove(who) else panic("a request begins before it finishes")
+  match (call.request, report.outcome) {
+    (:read, :read(record)) | (:write(_), :wrote(record)) => @note_version(record)
+    (:change(change), :changed(_)) => @settled.facts.add_all(facts(change.add, change.retire))
+    else => {}
+  }
+
+  if has_all_of(report.config, @settled.config) { @settled.config = report.config }
+  @settled.slots.note(report)
+}
+
+fn Audit.note_version(edit self, record: Record) {
+  version = rank(record.stamp)
+  if version > @settled.newest { @settled.newest = version }
+  if @rosters.has(version) { return }
+
+  @rosters[version] = record.roster
+  if edit @open_calls.get(record.stamp.author) is some(call) { call.version = version }
+}
+
+// A rule, and whether an entry kept it.
+type Check = (Rule, Bool)
+
+// Judges an entry by those before it.
+fn Audit.broken_by(self, entry: Entry, position: Int) -> List<Rule> {
+  who = entry.who
+  checks: List<Check> = match entry.event {
+    :finished(report) => @check_ending(entry, report)
+    :told_to_switch_off(holdings) => [
+      (:safe_departure, @settled.facts.has(:retired(who)) and @settled.has_moved_to(holdings)),
+    ]
+    :switched_off => [(:safe_departure, @told.has(who))]
+    :stuck(walk) => {
+      is_excused = @naps.is_asleep(who, position) or @excuses_waiting_at(walk.at, position)
+      @check_way(walk.trail, [walk.at, walk.goal]) + [(:stays_readable, is_excused)]
+    }
+    :began(_) | :slept | :woke | :never_began(_) => []
+  }
+
+  checks.filter_map(((rule, is_kept)) => if is_kept { none } else { rule })
+}
+
+fn Audit.check_ending(self, ending: Entry, report: Report) -> List<Check> {
+  call = @open_calls[ending.who]
+  refused = if report.outcome is :changed(_) { none } else { ending.who }
+  var checks: List<Check> = [
+    (:edits_kept, @admits_record(ending.who, call, report.outcome)),
+    (:changes_kept, @admits_config(call, report) and @has_grounds(call, report, ending)),
+  ]
+  checks.append(@check_way(report.trail, [report.config], refused))
+  checks.push((:slots_kept, call.settled_at_start.slots.admit(call.request, report)))
+  checks
+}
+
+// The history is linearizable if each edit has one stamp, and ordering the requests by their stamps
+// agrees with real time.
+fn Audit.admits_record(self, who: Name, call: Call, outcome: Outcome) -> Bool {
+  match (call.request, outcome) {
+    (:read, :read(record)) =>
+      @admits_version(record) and rank(record.stamp) >= call.settled_at_start.newest
+    (:write(_), :wrote(record)) => @admits_version(record)
+      and record.stamp.author == who
+      and (call.version == rank(record.stamp) or not @rosters.has(rank(record.stamp)))
+    (:change(_), :changed(_) | :refused(_)) => true
+    (:take_slot(_, _) | :free_slot(_), :slot(_, _)) => true
+    else => false
+  }
+}
+
+// A version that's new has to be the edit that its author is making now. That edit can't have
+// appeared under another stamp, or it could take effect a second time and undo a later one.
+fn Audit.admits_version(self, record: Record) -> Bool {
+  version = rank(record.stamp)
+  if @rosters.get(version) is some(roster) { return roster == record.roster }
+
+  call = @open_calls.get(record.stamp.author) else return false
+  call.version is none
+    and call.request == :write(record.roster)
+    and version > call.settled_at_start.newest
+}
+
+fn Audit.admits_config(self, call: Call, report: Report) -> Bool {
+  var required = call.settled_at_start.facts.union(facts_of(call.settled_at_start.config))
+  if call.request is :change(change) and report.outcome is :changed(_) {
+    required.add_all(facts(change.add, change.retire))
+  }
+
+  // Requests finish in configurations that form a chain, and never on two sides of a fork.
+  (found, latest) = (report.config, @settled.config)
+  is_on_chain = has_all_of(found, latest) or has_all_of(latest, found)
+  is_on_chain and facts_of(found).has_all(required)
+}
+
+// Wherever a request has been or is bound for, there's a host, and no refused or made-up change.
+fn Audit.check_way(self, trail: [Visit], rest: List<Config>, refused: Name? = none) -> List<Check> {
+  way = trail.map(visit => visit.config) + rest
+  possible = @possible_facts(refused)
+  [
+    (:never_hostless, way.all(config => not hosts_of(config).is_empty())),
+    (:changes_kept, way.all(config => possible.has_all(facts_of(config)))),
+  ]
+}
+
+// The changes that have completed or are under way. A refused one is neither, so this leaves out
+// that of the proposer who is being refused just now.
+fn Audit.possible_facts(self, refused: Name?) -> Set<Fact> {
+  var possible = copy @settled.facts
+  for who, call in @open_calls {
+    if call.request is :change(change) and who != refused {
+      possible.add_all(facts(change.add, change.retire))
+    }
+  }
+
+  possible
 }
 
 // Says whether a change was rightly made or refused. That was decided in some configuration between
@@ -240,11 +270,10 @@ fn Audit.explains_silence(self, call: Call, change: Change, report: Report, endi
   way = report.trail.map(visit => visit.config) + [report.config]
   way.any(config => {
     remaining = Config(config.added.union(change.add), config.retired.union(change.retire))
-    facts_of(config).has_all(facts_of(call.settled_at_start.config))
-      and not most_hosts(remaining, host => {
-        naps = @naps.between(host, call.began, ending.time)
-        naps.is_empty() or naps[naps.size - 1].1 - naps[0].0 < shortest_absence
-      })
+    has_all_of(config, call.settled_at_start.config) and not most_hosts(remaining, host => {
+      naps = @naps.between(host, call.began, ending.time)
+      naps.is_empty() or naps[naps.size - 1].1 - naps[0].0 < shortest_absence
+    })
   })
 }
 

@@ -2,7 +2,6 @@
 import random
 import ./helpers { change_of, names, trio }
 import ./history { Event, Holding, visitor }
-import ./operation { Outcome }
 import ./proposal { Refusal }
 import ./signup { Verdict }
 import ./slots { Seat, Slots, Standing, Status }

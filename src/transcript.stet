@@ -25,7 +25,7 @@ pub fn lines(history: History, breaches: [Breach]) -> List<Text> {
   }
 
   output.push("")
-  output + summary(history, edit labels) + [""] + verdicts(breaches)
+  output + summary(history, edit labels) + [""] + audit_lines(breaches)
 }
 
 // Leaves out the times and graphs, and the order among computers, which all depend on the seed.
@@ -116,7 +116,7 @@ fn summary(history: History, edit labels: Labels) -> List<Text> {
   }
 }
 
-fn verdicts(breaches: [Breach]) -> List<Text> {
+fn audit_lines(breaches: [Breach]) -> List<Text> {
   Rule.all.map(rule => objection(rule, breaches) else "ok      {rule.text}")
 }
 
