@@ -1,19 +1,11 @@
 // The audit is only worth having if it objects, so these give it histories that break each rule.
 import random
-import ./helpers { change_of, names, trio }
+import ./helpers { Events, broken, change_of, history_of, names, trio }
 import ./history { Event, Holding, visitor }
 import ./proposal { Refusal }
 import ./signup { Verdict }
 import ./slots { Seat, Slots, Standing, Status }
 import ./walk { Visit, Walk }
-
-type Events = List<(Name, Event)>
-
-fn broken(events: Events) -> List<Rule> {
-  entries = events.map(((who, event)) => Entry { time: 0, who, event })
-  history = History { founding: trio(), entries, messages_sent: 0, messages_lost: 0 }
-  breaches(history).map(breach => breach.rule)
-}
 
 fn call(who: Name, request: Request, outcome: Outcome, config: Config) -> Events {
   [(who, :began(request)), (who, :finished(Report { outcome, trail: [], config }))]
@@ -135,13 +127,7 @@ fn accepts_silence(
   entries = (others + own)
     .sorted_by(event => event.0)
     .map(((time, who, event)) => Entry { time, who, event })
-  rules = breaches(History {
-    founding: trio(),
-    entries,
-    messages_sent: messages_lost,
-    messages_lost,
-  }).map(breach => breach.rule)
-
+  rules = breaches(history_of(entries, messages_lost)).map(breach => breach.rule)
   expect rules == [] or rules == [:changes_kept]
   rules.is_empty()
 }

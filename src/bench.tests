@@ -1,7 +1,7 @@
 import ./audit
 import ./config { Config, Name }
-import ./helpers { change_of, names, trio }
-import ./history { Entry, Event, History, Holding }
+import ./helpers { change_of, history_of, names, trio }
+import ./history { Entry, Event, Holding }
 import ./node { Envelope, Node, Output }
 import ./operation { Outcome, Report, Request }
 import ./rules { Breach }
@@ -87,14 +87,7 @@ pub fn Bench.depart(edit self, name: Name) {
   if @departed.add(name) { @log(name, :switched_off) }
 }
 
-pub fn Bench.breaches(self) -> List<Breach> {
-  audit.breaches(History {
-    founding: trio(),
-    entries: @entries,
-    messages_sent: 0,
-    messages_lost: 0,
-  })
-}
+pub fn Bench.breaches(self) -> List<Breach> { audit.breaches(history_of(@entries)) }
 
 // Lets these computers talk until they're quiet. All other messages stay in flight.
 pub fn Bench.settle(edit self, among: Str) {

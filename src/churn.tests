@@ -1,7 +1,7 @@
 import ./audit
+import ./helpers { reports_in, verdicts_in }
 import ./network { Weather }
 import ./scenario { parse }
-import ./signup { Verdict }
 import ./simulation
 
 test "under churn the rules hold, nothing is stuck, and retired hosts switch off" (
@@ -36,25 +36,14 @@ test "under churn the rules hold, nothing is stuck, and retired hosts switch off
 
 test "churn makes forks, shortcuts and departures" {
   history = simulation.run(scenario(12, 2), Weather { loss: 5, late: 5 }, 2)
-  visits = history.entries.flat_map(entry => {
-    if entry.event is :finished(report) { report.trail } else { [] }
-  })
-
+  visits = reports_in(history.entries).flat_map(report => report.trail)
   expect visits.any(visit => visit.exit is :pointers(successors) and successors.size > 1)
   expect visits.any(visit => visit.exit is :shortcut(_, _))
   expect history.entries.count(entry => entry.event is :switched_off) >= 10
 }
 
 test "churn makes takes and frees that succeed, and each kind of refusal" {
-  verdicts: List<Verdict> = simulation.run(scenario(30, 2), Weather {}, 2).entries
-    .filter_map(entry => {
-      if entry.event is :finished(report) and report.outcome is :slot(_, verdict) {
-        verdict
-      } else {
-        none
-      }
-    })
-
+  verdicts = verdicts_in(simulation.run(scenario(30, 2), Weather {}, 2).entries)
   expect verdicts.has(:taken) and verdicts.has(:freed)
   expect verdicts.any(verdict => verdict is :held_by(_))
   expect verdicts.any(verdict => verdict is :rival(_))

@@ -3,10 +3,10 @@
 import random
 import ./bench { Bench, change, everyone }
 import ./config { Config, Name }
-import ./helpers { names, trio }
+import ./helpers { names, reports_in, trio, verdicts_in }
 import ./history { visitor }
 import ./node { Node }
-import ./operation { Report, Request }
+import ./operation { Request }
 import ./sheet { fits_one_sheet }
 import ./slots { Seat }
 
@@ -113,18 +113,14 @@ fn Bench.deliver_own(edit self, name: Name, among: Str) -> Bool {
   true
 }
 
-fn Bench.all_reports(self) -> List<Report> {
-  @entries.filter_map(entry => if entry.event is :finished(report) { report } else { none })
-}
-
 fn Bench.latest_config(self) -> Config {
-  @all_reports().max_by(report => report.config.change_count())?.config else trio()
+  reports_in(@entries).max_by(report => report.config.change_count())?.config else trio()
 }
 
 // Most hosts of the latest configuration have each roster that was saved or read, or a newer one.
 fn Bench.expect_newest_edit_is_safe(self) {
   hosts = @latest_config().hosts()
-  for report in @all_reports() {
+  for report in reports_in(@entries) {
     if report.outcome is :read(record) | :wrote(record) {
       behind =
         hosts.count(host => @nodes[host].replica.knowledge.record.stamp.is_older_than(record.stamp))
@@ -181,7 +177,7 @@ test "under hostile schedules, a host can go the moment that its farewell is sen
     var bench = Bench(), rng = random.new(seed)
     bench.play_hostile_schedule(edit rng, :obeyed)
     early_departures += bench.departed.size
-    shortcuts += bench.all_reports()
+    shortcuts += reports_in(bench.entries)
       .count(report => report.trail.any(visit => visit.exit is :shortcut(_, _)))
     bench.recover()
     expect bench.departed == bench.latest_config().retired.value
@@ -267,9 +263,7 @@ test "under either kind of schedule, a slot behaves like a single sheet of paper
     bench.recover()
     _ = bench.run("fay", :read, everyone.join(" "))
     expect bench.breaches() == [] and fits_one_sheet("May", bench.entries)
-    for report in bench.all_reports() {
-      if report.outcome is :slot(_, verdict) { kinds.increment("{verdict}".cut('(').0) }
-    }
+    for verdict in verdicts_in(bench.entries) { kinds.increment("{verdict}".cut('(').0) }
   }
 
   // Refusing everything would pass too.

@@ -1,4 +1,4 @@
-import ./helpers { trio }
+import ./helpers { history_of }
 import ./history { Entry }
 
 fn sample() -> Naps {
@@ -9,7 +9,7 @@ fn sample() -> Naps {
     Entry { time: 20, who: "ann", event: :slept },
     Entry { time: 30, who: "bob", event: :woke },
   ]
-  Naps.of(History { founding: trio(), entries, messages_sent: 0, messages_lost: 0 })
+  Naps.of(history_of(entries))
 }
 
 test "a computer is asleep from just after it falls asleep until just after it wakes" {

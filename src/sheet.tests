@@ -1,6 +1,8 @@
-// A slow model of the slots, from the ticket's words: one sheet of paper, which serves one request
-// at a time. It tries every order, so it catches what the audit's comparison of pairs could miss.
+// A slow model of the slots, written from the rules under "Slots" in README.md: one sheet of paper,
+// which serves one request at a time. It tries every order, so it catches what the audit's
+// comparison of pairs could miss. Keep it apart from the nodes' code and the audit's.
 import ./config { Name }
+import ./helpers { verdict_of }
 import ./history { Entry }
 import ./operation { Report, Request }
 import ./signup { Verdict }
@@ -33,7 +35,7 @@ fn turns_at(slot: SlotName, entries: [Entry]) -> List<Turn> {
 
 // Serves a turn, and says whether its caller can have been told what it was.
 fn serve(turn: Turn, slot: SlotName, edit holder: Name?) -> Bool {
-  told = if turn.report?.outcome is some(:slot(_, verdict)) { verdict } else { none }
+  told = if turn.report is some(report) { verdict_of(report) } else { none }
 
   // If its giver holds the slot, a handover frees it and takes it in one step, unless a rival gets
   // it refused. Otherwise it's an ordinary take.

@@ -1,15 +1,13 @@
 // Races for a slot, with their messages in an order that's chosen by hand.
 import ./bench { Bench, change }
-import ./helpers { names }
+import ./helpers { names, verdict_of }
 import ./operation { Request }
 
 const take_may = Request.take_slot("May", none)
 
 fn free_may(member: Name) -> Request { :free_slot(Seat { slot: "May", member }) }
 
-fn Bench.verdict_for(self, name: Name) -> Verdict? {
-  if (try @reports.get(name)).outcome is :slot(_, verdict) { verdict } else { none }
-}
+fn Bench.verdict_for(self, name: Name) -> Verdict? { verdict_of(try @reports.get(name)) }
 
 fn Bench.ask(edit self, name: Name, request: Request, among: Str) -> Verdict? {
   _ = @run(name, request, among)

@@ -1,9 +1,9 @@
 import random
 import ./audit
-import ./helpers { change_of, names, trio }
+import ./helpers { change_of, names, reports_in, trio, verdicts_in }
 import ./naps { Naps }
 import ./network { Percent }
-import ./operation { Outcome, Report }
+import ./operation { Outcome }
 import ./scenario { Action }
 import ./sheet { fits_one_sheet }
 import ./signup { Verdict }
@@ -139,8 +139,7 @@ test "a proposer that stays on repeats its farewell for as long as it takes" {
 const unanswered_change = "hosts ann bob cy\n0 cy sleep\n0 dee change -ann"
 
 fn History.outcome_for(self, who: Name) -> Outcome? {
-  entry = try @entries.last_where(entry => entry.who == who and entry.event is :finished(_))
-  if entry.event is :finished(report) { report.outcome } else { none }
+  reports_in(@entries.filter(entry => entry.who == who)).last()?.outcome
 }
 
 test "a change is refused after five waking seconds of asking, whatever else goes on" {
@@ -250,9 +249,7 @@ test "a host that's told switches off within five waking seconds, unless it's as
 }
 
 fn History.has_unanswered_change(self) -> Bool {
-  @entries.any(
-    entry => entry.event is :finished(Report { outcome: :refused(:too_few_answered), .. })
-  )
+  reports_in(@entries).any(report => report.outcome is :refused(:too_few_answered))
 }
 
 test "with everybody awake and nothing lost, no change is refused for too few answers" (
@@ -416,9 +413,7 @@ test "each slot behaves like a single sheet of paper, whatever else the voluntee
 }
 
 fn History.verdicts_for(self, who: Name) -> List<Verdict> {
-  @entries.filter(entry => entry.who == who).filter_map(entry => {
-    if entry.event is :finished(Report { outcome: :slot(_, verdict), .. }) { verdict } else { none }
-  })
+  verdicts_in(@entries.filter(entry => entry.who == who))
 }
 
 test "whenever a taker crashes, a free clears the way, and waking displaces nobody" {
@@ -597,7 +592,5 @@ test "a request visits few configurations, however many changes its computer has
 
   history = play(text, if is_calm { calm } else { weather }, seed)
   expect history.closing_report()?.config.has_host("h20") == true
-  for entry in history.entries {
-    if entry.event is :finished(report) { expect report.trail.size <= 10 }
-  }
+  for report in reports_in(history.entries) { expect report.trail.size <= 10 }
 }

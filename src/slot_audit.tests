@@ -1,23 +1,10 @@
 // Histories of one slot, which break each rule or come close to it.
-import ./audit
-import ./helpers { trio }
-import ./history { Entry, Event }
+import ./helpers { Events, broken, entries_of, trio }
+import ./history { Event }
 import ./operation { Outcome, Report }
 import ./replica { Record }
 import ./sheet { fits_one_sheet }
 import ./slots { Seat, Slots, Standing }
-
-type Events = List<(Name, Event)>
-
-fn entries_of(events: Events) -> List<Entry> {
-  events.map(((who, event)) => Entry { time: 0, who, event })
-}
-
-fn broken(events: Events) -> List<Rule> {
-  entries = entries_of(events)
-  history = History { founding: trio(), entries, messages_sent: 0, messages_lost: 0 }
-  audit.breaches(history).map(breach => breach.rule)
-}
 
 fn asks(who: Name, slot: SlotName = "May") -> Events { [(who, :began(:take_slot(slot, none)))] }
 

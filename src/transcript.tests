@@ -1,5 +1,5 @@
 import ./audit
-import ./helpers { trio }
+import ./helpers { history_of }
 
 test "a broken rule is reported with the place to look" {
   breach = Breach { rule: :never_hostless, entry: Entry { time: 7, who: "ann", event: :woke } }
@@ -9,7 +9,7 @@ test "a broken rule is reported with the place to look" {
 
 test "a brief transcript ends with the same BROKEN lines, one for each rule" {
   entries = [7, 8].map(time => Entry { time, who: "ann", event: :switched_off })
-  history = History { founding: trio(), entries, messages_sent: 0, messages_lost: 0 }
+  history = history_of(entries)
   breaches = audit.breaches(history)
   broken = lines(history, breaches).filter(line => line.starts_with("BROKEN"))
   expect breaches.size == 2 and broken.size == 1
