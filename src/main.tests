@@ -1,5 +1,6 @@
 // These tests run the real main on a simulated machine.
 import server/scenarios { CommandResult, run_command }
+import ./moves { Member, Move, step_of }
 
 const fork: [u8] = embed "../examples/fork.txt"
 const fork_output: [u8] = embed "golden/fork.out"
@@ -777,22 +778,18 @@ test "a request to a computer that has switched off doesn't, and nor does a slee
   )
 }
 
-type Member = ann | bob | cy | dee
-type Move = read | retire(Member) | sleep | wake
-type Moves = List<(u8, Member, Move)> where it.size <= 10
+// The moves that decide whether a request is answered.
+type ExitMove = Move where it is :read | :retire(_) | :sleep | :wake
+type ExitMoves = List<(u8, Member, ExitMove)> where it.size <= 10
 
 test "the exit code is 0 just if all who haven't switched off had every request answered" (
-  moves: Moves,
+  moves: ExitMoves,
   is_hurried: Bool,
 ) with scenarios {
   var input = "hosts ann bob cy", asked: Map<Text, Int> = Map.of_pairs([("(visitor)", 1)])
   for (time, who, move) in moves {
-    action = match move {
-      :retire(host) => "change -{host}"
-      :read | :sleep | :wake => "{move}"
-    }
-
-    input.add("\n{Int(time) * if is_hurried { 1 } else { 1000 }} {who} {action}")
+    step = step_of(Int(time) * if is_hurried { 1 } else { 1000 }, "{who}", move)
+    input.add("\n{step.line()}")
     if move is :read | :retire(_) { asked.increment("{who}") }
   }
 

@@ -151,9 +151,10 @@ pub fn request_words(request: Request) -> Text {
 
 // The text that `parse` reads back.
 pub fn Scenario.lines(self) -> List<Text> {
-  ["hosts {@founders.join(" ")}"]
-    + @steps.map(step => "{step.time} {step.who} {action_words(step.action)}")
+  ["hosts {@founders.join(" ")}"] + @steps.map(step => step.line())
 }
+
+pub fn Step.line(self) -> Text { "{@time} {@who} {action_words(@action)}" }
 
 fn action_words(action: Action) -> Text {
   match action {

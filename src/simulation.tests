@@ -1,6 +1,7 @@
 import random
 import ./audit
 import ./helpers { change_of, names, reports_in, trio, verdicts_in }
+import ./moves { Member, Move, Moves, SlotMove, step_of }
 import ./naps { Naps }
 import ./network { Percent }
 import ./operation { Outcome }
@@ -181,33 +182,12 @@ test "a proposer that had to wait for answers still gives its farewells five sec
   expect 5000 <= history.time_lingered("ann") <= 5100
 }
 
-// With so few computers, generated steps often collide: they retire the same host or the last one,
-// bring back a retired one, and leave a majority asleep for good.
-type Member = ann | bob | cy | dee | eve
-type Move = read | write | add(Member) | retire(Member) | swap(Member, Member) | sleep | wake
-type Moves = List<(u8, Member, Move)> where it.size <= 12
 type FounderCount = Int where 1 <= it <= 4
-
-fn action_of(move: Move, time: Int) -> Action {
-  match move {
-    :read => :request(:read)
-    :write => :request(:write("written at {time}"))
-    :add(host) => :request(:change(change_of("+{host}")))
-    :retire(host) => :request(:change(change_of("-{host}")))
-    :swap(joining, leaving) => :request(:change(change_of("+{joining} -{leaving}")))
-    :sleep => :sleep
-    :wake => :wake
-  }
-}
 
 fn plan_of(founder_count: FounderCount, moves: Moves) -> Scenario {
   Scenario {
     founders: Member.all[..founder_count].map(member => "{member}"),
-    steps: moves.map(((time, who, move)) => Step {
-      time,
-      who: "{who}",
-      action: action_of(move, time),
-    }),
+    steps: moves.map(((time, who, move)) => step_of(time, "{who}", move)),
   }
 }
 
@@ -384,27 +364,19 @@ test "the rules hold in races between departures" {
   for seed in 0..150 { expect play(text, stormy, seed).closing_report() is not none }
 }
 
-// A take, a handover or a free of one of two slots.
-type SignUp = plain | from(Member) | free(Member)
-type SignUps = List<(u8, Member, Bool, SignUp)> where it.size <= 12
+// Each is a time, who moves then, which of two slots it's for, and the move.
+type SlotMoves = List<(u8, Member, Bool, SlotMove)> where it.size <= 12
 
 test "each slot behaves like a single sheet of paper, whatever else the volunteers do" (
   founder_count: FounderCount,
   moves: Moves,
-  sign_ups: SignUps,
+  slot_moves: SlotMoves,
   weather: Weather,
   seed: Int,
 ) {
   var plan = plan_of(founder_count, moves)
-  for (time, who, is_may, sign_up) in sign_ups {
-    slot = if is_may { "May" } else { "may" }
-    request: Request = match sign_up {
-      :plain => :take_slot(slot, none)
-      :from(giver) => :take_slot(slot, "{giver}")
-      :free(member) => :free_slot(Seat { slot, member: "{member}" })
-    }
-
-    plan.steps.push(Step { time, who: "{who}", action: :request(request) })
+  for (time, who, is_may, move) in slot_moves {
+    plan.steps.push(step_of(time, "{who}", move, if is_may { "May" } else { "may" }))
   }
 
   history = run(plan, weather, seed)
@@ -526,27 +498,22 @@ test "whatever is left waiting sends nothing, until something happens that could
   expect run(plan, weather, seed).messages_sent == expected
 }
 
-type Errand = read | write | take_slot | take_over | free_slot
+// A request that leaves the hosts as they are.
+type RosterMove = Move where it is :read | :write | :take_slot | :take_from(_) | :free_slot(_)
 
-fn errand_words(errand: Errand, week: Int) -> Text {
-  match errand {
-    :read => "read"
-    :write => "write week {week}"
-    :take_slot => "take week-{week}"
-    :take_over => "take week-{week} from ann"
-    :free_slot => "free week-{week} ann"
-  }
+// A scenario's line for a move, which is on its own week's slot if it's on any.
+fn line_for(time: Time, who: Str, move: Move, week: Int) -> Text {
+  "\n{step_of(time, who, move, "week-{week}").line()}"
 }
 
 test "an outage adds little to a crowd's messages, however they're spaced and however it ends" (
-  errands: [Errand; 3],
+  moves: [RosterMove; 3],
   pause: u16,
   does_wake: Bool,
   repeats: Percent,
   seed: Int,
 ) {
-  crowd =
-    List.filled_by(24, n => "\n{n * Int(pause)} m{n} {errand_words(errands[n % 3], n)}").join("")
+  crowd = List.filled_by(24, n => line_for(n * Int(pause), "m{n}", moves[n % 3], n)).join("")
   ending = if does_wake { "\n{much_later} ann wake" } else { "" }
   usual = play("hosts ann bob cy{crowd}", Weather { repeats }, seed)
   outage =
@@ -577,7 +544,7 @@ type HostCount = Int where 0 <= it <= 3
 
 test "a request visits few configurations, however many changes its computer has missed" (
   steady_count: HostCount,
-  errand: Errand,
+  move: RosterMove,
   has_slept: Bool,
   weather: Weather,
   is_calm: Bool,
@@ -585,10 +552,10 @@ test "a request visits few configurations, however many changes its computer has
 ) {
   // Some hosts stay throughout, and can answer for the configurations that they were in.
   steady = names("ann bob cy")[..steady_count].join(" ")
-  var text = "hosts h0 {steady}\n0 uma {errand_words(errand, 1)}"
+  var text = "hosts h0 {steady}" + line_for(0, "uma", move, 1)
   if has_slept { text.add("\n15 uma sleep\n{much_later} uma wake") }
   for n in 1..=20 { text.add("\n{100_000 * n} h{n} change +h{n} -h{n - 1}") }
-  text.add("\n{much_later} vic {errand_words(errand, 2)}")
+  text.add(line_for(much_later, "vic", move, 2))
 
   history = play(text, if is_calm { calm } else { weather }, seed)
   expect history.closing_report()?.config.has_host("h20") == true
