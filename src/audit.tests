@@ -3,19 +3,25 @@ import random
 import ./helpers { Events, broken, change_of, history_of, names, trio }
 import ./history { Event, Holding, visitor }
 import ./proposal { Refusal }
-import ./signup { Verdict }
-import ./slots { Seat, Slots, Standing, Status }
 import ./walk { Visit, Walk }
+
+const blank = Record {}
+const first = Record { stamp: Stamp { count: 1, author: "ann" }, roster: "first" }
+
+fn version(count: Int, author: Name, roster: Text) -> Record {
+  Record { stamp: Stamp { count, author }, roster }
+}
 
 fn call(who: Name, request: Request, outcome: Outcome, config: Config) -> Events {
   [(who, :began(request)), (who, :finished(Report { outcome, trail: [], config }))]
 }
 
-const blank = Record {}
-const first = Record { stamp: Stamp { count: 1, author: "ann" }, roster: "first" }
-
 fn writes(record: Record) -> Events {
   call(record.stamp.author, :write(record.roster), :wrote(record), trio())
+}
+
+fn saves(who: Name, record: Record) -> Events {
+  [(who, :finished(Report { outcome: :wrote(record), trail: [], config: trio() }))]
 }
 
 fn reads(record: Record, config: Config = trio()) -> Events {
@@ -26,6 +32,12 @@ fn changes(words: Str, config: Config) -> Events {
   call("dee", :change(change_of(words)), :changed(change_of(words)), config)
 }
 
+fn proposes(who: Name, words: Str) -> Events { [(who, :began(:change(change_of(words))))] }
+
+fn is_refused(who: Name, reason: Refusal, config: Config = trio()) -> Events {
+  [(who, :finished(Report { outcome: :refused(reason), trail: [], config }))]
+}
+
 // Tells ann to switch off, while these computers hold the first edit.
 fn farewell(holders: [Str]) -> Events {
   holdings = Map.of(trio().hosts(), host => {
@@ -34,6 +46,8 @@ fn farewell(holders: [Str]) -> Events {
 
   [("ann", :told_to_switch_off(holdings))]
 }
+
+// Edits and reads.
 
 test "a read may miss an edit only while that's unfinished and unseen" {
   drafting: Events = [("ann", :began(:write("first")))]
@@ -48,17 +62,104 @@ test "a roster can't be made up, and a later edit can't be outranked" {
   expect broken(writes(first) + writes(outranked)) == [:edits_kept]
 }
 
+test "an edit can't take effect twice" {
+  overwritten =
+    [("ann", Event.began(:write("first")))] + reads(first) + writes(version(2, "bob", "second"))
+  again = version(3, "ann", "first")
+  expect broken(overwritten + saves("ann", first)) == []
+  expect broken(overwritten + reads(again)) == [:edits_kept]
+  expect broken(overwritten + saves("ann", again)) == [:edits_kept]
+  expect broken(overwritten + saves("ann", first) + reads(again)) == [:edits_kept]
+}
+
+test "the same text may be written again, as a new edit" {
+  again = version(2, "ann", "first")
+  expect broken(writes(first) + writes(again) + reads(again)) == []
+  expect broken(writes(first) + writes(first)) == [:edits_kept]
+}
+
+test "an edit can't be saved under another author's stamp" {
+  drafting = ["ann", "bob"].map(who => (copy who, Event.began(:write("first"))))
+  expect broken(drafting + saves("bob", first)) == [:edits_kept]
+}
+
+// Edits and reads, against a slow model.
+
+// A read or an edit as its caller saw it, with no stamps.
+type Span { began: Int, ended: Int?, is_edit: Bool, roster: Text }
+
+fn spans_of(events: Events) -> List<Span> {
+  var spans = List<Span>()
+  for began, (who, event) in events {
+    :began(request) = event else continue
+    ended = events[began + 1..].find_where(later => later.0 == who).map(gap => began + 1 + gap)
+    if request is :write(roster) {
+      spans.push(Span { began, ended, is_edit: true, roster })
+    } else if ended is some(at)
+        and events[at].1 is :finished(Report { outcome: :read(record), .. }) {
+      spans.push(Span { began, ended, is_edit: false, roster: record.roster })
+    }
+  }
+
+  spans
+}
+
+// Tries every order, to see if one roster that served a request at a time could have done this.
+fn fits_one_roster(spans: List<Span>, roster: Str) -> Bool {
+  first_end = spans.filter_map(span => span.ended).min() else return true
+  for index, span in spans {
+    if span.began > first_end or not (span.is_edit or span.roster == roster) { continue }
+    if fits_one_roster(spans[..index] + spans[index + 1..], span.roster) { return true }
+  }
+
+  false
+}
+
+// Makes up events at random, and keeps each that the audit lets through.
+fn history_that_passes(seed: Int) -> Events {
+  var rng = random.new(seed), events: Events = [], busy = Set<Name>()
+  authors = names("ann bob")
+  for _ in 0..120 {
+    who = names("ann bob cy dee")[rng.below(4)]
+    roster = names("first second")[rng.below(2)]
+    if not busy.has(who) {
+      busy.add(who)
+      events.push((who, :began(if authors.has(who) { :write(roster) } else { :read })))
+      continue
+    }
+
+    record = if rng.chance(0.1) {
+      blank
+    } else {
+      version(rng.between(1, 5), authors[rng.below(2)], roster)
+    }
+
+    outcome: Outcome = if authors.has(who) { :wrote(record) } else { :read(record) }
+    events.push((who, :finished(Report { outcome, trail: [], config: trio() })))
+    if broken(events).is_empty() { busy.swap_remove(who) } else { _ = events.pop() }
+  }
+
+  events
+}
+
+test "the slow model of one roster can't go back to an older edit" {
+  expect not fits_one_roster(spans_of(writes(first) + reads(blank)), "")
+}
+
+test "any history that passes could have come from a single roster" {
+  set_time_limit(120s)
+  for seed in 0..200 {
+    expect fits_one_roster(spans_of(history_that_passes(seed)), "")
+  }
+}
+
+// The membership.
+
 test "the membership has the completed changes and no others" {
   expect broken(changes("+dee", trio("+dee")) + reads(blank, trio("+dee"))) == []
   expect broken(changes("+dee", trio())) == [:changes_kept]
   expect broken(changes("+dee", trio("+dee")) + reads(blank)) == [:changes_kept]
   expect broken(reads(blank, trio("-ann"))) == [:changes_kept]
-}
-
-fn proposes(who: Name, words: Str) -> Events { [(who, :began(:change(change_of(words))))] }
-
-fn is_refused(who: Name, reason: Refusal, config: Config = trio()) -> Events {
-  [(who, :finished(Report { outcome: :refused(reason), trail: [], config }))]
 }
 
 test "an unfinished change can't be missed once a request has finished with it" {
@@ -72,6 +173,13 @@ test "a refused change leaves no trace" {
   expect broken(proposal + is_refused("eve", :never_a_host("fay"))) == []
   expect broken(proposal + is_refused("eve", :never_a_host("fay"), trio("+eve"))) == [:changes_kept]
 }
+
+test "a change that has to be refused isn't made" {
+  expect broken(changes("-fay", trio("-fay"))) == [:changes_kept]
+  expect broken(changes("-ann", trio("-ann")) + changes("+ann", trio("-ann"))) == [:changes_kept]
+}
+
+// Grounds for refusing a change.
 
 test "a computer is only said not to be a host if its addition wasn't settled" {
   (addition, removal) = (changes("+fay", trio("+fay")), proposes("eve", "-fay"))
@@ -174,10 +282,7 @@ test "a host that was replaced before a change began doesn't explain too few ans
   expect accepts_silence(crash("eve") + replacement, way: way)
 }
 
-test "a change that has to be refused isn't made" {
-  expect broken(changes("-fay", trio("-fay"))) == [:changes_kept]
-  expect broken(changes("-ann", trio("-ann")) + changes("+ann", trio("-ann"))) == [:changes_kept]
-}
+// Farewells.
 
 test "a farewell needs a completed removal, and a majority of new hosts with the roster" {
   removal = writes(first) + changes("-ann", trio("-ann"))
@@ -187,66 +292,20 @@ test "a farewell needs a completed removal, and a majority of new hosts with the
   expect broken(removal + [("ann", :switched_off)]) == [:safe_departure]
 }
 
-fn may_at(frees: Int, moves: Int, status: Status, term: Int = 0) -> Slots {
-  var slots = Slots()
-  slots.put(Seat { slot: "May", member: "eve" }, Standing { term, frees, moves, status })
-  slots
-}
-
-fn ends_with(slots: Slots, events: Events) -> Events {
-  events.map(((who, event)) => {
-    (who, if event is :finished(report) { :finished(Report { ..report, slots }) } else { event })
-  })
-}
-
-test "a farewell needs a majority of new hosts with each finished take and free" {
-  (bid, hold, free) = (may_at(0, 1, :bidding), may_at(0, 2, :holding), may_at(1, 0, :out))
-  (request, verdict, before, after) = each(
-    (Request.take_slot("May", none), Verdict.taken, bid, hold),
-    (Request.free_slot(Seat { slot: "May", member: "eve" }), Verdict.freed, hold, free),
-  )
-  events = ends_with(
-    after,
-    call("eve", request, :slot("May", verdict), trio()) + changes("-ann", trio("-ann")),
-  )
-  behind = each("ann", "cy")
-  holdings = Map.of(trio().hosts(), host => {
-    (host, Holding { stamp: blank.stamp, slots: if host == behind { before } else { after } })
-  })
-
-  rules = broken(events + [("ann", :told_to_switch_off(holdings))])
-  expect rules == if behind == "cy" { [:safe_departure] } else { [] }
-}
-
-test "a take that's still under way doesn't excuse a read from before its free" {
-  (hold, free) = (may_at(0, 2, :holding), may_at(1, 0, :out))
-  freeing =
-    call("ann", :free_slot(Seat { slot: "May", member: "eve" }), :slot("May", :freed), trio())
-  freed = [("eve", Event.began(:take_slot("May", none)))]
-    + ends_with(hold, reads(blank))
-    + ends_with(free, freeing)
-  expect broken(freed + ends_with(may_at(1, 2, :holding), reads(blank))) == []
-  expect broken(freed + ends_with(hold, reads(blank))) == [:slots_kept]
-}
-
-test "a member's new term is a newer state than all of its last one" {
-  (freed, renewed) = (may_at(2, 0, :out), may_at(0, 0, :out, term: 1))
-  expect broken(ends_with(freed, reads(blank)) + ends_with(renewed, reads(blank))) == []
-  expect broken(ends_with(renewed, reads(blank)) + ends_with(freed, reads(blank))) == [:slots_kept]
-}
+// The configurations on a request's way.
 
 test "the last host can't go" {
   expect broken(changes("-ann -bob -cy", trio("-ann -bob -cy"))) == [:never_hostless]
 }
 
-test "nor can it be gone for a while" {
+test "a request can't pass through a configuration that has no host" {
   trail = [Visit { config: trio("-ann -bob -cy"), exit: :shortcut(trio(), :silence) }]
   report = Report { outcome: :read(blank), trail, config: trio() }
   reading: Events = [("eve", :began(:read)), ("eve", :finished(report))]
   expect broken(proposes("dee", "-ann -bob -cy") + reading) == [:never_hostless]
 }
 
-test "nor can a request be stuck where there's no host, though it has heard of a newcomer" {
+test "a request can't be stuck where there's no host, though it has heard of a newcomer" {
   var walk = Walk(trio())
   walk.propose(change_of("+dee"))
   walk.skip_to(trio("-ann -bob -cy"), :silence)
@@ -294,6 +353,8 @@ test "each configuration on a request's way is judged, whether or not the reques
   expect rules.has(:changes_kept) == stops.any(stop => not stop.is_allowed)
 }
 
+// Excuses for a stuck request.
+
 test "only sleeping hosts excuse a stuck request" {
   stuck: Events = [("eve", :stuck(Walk(trio())))]
   one_asleep: Events = [("bob", :slept)]
@@ -336,101 +397,4 @@ test "whatever became of the retired hosts, only those that weren't told can be 
   } else if not fates.any(fate => fate.is_told) {
     expect rules == []
   }
-}
-
-fn version(count: Int, author: Name, roster: Text) -> Record {
-  Record { stamp: Stamp { count, author }, roster }
-}
-
-fn saves(who: Name, record: Record) -> Events {
-  [(who, :finished(Report { outcome: :wrote(record), trail: [], config: trio() }))]
-}
-
-test "an edit can't take effect twice" {
-  overwritten =
-    [("ann", Event.began(:write("first")))] + reads(first) + writes(version(2, "bob", "second"))
-  again = version(3, "ann", "first")
-  expect broken(overwritten + saves("ann", first)) == []
-  expect broken(overwritten + reads(again)) == [:edits_kept]
-  expect broken(overwritten + saves("ann", again)) == [:edits_kept]
-  expect broken(overwritten + saves("ann", first) + reads(again)) == [:edits_kept]
-}
-
-test "the same text may be written again, as a new edit" {
-  again = version(2, "ann", "first")
-  expect broken(writes(first) + writes(again) + reads(again)) == []
-  expect broken(writes(first) + writes(first)) == [:edits_kept]
-}
-
-test "an edit can't be saved under another author's stamp" {
-  drafting = ["ann", "bob"].map(who => (copy who, Event.began(:write("first"))))
-  expect broken(drafting + saves("bob", first)) == [:edits_kept]
-}
-
-// A read or an edit as its caller saw it, with no stamps.
-type Span { began: Int, ended: Int?, is_edit: Bool, roster: Text }
-
-fn spans_of(events: Events) -> List<Span> {
-  var spans = List<Span>()
-  for began, (who, event) in events {
-    :began(request) = event else continue
-    ended = events[began + 1..].find_where(later => later.0 == who).map(gap => began + 1 + gap)
-    if request is :write(roster) {
-      spans.push(Span { began, ended, is_edit: true, roster })
-    } else if ended is some(at)
-        and events[at].1 is :finished(Report { outcome: :read(record), .. }) {
-      spans.push(Span { began, ended, is_edit: false, roster: record.roster })
-    }
-  }
-
-  spans
-}
-
-// Tries every order, to see if one roster that served a request at a time could have done this.
-fn fits_one_roster(spans: List<Span>, roster: Str) -> Bool {
-  first_end = spans.filter_map(span => span.ended).min() else return true
-  for index, span in spans {
-    if span.began > first_end or not (span.is_edit or span.roster == roster) { continue }
-    if fits_one_roster(spans[..index] + spans[index + 1..], span.roster) { return true }
-  }
-
-  false
-}
-
-// Makes up events at random, and keeps each that the audit lets through.
-fn history_that_passes(seed: Int) -> Events {
-  var rng = random.new(seed), events: Events = [], busy = Set<Name>()
-  authors = names("ann bob")
-  for _ in 0..120 {
-    who = names("ann bob cy dee")[rng.below(4)]
-    roster = names("first second")[rng.below(2)]
-    if not busy.has(who) {
-      busy.add(who)
-      events.push((who, :began(if authors.has(who) { :write(roster) } else { :read })))
-      continue
-    }
-
-    record = if rng.chance(0.1) {
-      blank
-    } else {
-      version(rng.between(1, 5), authors[rng.below(2)], roster)
-    }
-
-    outcome: Outcome = if authors.has(who) { :wrote(record) } else { :read(record) }
-    events.push((who, :finished(Report { outcome, trail: [], config: trio() })))
-    if broken(events).is_empty() { busy.swap_remove(who) } else { _ = events.pop() }
-  }
-
-  events
-}
-
-test "any history that passes could have come from a single roster" {
-  set_time_limit(120s)
-  for seed in 0..200 {
-    expect fits_one_roster(spans_of(history_that_passes(seed)), "")
-  }
-}
-
-test "a single roster can't go back" {
-  expect not fits_one_roster(spans_of(writes(first) + reads(blank)), "")
 }

@@ -11,7 +11,7 @@ fn arrivals(weather: Weather, seed: Int = 1, may_lose: Bool = true) -> List<Pack
   packets
 }
 
-test "even in fair weather, messages overtake each other" {
+test "even in calm weather, messages overtake each other" {
   packets = arrivals(Weather {})
   expect packets.size == 1000 and packets.all(packet => packet.due <= 10)
   expect packets.map(packet => packet.due).is_sorted()

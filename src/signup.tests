@@ -109,7 +109,7 @@ test "a take that wakes after a free gets the slot, unless it had been decided" 
   expect bench.slots_seen_by("fay", "ann cy") == if rounds == 3 { "" } else { "May: dee" }
 }
 
-test "a free also ends a second bid that it can't see" {
+test "a free ends a take's second bid, even though it can't see that bid" {
   var bench = Bench()
   bench.begin_take("dee", 2, "ann bob")
   expect bench.ask("fay", free_may("dee"), "ann bob") == :freed
@@ -238,7 +238,7 @@ fn Bench.run_until_holding(edit self, name: Name, among: Str) {
   }
 }
 
-test "nor can one that came between two of the giver's holds" {
+test "a slow free of the taker, from between two of the giver's holds, can't leave the slot vacant" {
   var bench = held_by_dee()
   bench.begin_handover("eve", 3, "ann bob")
   expect bench.ask("fay", free_may("dee"), "ann bob") == :freed

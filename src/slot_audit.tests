@@ -1,10 +1,10 @@
 // Histories of one slot, which break each rule or come close to it.
-import ./helpers { Events, broken, entries_of, trio }
+import ./helpers { Events, broken, change_of, entries_of, trio }
 import ./history { Event }
-import ./operation { Outcome, Report }
-import ./replica { Record }
+import ./operation { Outcome }
+import ./replica { Record, Stamp }
 import ./sheet { fits_one_sheet }
-import ./slots { Seat, Slots, Standing }
+import ./slots { Status }
 
 fn asks(who: Name, slot: SlotName = "May") -> Events { [(who, :began(:take_slot(slot, none)))] }
 
@@ -12,8 +12,8 @@ fn asks_to_free(member: Name) -> Events {
   [("ann", :began(:free_slot(Seat { slot: "May", member })))]
 }
 
-fn ends(who: Name, outcome: Outcome, slots: Slots = Slots()) -> Events {
-  [(who, :finished(Report { outcome, trail: [], config: trio(), slots }))]
+fn ends(who: Name, outcome: Outcome, slots: Slots = Slots(), config: Config = trio()) -> Events {
+  [(who, :finished(Report { outcome, trail: [], config, slots }))]
 }
 
 fn hears(who: Name, verdict: Verdict) -> Events { ends(who, :slot("May", verdict)) }
@@ -29,8 +29,56 @@ fn reads(holders: Str) -> Events {
     slots.put(Seat { slot: "May", member }, Standing { status: :holding })
   }
 
+  reads_state(slots)
+}
+
+fn reads_state(slots: Slots) -> Events {
   [("uma", Event.began(:read))] + ends("uma", :read(Record {}), slots)
 }
+
+fn eve_at(frees: Int, moves: Int, status: Status, term: Int = 0) -> Slots {
+  var slots = Slots()
+  slots.put(Seat { slot: "May", member: "eve" }, Standing { term, frees, moves, status })
+  slots
+}
+
+// What finished requests have settled.
+
+test "a take that's still under way doesn't excuse a read from before its free" {
+  (hold, free) = (eve_at(0, 2, :holding), eve_at(1, 0, :out))
+  freed =
+    asks("eve") + reads_state(hold) + asks_to_free("eve") + ends("ann", :slot("May", :freed), free)
+  expect broken(freed + reads_state(eve_at(1, 2, :holding))) == []
+  expect broken(freed + reads_state(hold)) == [:slots_kept]
+}
+
+test "a member's new term is a newer state than all of its last one" {
+  (freed, renewed) = (eve_at(2, 0, :out), eve_at(0, 0, :out, term: 1))
+  expect broken(reads_state(freed) + reads_state(renewed)) == []
+  expect broken(reads_state(renewed) + reads_state(freed)) == [:slots_kept]
+}
+
+test "a farewell needs a majority of new hosts with each finished take and free" {
+  (bid, hold, free) = (eve_at(0, 1, :bidding), eve_at(0, 2, :holding), eve_at(1, 0, :out))
+  (request, verdict, before, after) = each(
+    (Request.take_slot("May", none), Verdict.taken, bid, hold),
+    (Request.free_slot(Seat { slot: "May", member: "eve" }), Verdict.freed, hold, free),
+  )
+  behind = each("ann", "cy")
+  holdings = Map.of(trio().hosts(), host => {
+    (host, Holding { stamp: Stamp {}, slots: if host == behind { before } else { after } })
+  })
+
+  removal = change_of("-ann")
+  events = [("eve", Event.began(request))]
+    + ends("eve", :slot("May", verdict), after)
+    + [("dee", Event.began(:change(removal)))]
+    + ends("dee", :changed(removal), after, trio("-ann"))
+  rules = broken(events + [("ann", :told_to_switch_off(holdings))])
+  expect rules == if behind == "cy" { [:safe_departure] } else { [] }
+}
+
+// What takes, frees and reads were told.
 
 test "a slot can't have two holders, even if nobody reads it" {
   expect broken(takes("dee") + takes("dee") + frees("dee") + takes("eve")) == []
@@ -102,6 +150,8 @@ test "a take can't end as a free does, or on another slot" {
   expect broken(asks("dee", "June") + hears("dee", :taken)) == [:slots_kept]
 }
 
+// What handovers were told.
+
 fn asks_from(who: Name, giver: Name, slot: SlotName = "May") -> Events {
   [(who, :began(:take_slot(slot, giver)))]
 }
@@ -147,6 +197,8 @@ test "a handover isn't refused for its giver's hold, and ends on its own slot as
   expect broken(takes_from("eve", "dee", :freed)) == [:slots_kept]
   expect broken(asks_from("eve", "dee", "June") + hears("eve", :taken)) == [:slots_kept]
 }
+
+// The slow model in sheet.tests, which has to object too.
 
 test "the slow model lets a free take effect once, and no more" {
   once = takes("dee") + asks_to_free("dee") + takes("eve")
