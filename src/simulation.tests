@@ -1,3 +1,4 @@
+// Whole runs on the simulated network, from scenarios that are written out or generated.
 import random
 import ./audit
 import ./helpers { change_of, names, reports_in, trio, verdicts_in }
@@ -13,10 +14,40 @@ import ./transcript
 
 const stormy = Weather { loss: 30, repeats: 20, late: 20 }
 
+const calm = Weather {}
+
+// Long after the generated steps have played out, on any network.
+const much_later = 100_000_000
+
 fn play(text: Str, weather: Weather = stormy, seed: Int = 1) -> History {
   history = run(scenario.parse(text), weather, seed)
   expect audit.breaches(history) == []
   history
+}
+
+type FounderCount = Int where 1 <= it <= 4
+
+fn plan_of(founder_count: FounderCount, moves: Moves) -> Scenario {
+  Scenario {
+    founders: Member.all[..founder_count].map(member => "{member}"),
+    steps: moves.map(((time, who, move)) => step_of(time, "{who}", move)),
+  }
+}
+
+// A request that leaves the hosts as they are.
+type RosterMove = Move where it is :read | :write | :take_slot | :take_from(_) | :free_slot(_)
+
+// A scenario's line for a move, which is on its own week's slot if it's on any.
+fn line_for(time: Time, who: Str, move: Move, week: Int) -> Text {
+  "\n{step_of(time, who, move, "week-{week}").line()}"
+}
+
+// Steps for a computer that takes many short naps, which either miss every tick or cover them all.
+fn naps(who: Str, phase: Time) -> Text {
+  List
+    .filled_by(60, index => 1000 + 50 * index + phase)
+    .map(time => "\n{time} {who} sleep\n{time + 20} {who} wake")
+    .join("")
 }
 
 fn History.those_who(self, matches: fn(Event) -> Bool) -> List<Name> {
@@ -51,6 +82,20 @@ fn History.final_roster(self) -> Text? {
   if (try @closing_report()).outcome is :read(record) { record.roster } else { none }
 }
 
+fn History.outcome_for(self, who: Name) -> Outcome? {
+  reports_in(@entries.filter(entry => entry.who == who)).last()?.outcome
+}
+
+fn History.verdicts_for(self, who: Name) -> List<Verdict> {
+  verdicts_in(@entries.filter(entry => entry.who == who))
+}
+
+fn History.has_unanswered_change(self) -> Bool {
+  reports_in(@entries).any(report => report.outcome is :refused(:too_few_answered))
+}
+
+// Changes of hosts, among other requests.
+
 test "all the founders leave at once while the roster is edited" {
   history = play(
     """
@@ -75,120 +120,28 @@ test "a crashed host can be replaced" {
   expect history.those_who(event => event is :stuck(_) | :switched_off).is_empty()
 }
 
-test "without a majority a request waits, however long that takes" {
-  text = "hosts ann bob\n0 bob sleep\n1 ann write first\n2 ann read"
-  stuck = play(text)
-  expect stuck.those_who(event => event is :stuck(_)) == [visitor, "ann"]
-  expect stuck.those_who(event => event is :never_began(_)) == ["ann"]
-  expect play("{text}\n1000000000000 bob wake").final_roster() == "first"
-}
+// Each of these is a race that generated steps seldom set up, so it's run on many networks.
+const races = [
+  "hosts ann bob\n0 ann change -ann\n0 bob change -bob\n0 cy write kept",
+  "hosts ann bob cy\n0 dee change -ann\n0 eve change -bob\n0 fay change -cy\n9 gus write kept",
+  """
+    hosts ann bob cy
+    0 dee change +dee -ann -bob -cy
+    0 eve change +eve -ann -bob -cy
+    0 fay change +fay -ann -bob -cy
+    30 gus write first
+    40 hal write second
+    50 ivy read
+    60 dee write third
+    60 eve write fourth
+    60 fay read
+    """,
+]
 
-test "a computer that has switched off does nothing more" {
-  history = play("hosts ann bob\n0 ann change -ann\n90000 ann wake\n90001 ann write late")
-  expect history.those_who(event => event is :never_began(_)) == ["ann"]
-  expect history.final_roster() == ""
-}
-
-test "even the worst network only slows a run down" {
-  history =
-    play("hosts ann\n0 ann write first\n0 bob change +bob -ann", Weather { loss: 100, late: 100 })
-  expect history.final_roster() == "first"
-  expect history.those_who(event => event is :switched_off) == ["ann"]
-}
-
-test "waking a computer that's awake doesn't keep the network losing messages" {
-  text = "hosts ann\n0 ann read"
-  wakes = List.filled_by(100, index => "\n{900 * index} ann wake").join("")
-  weather = Weather { loss: 100 }
-  expect play(text + wakes, weather).entries[1].time == play(text, weather).entries[1].time
-}
-
-const calm = Weather {}
-const unanswered_farewell = "hosts ann bob cy\n0 cy sleep\n0 ann change -ann -cy"
-
-// Steps for a computer that takes many short naps, which either miss every tick or cover them all.
-fn naps(who: Str, phase: Time) -> Text {
-  List
-    .filled_by(60, index => 1000 + 50 * index + phase)
-    .map(time => "\n{time} {who} sleep\n{time + 20} {who} wake")
-    .join("")
-}
-
-test "a retired proposer waits five waking seconds for a crashed host" {
-  rest = each("", "\n2000 ann sleep\n90000 ann wake", naps("ann", 10), naps("ann", 40))
-  history = play(unanswered_farewell + rest, each(calm, stormy, Weather { loss: 100 }))
-  expect 5000 <= history.time_lingered("ann") <= 5100
-}
-
-test "the wait for farewells begins again after another request" {
-  history = play("{unanswered_farewell}\n4000 ann write late", calm)
-  expect history.final_roster() == "late"
-  expect 5000 <= history.time_lingered("ann") <= 5100
-}
-
-test "a retired proposer goes as soon as its farewells are answered" {
-  expect play("hosts ann bob cy\n0 ann change -ann -cy", calm).time_lingered("ann") <= 20
-  woken = play("{unanswered_farewell}\n3000 cy wake", calm)
-  expect 3000 < woken.time_of("ann", event => event is :switched_off) <= 3100
-}
-
-test "a proposer that stays on repeats its farewell for as long as it takes" {
-  history = play("hosts ann bob cy\n0 cy sleep\n0 ann change -cy\n31536000000 cy wake")
-  expect history.those_who(event => event is :switched_off) == ["cy"]
-}
-
-const unanswered_change = "hosts ann bob cy\n0 cy sleep\n0 dee change -ann"
-
-fn History.outcome_for(self, who: Name) -> Outcome? {
-  reports_in(@entries.filter(entry => entry.who == who)).last()?.outcome
-}
-
-test "a change is refused after five waking seconds of asking, whatever else goes on" {
-  others = "\n1000 ann write first\n2000 bob read\n3000 bob change +eve\n3500 bob change -eve"
-  rest = each(
-    "",
-    "\n2000 dee sleep\n90000 dee wake",
-    naps("dee", 10),
-    naps("dee", 40),
-    "\n0 eve sleep{others}",
-  )
-  history = play(unanswered_change + rest, calm)
-  end = history.time_of("dee", event => event is :finished(_))
-  expect history.outcome_for("dee") == :refused(:too_few_answered)
-  expect 5000 <= end - history.time_asleep("dee", 0, end) <= 5100
-  expect history.closing_report()?.config.hosts() == names("ann bob cy")
-}
-
-test "reads and edits go on while a change waits" {
-  history = play("{unanswered_change}\n1000 ann write first\n1000 bob read", calm)
-  for who in names("ann bob") {
-    expect history.time_of(who, event => event is :finished(_)) < 1100
-  }
-}
-
-test "a host that wakes up just in time counts, and one that's just too late doesn't" {
-  expect play("{unanswered_change}\n4900 cy wake", calm).outcome_for("dee") is some(:changed(_))
-  expect play("{unanswered_change}\n5100 cy wake", calm).outcome_for("dee") is some(:refused(_))
-}
-
-test "the five seconds only begin once the other checks have passed" {
-  history = play("{unanswered_change}\n0 bob sleep\n20000 bob wake\n24000 cy wake", calm)
-  expect history.outcome_for("dee") is some(:changed(_))
-}
-
-test "a proposer that had to wait for answers still gives its farewells five seconds" {
-  history =
-    play("hosts ann bob cy\n0 cy sleep\n0 dee sleep\n0 ann change +dee -ann -cy\n4000 dee wake")
-  expect 5000 <= history.time_lingered("ann") <= 5100
-}
-
-type FounderCount = Int where 1 <= it <= 4
-
-fn plan_of(founder_count: FounderCount, moves: Moves) -> Scenario {
-  Scenario {
-    founders: Member.all[..founder_count].map(member => "{member}"),
-    steps: moves.map(((time, who, move)) => step_of(time, "{who}", move)),
-  }
+test "the rules hold in races between departures" {
+  set_time_limit(120s)
+  text = races[each(0..races.size)]
+  for seed in 0..150 { expect play(text, stormy, seed).closing_report() is not none }
 }
 
 test "the rules hold whatever the volunteers do" (
@@ -207,52 +160,63 @@ test "the rules hold whatever the volunteers do" (
   expect endings == (callers + [visitor]).sorted()
 }
 
-test "a host that's told switches off within five waking seconds, unless it's asleep or stuck" (
-  founder_count: FounderCount,
-  moves: Moves,
+type HostCount = Int where 0 <= it <= 3
+
+test "a request visits few configurations, however many changes its computer has missed" (
+  steady_count: HostCount,
+  move: RosterMove,
+  has_slept: Bool,
   weather: Weather,
+  is_calm: Bool,
   seed: Int,
 ) {
-  // gus retires itself along with hal, who has crashed.
-  var plan = plan_of(founder_count, moves)
-  plan.steps.push(Step { time: 0, who: "hal", action: :sleep })
-  for words in ["+gus", "+hal", "-gus -hal"] {
-    plan.steps.push(Step { time: 0, who: "gus", action: :request(:change(change_of(words))) })
-  }
+  // Some hosts stay throughout, and can answer for the configurations that they were in.
+  steady = names("ann bob cy")[..steady_count].join(" ")
+  var text = "hosts h0 {steady}" + line_for(0, "uma", move, 1)
+  if has_slept { text.add("\n15 uma sleep\n{much_later} uma wake") }
+  for n in 1..=20 { text.add("\n{100_000 * n} h{n} change +h{n} -h{n - 1}") }
+  text.add(line_for(much_later, "vic", move, 2))
 
-  history = run(plan, weather, seed)
-  stuck = history.those_who(event => event is :stuck(_))
-  for who in history.those_who(event => event is :told_to_switch_off(_)) {
-    ends_asleep = Naps.of(history).is_asleep(who, history.entries.size)
-    expect ends_asleep or stuck.has(who) or history.time_lingered(who) <= 5100
-  }
+  history = play(text, if is_calm { calm } else { weather }, seed)
+  expect history.closing_report()?.config.has_host("h20") == true
+  for report in reports_in(history.entries) { expect report.trail.size <= 10 }
 }
 
-fn History.has_unanswered_change(self) -> Bool {
-  reports_in(@entries).any(report => report.outcome is :refused(:too_few_answered))
+// Waiting for enough answers.
+
+const unanswered_change = "hosts ann bob cy\n0 cy sleep\n0 dee change -ann"
+
+test "a change is refused after five waking seconds of asking, whatever else goes on" {
+  others = "\n1000 ann write first\n2000 bob read\n3000 bob change +eve\n3500 bob change -eve"
+  rest = each(
+    "",
+    "\n2000 dee sleep\n90000 dee wake",
+    naps("dee", 10),
+    naps("dee", 40),
+    "\n0 eve sleep{others}",
+  )
+  history = play(unanswered_change + rest, calm)
+  end = history.time_of("dee", event => event is :finished(_))
+  expect history.outcome_for("dee") == :refused(:too_few_answered)
+  expect 5000 <= end - history.time_asleep("dee", 0, end) <= 5100
+  expect history.closing_report()?.config.hosts() == names("ann bob cy")
 }
 
-test "with everybody awake and nothing lost, no change is refused for too few answers" (
-  founder_count: FounderCount,
-  moves: Moves,
-  weather: Weather,
-  seed: Int,
-) {
-  var plan = plan_of(founder_count, moves)
-  plan.steps.retain(step => step.action is not :sleep)
-  expect not run(plan, Weather { ..weather, loss: 0 }, seed).has_unanswered_change()
+test "a change's five seconds only begin once its other checks have passed" {
+  history = play("{unanswered_change}\n0 bob sleep\n20000 bob wake\n24000 cy wake", calm)
+  expect history.outcome_for("dee") is some(:changed(_))
 }
 
-test "nor is one when the hosts keep leaving, and every message may be late" {
-  set_time_limit(120s)
-  var text = "hosts h0"
-  for index in 1..=12 {
-    text.add("\n0 ann change +h{index} -h{index - 1}\n{400 * index} n{index} change +n{index}")
-    text.add("\n{400 * index} n{index} change -n{index}")
+test "a change counts a host that wakes up just in time, and not one that's just too late" {
+  expect play("{unanswered_change}\n4900 cy wake", calm).outcome_for("dee") is some(:changed(_))
+  expect play("{unanswered_change}\n5100 cy wake", calm).outcome_for("dee") is some(:refused(_))
+}
+
+test "reads and edits go on while a change waits" {
+  history = play("{unanswered_change}\n1000 ann write first\n1000 bob read", calm)
+  for who in names("ann bob") {
+    expect history.time_of(who, event => event is :finished(_)) < 1100
   }
-
-  history = play(text, Weather { late: 100 }, each(1..=5))
-  expect not history.has_unanswered_change() and not history.has_stuck_request()
 }
 
 // What becomes of a computer in a change from ann, bob and cy.
@@ -294,75 +258,90 @@ test "on its own, a change is made just if most of the remaining hosts are awake
   }
 }
 
-test "a stuck request is only said to be waiting for computers that are down" (
-  founder_count: FounderCount,
-  moves: Moves,
-  seed: Int,
-) {
-  history = run(plan_of(founder_count, moves), stormy, seed)
-  var down = Set<Name>()
-  for entry in history.entries {
-    if entry.event is :slept | :switched_off { down.add(entry.who) }
-    if entry.event is :woke { down.swap_remove(entry.who) }
-  }
-
-  var explained = 0
-  for line in transcript.lines(history, []) {
-    (place, some(cause)) = line.cut_text(" waiting for ") else continue
-    explained += 1
-    if cause == "a majority" {
-      hosts =
-        names(place.trim().trim_suffix("]").cut('[').1 else panic("hosts are listed in brackets"))
-      expect 2 * hosts.count(host => down.has(host)) >= hosts.size
-    } else {
-      expect down.any(name => cause == "{name} to wake up")
-    }
-  }
-
-  expect explained == history.those_who(event => event is :stuck(_)).size
-}
-
-test "a sleep or a wake that does nothing leaves the whole run as it was" (
+test "with everybody awake and nothing lost, no change is refused for too few answers" (
   founder_count: FounderCount,
   moves: Moves,
   weather: Weather,
   seed: Int,
 ) {
-  // gus sleeps throughout, and hal never does.
   var plan = plan_of(founder_count, moves)
-  plan.steps.push(Step { time: 0, who: "gus", action: :sleep })
-  plan.steps.push(Step { time: 9000, who: "hal", action: :request(:read) })
-  expected = run(plan, weather, seed)
-
-  var rng = random.new(seed)
-  plan.steps.push(Step { time: rng.below(9000), who: "gus", action: :sleep })
-  plan.steps.push(Step { time: rng.below(9000), who: "hal", action: :wake })
-  expect run(plan, weather, seed) == expected
+  plan.steps.retain(step => step.action is not :sleep)
+  expect not run(plan, Weather { ..weather, loss: 0 }, seed).has_unanswered_change()
 }
 
-// Each of these is a race that generated steps seldom set up, so it's run on many networks.
-const races = [
-  "hosts ann bob\n0 ann change -ann\n0 bob change -bob\n0 cy write kept",
-  "hosts ann bob cy\n0 dee change -ann\n0 eve change -bob\n0 fay change -cy\n9 gus write kept",
-  """
-    hosts ann bob cy
-    0 dee change +dee -ann -bob -cy
-    0 eve change +eve -ann -bob -cy
-    0 fay change +fay -ann -bob -cy
-    30 gus write first
-    40 hal write second
-    50 ivy read
-    60 dee write third
-    60 eve write fourth
-    60 fay read
-    """,
-]
-
-test "the rules hold in races between departures" {
+test "no change is refused for too few answers when hosts keep leaving and messages are late" {
   set_time_limit(120s)
-  text = races[each(0..races.size)]
-  for seed in 0..150 { expect play(text, stormy, seed).closing_report() is not none }
+  var text = "hosts h0"
+  for index in 1..=12 {
+    text.add("\n0 ann change +h{index} -h{index - 1}\n{400 * index} n{index} change +n{index}")
+    text.add("\n{400 * index} n{index} change -n{index}")
+  }
+
+  history = play(text, Weather { late: 100 }, each(1..=5))
+  expect not history.has_unanswered_change() and not history.has_stuck_request()
 }
+
+// Farewells, and switching off.
+
+const unanswered_farewell = "hosts ann bob cy\n0 cy sleep\n0 ann change -ann -cy"
+
+test "a retired proposer goes as soon as its farewells are answered" {
+  expect play("hosts ann bob cy\n0 ann change -ann -cy", calm).time_lingered("ann") <= 20
+  woken = play("{unanswered_farewell}\n3000 cy wake", calm)
+  expect 3000 < woken.time_of("ann", event => event is :switched_off) <= 3100
+}
+
+test "a retired proposer waits five waking seconds for a crashed host" {
+  rest = each("", "\n2000 ann sleep\n90000 ann wake", naps("ann", 10), naps("ann", 40))
+  history = play(unanswered_farewell + rest, each(calm, stormy, Weather { loss: 100 }))
+  expect 5000 <= history.time_lingered("ann") <= 5100
+}
+
+test "the wait for farewells begins again after another request" {
+  history = play("{unanswered_farewell}\n4000 ann write late", calm)
+  expect history.final_roster() == "late"
+  expect 5000 <= history.time_lingered("ann") <= 5100
+}
+
+test "a proposer that had to wait for answers still gives its farewells five seconds" {
+  history =
+    play("hosts ann bob cy\n0 cy sleep\n0 dee sleep\n0 ann change +dee -ann -cy\n4000 dee wake")
+  expect 5000 <= history.time_lingered("ann") <= 5100
+}
+
+test "a proposer that stays on repeats its farewell for as long as it takes" {
+  history = play("hosts ann bob cy\n0 cy sleep\n0 ann change -cy\n31536000000 cy wake")
+  expect history.those_who(event => event is :switched_off) == ["cy"]
+}
+
+test "a host that's told switches off within five waking seconds, unless it's asleep or stuck" (
+  founder_count: FounderCount,
+  moves: Moves,
+  weather: Weather,
+  seed: Int,
+) {
+  // gus retires itself along with hal, who has crashed.
+  var plan = plan_of(founder_count, moves)
+  plan.steps.push(Step { time: 0, who: "hal", action: :sleep })
+  for words in ["+gus", "+hal", "-gus -hal"] {
+    plan.steps.push(Step { time: 0, who: "gus", action: :request(:change(change_of(words))) })
+  }
+
+  history = run(plan, weather, seed)
+  stuck = history.those_who(event => event is :stuck(_))
+  for who in history.those_who(event => event is :told_to_switch_off(_)) {
+    ends_asleep = Naps.of(history).is_asleep(who, history.entries.size)
+    expect ends_asleep or stuck.has(who) or history.time_lingered(who) <= 5100
+  }
+}
+
+test "a computer that has switched off does nothing more" {
+  history = play("hosts ann bob\n0 ann change -ann\n90000 ann wake\n90001 ann write late")
+  expect history.those_who(event => event is :never_began(_)) == ["ann"]
+  expect history.final_roster() == ""
+}
+
+// Slots.
 
 // Each is a time, who moves then, which of two slots it's for, and the move.
 type SlotMoves = List<(u8, Member, Bool, SlotMove)> where it.size <= 12
@@ -382,10 +361,6 @@ test "each slot behaves like a single sheet of paper, whatever else the voluntee
   history = run(plan, weather, seed)
   expect audit.breaches(history) == []
   expect fits_one_sheet("May", history.entries) and fits_one_sheet("may", history.entries)
-}
-
-fn History.verdicts_for(self, who: Name) -> List<Verdict> {
-  verdicts_in(@entries.filter(entry => entry.who == who))
 }
 
 test "whenever a taker crashes, a free clears the way, and waking displaces nobody" {
@@ -475,8 +450,61 @@ test "of a crowd's handovers at most one wins, even on the worst network, and th
   expect history.closing_report()?.slots.held() == [Seat { slot: "May", member: winners[0] }]
 }
 
-// Long after the generated steps have played out, on any network.
-const much_later = 100_000_000
+// Outages and bad networks.
+
+test "without a majority a request waits, however long that takes" {
+  text = "hosts ann bob\n0 bob sleep\n1 ann write first\n2 ann read"
+  stuck = play(text)
+  expect stuck.those_who(event => event is :stuck(_)) == [visitor, "ann"]
+  expect stuck.those_who(event => event is :never_began(_)) == ["ann"]
+  expect play("{text}\n1000000000000 bob wake").final_roster() == "first"
+}
+
+test "every request goes on when the sleepers wake, however long it has waited" (
+  founder_count: FounderCount,
+  moves: Moves,
+  weather: Weather,
+  is_hopeless: Bool,
+  waits: [u32; 5],
+  seed: Int,
+) {
+  var plan = plan_of(founder_count, moves)
+  for index, member in Member.all {
+    plan.steps.push(Step { time: 256 + 200 * Int(waits[index]), who: "{member}", action: :wake })
+  }
+
+  loss: Percent = if is_hopeless { 100 } else { weather.loss }
+  history = run(plan, Weather { ..weather, loss }, seed)
+  expect audit.breaches(history) == [] and not history.has_stuck_request()
+}
+
+test "a stuck request is only said to be waiting for computers that are down" (
+  founder_count: FounderCount,
+  moves: Moves,
+  seed: Int,
+) {
+  history = run(plan_of(founder_count, moves), stormy, seed)
+  var down = Set<Name>()
+  for entry in history.entries {
+    if entry.event is :slept | :switched_off { down.add(entry.who) }
+    if entry.event is :woke { down.swap_remove(entry.who) }
+  }
+
+  var explained = 0
+  for line in transcript.lines(history, []) {
+    (place, some(cause)) = line.cut_text(" waiting for ") else continue
+    explained += 1
+    if cause == "a majority" {
+      hosts =
+        names(place.trim().trim_suffix("]").cut('[').1 else panic("hosts are listed in brackets"))
+      expect 2 * hosts.count(host => down.has(host)) >= hosts.size
+    } else {
+      expect down.any(name => cause == "{name} to wake up")
+    }
+  }
+
+  expect explained == history.those_who(event => event is :stuck(_)).size
+}
 
 test "whatever is left waiting sends nothing, until something happens that could help it" (
   founder_count: FounderCount,
@@ -498,14 +526,6 @@ test "whatever is left waiting sends nothing, until something happens that could
   expect run(plan, weather, seed).messages_sent == expected
 }
 
-// A request that leaves the hosts as they are.
-type RosterMove = Move where it is :read | :write | :take_slot | :take_from(_) | :free_slot(_)
-
-// A scenario's line for a move, which is on its own week's slot if it's on any.
-fn line_for(time: Time, who: Str, move: Move, week: Int) -> Text {
-  "\n{step_of(time, who, move, "week-{week}").line()}"
-}
-
 test "an outage adds little to a crowd's messages, however they're spaced and however it ends" (
   moves: [RosterMove; 3],
   pause: u16,
@@ -522,42 +542,36 @@ test "an outage adds little to a crowd's messages, however they're spaced and ho
   expect outage.messages_sent <= 2 * usual.messages_sent
 }
 
-test "every request goes on when the sleepers wake, however long it has waited" (
+test "even the worst network only slows a run down" {
+  history =
+    play("hosts ann\n0 ann write first\n0 bob change +bob -ann", Weather { loss: 100, late: 100 })
+  expect history.final_roster() == "first"
+  expect history.those_who(event => event is :switched_off) == ["ann"]
+}
+
+// Steps that do nothing.
+
+test "waking a computer that's awake doesn't keep the network losing messages" {
+  text = "hosts ann\n0 ann read"
+  wakes = List.filled_by(100, index => "\n{900 * index} ann wake").join("")
+  weather = Weather { loss: 100 }
+  expect play(text + wakes, weather).entries[1].time == play(text, weather).entries[1].time
+}
+
+test "a sleep or a wake that does nothing leaves the whole run as it was" (
   founder_count: FounderCount,
   moves: Moves,
   weather: Weather,
-  is_hopeless: Bool,
-  waits: [u32; 5],
   seed: Int,
 ) {
+  // gus sleeps throughout, and hal never does.
   var plan = plan_of(founder_count, moves)
-  for index, member in Member.all {
-    plan.steps.push(Step { time: 256 + 200 * Int(waits[index]), who: "{member}", action: :wake })
-  }
+  plan.steps.push(Step { time: 0, who: "gus", action: :sleep })
+  plan.steps.push(Step { time: 9000, who: "hal", action: :request(:read) })
+  expected = run(plan, weather, seed)
 
-  loss: Percent = if is_hopeless { 100 } else { weather.loss }
-  history = run(plan, Weather { ..weather, loss }, seed)
-  expect audit.breaches(history) == [] and not history.has_stuck_request()
-}
-
-type HostCount = Int where 0 <= it <= 3
-
-test "a request visits few configurations, however many changes its computer has missed" (
-  steady_count: HostCount,
-  move: RosterMove,
-  has_slept: Bool,
-  weather: Weather,
-  is_calm: Bool,
-  seed: Int,
-) {
-  // Some hosts stay throughout, and can answer for the configurations that they were in.
-  steady = names("ann bob cy")[..steady_count].join(" ")
-  var text = "hosts h0 {steady}" + line_for(0, "uma", move, 1)
-  if has_slept { text.add("\n15 uma sleep\n{much_later} uma wake") }
-  for n in 1..=20 { text.add("\n{100_000 * n} h{n} change +h{n} -h{n - 1}") }
-  text.add(line_for(much_later, "vic", move, 2))
-
-  history = play(text, if is_calm { calm } else { weather }, seed)
-  expect history.closing_report()?.config.has_host("h20") == true
-  for report in reports_in(history.entries) { expect report.trail.size <= 10 }
+  var rng = random.new(seed)
+  plan.steps.push(Step { time: rng.below(9000), who: "gus", action: :sleep })
+  plan.steps.push(Step { time: rng.below(9000), who: "hal", action: :wake })
+  expect run(plan, weather, seed) == expected
 }
