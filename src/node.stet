@@ -454,6 +454,17 @@ spec fn completes_removal(output: Output, host: Name) -> Bool {
 fn reply(to: Name, take message: Message) -> Output { Output { sent: [Envelope { to, message }] } }
 
 fn Node.hear(edit self, from: Name, answer: Answer) -> Output {
+  // `receive` claims these too, and its proof is much quicker with them here.
+  claim every envelope in result.sent {
+    @may_send(envelope)
+      and if envelope.message is :farewell { completes_removal(result, envelope.to) }
+  }
+
+  claim if old @work is some(before) and @work is some(work) {
+    work.has_marked(before, from, :answer(old @round_number, answer))
+      and work.operation.has_heeded(before.operation, work.roll)
+  }
+
   var work = @work.take() else return Output {}
   @replica.learn(answer.knowledge)
   work.round.count(from, answer)

@@ -100,15 +100,17 @@ pub fn Operation.advance(edit self, round: Round, roll: Roll, edit replica: Repl
   spec known = old replica.knowledge
   spec carried = round.query.knowledge
 
-  claim @continues(before) and @has_stepped(before, round.successors) and @has_heeded(before, roll)
-  claim match result {
-    some(report) => has_stored and before.may_report(report, carried)
-    none => not has_stored or before.may_store_again(carried)
-  }
+  claim @continues(before)
+  claim @has_stepped(before, round.successors)
+  claim @has_heeded(before, roll)
+  claim if result is some(report) { has_stored and before.may_report(report, carried) }
+  claim if has_stored and result is none { before.may_store_again(carried) }
 
+  // The computer forgets nothing, and what it knows only changes as its request allows.
   claim replica.remembers(old replica)
   claim @accounts_for_record(before, known.record, replica.knowledge.record)
   claim @accounts_for_proposal(before, has_stored, known.notices, roll)
+  claim replica.knowledge.notices.only_differ_for(known.notices, @author)
   claim @accounts_for_notices(before, known.notices, replica.knowledge.notices)
 
   // Only a take or a free writes to the slots, and only after a store.
@@ -308,21 +310,20 @@ spec fn Operation.accounts_for_proposal(
   }
 }
 
-// Only a refusal takes a notice back, and only the computer's own.
+// Only a refusal changes the computer's notice, and that puts it back as it was.
 spec fn Operation.accounts_for_notices(
   self,
   before: Operation,
   known: Notices,
   now: Notices,
 ) -> Bool {
-  now.only_differ_for(known, @author)
-    and if @proposal_since(before) is some(proposal) and proposal.phase is :withdrawing(_) {
-      every host: Name {
-        now.lists(@author, host) == proposal.earlier_notice.has(host)
-      }
-    } else {
-      now.agree_on(known, @author)
+  if @proposal_since(before) is some(proposal) and proposal.phase is :withdrawing(_) {
+    every host: Name {
+      now.lists(@author, host) == proposal.earlier_notice.has(host)
     }
+  } else {
+    now.agree_on(known, @author)
+  }
 }
 
 // True if no standing has changed, and no take or free has moved on.
