@@ -1,62 +1,183 @@
 # roster: a register on changing hosts
 
-A neighborhood keeps its review roster on members' computers, which come and go. Anyone may read it,
-edit it, sign up for its slots, or add and retire hosts, all at once and with no leader. As in
-DynaStore, a change leaves a pointer at a majority of the old hosts, and every operation follows the
-pointers, merges the branches and carries the newest roster forward. This program runs those rules on
-a simulated network.
+A neighborhood association keeps its review roster on members' computers, which come and go. Anyone may
+read the roster, edit it, sign up on it, or change which computers keep it. They may all do so at once,
+and no computer is in charge. This program has the rules that each computer follows, which are based on
+the DynaStore algorithm, and it plays them on a simulated network. You write down what the members do,
+and it prints what happened and checks that nothing was lost.
+
+## How it works
+
+The *roster* is one line of text, and any number of *slots*, such as `May`, that a member can hold. The
+computers that keep it are its *hosts*, and the first hosts are the *founders*. Any computer, host or
+not, may make a *request*, such as a read or an edit. That needs answers from a *majority*, which is
+more than half of the hosts.
+
+A *change* is a request that adds or retires hosts, and the computer that makes it is its *proposer*.
+Each change leads to a new set of hosts, called a *configuration*, and leaves the old hosts with a
+*pointer* to it. A request follows the pointers and carries the newest roster along. If two changes were
+made at once, it visits both of their configurations, and then one that has both changes. When a change
+is complete, its proposer sends each retired host a *farewell*, which says that it may switch off.
 
 ## Running it
 
-    stet build                                # writes tmp/main
-    tmp/main run examples/fork.txt --loss 0 --repeats 0 --late 0
-    tmp/main churn --seed 7 | tmp/main run    # a random scenario
-    tmp/main soak --runs 1000 --loss 30       # many of them, checking only the rules
+A *scenario* names the founders, and says what each computer does at which millisecond. This one is
+examples/fork.txt:
 
-`run` prints what happened, with the configurations that each operation visited, in order. Here cy's
-edit meets two concurrent changes:
+```
+# Two volunteers each take over from a founder at the same moment, while cy edits the roster.
+hosts ann bob cy
+0 dee change +dee -ann
+0 eve change +eve -bob
+40 cy write March: Ann, April: Dee
+```
 
-       171 ms  cy         has saved "March: Ann, April: Dee" (version 1, by cy)
-                            C0 [ann bob cy] ─┬─> C1 +eve -bob
-                                             └─> C2 +dee -ann
-                            C1 [ann cy eve] ───> C3 +dee -ann
-                            C2 [bob cy dee] ───> C3 +eve -bob
-                            C3 [cy dee eve] finished here
+Build the program, and play the scenario on a *calm* network, which loses, repeats and holds up nothing:
 
-A dotted arrow is a shortcut, by which the operation skipped to a configuration where another had
-finished. Its line says why: either `no majority answered in time`, or `it learned of later changes`
-than the pointers had led it to. At the end, a visitor who knows only the founders reads the roster,
-and the whole run is checked against rules 1 to 5 and 9 to 12 in NOTES.md.
+```
+stet build
+tmp/main run examples/fork.txt --loss 0 --repeats 0 --late 0
+```
 
-`run --brief` plays the same run, and prints no times, graphs or "begins". Each event is a line such as
-`bob: switches off`, grouped by computer in byte order, with the visitor last. Then come the final
-hosts, if the visitor finished, and any BROKEN lines.
+```
+Founded as C0 [ann bob cy]
 
-`--loss`, `--repeats` and `--late` are percentages of messages, 5 by default. The same `--seed` gives
-the same run, so `churn` and `run` repeat any seed that `soak` reports, given the same options. The
-exit code is 1 if a rule was broken, 2 for bad input, and 3 if a request was left stuck, waiting for a
-majority or for its own computer to wake up, whether or not it had begun. So 0 means that every
-request was answered, apart from those to computers that had switched off.
+     0 ms  dee        begins: change +dee -ann
+     0 ms  eve        begins: change +eve -bob
+    40 ms  cy         begins: write March: Ann, April: Dee
+   155 ms  dee        has completed +dee -ann
+                        C0 [ann bob cy] ─┬─> C1 +eve -bob
+                                         └─> C2 +dee -ann
+                        C1 [ann cy eve] ───> C3 +dee -ann
+                        C2 [bob cy dee] ───> C3 +eve -bob
+                        C3 [cy dee eve] finished here
+   157 ms  eve        has completed +eve -bob
+                        C0 [ann bob cy] ─┬─> C1 +eve -bob
+                                         └─> C2 +dee -ann
+                        C1 [ann cy eve] ───> C3 +dee -ann
+                        C2 [bob cy dee] ───> C3 +eve -bob
+                        C3 [cy dee eve] finished here
+   161 ms  bob        is told that it may switch off
+   161 ms  bob        switches off
+   163 ms  ann        is told that it may switch off
+   163 ms  ann        switches off
+   171 ms  cy         has saved "March: Ann, April: Dee" (version 1, by cy)
+                        C0 [ann bob cy] ─┬─> C1 +eve -bob
+                                         └─> C2 +dee -ann
+                        C1 [ann cy eve] ───> C3 +dee -ann
+                        C2 [bob cy dee] ───> C3 +eve -bob
+                        C3 [cy dee eve] finished here
+   200 ms  (visitor)  begins: read
+   280 ms  (visitor)  has read "March: Ann, April: Dee" (version 1, by cy)
+                        C0 [ann bob cy] ···> C3 shortcut, as it learned of later changes
+                        C3 [cy dee eve] finished here
+
+Final hosts   C3 [cy dee eve]
+Final roster  "March: Ann, April: Dee" (version 1, by cy)
+Messages      254 sent, 0 lost
+
+ok      no saved edit was lost, and no read was stale
+ok      every completed change is in the membership, and no refused one
+ok      no host was told to switch off before its removal and the roster's move
+ok      the roster always had a host
+ok      no request was stuck while a majority was awake
+ok      no slot had two holders, no take or free was lost, and no refused one counted
+ok      every refused take or free had grounds
+```
+
+Under each request is a graph of the configurations that it visited, in order. A solid arrow is a
+pointer. A dotted arrow is a *shortcut* to a configuration where another request had finished, and its
+line says why it was taken: `no majority answered in time`, or `it learned of later changes`. At the end,
+a *visitor* who knows only the founders reads the roster. The last seven lines are the *audit*, which
+checks the run against rules 1 to 8 in NOTES.md, and says `BROKEN` in place of `ok` if one didn't hold.
+
+`--loss`, `--repeats` and `--late` are the percentages of messages that are lost, arrive twice, or take
+up to 200 ms and not 10. Each is 5 by default. The same `--seed` always gives the same run.
+
+Two more commands make up scenarios. If `soak` reports a seed, then `churn` and `run` repeat that run,
+given the same options.
+
+```
+tmp/main churn --seed 7 | tmp/main run    # print a random scenario, and play it
+tmp/main soak --runs 1000 --loss 30       # play many, and only check the rules
+```
+
+| Exit code | Meaning |
+|-|-|
+| 0 | Every request was answered, apart from those to computers that had switched off. |
+| 1 | A rule was broken. |
+| 2 | The scenario or an option is wrong. |
+| 3 | A request, begun or not, was left waiting for a majority or for its own computer to wake up. |
 
 ## Scenarios
 
-The first line names the founding hosts. Each other line is a time in milliseconds, a computer and an
-action. Lines that begin with `#` are comments. There are more in examples/.
+The first line names the founders. Each other line is a time from 0 to 10^12 ms, a computer and an
+action, and they're played in order of time. Lines that begin with `#` are comments. A computer works on
+one request at a time, and the rest wait their turn.
 
-    hosts ann bob cy
-    0 ann write March: Ann, April: Bob
-    10 dee change +dee -ann
-    10 bob sleep
-    500 bob wake
-    600 eve read
-    700 eve take May
-    800 fay take May from eve
-    900 ann free May fay
+| Action | What it does |
+|-|-|
+| `read` | Reads the text, which is blank at first, and the slots that are held, in byte order. |
+| `write TEXT` | Replaces all of the text, and no slot. Of two edits at once, either may win. |
+| `change +NAME -NAME` | Adds and retires any number of hosts. |
+| `take SLOT` | Signs this computer's member up for a slot. |
+| `take SLOT from NAME` | Takes a slot straight from NAME, which is called a *handover*. |
+| `free SLOT NAME` | Ends NAME's hold on a slot. Anyone may ask for that. |
+| `sleep`, `wake` | A sleeping computer misses every message, and keeps what it has. One that never wakes has *crashed*. |
 
-## Slots
+This is examples/slots.txt:
 
-Beside its line of text, the roster has slots. A slot's name is one word of ASCII letters, digits, `-`
-and `_`, and case matters. It needn't be declared, and is vacant or has one holder.
+```
+# dee replaces ann while bob sleeps. Then May passes from eve to fay, and is freed.
+hosts ann bob cy
+0 ann write Reviews for 2027
+1000 bob sleep
+2000 dee change +dee -ann
+4000 bob wake
+6000 eve take May
+8000 fay take May
+10000 fay take May from eve
+12000 eve read
+14000 cy free May fay
+```
+
+`tmp/main run examples/slots.txt --brief` plays it with no times or graphs. It groups the events by
+computer in byte order, with the visitor last. Then come the final hosts, if the visitor finished, and
+any `BROKEN` lines.
+
+```
+ann: has saved "Reviews for 2027" (version 1, by ann)
+ann: is told that it may switch off
+ann: switches off
+bob: falls asleep
+bob: wakes up
+cy: has freed May
+dee: has completed +dee -ann
+eve: has taken May
+eve: has read "Reviews for 2027" (version 1, by ann); May: fay
+fay: is refused: May is taken by eve
+fay: has taken May
+(visitor): has read "Reviews for 2027" (version 1, by ann)
+Final hosts: bob cy dee
+```
+
+### Changes
+
+A change is made whole or refused whole, and a refused one can be asked for again. Adding a current host
+or retiring a retired one succeeds. A change is refused if:
+- it retires a computer that was never added, as far as its proposer can tell;
+- it adds a retired computer, which can only return under a new name;
+- it might leave no host, counting the retirements that are under way, so two at once may both be refused;
+- its proposer has asked for five waking seconds, and hasn't heard from more than half of the hosts that
+  it would leave, counting itself if it's one.
+
+After its farewell, a computer finishes its own requests. Then it switches off for good, as soon as any
+hosts that it retired have answered its own farewells, and after five waking seconds regardless.
+
+### Slots
+
+A slot's name is one word of ASCII letters, digits, `-` and `_`, and case matters. A slot needn't be
+declared, and is vacant or has one holder. A slot or a member may be called `from`.
 
 | Request | The slot is | Outcome |
 |-|-|-|
@@ -69,157 +190,96 @@ and `_`, and case matters. It needn't be declared, and is vacant or has one hold
 | `ann free May dee` | vacant, or dee's | `has freed May` |
 | | eve's | `is refused: May is taken by eve` |
 
-With no leader to pick a winner, overlapping takes may all be refused, and can be asked for again. A
-read, and the `Final roster` line, end with any slots that are held, in byte order:
-`has read the blank roster; April: dee, May: eve`. `churn` and `soak` draw all three requests.
+In a handover, no read shows the slot vacant in between, and nobody else can take it. As with a free, the
+member who is named isn't asked, and may be asleep or switched off. That member keeps its other slots,
+and can take this one back in the same way. A refused handover leaves the slot as it was.
 
-`take SLOT from NAME` is a *handover*. The slot goes straight from NAME to the taker, so no read shows
-it vacant in between and nobody else can take it. As with a free, NAME isn't asked, and may be asleep
-or switched off. It keeps its other slots, and can take this one back in the same way. A refused
-handover leaves the slot as it was. A slot or a member may be called `from`.
+## Limits
 
-## When computers crash
+No computer loses its disk or lies. The rest of these limits come from having nobody in charge, and from
+not being able to tell a crashed computer from a slow one.
 
-A change only goes ahead once its proposer has heard from more than half of the hosts that it would
-leave, counting itself if it's one. After five waking seconds of asking, it `is refused: too few of the
-remaining hosts answered`. That changes nothing, and it can be asked for again. The check has limits:
-- A host may fail after it has answered.
-- Concurrent changes may together leave too few hosts awake.
-- Heavy loss may get a sound change refused.
+**The roster can be left without a majority,** although a proposer hears from the remaining hosts first.
+Requests then wait until enough hosts wake up, which is for good if they have crashed.
+- A host may fail after it has answered, even if it's the only one that's left.
+- Answers don't expire. A proposer that sleeps for a week may go ahead on those that it had before.
+- Two changes at once may together leave too few hosts awake, though the second would be refused if it
+  came later.
 
-After either of the first two, requests wait until enough hosts wake up.
+**A sound request can be refused.**
+- Heavy loss may keep a proposer from hearing enough answers.
+- Nobody takes over a crashed proposer's change, so the hosts that it named count as leaving for good.
+  Retiring another may then be refused for leaving no host. To get past that, add a host that it didn't
+  name.
+- Members who take a slot at once may all be refused, each in another's name. The slot stays as it was,
+  and they can ask again.
+- If dee crashes in the middle of a take, others may be told that dee is also signing up.
+  `free May dee` gets that take out of the way for as long as dee sleeps, but `take May from dee` doesn't.
+- While fay holds the slot, dee's unfinished take or handover may get every handover from fay refused,
+  and `free May dee` is refused too. To get past that before dee wakes, free the slot from fay and then
+  from dee, which does leave it vacant.
 
-A retired computer that has been told, and has finished its own requests, switches off as soon as the
-hosts that it retired have answered its farewells, and after five waking seconds regardless. A host
-that so misses its farewell stays on until somebody retires it again.
+**A request can take effect, or be reported, late.** Nobody is warned when that happens.
+- An edit may take effect at any time until it's reported. So one whose computer slept for a week may
+  replace all the edits that were saved meanwhile.
+- The same goes for a free. So `free May dee` may take the slot from dee, even if dee took it after that
+  was asked.
+- If dee sleeps through a free of its take, the take is judged afresh when dee wakes, unless it had
+  already been decided. So dee may be told `has taken` for a slot that's now vacant or somebody else's,
+  though it never displaces a later holder.
 
-Nobody takes over a crashed proposer's change, so the hosts that it named count as leaving for good.
-To get past one, add a host that it didn't name, and retire again any host that got no farewell.
+**A retired host can miss its farewell,** if its proposer crashes or switches off first. It then stays on
+until somebody retires it again.
 
-If dee crashes in the middle of a take, others may be told that dee is also signing up. Then
-`free May dee` gets that take out of the way, for as long as dee sleeps. This has limits:
-- If dee wakes, its take is judged afresh, unless it had already been decided. So dee may report
-  `has taken` for a slot that was freed meanwhile, but it never displaces a later holder.
-- Like an edit, a free may take effect at any time until it's reported. So one whose own computer
-  fell asleep may yet free the slot from dee, even if dee took it later.
-- While fay holds the slot, dee's unfinished take or handover may get handovers from fay refused, and
-  `free May dee` is refused too. fay keeps the slot. To get past that before dee wakes, free it from
-  fay and then from dee, which does leave it vacant.
-- `take May from dee` doesn't get dee's unfinished take of a vacant slot out of the way.
-
-## What's proved, and what's tested
+## What's proved, and what's only tested
 
 The proofs are about the steps that **one computer** takes, whatever messages it gets and in whatever
 order. What the computers achieve together is **only tested**. That includes all the rules in NOTES.md,
 such as that no saved edit is lost, that no slot has two holders, and that a handover leaves no vacancy.
 
-The list below uses these words:
-- A *configuration* is a set of hosts, and a *pointer* leads from one to a later one.
-- In a *round*, a request asks the hosts of one configuration and waits for most of them.
-- To *store* something is to send it in a round that finds no pointer, in a configuration that has
-  every change that the request has met.
-- A computer's *home* is the latest configuration where it knows the roster to have been stored.
-- A *notice* says which hosts a proposer means to retire. A *bid* says that a member is taking a slot.
-
-**Proved,** for one computer:
-- *Majorities.* Apart from shortcuts, a request only moves on when most hosts have answered its current
-  round, and the computer has taken in each answer that it counted. Each round carries all that the
-  computer knew when it began. Any two majorities of a configuration share a host. That no answer goes
-  uncounted is only tested.
-- *Hosts.* A host answers with its roster, slots, notices and home, and with all its pointers from the
-  configuration that's asked about. It forgets no pointer, and never goes back to an older version of
-  the rest.
-- *Following changes.* Apart from shortcuts, a request only leaves a configuration after it has left
-  pointers there and collected the others', and it visits every branch before it stores. It only stores
-  where it has already looked and found no pointer, and it makes no change up. A shortcut only leads to
-  the computer's home. That only grows by merging with another's home, or with a configuration where the
-  computer has itself stored the roster.
-- *Graphs.* A request reports each configuration that it left, in order, with the pointers that it
-  collected there or the shortcut that it took, and the true cause of that.
-- *Edits and reads.* An edit gets one version, newer than any that the computer knows. It's only
-  reported as saved once it, or a newer edit, has been stored. A read gives just the text and the
-  holders that it has itself stored.
-- *Takes.* A take first stores the slots as it finds them. If they show a holder or a rival's bid, it
-  ends there. Otherwise it stores a bid, and then wins exactly if the computer knows of no other holder
-  or bid. If it has learned by then that a free cancelled its bid, it starts again.
-- *Refused takes.* A refusal names another member who holds the slot or, if none does, one who is
-  bidding for it. A refused take hasn't made its member the holder, and leaves no bid behind.
-- *Handovers.* A handover is a take that doesn't count the named member's hold. If it wins, it ends
-  that hold in the same step that makes the taker the only holder. If that hold was freed meanwhile,
-  it doesn't end a later one. It touches no other slot. Before it bids for a slot that the named member
-  holds, it stores a *mark* (a new term, in the code). A free that names the taker, and was decided
-  without knowing of that mark, can't undo the handover.
-- *Frees.* A free also first stores the slots as it finds them. It's refused, and changes nothing,
-  exactly if they show another holder. Otherwise it cancels the named member's hold or bid, even one
-  that it hasn't seen. It spares just those made after this free, or after another free or a handover's
-  mark that it hadn't stored.
-- *Slots.* A take or a free is only reported once what it wrote, or something newer, has been stored.
-  It leaves the text alone, and writes for one member on one slot, or for two if it wins a handover. No
-  other request writes to a slot.
-- *Changes.* A proposer stores its notice, and then checks its change against all the notices that it
-  knows. The change fails exactly if it adds a retired computer, retires one that was never added, or
-  retires a current host and would leave none that isn't under notice. So a retirement that goes ahead
-  leaves a host, whichever of those notices are acted on. A computer writes no notice but its own, and
-  only takes one back when it's refused.
-- *Enough answers.* A change that passes that check goes ahead exactly if most of the hosts that it
-  would leave have answered during this request, counting the proposer. Otherwise it waits, and is
-  checked again after a later store, without the notices. It's only refused for too few answers if it
-  still lacks them when its time is up, and no answer counts after that. A proposer never starts to
-  carry out a change that's then refused.
-- *Farewells.* A computer only tells a host to switch off once it has itself completed that host's
-  removal. By then it has stored its roster, and word of the removal, in a configuration without that
-  host. It repeats the farewell on every tick of its clock until the host answers.
-- *Retries.* Each round goes to all of its hosts, unless a proposer is waiting for enough answers. That
-  proposer calls everyone who hasn't answered, on every tick. From a round's second tick on, the request
-  takes a shortcut if its home has a change that its configuration lacks. Otherwise it asks the silent
-  hosts again, unless it's waiting, and asks for directions from each *guide* that the simulator names.
-  A computer always gives directions, and always answers a proposer's call and a farewell.
-- *Catching up.* On a round's first tick, the request takes a shortcut exactly if its home has a change
-  that it hasn't met. So after any tick it's bound for its home, or somewhere later.
-- *Outages.* If a computer calls itself stalled and has no guide, a tick would change nothing in it, and
-  send nothing to any computer that's running. The simulator skips such ticks. That it names as guides
-  all who know of a later home, and skips no other tick, is only tested.
+These are proved for one computer:
+- A request only moves on when a majority has answered it, or by a shortcut. Any two majorities of a
+  configuration share a host.
+- Unless it takes a shortcut, a request collects a majority's pointers before it leaves a configuration,
+  and visits everywhere that they lead before it finishes.
+- A host never forgets a pointer, and never goes back to an older version of the roster.
+- An edit, a take or a free is only reported once a majority has been given what it wrote, or something
+  newer. A read only gives what it has itself left with a majority.
+- A take never makes its member the holder beside another that the computer knows of. A handover ends the
+  named member's hold in the same step that writes its own.
+- A refused free changes no slot. A refused take doesn't make its member the holder, or end anybody
+  else's hold.
+- A change only goes ahead once more than half of the hosts that it would leave have answered. One that
+  retires a current host must first find a host that none of the retirements it knows of would remove.
+- A computer only sends a farewell once it has completed that host's removal, and has left the roster
+  with a majority of the remaining hosts.
 
 The proofs cover the calls that return. They don't say that others' messages are true, that a message
-arrives, or that a request ends. Four steps from one computer to all of them are only argued in prose,
-in walk.stet, notices.stet and signup.stet:
-- Requests all finish on one chain of configurations, so a shortcut misses no edit.
-- The last proposer to give notice sees all the others', so a host is always left.
-- The later of two bids meets the earlier, so a slot has one holder.
-- A free that knows of a handover's mark also knows of the hold that's being taken over, so a slow free
-  can't leave that slot vacant.
+arrives, or that a request ends. The steps from one computer to all of them are only argued in prose, in
+the comments of walk.stet, notices.stet and signup.stet. The parser, the simulator, the audit and the
+printing are only tested, and so are both five-second waits, which the simulator times.
+`stet prove --list-claims` lists all that's claimed.
 
-Both five-second waits are timed by the simulator, so they're only tested. So is the promise that no
-change is refused for too few answers when everybody is awake and nothing is lost.
+The tests play races whose messages are ordered by hand, generated scenarios and networks, and hostile
+schedules that hold messages back for as long as they like. They also compare the slots with a slow model,
+which serves one request at a time and tries every order. To run everything, use `stet prove --thorough`
+and `stet test --thorough --scripts`.
 
-The rules in NOTES.md are tested:
-- on hand-ordered races, and on generated scenarios and networks. Those also check the exit code, that
-  waiting costs no messages, that requests go on after any outage, and that graphs stay short;
-- on hostile message schedules. In some, each farewell is checked against what the remaining hosts
-  hold, and its host goes the moment that it's sent;
-- against a slow model of a slot, which serves one request at a time and tries every order.
-
-Rules 1 to 5 and 9 to 12 are also **checked at the end of each run,** by the audit. Its line on edits
-includes that none took effect twice, and its line on changes that each was made or refused with
-grounds. It sees the history and not the notices, so it accepts "no host would be left" if each host
-was named by some retirement that overlapped the request. It accepts "too few answered" if the proposer
-was awake for five seconds, and either half of the remaining hosts had sleeps that spanned four seconds
-of the request, or the proposer slept, or the run lost messages and something else was going on. If the
-visitor is stuck, there's no final roster or membership to check, and `ok` only covers what was seen.
-
-For slots, the audit checks that no request ends on an older state than one that had finished when it
-began, that the remaining hosts have them at each farewell, and that each refusal had grounds. Where two
-outcomes show different holders, it looks for the frees, takes and handovers in between, and a handover
-never explains a vacancy. It compares outcomes in pairs, so it may let one long free or handover
-explain two changes of holder, which the slow model doesn't.
-The audit, the parser, the simulator and the printing are only tested.
+The audit checks every run, but it only sees the history, so it gives some benefit of the doubt:
+- It accepts "no host would be left" if each host was named by a retirement that overlapped the request.
+- It accepts "too few answered" after five waking seconds if half of the remaining hosts had sleeps that
+  spanned four seconds of the request, or the proposer slept, or the run lost messages while something
+  else was going on.
+- It compares a slot's outcomes in pairs, so it may let one long free or handover explain two changes of
+  holder, which the slow model doesn't.
+- If the visitor is stuck, there's no final roster to check, and `ok` only covers what was seen.
 
 ## How long a run takes
 
-Every message carries all the slots and the whole history of changes, so long runs slow down. These
-are times for `run` with `--seed 1`, from `sh slow/sizes.sh` on one machine, where they vary by up to
-half from one try to the next. *Calm* is `--loss 0 --late 0 --repeats 0`. The memory is the most that
-any of the columns used, and `--brief` makes little difference to either.
+Every message carries all the slots and the whole history of changes, so long runs slow down. The program
+is meant for runs of the sizes below. These are times for `run` with `--seed 1`, from `sh slow/sizes.sh` on
+one machine, where they vary by up to half from one try to the next. The memory is the most that any of
+the columns used, and `--brief` makes little difference to either.
 
 | Scenario | Defaults | Calm | `--late 100` | `--loss 100` | Memory |
 |-|-:|-:|-:|-:|-:|
@@ -248,9 +308,27 @@ There are three founders, except where it says 30.
   `change +n1`.
 - On a slow or lossy network, `churn`'s bursts overlap, so changes pile up as they do in those three.
 
+Reads that sleep through many handovers of one slot are slow too. Runs with 260 of each, all by different
+members, have taken 10 to 25 s, and one with 520 took 7 minutes.
+
 ## The code
 
-The nodes' rules are in src/: `config`, `slots` (who holds or bids for what), `replica` (what a host
-stores), `walk` (following pointers), `notices` (keeping the last host), `round` (counting answers),
-`roll` (who is awake), `signup` (taking, handing over and freeing), `operation` and `node`, which are
-best read in that order. They use no clock or network. The other modules simulate, audit and print.
+The code is in src/. The rules that a computer follows use no clock or network, and are best read in
+this order:
+
+| Module | What it's about |
+|-|-|
+| `config` | Configurations and changes. |
+| `slots` | Who holds each slot, or is trying to. |
+| `notices` | Keeping the last host. |
+| `replica` | What a host stores. |
+| `walk` | Following the pointers. |
+| `round`, `roll` | Counting the answers to one question, and who has answered during one request. |
+| `proposal`, `signup` | Deciding a change, and deciding a take or a free. |
+| `operation` | One request, from its start to its outcome. |
+| `node` | One computer, and its messages. |
+
+`scenario` parses a scenario, and `churn` makes one up. `simulation` plays it, with `network` and `ticker`,
+and produces a `history`. `audit` and `slot_audit` check that, with `rules` and `naps`, and `transcript`
+and `graph` print it. The audits, the spec functions and the tests' slow models repeat some of the rules
+on purpose, so don't merge them with the code that they check.

@@ -4,6 +4,8 @@ import server/scenarios { CommandResult, run_command }
 import ./moves { Member, Move, step_of }
 
 const fork: [u8] = embed "../examples/fork.txt"
+const slots: [u8] = embed "../examples/slots.txt"
+const readme: [u8] = embed "../README.md"
 const fork_output: [u8] = embed "golden/fork.out"
 const shortcuts_output: [u8] = embed "golden/shortcuts.out"
 const crashed_handover_output: [u8] = embed "golden/crashed-handover.out"
@@ -136,6 +138,19 @@ test "a file may have comments, steps out of order, any text, and sleeps and wak
   with_tool(() => {
     scenarios.write_file("plan.txt", "{input}\n")
     expect run_command("run plan.txt --brief") == CommandResult { stdout: "{output}\n" }
+  })
+}
+
+// README.md.
+
+test "README.md's examples run as shown" with scenarios {
+  (name, scenario, options) = each(("fork", fork, calm), ("slots", slots, "--brief"))
+  with_tool(() => {
+    result = run_command("run {options}", input: scenario.utf8_lossy())
+    expect result.exit_code == 0
+    expect readme.contains("```\n{scenario.utf8_lossy()}```")
+    expect readme.contains("tmp/main run examples/{name}.txt {options}")
+    expect readme.contains("```\n{result.stdout}```")
   })
 }
 
